@@ -1,0 +1,188 @@
+// The pool's drives, where each chunk lies on them, and which bytes of the chunks are in use.
+
+import bitset { BitSet }
+
+import ./drives { DriveId }
+import ./holes { ChunkId, Extent, Holes }
+import ./placement
+
+// Each drive begins with its labels, and its slots come after them.
+pub const label_area = 8192
+
+// A chunk has to hold a directory entry with the longest name, and the length of a frame in the
+// journal has 32 bits.
+pub type ChunkSize = Int where 4096 <= it <= 1 << 32
+
+pub table Copies | count: Size {
+  one            | 1
+  two            | 2
+}
+
+pub data Place { drive: DriveId, slot: Size }
+
+// No value of this type can have both copies on one drive.
+pub data Pair { first: Place, second: Place } where first.drive != second.drive
+
+pub type Places = one(Place) | two(Pair)
+
+pub fn Places.list(self) -> List<Place> {
+  match self {
+    :one(place) => [place]
+    :two(pair) => [pair.first, pair.second]
+  }
+}
+
+pub fn Places.copies(self) -> Copies {
+  if self is :one(_) { :one } else { :two }
+}
+
+pub fn Places.is_on(self, drive: DriveId) -> Bool {
+  match self {
+    :one(place) => place.drive == drive
+    :two(pair) => pair.first.drive == drive or pair.second.drive == drive
+  }
+}
+
+// The places after the copy on `from` has moved. It's none if there's no such copy, or if `to` is
+// on a drive that has one already.
+fn Places.moved(self, from: DriveId, to: Place) -> Places? {
+  if not @is_on(from) or @is_on(to.drive) { return none }
+  match self {
+    :one(_) => :one(to)
+    :two(pair) if pair.first.drive == from => :two(Pair { first: to, second: pair.second })
+    :two(pair) => :two(Pair { first: pair.first, second: to })
+  }
+}
+
+// A chunk holds either the journal, or files with one number of copies.
+pub type Role = journal | files
+
+pub data Chunk { role: Role, places: Places, used: Size = 0 }
+
+pub data Member { slots: Size, free: Size, vacant: BitSet }
+
+// A change doesn't fit the state that it's applied to.
+pub data Inconsistent {}
+
+pub type Layout {
+  pub readonly chunk_size: ChunkSize,
+  pub readonly members: Map<DriveId, Member> = Map(),
+  pub readonly chunks: Map<ChunkId, Chunk> = Map(),
+  // The journal's chunks, in the order that it runs through them.
+  pub readonly journal: List<ChunkId> = [],
+  pub readonly next_chunk: ChunkId = 0,
+  holes_by_copies: [Holes; 2] = [Holes.new(), Holes.new()],
+}
+
+pub fn Layout.new(chunk_size: ChunkSize) -> Layout { Layout { chunk_size } }
+
+pub fn slots_in(drive_size: Size, chunk_size: ChunkSize) -> Size {
+  max(drive_size - label_area, 0) / chunk_size
+}
+
+// Where a place's first byte is on its drive.
+pub fn Place.start(self, chunk_size: ChunkSize) -> Size { label_area + @slot * chunk_size }
+
+pub fn Layout.chunk(self, id: ChunkId) -> read Chunk {
+  @chunks.get(id) else panic("only claimed chunks are referred to")
+}
+
+pub fn Layout.holes(self, copies: Copies) -> read Holes { @holes_by_copies[Int(copies)] }
+
+// Each member's number of empty slots.
+pub fn Layout.free(self) -> List<Size> { @members.map((_, member) => member.free) }
+
+pub fn Layout.join(edit self, drive: DriveId, slots: Size) fails Inconsistent {
+  if @members.has(drive) { fail Inconsistent {} }
+  var vacant = BitSet.new()
+  _ = vacant.add_range(0, slots)
+  @members[drive] = Member { slots, free: slots, vacant }
+}
+
+// Chooses places for new chunks on the emptiest drives, without claiming them. It's none if they
+// don't all fit.
+pub fn Layout.choose_places(self, wanted: [Copies]) -> List<Places>? {
+  drives = @members.keys()
+  var free = @free(), next_slots: List<Size> = List.filled(drives.size, 0), chosen = List<Places>()
+  for copies in wanted {
+    match copies {
+      :one => {
+        only = try placement.take_single(edit free)
+        chosen.push(:one(@next_vacant(drives[only], edit next_slots[only])))
+      }
+      :two => {
+        (a, b) = try placement.take_pair(edit free)
+        first = @next_vacant(drives[a], edit next_slots[a])
+        chosen.push(:two(Pair { first, second: @next_vacant(drives[b], edit next_slots[b]) }))
+      }
+    }
+  }
+
+  chosen
+}
+
+// The first empty slot from `next` on, which is then moved past it.
+fn Layout.next_vacant(self, drive: DriveId, edit next: Size) -> Place {
+  slot = @members.get(drive)?.vacant.first_from(next) else panic("the drive has a free slot")
+  next = slot + 1
+  Place { drive, slot }
+}
+
+pub fn Layout.claim_chunk(edit self, id: ChunkId, role: Role, places: Places) fails Inconsistent {
+  if @chunks.has(id) or (role == :journal and places is :one(_)) { fail Inconsistent {} }
+  for place in places.list() { @take_slot(place) }
+  @chunks[id] = Chunk { role, places }
+  @next_chunk = max(@next_chunk, id + 1)
+  match role {
+    :journal => @journal.push(id)
+    :files => {
+      @holes_by_copies[Int(places.copies())].add(Extent { chunk: id, offset: 0, size: @chunk_size })
+    }
+  }
+}
+
+pub fn Layout.move_copy(edit self, id: ChunkId, from: DriveId, to: Place) fails Inconsistent {
+  before = @chunks.get(id)?.places else fail Inconsistent {}
+  after = before.moved(from, to) else fail Inconsistent {}
+  @take_slot(to)
+  for place in before.list() {
+    if place.drive == from { @free_slot(place) }
+  }
+
+  @chunks[id] = Chunk { ..@chunk(id), places: after }
+}
+
+// Gives bytes to a file. No byte can be given twice, or to a file that wants other copies.
+pub fn Layout.occupy(edit self, extent: Extent, copies: Copies) fails Inconsistent {
+  edit chunk = @chunks.get(extent.chunk) else fail Inconsistent {}
+  if not @holes_by_copies[Int(copies)].fill(extent) { fail Inconsistent {} }
+  chunk.used += extent.size
+}
+
+// Takes a file's bytes back. A chunk that's left empty gives up its slots.
+pub fn Layout.vacate(edit self, extent: Extent) {
+  edit chunk = @chunks.get(extent.chunk) else panic("a file's chunks are claimed")
+  edit holes = @holes_by_copies[Int(chunk.places.copies())]
+  holes.add(extent)
+  chunk.used -= extent.size
+  if chunk.used > 0 { return }
+  _ = holes.fill(Extent { chunk: extent.chunk, offset: 0, size: @chunk_size })
+  @release(extent.chunk)
+}
+
+fn Layout.release(edit self, id: ChunkId) {
+  chunk = @chunks.swap_remove(id) else panic("only a claimed chunk is released")
+  for place in chunk.places.list() { @free_slot(place) }
+}
+
+fn Layout.take_slot(edit self, place: Place) fails Inconsistent {
+  edit member = @members.get(place.drive) else fail Inconsistent {}
+  if not member.vacant.remove(place.slot) { fail Inconsistent {} }
+  member.free -= 1
+}
+
+fn Layout.free_slot(edit self, place: Place) {
+  edit member = @members.get(place.drive) else panic("chunks are only on members")
+  member.vacant.add(place.slot)
+  member.free += 1
+}
