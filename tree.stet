@@ -1,0 +1,198 @@
+// The folders and files, and the extents that each file is made of.
+
+import ./holes { Extent }
+import ./layout { Copies, Inconsistent }
+import ./problem { Problem }
+
+pub type NodeId = Size
+
+pub const root: NodeId = 0
+
+// With this limit, the room that's reported can be right whatever a new file is called.
+pub const max_name_size = 255
+
+// A file that was lost with its drive keeps its name and size, so that the loss can be seen.
+pub type Contents = stored(List<Extent>) | lost(Size)
+
+pub type File {
+  pub readonly extents: List<Extent> = [],
+  // Where each extent ends in the file.
+  ends: List<Size> = [],
+  pub readonly size: Size = 0,
+  pub readonly is_lost: Bool = false,
+}
+
+pub data Folder { copies: Copies, children: Map<Text, NodeId> = Map() }
+
+pub type Body = file(File) | folder(Folder)
+
+pub data Node { parent: NodeId, name: Text, body: Body }
+
+pub type Tree {
+  pub readonly nodes: Map<NodeId, Node>,
+  pub readonly next_id: NodeId = 1,
+  // These two are totals over all the nodes.
+  pub readonly name_bytes: Size = 0,
+  pub readonly extent_count: Size = 0,
+}
+
+pub fn File.new(contents: Contents) -> File {
+  match contents {
+    :lost(size) => File { size, is_lost: true }
+    :stored(extents) => {
+      var file = File {}
+      file.extend(extents)
+      file
+    }
+  }
+}
+
+pub fn File.contents(self) -> Contents {
+  if @is_lost { :lost(@size) } else { :stored(@extents) }
+}
+
+// The extents that hold `size` bytes from `offset` on.
+pub fn File.slice(self, offset: Size, size: Size) -> List<Extent> {
+  require not @is_lost, offset + size <= @size
+
+  var parts = List<Extent>(), at = offset, index = @ends.partition_point(end => end <= offset)
+  while at < offset + size {
+    extent = @extents[index]
+    rest = @ends[index] - at
+    part_size = min(rest, offset + size - at)
+    parts.push(Extent { ..extent, offset: extent.end() - rest, size: part_size })
+    at += part_size
+    index += 1
+  }
+
+  parts
+}
+
+fn File.extend(edit self, extents: [Extent]) {
+  for extent in extents {
+    @size += extent.size
+    if edit @extents.last() is some(last)
+        and last.chunk == extent.chunk
+        and last.end() == extent.offset {
+      last.size += extent.size
+      @ends[@ends.size - 1] = @size
+    } else {
+      @extents.push(extent)
+      @ends.push(@size)
+    }
+  }
+}
+
+pub fn Tree.new() -> Tree {
+  top = Node { parent: root, name: "", body: :folder(Folder { copies: :two }) }
+  Tree { nodes: Map.of_pairs([(root, top)]) }
+}
+
+// The names in a path. Slashes at its ends, or doubled, mean nothing.
+pub fn split_path(path: Str) -> List<Str> fails Problem {
+  names = path.split('/').filter(name => not name.is_empty())
+  if names.any(name => name is "." | ".." or name.size > max_name_size) { fail :bad_path }
+  names
+}
+
+pub fn Tree.node(self, id: NodeId) -> read Node {
+  @nodes.get(id) else panic("only ids of the tree are looked up")
+}
+
+pub fn Tree.folder(self, id: NodeId) -> read Folder fails Problem {
+  :folder(folder) = @node(id).body else fail :not_a_folder
+  folder
+}
+
+pub fn Tree.file(self, id: NodeId) -> read File fails Problem {
+  :file(file) = @node(id).body else fail :not_a_file
+  file
+}
+
+pub fn Tree.find(self, path: Str) -> NodeId fails Problem { @walk(split_path(path)) }
+
+// Where a path leads: a name in a folder, and whatever has that name now.
+pub data Spot { parent: NodeId, name: Str, occupant: NodeId? }
+
+// The top folder has no spot, so it can't be made, replaced or moved.
+pub fn Tree.spot(self, path: Str) -> Spot fails Problem {
+  names = split_path(path)
+  name = names.last() else fail :bad_path
+  parent = @walk(names[..names.size - 1])
+  Spot { parent, name, occupant: @folder(parent).children.get(name) }
+}
+
+fn Tree.walk(self, names: [Str]) -> NodeId fails Problem {
+  var id = root
+  for name in names { id = @folder(id).children.get(name) else fail :not_found }
+  id
+}
+
+// The copies that a folder has chosen, or that a file's folder has.
+pub fn Tree.copies(self, id: NodeId) -> Copies {
+  node = @node(id)
+  if node.body is :folder(folder) { return folder.copies }
+  :folder(parent) = @node(node.parent).body else panic("a parent is a folder")
+  parent.copies
+}
+
+// A node and all that's below it, with each folder before its children.
+pub fn Tree.subtree(self, top: NodeId) -> List<NodeId> {
+  var ids: List<NodeId> = [top], visited = 0
+  while visited < ids.size {
+    if @node(ids[visited]).body is :folder(folder) {
+      for _, child in folder.children { ids.push(child) }
+    }
+
+    visited += 1
+  }
+
+  ids
+}
+
+pub fn Tree.add(edit self, id: NodeId, take node: Node) fails Inconsistent {
+  if @nodes.has(id) { fail Inconsistent {} }
+  @link(id, node.parent, node.name)
+  if node.body is :file(file) { @extent_count += file.extents.size }
+  @nodes[id] = node
+  @next_id = max(@next_id, id + 1)
+}
+
+// Removes a node and all that's below it, and returns the extents that their files had.
+pub fn Tree.remove(edit self, top: NodeId) -> List<Extent> fails Inconsistent {
+  if top == root or not @nodes.has(top) { fail Inconsistent {} }
+  var freed = List<Extent>()
+  ids = @subtree(top)
+  for id in reverse ids {
+    node = @nodes.swap_remove(id) else panic("the subtree is in the tree")
+    @unlink(node.parent, node.name)
+    if node.body is :file(file) { freed.extend(file.extents) }
+  }
+
+  @extent_count -= freed.size
+  freed
+}
+
+// Gives a file new contents, and returns the extents that it had.
+pub fn Tree.replace(edit self, id: NodeId, contents: Contents) -> List<Extent> fails Inconsistent {
+  edit node = @nodes.get(id) else fail Inconsistent {}
+  :file(file) = edit node.body else fail Inconsistent {}
+  before = replace(edit file, File.new(contents))
+  @extent_count += file.extents.size - before.extents.size
+  before.extents
+}
+
+fn Tree.link(edit self, id: NodeId, parent: NodeId, name: Str) fails Inconsistent {
+  edit node = @nodes.get(parent) else fail Inconsistent {}
+  :folder(folder) = edit node.body else fail Inconsistent {}
+  if folder.children.has(name) { fail Inconsistent {} }
+  folder.children[name] = id
+  @name_bytes += name.size
+}
+
+fn Tree.unlink(edit self, parent: NodeId, name: Str) {
+  edit node = @nodes.get(parent) else panic("a parent is in the tree")
+  :folder(folder) = edit node.body else panic("a parent is a folder")
+  _ = folder.children.swap_remove(name)
+  @name_bytes -= name.size
+}
