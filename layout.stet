@@ -72,6 +72,7 @@ pub type Layout {
   pub readonly journal: List<ChunkId> = [],
   pub readonly next_chunk: ChunkId = 0,
   holes_by_copies: [Holes; 2] = [Holes.new(), Holes.new()],
+  emptied: Set<ChunkId> = Set(),
 }
 
 pub fn Layout.new(chunk_size: ChunkSize) -> Layout { Layout { chunk_size } }
@@ -159,15 +160,24 @@ pub fn Layout.occupy(edit self, extent: Extent, copies: Copies) fails Inconsiste
   chunk.used += extent.size
 }
 
-// Takes a file's bytes back. A chunk that's left empty gives up its slots.
+// Takes a file's bytes back.
 pub fn Layout.vacate(edit self, extent: Extent) {
   edit chunk = @chunks.get(extent.chunk) else panic("a file's chunks are claimed")
-  edit holes = @holes_by_copies[Int(chunk.places.copies())]
-  holes.add(extent)
+  @holes_by_copies[Int(chunk.places.copies())].add(extent)
   chunk.used -= extent.size
-  if chunk.used > 0 { return }
-  _ = holes.fill(Extent { chunk: extent.chunk, offset: 0, size: @chunk_size })
-  @release(extent.chunk)
+  if chunk.used == 0 { @emptied.add(extent.chunk) }
+}
+
+// Has the chunks that were left empty give up their slots. This waits for the end of a batch of
+// changes, since a later one of them may use the same chunk.
+pub fn Layout.release_empty(edit self) {
+  for id in replace(edit @emptied, Set()) {
+    chunk = @chunk(id)
+    if chunk.used > 0 { continue }
+    whole = Extent { chunk: id, offset: 0, size: @chunk_size }
+    _ = @holes_by_copies[Int(chunk.places.copies())].fill(whole)
+    @release(id)
+  }
 }
 
 fn Layout.release(edit self, id: ChunkId) {

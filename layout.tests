@@ -39,5 +39,6 @@ test "a chunk gives up its slots along with its last byte" {
   layout.occupy(extent, :two)
   expect layout.holes(:two).total == 4086
   layout.vacate(extent)
+  layout.release_empty()
   expect layout.free() == [2, 2] and layout.holes(:two).total == 0
 }

@@ -1,0 +1,94 @@
+// All that a pool knows apart from its files' bytes. It only changes by batches of `Change`, which
+// are also what's saved, so replaying them gives the same catalog.
+
+import bytes { Bytes }
+
+import ./drives { DriveId }
+import ./holes { ChunkId, Extent }
+import ./layout { ChunkSize, Copies, Inconsistent, Layout, Places, Role }
+import ./tree { Contents, File, Folder, Node, NodeId, Tree }
+
+pub type Change =
+  | joined(DriveId, Size)  // With its number of slots.
+  | claimed(ChunkId, Role, Places)
+  | made_folder(NodeId, NodeId, Text, Copies)  // With its parent and name.
+  | made_file(NodeId, NodeId, Text, Contents)
+  | replaced(NodeId, Contents)
+  | removed(NodeId)
+
+pub Change is Bytes
+
+// The most bytes that each thing takes in a snapshot. An entry's name is extra.
+const base_weight = 16
+const member_weight = 32
+pub const chunk_weight = 64
+pub const entry_weight = 48
+pub const extent_weight = 24
+
+pub type Catalog { pub readonly layout: Layout, pub readonly tree: Tree }
+
+pub fn Catalog.new(chunk_size: ChunkSize) -> Catalog {
+  Catalog { layout: Layout.new(chunk_size), tree: Tree.new() }
+}
+
+// After a failure, the catalog is of no use.
+pub fn Catalog.apply(edit self, batch: [Change]) fails Inconsistent {
+  for change in batch {
+    match change {
+      :joined(drive, slots) => @layout.join(drive, slots)
+      :claimed(id, role, places) => @layout.claim_chunk(id, role, places)
+      :made_folder(id, parent, name, copies) => {
+        @tree.add(id, Node { parent, name, body: :folder(Folder { copies }) })
+      }
+      :made_file(id, parent, name, contents) => {
+        @tree.add(id, Node { parent, name, body: :file(File.new(contents)) })
+        if contents is :stored(extents) { @occupy(id, extents) }
+      }
+      :replaced(id, contents) => {
+        for extent in @tree.replace(id, contents) { @layout.vacate(extent) }
+        if contents is :stored(extents) { @occupy(id, extents) }
+      }
+      :removed(id) => for extent in @tree.remove(id) { @layout.vacate(extent) }
+    }
+  }
+
+  @layout.release_empty()
+}
+
+// The extents have to be in chunks with as many copies as the file's folder has chosen.
+fn Catalog.occupy(edit self, file: NodeId, extents: [Extent]) fails Inconsistent {
+  copies = @tree.copies(file)
+  for extent in extents { @layout.occupy(extent, copies) }
+}
+
+// One batch that turns a new catalog into this one.
+pub fn Catalog.snapshot(self) -> List<Change> {
+  var batch = List<Change>()
+  for drive, member in @layout.members { batch.push(:joined(drive, member.slots)) }
+  for id in @layout.journal { batch.push(:claimed(id, :journal, @layout.chunk(id).places)) }
+  for id, chunk in @layout.chunks {
+    if chunk.role == :files { batch.push(:claimed(id, :files, chunk.places)) }
+  }
+
+  for id in @tree.subtree(tree.root)[1..] {
+    node = @tree.node(id)
+    batch.push(match node.body {
+      :folder(folder) => :made_folder(id, node.parent, node.name, folder.copies)
+      :file(file) => :made_file(id, node.parent, node.name, file.contents())
+    })
+  }
+
+  batch
+}
+
+// A limit on the snapshot's size in bytes. A hole weighs as much as an extent, so filling holes
+// adds nothing to it, and nor does removing a file.
+pub fn Catalog.weight(self) -> Size {
+  pieces = @tree.extent_count + @layout.holes(:one).count() + @layout.holes(:two).count()
+  base_weight
+    + @layout.members.size * member_weight
+    + @layout.chunks.size * chunk_weight
+    + @tree.nodes.size * entry_weight
+    + @tree.name_bytes
+    + pieces * extent_weight
+}

@@ -1,0 +1,57 @@
+import ./layout { Pair, Place }
+
+// This has the largest numbers that there are, since those take the most bytes.
+const big: Size = (1 << 56) - 9
+
+fn sample() -> Catalog {
+  (a, b) = (DriveId(0xffff_fffe), DriveId(0xffff_ffff))
+  pair = Pair { first: Place { drive: a, slot: 70_000 }, second: Place { drive: b, slot: 70_000 } }
+  var catalog = Catalog.new(1 << 32)
+  catalog.apply([
+    :joined(a, 1 << 17),
+    :joined(b, 1 << 17),
+    :claimed(big, :files, :two(pair)),
+    :made_folder(big, tree.root, "saves", :two),
+    :made_file(big + 1, big, "w".repeat(255), :stored([extent(1 << 31, 1 << 30)])),
+    :made_file(big + 2, big, "lost", :lost(big)),
+  ])
+
+  catalog
+}
+
+fn extent(offset: Size, size: Size) -> Extent { Extent { chunk: big, offset, size } }
+
+test "a snapshot rebuilds the catalog" {
+  original = sample()
+  var rebuilt = Catalog.new(1 << 32)
+  rebuilt.apply(bytes.try_decode<List<Change>>(bytes.encode(original.snapshot())) else [])
+  expect rebuilt.snapshot() == original.snapshot() and rebuilt.weight() == original.weight()
+}
+
+test "no change takes more bytes than it weighs" {
+  for change in sample().snapshot() {
+    limit = match change {
+      :joined(_, _) => member_weight
+      :claimed(_, _, _) => chunk_weight
+      :made_folder(_, _, name, _) | :made_file(_, _, name, :lost(_)) => entry_weight + name.size
+      :made_file(_, _, name, _) => entry_weight + name.size + extent_weight
+      else => 0
+    }
+
+    expect bytes.encode(change).size <= limit
+  }
+}
+
+test "a chunk that one change empties is still there for the next" {
+  var catalog = sample()
+  catalog.apply([:removed(big + 1), :replaced(big + 2, :stored([extent(0, 1)]))])
+  expect catalog.layout.chunks.size == 1
+  catalog.apply([:removed(big)])
+  expect catalog.layout.chunks.is_empty()
+}
+
+test "a file can't have other copies than its folder chose" {
+  var catalog = sample()
+  catalog.apply([:made_folder(1, tree.root, "games", :one)])
+  expect catalog.apply([:made_file(2, 1, "doom", :stored([extent(0, 1)]))]) fails Inconsistent {}
+}
