@@ -1,0 +1,77 @@
+// The labels at the start of every drive, which say where the journal begins.
+//
+// A drive has two. A new head is first proposed on all the drives, and then confirmed on all of
+// them. So one label of each drive survives a torn write, and a head that callers have relied on
+// outranks any that a power cut left on a drive that was away.
+
+import bytes { Bytes }
+
+import ./drives { DriveId, Drives }
+import ./health { Health }
+import ./layout { ChunkSize, Pair, label_area }
+import ./seal
+
+const label_size = label_area / 2
+const label_key: u64 = 0x6472_6976_6570_6f6c
+
+pub data Head {
+  pool: u64,
+  chunk_size: ChunkSize,
+  // How many times drives were written off. Such a drive may turn up with any generation.
+  write_offs: Size,
+  // How many snapshots have been written.
+  generation: Size,
+  // A random number that tells this snapshot's frames from all earlier ones.
+  stamp: u64,
+  start: Pair,
+}
+
+pub type Round = proposed | confirmed
+
+pub data Label { drive: DriveId, round: Round, head: Head }
+
+Label is Bytes
+
+// A drive's intact labels. A blank or missing drive has none.
+pub fn read_all(drive: DriveId) -> List<Label> {
+  Round.all.filter_map(round => {
+    label = try bytes.try_decode<Label>(try seal.open(try read_raw(drive, round), label_key))
+    if label.drive == drive { label } else { none }
+  })
+}
+
+// The heads to try, best first. One that was only proposed may have been abandoned since, but
+// anything older than a confirmed head is out of date.
+pub fn candidates(labels: [Label]) -> List<Head> {
+  ranked =
+    labels.sorted_by(label => (label.head.write_offs, label.head.generation, Int(label.round)))
+  var heads = List<Head>()
+  for label in reverse ranked {
+    heads.push_unique(label.head)
+    if label.round == :confirmed { break }
+  }
+
+  heads
+}
+
+pub fn announce(head: Head, members: [DriveId], edit health: Health) {
+  for round in Round.all {
+    for drive in members {
+      record = seal.wrap(bytes.encode(Label { drive, round, head }), label_key)
+
+      // Writing the same label again could tear the drive's only good one.
+      if read_raw(drive, round) is some(raw) and raw.starts_with(record) { continue }
+      _ = health.write(drive, Int(round) * label_size, record)
+    }
+  }
+}
+
+// Makes a drive blank, and returns whether it answered.
+pub fn erase(drive: DriveId) -> Bool {
+  Round.all.all(round => Drives.write(drive, Int(round) * label_size, [u8(0); label_size]))
+}
+
+fn read_raw(drive: DriveId, round: Round) -> List<u8>? {
+  var raw = List.filled(label_size, u8(0))
+  if Drives.read(drive, Int(round) * label_size, edit raw) { raw } else { none }
+}
