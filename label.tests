@@ -1,7 +1,7 @@
 import ./layout { Place }
-import ./rack { Rack }
+import ./rack { Bays, Rack }
 
-with Drives = Rack.new()
+with Drives, Bays = Rack.new()
 
 fn head(generation: Size, stamp: u64 = 0, write_offs: Size = 0) -> Head {
   first = Place { drive: DriveId(0), slot: 0 }
@@ -12,12 +12,12 @@ fn head(generation: Size, stamp: u64 = 0, write_offs: Size = 0) -> Head {
 fn label(round: Round, head: Head) -> Label { Label { drive: DriveId(0), round, head } }
 
 test "a power cut leaves every drive with the old head or the new one" {
-  members = [Drives.add(label_area), Drives.add(label_area)]
+  members = [Bays.add(label_area), Bays.add(label_area)]
   var health = Health.new()
   announce(head(1), members, edit health)
-  Drives.cut_power_after(each(0..5))
+  Bays.cut_power_after(each(0..5))
   announce(head(2), members, edit health)
-  Drives.restore_power()
+  Bays.restore_power()
   for drive in members {
     expect candidates(read_all(drive)).first() is some(best) and best.generation is 1 | 2
   }
@@ -35,7 +35,7 @@ test "a drive that was written off can't outrank the pool that went on without i
 }
 
 test "an erased drive has no labels" {
-  drive = Drives.add(label_area)
+  drive = Bays.add(label_area)
   var health = Health.new()
   announce(head(1), [drive], edit health)
   expect read_all(drive).size == 2 and erase(drive) and read_all(drive).is_empty()

@@ -10,12 +10,33 @@ import ./drives { DriveId, Drives }
 const page_size = 1 << 14
 const blank_page = [u8(0); page_size]
 
-pub type Rack {
-  bays: List<Bay> = [],
-  fault: Fault? = none,
-  pub readonly bytes_read: Int = 0,
-  pub readonly bytes_written: Int = 0,
+// What a person standing at the rack can do. A pool never uses this port.
+pub port Bays {
+  // Plugs in a new, blank drive of `size` bytes.
+  add(size: Size) -> DriveId
+
+  // Every drive that was ever added, whether or not it's plugged in.
+  all() -> List<DriveId>
+
+  // The drive keeps its contents, and answers nothing until it's plugged in again.
+  unplug(drive: DriveId)
+  plug_in(drive: DriveId)
+
+  // Lets the rack take `writes` more writes, and unplugs the drive halfway through the next one.
+  unplug_after(writes: Size, drive: DriveId)
+
+  // The same, for all the drives at once.
+  cut_power_after(writes: Size)
+
+  // Plugs in every drive, and calls off a failure that hasn't struck yet.
+  restore_power()
+
+  // The total for all the drives so far.
+  bytes_written() -> Int
 }
+
+// Provide it as `with Drives, Bays = Rack.new() { … }`.
+pub type Rack { bays: List<Bay> = [], fault: Fault? = none, written: Int = 0 }
 
 type Bay { size: Size, is_plugged_in: Bool = true, pages: Map<Int, List<u8>> = Map() }
 
@@ -24,34 +45,32 @@ type Fault { writes_left: Size, drive: DriveId? }
 
 pub fn Rack.new() -> Rack { Rack {} }
 
-// Plugs in a new, blank drive of `size` bytes.
-pub fn Rack.add(edit self, size: Size) -> DriveId {
-  @bays.push(Bay { size })
-  DriveId(u32(@bays.size - 1))
-}
+pub Rack is Bays {
+  fn add(edit self, size: Size) -> DriveId {
+    @bays.push(Bay { size })
+    DriveId(u32(@bays.size - 1))
+  }
 
-// Every drive that was ever added, whether or not it's plugged in.
-pub fn Rack.drives(self) -> List<DriveId> { List.filled_by(@bays.size, n => DriveId(u32(n))) }
+  fn all(self) -> List<DriveId> { List.filled_by(@bays.size, n => DriveId(u32(n))) }
 
-// The drive keeps its contents, and answers nothing until it's plugged in again.
-pub fn Rack.unplug(edit self, drive: DriveId) { @bays[u32(drive)].is_plugged_in = false }
+  fn unplug(edit self, drive: DriveId) { @bays[u32(drive)].is_plugged_in = false }
 
-pub fn Rack.plug_in(edit self, drive: DriveId) { @bays[u32(drive)].is_plugged_in = true }
+  fn plug_in(edit self, drive: DriveId) { @bays[u32(drive)].is_plugged_in = true }
 
-// Lets the rack take `writes` more writes, and unplugs the drive halfway through the next one.
-pub fn Rack.unplug_after(edit self, writes: Size, drive: DriveId) {
-  @fault = Fault { writes_left: writes, drive }
-}
+  fn unplug_after(edit self, writes: Size, drive: DriveId) {
+    @fault = Fault { writes_left: writes, drive }
+  }
 
-// The same, for all the drives at once.
-pub fn Rack.cut_power_after(edit self, writes: Size) {
-  @fault = Fault { writes_left: writes, drive: none }
-}
+  fn cut_power_after(edit self, writes: Size) {
+    @fault = Fault { writes_left: writes, drive: none }
+  }
 
-// Plugs in every drive, and calls off a failure that hasn't struck yet.
-pub fn Rack.restore_power(edit self) {
-  @fault = none
-  for edit bay in @bays { bay.is_plugged_in = true }
+  fn restore_power(edit self) {
+    @fault = none
+    for edit bay in @bays { bay.is_plugged_in = true }
+  }
+
+  fn bytes_written(self) -> Int { @written }
 }
 
 pub Rack is Drives {
@@ -60,10 +79,9 @@ pub Rack is Drives {
     if bay.is_plugged_in { bay.size } else { none }
   }
 
-  fn read(edit self, drive: DriveId, at: Size, edit into: [u8]) -> Bool {
+  fn read(self, drive: DriveId, at: Size, edit into: [u8]) -> Bool {
     if not @reaches(drive, at, into.size) { return false }
     @bays[u32(drive)].load(at, edit into)
-    @bytes_read += into.size
     true
   }
 
@@ -73,7 +91,7 @@ pub Rack is Drives {
     edit bay = @bays[u32(drive)]
     stored = if bay.is_plugged_in { bytes } else { bytes[..bytes.size / 2] }
     bay.store(at, stored)
-    @bytes_written += stored.size
+    @written += stored.size
     bay.is_plugged_in
   }
 }
@@ -87,7 +105,7 @@ fn Rack.count_write(edit self) {
   if fault.writes_left > 0 {
     @fault = Fault { ..fault, writes_left: fault.writes_left - 1 }
   } else if fault.drive is some(drive) {
-    @unplug(drive)
+    @bays[u32(drive)].is_plugged_in = false
   } else {
     for edit bay in @bays { bay.is_plugged_in = false }
   }

@@ -1,4 +1,4 @@
-with Drives = Rack.new()
+with Drives, Bays = Rack.new()
 
 fn contents(drive: DriveId, at: Size, size: Size) -> List<u8>? {
   var bytes = List.filled(size, u8(9))
@@ -8,7 +8,7 @@ fn contents(drive: DriveId, at: Size, size: Size) -> List<u8>? {
 type Writes = List<(u16, u16, u8)> where it.size <= 8
 
 test "a drive behaves like a list of bytes" (writes: Writes) {
-  drive = Drives.add(1 << 17)
+  drive = Bays.add(1 << 17)
   var model = List.filled(1 << 17, u8(0))
   for (at, size, byte) in writes {
     expect Drives.write(drive, at, List.filled(size, byte))
@@ -19,7 +19,7 @@ test "a drive behaves like a list of bytes" (writes: Writes) {
 }
 
 test "a huge drive takes memory only for what isn't zeros, and has an end" {
-  drive = Drives.add(1 << 44)
+  drive = Bays.add(1 << 44)
   expect Drives.write(drive, 0, List.filled(100_000, u8(0)))
   expect Drives.write(drive, (1 << 44) - 2, "hi")
   expect not Drives.write(drive, (1 << 44) - 1, "hi")
@@ -27,18 +27,18 @@ test "a huge drive takes memory only for what isn't zeros, and has an end" {
 }
 
 test "a drive that fails during a write keeps half of it, and the others go on" {
-  (a, b) = (Drives.add(4), Drives.add(4))
-  Drives.unplug_after(1, a)
+  (a, b) = (Bays.add(4), Bays.add(4))
+  Bays.unplug_after(1, a)
   expect Drives.write(a, 0, "abcd") and not Drives.write(a, 0, "WXYZ")
   expect Drives.size(a) is none and contents(a, 0, 4) is none and Drives.size(b) == 4
-  Drives.plug_in(a)
+  Bays.plug_in(a)
   expect contents(a, 0, 4) == copy "WXcd".bytes
 }
 
 test "a power cut stops every drive" {
-  (a, b) = (Drives.add(4), Drives.add(4))
-  Drives.cut_power_after(0)
+  (a, b) = (Bays.add(4), Bays.add(4))
+  Bays.cut_power_after(0)
   expect not Drives.write(a, 0, "abcd") and not Drives.write(b, 0, "abcd")
-  Drives.restore_power()
+  Bays.restore_power()
   expect contents(b, 0, 4) == [0, 0, 0, 0]
 }

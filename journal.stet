@@ -1,0 +1,105 @@
+// Keeps the catalog on the drives, as a snapshot followed by the batches of changes since.
+//
+// Each of the journal's chunks has two copies, and is cut into two pages. One snapshot and its
+// batches run through the first page of each chunk. When those are full, the next snapshot goes in
+// the second pages, and the labels switch to it. So nothing that's in force is ever written over.
+
+import bytes { Bytes }
+
+import ./drives { DriveId, Drives }
+import ./health { Health }
+import ./label { Head }
+import ./layout { ChunkSize, Pair }
+import ./seal
+
+// A batch is one frame, or several if it crosses pages. Then all but the last say where it goes on.
+data Frame { payload: [u8], next: Pair? }
+
+Frame is Bytes
+
+// The most that a sealed frame adds to its payload.
+const frame_overhead = 72
+
+// Where the next frame goes.
+pub type Tail { head: Head, page: Size = 0, offset: Size = 0 }
+
+pub fn Tail.new(head: Head) -> Tail { Tail { head } }
+
+// How many bytes of a snapshot fit in one chunk. A page always keeps room for a frame that leads to
+// the next one.
+pub fn capacity(chunk_size: ChunkSize) -> Size { chunk_size / 2 - 2 * frame_overhead }
+
+// Writes a batch to each copy whose drive answers. If it doesn't fit, this returns false and writes
+// nothing.
+pub fn Tail.append(edit self, batch: [u8], chunks: [Pair], edit health: Health) -> Bool {
+  chunk_size = @head.chunk_size
+  if batch.size > @room() + (chunks.size - @page - 1) * capacity(chunk_size) { return false }
+  if capacity(chunk_size) < @offset and @page + 1 == chunks.size { return false }
+
+  var rest = batch
+  loop {
+    is_last = @offset + rest.size <= capacity(chunk_size)
+    payload = rest.first_items(@room())
+    frame = Frame { payload, next: if is_last { none } else { chunks[@page + 1] } }
+    record = seal.wrap(bytes.encode(frame), @key())
+    for place in [chunks[@page].first, chunks[@page].second] {
+      _ = health.write(place.drive, place.start(chunk_size) + @offset_in_chunk(), record)
+    }
+
+    @pass(record.size, is_last)
+    if is_last { return true }
+    rest = rest[payload.size..]
+  }
+}
+
+// Reads the snapshot and each whole batch after it, from the drives in `present`. It's none if the
+// snapshot isn't all there, or if both copies of a page are missing.
+pub fn read_all(head: Head, present: Set<DriveId>) -> List<List<u8>>? {
+  var tail = Tail.new(head), chunk = head.start, batches = List<List<u8>>(), batch = List<u8>()
+  loop {
+    match tail.read_frame(chunk, present) {
+      :unreachable => return none
+      :absent => return if batches.is_empty() { none } else { batches }
+      :found(payload) => {
+        frame = try bytes.try_decode<Frame>(payload)
+        batch.extend(frame.payload)
+        tail.pass(seal.header_size + payload.size, frame.next is none)
+        if frame.next is some(next) { chunk = next } else { batches.push(replace(edit batch, [])) }
+      }
+    }
+  }
+}
+
+type Reading = found(List<u8>) | absent | unreachable
+
+// Takes the frame from either copy, since a drive may have missed it.
+fn Tail.read_frame(self, chunk: Pair, present: Set<DriveId>) -> Reading {
+  var reading = Reading.unreachable
+  for place in [chunk.first, chunk.second] {
+    at = place.start(@head.chunk_size) + @offset_in_chunk()
+    var header = [u8(0); seal.header_size]
+    if not present.has(place.drive) or not Drives.read(place.drive, at, edit header) { continue }
+    size = seal.record_size(header)
+    if size <= @head.chunk_size / 2 - @offset {
+      var record = List.filled(size, u8(0))
+      if not Drives.read(place.drive, at, edit record) { continue }
+      if seal.open(record, @key()) is some(payload) { return :found(payload) }
+    }
+
+    reading = :absent
+  }
+
+  reading
+}
+
+// How much of a batch still fits in this page.
+fn Tail.room(self) -> Size { max(capacity(@head.chunk_size) - @offset, 0) }
+
+fn Tail.offset_in_chunk(self) -> Size { @head.generation % 2 * (@head.chunk_size / 2) + @offset }
+
+// A frame is only valid for its own snapshot, and at its own position.
+fn Tail.key(self) -> u64 { @head.stamp +% u64(@page * @head.chunk_size + @offset) }
+
+fn Tail.pass(edit self, record_size: Size, is_last: Bool) {
+  if is_last { @offset += record_size } else { (@page, @offset) = (@page + 1, 0) }
+}
