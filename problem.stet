@@ -1,6 +1,21 @@
 // Why a call failed.
 
-pub type Problem = not_found | exists | not_a_folder | not_a_file | not_empty | bad_path
+pub type Problem =
+  | not_found
+  | exists
+  | not_a_folder
+  | not_a_file
+  | not_empty
+  | bad_path
+  | no_room
+  | drive_missing
+  | too_many_missing
+  | drive_in_use
+  | drive_too_small
+  | no_such_drive
+  | no_pool
+  | mixed_pools
+  | damaged
 
 Problem is Shown {
   fn text(self) -> Text {
@@ -11,6 +26,15 @@ Problem is Shown {
       :not_a_file => "that isn't a file"
       :not_empty => "the folder isn't empty"
       :bad_path => "that path can't be used"
+      :no_room => "the drives don't have enough room"
+      :drive_missing => "a drive of the pool is missing"
+      :too_many_missing => "both copies of the pool's directories are missing"
+      :drive_in_use => "the drive belongs to a pool already"
+      :drive_too_small => "the drive can't hold even one chunk"
+      :no_such_drive => "that drive isn't there"
+      :no_pool => "none of the drives belongs to a pool"
+      :mixed_pools => "the drives belong to different pools"
+      :damaged => "the pool's journal doesn't make sense"
     }
   }
 }

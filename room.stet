@@ -1,0 +1,77 @@
+// Decides whether new data fits, and where it goes. The journal grows with the catalog, so room for
+// that is counted too.
+
+import ./catalog { Catalog, Change, chunk_weight, entry_weight, extent_weight }
+import ./holes { ChunkId, Extent }
+import ./journal
+import ./layout { Copies, Places }
+import ./placement
+import ./tree { File }
+
+// Space that has been found but isn't claimed until its changes are committed.
+pub data Grant {
+  claims: List<Change> = [],
+  new_chunks: Map<ChunkId, Places> = Map(),
+  // All the space that was asked for, as if it were one file.
+  space: File = File.new(:stored([])),
+}
+
+// The largest file that `find` has space for.
+pub fn available(catalog: Catalog, copies: Copies) -> Size {
+  if not fits(catalog, copies, 0) { return 0 }
+  var most = 0, too_many = catalog.layout.free().sum() + 1
+  while most + 1 < too_many {
+    middle = (most + too_many) / 2
+    if fits(catalog, copies, middle) { most = middle } else { too_many = middle }
+  }
+
+  catalog.layout.holes(copies).total + most * catalog.layout.chunk_size
+}
+
+// Finds `size` bytes, to be shared among so many files, and room in the journal for one new entry.
+// It takes as few new chunks as it can.
+pub fn find(catalog: Catalog, copies: Copies, size: Size, files: Size = 1) -> Grant? {
+  chunk_size = catalog.layout.chunk_size
+  holes = catalog.layout.holes(copies)
+  count = max(size - holes.total, 0).ceil_div(chunk_size)
+  growth = journal_growth(catalog, count, files)
+  var grant = Grant {}, extents = List<Extent>(), left = size
+  if growth + count > 0 {
+    wanted = List.filled(growth, Copies.two) + List.filled(count, copies)
+    for number, places in try catalog.layout.choose_places(wanted) {
+      id = catalog.layout.next_chunk + number
+      grant.claims.push(:claimed(id, if number < growth { :journal } else { :files }, places))
+      if number < growth { continue }
+      grant.new_chunks[id] = places
+      extents.push(Extent { chunk: id, offset: 0, size: min(left, chunk_size) })
+      left -= min(left, chunk_size)
+    }
+  }
+
+  extents.append(holes.choose(left) else panic("the new chunks make up what the holes lack"))
+  grant.space = File.new(:stored(extents))
+  grant
+}
+
+fn fits(catalog: Catalog, copies: Copies, new_chunks: Size) -> Bool {
+  growth = journal_growth(catalog, new_chunks, 1)
+  match copies {
+    :one => placement.can_hold(catalog.layout.free(), growth, new_chunks)
+    :two => placement.can_hold(catalog.layout.free(), growth + new_chunks, 0)
+  }
+}
+
+fn journal_growth(catalog: Catalog, new_chunks: Size, files: Size) -> Size {
+  max(journal_needed(catalog, new_chunks, files) - catalog.layout.journal.size, 0)
+}
+
+// How many chunks the journal needs if an entry is added, and so many chunks and files are filled.
+// A snapshot is kept to half of them. The rest is for batches, so that snapshots are rare.
+pub fn journal_needed(catalog: Catalog, new_chunks: Size = 0, files: Size = 1) -> Size {
+  added = entry_weight
+    + tree.max_name_size
+    + files * extent_weight
+    + new_chunks * (chunk_weight + extent_weight)
+  weight = catalog.weight() - catalog.layout.journal.size * chunk_weight + added
+  weight.ceil_div(journal.capacity(catalog.layout.chunk_size) / 2 - chunk_weight)
+}
