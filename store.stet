@@ -1,0 +1,153 @@
+// The catalog together with the drives that it's kept on. Every change goes through `commit`.
+//
+// Data is only ever written to space that the saved catalog doesn't use, and a commit then points
+// at it. So a power cut leaves all of a commit or none of it.
+
+import bytes
+
+import ./catalog { Catalog, Change }
+import ./drives { DriveId, Drives }
+import ./health { Health }
+import ./journal { Tail }
+import ./label { Head }
+import ./layout { ChunkSize, Pair }
+import ./problem { Problem }
+import ./room
+
+pub type Store {
+  pub readonly catalog: Catalog,
+  health: Health = Health.new(),
+  head: Head,
+  // This is none until this Store has written a snapshot. The copies of an earlier one may end
+  // differently, so nothing is appended to them.
+  tail: Tail? = none,
+  // A drive that fails later misses frames, so a new snapshot has to mark its copies as out of
+  // date.
+  failures_at_snapshot: Size = 0,
+}
+
+pub fn Store.format(members: [DriveId], chunk_size: ChunkSize) -> Store fails Problem {
+  var catalog = Catalog.new(chunk_size)
+  for drive in members {
+    catalog.apply([:joined(drive, usable_slots(drive, chunk_size))]) catch layout.Inconsistent(_) {
+      fail :drive_in_use
+    }
+  }
+
+  grant = room.find(catalog, :two, 0) else fail :no_room
+  catalog.apply(grant.claims) catch _ { panic("the slots were found to be free") }
+  start = journal_chunks(catalog)[0]
+  head = Head { pool: random_id(), chunk_size, write_offs: 0, generation: 0, stamp: 0, start }
+  var store = Store { catalog, head }
+  store.write_snapshot()
+  store
+}
+
+// How many slots a drive would bring, if it can join a pool.
+pub fn usable_slots(drive: DriveId, chunk_size: ChunkSize) -> Size fails Problem {
+  slots = layout.slots_in(Drives.size(drive) else fail :no_such_drive, chunk_size)
+  if slots == 0 { fail :drive_too_small }
+  if not label.read_all(drive).is_empty() { fail :drive_in_use }
+  slots
+}
+
+pub fn Store.open(offered: [DriveId]) -> Store fails Problem {
+  labels = offered.flat_map(drive => label.read_all(drive))
+  first = labels.first() else fail :no_pool
+  if labels.any(other => other.head.pool != first.head.pool) { fail :mixed_pools }
+  present = Set.of(labels.map(found => found.drive))
+  for head in label.candidates(labels) {
+    batches = journal.read_all(head, present) else continue
+    var store = Store { catalog: replay(batches, head.chunk_size), head }
+    for drive in store.members() {
+      if not present.has(drive) { store.health.give_up_on(drive) }
+    }
+
+    // A power cut or a drive's absence may have left something with one copy, and this mends it.
+    if store.missing().is_empty() { store.save(none) }
+    return store
+  }
+
+  fail :too_many_missing
+}
+
+fn replay(batches: [List<u8>], chunk_size: ChunkSize) -> Catalog fails Problem {
+  var catalog = Catalog.new(chunk_size)
+  for encoded in batches {
+    batch = bytes.try_decode<List<Change>>(encoded) else fail :damaged
+    catalog.apply(batch) catch _ { fail :damaged }
+  }
+
+  catalog
+}
+
+pub fn Store.members(self) -> List<DriveId> { @catalog.layout.members.keys() }
+
+pub fn Store.missing(self) -> List<DriveId> {
+  @members().filter(drive => @health.is_missing(drive))
+}
+
+pub fn Store.check_all_present(self) fails Problem {
+  if @catalog.layout.members.any((drive, _) => @health.is_missing(drive)) { fail :drive_missing }
+}
+
+// Applies a batch and saves it. Losing one drive doesn't make it fail. After a failure, the batch
+// may or may not have been saved, and no other ever is.
+pub fn Store.commit(edit self, batch: [Change]) fails Problem {
+  @check_journal()
+  @catalog.apply(batch) catch _ { panic("the pool made a change that doesn't fit its catalog") }
+  @save(batch)
+}
+
+// Appends the batch if there is one and that's enough, and otherwise writes a snapshot.
+fn Store.save(edit self, batch: [Change]?) fails Problem {
+  if edit @tail is some(tail) {
+    is_appended = batch is some(changes)
+      and tail.append(bytes.encode(changes), journal_chunks(@catalog), edit @health)
+    if is_appended and @health.failures == @failures_at_snapshot { return }
+  } else {
+    // A drive with an older label would lead to the pages that are about to be written over.
+    label.announce(@head, @members(), edit @health)
+  }
+
+  @write_snapshot()
+}
+
+fn Store.write_snapshot(edit self) fails Problem {
+  snapshot = bytes.encode(@catalog.snapshot())
+  chunks = journal_chunks(@catalog)
+
+  // If a drive fails partway, its labels may be newer than its frames, so the work is done again.
+  loop {
+    @check_journal()
+    @failures_at_snapshot = @health.failures
+    head = Head { ..@head, generation: @head.generation + 1, stamp: random_id(), start: chunks[0] }
+    var tail = Tail.new(head)
+    if not tail.append(snapshot, chunks, edit @health) { panic("the journal is kept large enough") }
+    @check_journal()
+    label.announce(head, @members(), edit @health)
+    (@head, @tail) = (head, tail)
+    if @health.failures == @failures_at_snapshot { return }
+  }
+}
+
+// Fails if any of the journal's chunks has lost both copies. Then those drives are given up on, so
+// that nothing is ever saved after a gap.
+fn Store.check_journal(edit self) fails Problem {
+  for pair in journal_chunks(@catalog) {
+    if @health.is_missing(pair.first.drive) and @health.is_missing(pair.second.drive) {
+      @health.give_up_on(pair.first.drive)
+      @health.give_up_on(pair.second.drive)
+      fail :too_many_missing
+    }
+  }
+}
+
+fn journal_chunks(catalog: Catalog) -> List<Pair> {
+  catalog.layout.journal.map(id => {
+    :two(pair) = catalog.layout.chunk(id).places else panic("the journal has two copies")
+    pair
+  })
+}
+
+fn random_id() -> u64 { Random.bytes(8).load_le64(0) }
