@@ -8,11 +8,12 @@ import bytes
 import ./catalog { Catalog, Change }
 import ./drives { DriveId, Drives }
 import ./health { Health }
+import ./holes { Extent }
 import ./journal { Tail }
 import ./label { Head }
 import ./layout { ChunkSize, Pair }
 import ./problem { Problem }
-import ./room
+import ./room { Grant }
 
 pub type Store {
   pub readonly catalog: Catalog,
@@ -89,6 +90,36 @@ pub fn Store.missing(self) -> List<DriveId> {
 
 pub fn Store.check_all_present(self) fails Problem {
   if @catalog.layout.members.any((drive, _) => @health.is_missing(drive)) { fail :drive_missing }
+}
+
+// Fills `into` from the extents, using whichever copy answers.
+pub fn Store.read(self, extents: [Extent], edit into: [u8]) fails Problem {
+  var at = 0
+  for extent in extents {
+    is_read = @catalog.layout.chunk(extent.chunk).places.list().any(place => {
+      start = place.start(@head.chunk_size) + extent.offset
+      @health.read(place.drive, start, edit into[at..at + extent.size])
+    })
+
+    if not is_read { fail :drive_missing }
+    at += extent.size
+  }
+}
+
+// Writes to every copy of a grant's space, from `offset` on.
+pub fn Store.write(edit self, grant: Grant, offset: Size, contents: [u8]) fails Problem {
+  var at = 0
+  for extent in grant.space.slice(offset, contents.size) {
+    places = grant.new_chunks.get(extent.chunk) else @catalog.layout.chunk(extent.chunk).places
+    for place in places.list() {
+      start = place.start(@head.chunk_size) + extent.offset
+      if not @health.write(place.drive, start, contents[at..at + extent.size]) {
+        fail :drive_missing
+      }
+    }
+
+    at += extent.size
+  }
 }
 
 // Applies a batch and saves it. Losing one drive doesn't make it fail. After a failure, the batch

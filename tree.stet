@@ -112,7 +112,7 @@ pub fn Tree.file(self, id: NodeId) -> read File fails Problem {
 pub fn Tree.find(self, path: Str) -> NodeId fails Problem { @walk(split_path(path)) }
 
 // Where a path leads: a name in a folder, and whatever has that name now.
-pub data Spot { parent: NodeId, name: Str, occupant: NodeId? }
+pub data Spot { parent: NodeId, name: Text, occupant: NodeId? }
 
 // The top folder has no spot, so it can't be made, replaced or moved.
 pub fn Tree.spot(self, path: Str) -> Spot fails Problem {

@@ -1,0 +1,100 @@
+// A pool's calls for files and folders. A path is names joined by "/", as in "/saves/world.dat".
+
+part of drivepool
+
+pub type Kind = file | folder
+
+pub data Entry {
+  name: Text,
+  kind: Kind,
+  // For a folder, this is its choice for the files directly in it.
+  copies: Copies,
+  // A folder's is 0.
+  size: Size,
+}
+
+pub fn Pool.make_folder(edit self, path: Str, copies: Copies) fails Problem
+    uses Random, drives.Drives {
+  spot = @store.catalog.tree.spot(path)
+  if spot.occupant is not none { fail :exists }
+  grant = @reserve(:two, 0)
+  id = @store.catalog.tree.next_id
+  @store.commit(grant.claims + [:made_folder(id, spot.parent, spot.name, copies)])
+}
+
+// Makes or replaces a file. The old contents are kept until the new ones are safe, so there has to
+// be room for both.
+pub fn Pool.write(edit self, path: Str, contents: [u8]) fails Problem uses Random, drives.Drives {
+  spot = @store.catalog.tree.spot(path)
+  if spot.occupant is some(id) { _ = @store.catalog.tree.file(id) }
+  grant = @put(spot, contents)
+  @store.commit(
+    grant.claims + [
+      match spot.occupant {
+        some(id) => :replaced(id, grant.space.contents())
+        none =>
+          :made_file(@store.catalog.tree.next_id, spot.parent, spot.name, grant.space.contents())
+      },
+    ]
+  )
+}
+
+pub fn Pool.read(self, path: Str) -> List<u8> fails Problem uses drives.Drives {
+  @read_part(path, 0, @entry(path).size)
+}
+
+// Reads `size` bytes from `offset` on, or fewer if the file ends first.
+pub fn Pool.read_part(self, path: Str, offset: Size, size: Size) -> List<u8> fails Problem
+    uses drives.Drives {
+  file = @store.catalog.tree.file(@store.catalog.tree.find(path))
+  start = min(offset, file.size)
+  var contents = List.filled(min(size, file.size - start), u8(0))
+  @store.read(file.slice(start, contents.size), edit contents)
+  contents
+}
+
+pub fn Pool.entry(self, path: Str) -> Entry fails Problem {
+  @entry_of(@store.catalog.tree.find(path))
+}
+
+// What's in a folder, sorted by the bytes of the names.
+pub fn Pool.list(self, path: Str) -> List<Entry> fails Problem {
+  folder = @store.catalog.tree.folder(@store.catalog.tree.find(path))
+  var entries = folder.children.map((_, id) => @entry_of(id))
+  entries.sort_by(entry => entry.name[..])
+  entries
+}
+
+// Removes a file or an empty folder. Removing never needs room, and works while a drive is missing.
+pub fn Pool.remove(edit self, path: Str) fails Problem uses Random, drives.Drives {
+  body = @store.catalog.tree.node(@store.catalog.tree.find(path)).body
+  if body is :folder(folder) and not folder.children.is_empty() { fail :not_empty }
+  @remove_all(path)
+}
+
+// Removes a file, or a folder and all that's in it.
+pub fn Pool.remove_all(edit self, path: Str) fails Problem uses Random, drives.Drives {
+  id = @store.catalog.tree.spot(path).occupant else fail :not_found
+  @store.commit([:removed(id)])
+}
+
+fn Pool.entry_of(self, id: tree.NodeId) -> Entry {
+  node = @store.catalog.tree.node(id)
+  copies = @store.catalog.tree.copies(id)
+  match node.body {
+    :file(file) => Entry { name: node.name, kind: :file, copies, size: file.size }
+    :folder(_) => Entry { name: node.name, kind: :folder, copies, size: 0 }
+  }
+}
+
+// Writes bytes to new space, with the copies that the spot's folder has chosen.
+fn Pool.put(edit self, spot: Spot, contents: [u8]) -> Grant fails Problem {
+  grant = @reserve(@store.catalog.tree.copies(spot.parent), contents.size)
+  @store.write(grant, 0, contents)
+  grant
+}
+
+fn Pool.reserve(self, copies: Copies, size: Size, files: Size = 1) -> Grant fails Problem {
+  @store.check_all_present()
+  room.find(@store.catalog, copies, size, files) else fail :no_room
+}

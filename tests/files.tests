@@ -1,0 +1,93 @@
+import drivepool { Copies, DriveId, Entry, Pool }
+import drivepool/drives { Drives }
+import drivepool/rack { Bays, Rack }
+
+import ./helpers { chunk, claimed, names, noise, pool_of, smallest_chunk }
+
+with Drives, Bays = Rack.new()
+
+test "files are written, replaced, listed and removed" {
+  var pool = pool_of([9, 5, 5])
+  pool.write("/saves/world", "first")
+  pool.write("/saves/empty", "")
+  pool.write("/saves/world", noise(1, 40_000))
+  pool = Pool.open(Bays.all())
+  expect pool.read("/saves/world") == noise(1, 40_000) and pool.read("/saves/empty") == []
+  expect pool.read_part("/saves/world", 16_300, 200) == noise(1, 40_000)[16_300..16_500]
+  expect pool.read_part("/saves/world", 39_999, 1 << 50).size == 1
+  expect pool.read_part("/saves/world", 1 << 50, 5) == []
+  expect pool.entry("/saves/world")
+    == Entry { name: "world", kind: :file, copies: :two, size: 40_000 }
+  expect names(pool, "/saves") == ["empty", "world"]
+  pool.remove("/saves/empty")
+  pool.remove_all("/saves")
+  expect names(pool, "/") == ["games"] and claimed(pool).sum() == 2
+}
+
+test "mistakes are refused" {
+  var pool = pool_of([4, 4])
+  pool.write("/games/doom", "x")
+  expect pool.write("/games", "x") fails :not_a_file
+  expect pool.write("/nowhere/doom", "x") fails :not_found
+  expect pool.write("/games/../doom", "x") fails :bad_path
+  expect pool.read("/games") fails :not_a_file
+  expect pool.list("/games/doom") fails :not_a_folder
+  expect pool.make_folder("/games/doom", :one) fails :exists
+  expect pool.remove("/games") fails :not_empty
+  expect pool.remove("/games/quake") fails :not_found
+  expect pool.remove_all("/") fails :bad_path
+}
+
+test "space is claimed from the emptiest drives" {
+  var pool = pool_of([9, 3, 6])
+  expect claimed(pool) == [1, 0, 1]
+  pool.write("/games/doom", noise(1, 2 * chunk))
+  expect claimed(pool) == [3, 0, 1]
+  pool.write("/saves/world", noise(2, 1))
+  expect claimed(pool) == [4, 0, 2]
+}
+
+type Slots = Int where 1 <= it <= 40
+type Shape = List<Slots> where 2 <= it.size <= 5
+
+test "a file the size of the room fits, and one byte more doesn't" (
+  shape: Shape,
+  copies: Copies,
+  used: u16,
+) {
+  var pool = pool_of(shape.map(slots => Size(slots)), smallest_chunk)
+  pool.write("/games/old", noise(1, used)) catch :no_room {}
+  pool.write("/saves/old", noise(2, used)) catch :no_room {}
+  path = (if copies == :one { "/games/" } else { "/saves/" }) + "n".repeat(255)
+  room = pool.room(copies)
+  expect pool.write(path, noise(3, room + 1)) fails :no_room
+  if room == 0 { return }
+  pool.write(path, noise(3, room))
+  expect Pool.open(Bays.all()).read(path) == noise(3, room)
+}
+
+test "a full pool can still remove, and gets its room back" {
+  var pool = pool_of([3, 3]), count = 0
+  loop {
+    pool.write("/saves/{count}", noise(count, 100)) catch :no_room { break }
+    count += 1
+  }
+
+  expect count > 10
+  for number in 0..count { pool.remove("/saves/{number}") }
+  expect pool.room(:two) >= chunk
+}
+
+test "without any one drive, saves and folders can be read, and nothing new is taken" {
+  var pool = pool_of([9, 5, 5])
+  pool.write("/saves/world", noise(1, 5 * chunk))
+  pool.write("/games/doom", noise(2, 7 * chunk))
+  lost = DriveId(each(0, 1, 2))
+  Bays.unplug(lost)
+  if each(false, true) { pool = Pool.open(Bays.all()) }
+  expect pool.missing_drives() == [lost] and names(pool, "/games") == ["doom"]
+  expect pool.read("/saves/world") == noise(1, 5 * chunk)
+  expect pool.read("/games/doom") fails :drive_missing
+  expect pool.write("/saves/new", "x") fails :drive_missing
+  expect pool.room(:one) == 0
+}

@@ -1,0 +1,32 @@
+import random
+
+import drivepool { ChunkSize, DriveId, Pool }
+import drivepool/rack { Bays }
+
+// With chunks of this size, a small pool's journal stays in one. With the smallest, it soon grows.
+pub const chunk = 16_384
+pub const smallest_chunk = 4096
+
+// Plugs in a drive with room for so many chunks.
+pub fn drive_of(slots: Size, chunk_size: ChunkSize = chunk) -> DriveId {
+  Bays.add(8192 + slots * chunk_size)
+}
+
+// A pool with the folders /games, for one copy, and /saves, for two. Its directories take one slot
+// on each of the two largest drives.
+pub fn pool_of(slots: [Size], chunk_size: ChunkSize = chunk) -> Pool {
+  var pool = Pool.format(slots.map(count => drive_of(count, chunk_size)), chunk_size)
+  pool.make_folder("/games", :one)
+  pool.make_folder("/saves", :two)
+  pool
+}
+
+pub fn noise(seed: Int, size: Size) -> List<u8> {
+  var rng = random.new(seed)
+  rng.bytes(size)
+}
+
+// How many chunks each drive holds.
+pub fn claimed(pool: Pool) -> List<Int> { pool.usage().map(drive => drive.claimed / chunk) }
+
+pub fn names(pool: Pool, path: Str) -> List<Text> { pool.list(path).map(entry => entry.name) }
