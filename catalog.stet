@@ -14,6 +14,9 @@ pub type Change =
   | made_folder(NodeId, NodeId, Text, Copies)  // With its parent and name.
   | made_file(NodeId, NodeId, Text, Contents)
   | replaced(NodeId, Contents)
+  | extended(NodeId, List<Extent>)
+  | renamed(NodeId, NodeId, Text)  // With its new parent and name.
+  | chose(NodeId, Copies)
   | removed(NodeId)
 
 pub Change is Bytes
@@ -48,6 +51,12 @@ pub fn Catalog.apply(edit self, batch: [Change]) fails Inconsistent {
         for extent in @tree.replace(id, contents) { @layout.vacate(extent) }
         if contents is :stored(extents) { @occupy(id, extents) }
       }
+      :extended(id, extents) => {
+        @tree.extend(id, extents)
+        @occupy(id, extents)
+      }
+      :renamed(id, parent, name) => @tree.rename(id, parent, name)
+      :chose(id, copies) => @tree.choose(id, copies)
       :removed(id) => for extent in @tree.remove(id) { @layout.vacate(extent) }
     }
   }

@@ -7,12 +7,14 @@ pub module
 
 part files
 
+import ./catalog { Change }
 import ./drives
+import ./holes { Extent }
 import ./layout
 import ./problem
 import ./room { Grant }
 import ./store { Store }
-import ./tree { Spot }
+import ./tree { NodeId, Spot }
 
 pub type DriveId = drives.DriveId
 pub type ChunkSize = layout.ChunkSize

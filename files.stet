@@ -39,6 +39,16 @@ pub fn Pool.write(edit self, path: Str, contents: [u8]) fails Problem uses Rando
   )
 }
 
+// Adds to the end of a file, making it if there's none. This is how to store more than fits in
+// memory.
+pub fn Pool.append(edit self, path: Str, contents: [u8]) fails Problem uses Random, drives.Drives {
+  spot = @store.catalog.tree.spot(path)
+  id = spot.occupant else return @write(path, contents)
+  _ = @store.catalog.tree.file(id)
+  grant = @put(spot, contents)
+  @store.commit(grant.claims + [:extended(id, grant.space.extents)])
+}
+
 pub fn Pool.read(self, path: Str) -> List<u8> fails Problem uses drives.Drives {
   @read_part(path, 0, @entry(path).size)
 }
@@ -78,7 +88,51 @@ pub fn Pool.remove_all(edit self, path: Str) fails Problem uses Random, drives.D
   @store.commit([:removed(id)])
 }
 
-fn Pool.entry_of(self, id: tree.NodeId) -> Entry {
+// Moves a file or a folder to a path that's free. A file takes on its new folder's choice, and is
+// copied if that differs. A folder keeps its own.
+pub fn Pool.rename(edit self, from: Str, to: Str) fails Problem uses Random, drives.Drives {
+  id = @store.catalog.tree.spot(from).occupant else fail :not_found
+  target = @store.catalog.tree.spot(to)
+  if target.occupant is not none { fail :exists }
+  if @store.catalog.tree.is_within(target.parent, id) { fail :bad_path }
+  @commit_and_convert(
+    :renamed(id, target.parent, target.name),
+    [id],
+    @store.catalog.tree.copies(target.parent),
+  )
+}
+
+// Changes a folder's choice, and copies the files directly in it to match. Their old copies are
+// kept until all the new ones are safe, so there has to be room for both.
+pub fn Pool.set_copies(edit self, path: Str, copies: Copies) fails Problem
+    uses Random, drives.Drives {
+  id = @store.catalog.tree.find(path)
+  children = @store.catalog.tree.folder(id).children.values()
+  @commit_and_convert(:chose(id, copies), children, copies)
+}
+
+// Commits a change after which the files among `ids` are to have so many copies.
+fn Pool.commit_and_convert(edit self, change: Change, ids: [NodeId], copies: Copies) fails Problem {
+  var sources = List<Extent>(), sizes = List<(NodeId, Size)>()
+  for id in ids {
+    :file(file) = @store.catalog.tree.node(id).body else continue
+    if @store.catalog.tree.copies(id) == copies or file.extents.is_empty() { continue }
+    sources.extend(file.extents)
+    sizes.push((id, file.size))
+  }
+
+  grant = @reserve(copies, sizes.sum(((_, size)) => size), max(sizes.size, 1))
+  @store.copy_to(grant, sources)
+  var batch = grant.claims + [change], offset = 0
+  for (id, size) in sizes {
+    batch.push(:replaced(id, :stored(grant.space.slice(offset, size))))
+    offset += size
+  }
+
+  @store.commit(batch)
+}
+
+fn Pool.entry_of(self, id: NodeId) -> Entry {
   node = @store.catalog.tree.node(id)
   copies = @store.catalog.tree.copies(id)
   match node.body {

@@ -14,6 +14,10 @@ import ./label { Head }
 import ./layout { ChunkSize, Pair }
 import ./problem { Problem }
 import ./room { Grant }
+import ./tree { File }
+
+// How many bytes are held in memory as they go from one drive to another.
+const copy_step = 1 << 18
 
 pub type Store {
   pub readonly catalog: Catalog,
@@ -119,6 +123,17 @@ pub fn Store.write(edit self, grant: Grant, offset: Size, contents: [u8]) fails 
     }
 
     at += extent.size
+  }
+}
+
+// Fills a grant's space with the bytes of the extents.
+pub fn Store.copy_to(edit self, grant: Grant, extents: [Extent]) fails Problem {
+  source = File.new(:stored(extents))
+  var buffer = List.filled(min(source.size, copy_step), u8(0))
+  for offset in 0..source.size by copy_step {
+    size = min(copy_step, source.size - offset)
+    @read(source.slice(offset, size), edit buffer[..size])
+    @write(grant, offset, buffer[..size])
   }
 }
 

@@ -136,6 +136,13 @@ pub fn Tree.copies(self, id: NodeId) -> Copies {
   parent.copies
 }
 
+// Whether a node is `top`, or is somewhere below it.
+pub fn Tree.is_within(self, id: NodeId, top: NodeId) -> Bool {
+  var at = id
+  while at != top and at != root { at = @node(at).parent }
+  at == top
+}
+
 // A node and all that's below it, with each folder before its children.
 pub fn Tree.subtree(self, top: NodeId) -> List<NodeId> {
   var ids: List<NodeId> = [top], visited = 0
@@ -180,6 +187,29 @@ pub fn Tree.replace(edit self, id: NodeId, contents: Contents) -> List<Extent> f
   before = replace(edit file, File.new(contents))
   @extent_count += file.extents.size - before.extents.size
   before.extents
+}
+
+pub fn Tree.extend(edit self, id: NodeId, extents: [Extent]) fails Inconsistent {
+  edit node = @nodes.get(id) else fail Inconsistent {}
+  :file(file) = edit node.body else fail Inconsistent {}
+  count_before = file.extents.size
+  file.extend(extents)
+  @extent_count += file.extents.size - count_before
+}
+
+pub fn Tree.rename(edit self, id: NodeId, parent: NodeId, name: Str) fails Inconsistent {
+  if not @nodes.has(parent) or @is_within(parent, id) { fail Inconsistent {} }
+  edit node = @nodes.get(id) else fail Inconsistent {}
+  old_parent = replace(edit node.parent, parent)
+  old_name = replace(edit node.name, name)
+  @unlink(old_parent, old_name)
+  @link(id, parent, name)
+}
+
+pub fn Tree.choose(edit self, id: NodeId, copies: Copies) fails Inconsistent {
+  edit node = @nodes.get(id) else fail Inconsistent {}
+  :folder(folder) = edit node.body else fail Inconsistent {}
+  folder.copies = copies
 }
 
 fn Tree.link(edit self, id: NodeId, parent: NodeId, name: Str) fails Inconsistent {

@@ -91,3 +91,52 @@ test "without any one drive, saves and folders can be read, and nothing new is t
   expect pool.write("/saves/new", "x") fails :drive_missing
   expect pool.room(:one) == 0
 }
+
+test "a file can be built up in pieces" {
+  var pool = pool_of([9, 9])
+  whole = noise(1, 3 * chunk)
+  for piece in whole.chunks(5000) {
+    pool.append("/saves/log", piece)
+    pool.append("/saves/other", "x")
+  }
+
+  expect Pool.open(Bays.all()).read("/saves/log") == whole
+  expect pool.append("/saves", "x") fails :not_a_file
+}
+
+test "a moved file takes on its folder's choice, and a moved folder keeps its own" {
+  var pool = pool_of([9, 9])
+  pool.write("/games/mod", noise(1, 2 * chunk))
+  pool.rename("/games/mod", "/saves/mod")
+  pool.rename("/games", "/saves/games")
+  expect claimed(pool).sum() == 2 + 4 and pool.entry("/saves/games").copies == :one
+  expect pool.rename("/saves", "/saves/games/saves") fails :bad_path
+  expect pool.rename("/saves/mod", "/saves/games") fails :exists
+  Bays.unplug(DriveId(each(0, 1)))
+  expect Pool.open(Bays.all()).read("/saves/mod") == noise(1, 2 * chunk)
+}
+
+test "changing a folder's choice converts its files, and not those of its subfolders" {
+  var pool = pool_of([30, 30])
+  pool.make_folder("/games/maps", :one)
+  pool.write("/games/maps/e1m1", "map")
+  for number in 0..4 {
+    pool.write("/games/{number}", noise(number, 3 * chunk * number))
+  }
+
+  pool.set_copies("/games", :two)
+  expect pool.entry("/games/3").copies == :two and pool.entry("/games/maps/e1m1").copies == :one
+  Bays.unplug(DriveId(each(0, 1)))
+  for number in 0..4 {
+    expect pool.read("/games/{number}") == noise(number, 3 * chunk * number)
+  }
+}
+
+test "a conversion that doesn't fit changes nothing" {
+  var pool = pool_of([9, 2])
+  pool.write("/games/doom", noise(1, 2 * chunk))
+  written = Bays.bytes_written()
+  expect pool.set_copies("/games", :two) fails :no_room
+  expect pool.rename("/games/doom", "/saves/doom") fails :no_room
+  expect pool.entry("/games/doom").copies == :one and Bays.bytes_written() == written
+}
