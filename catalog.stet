@@ -5,12 +5,14 @@ import bytes { Bytes }
 
 import ./drives { DriveId }
 import ./holes { ChunkId, Extent }
-import ./layout { ChunkSize, Copies, Inconsistent, Layout, Places, Role }
+import ./layout { ChunkSize, Copies, Inconsistent, Layout, Place, Places, Role }
 import ./tree { Contents, File, Folder, Node, NodeId, Tree }
 
 pub type Change =
   | joined(DriveId, Size)  // With its number of slots.
+  | left(DriveId)
   | claimed(ChunkId, Role, Places)
+  | moved(ChunkId, DriveId, Place)             // The copy that was on that drive.
   | made_folder(NodeId, NodeId, Text, Copies)  // With its parent and name.
   | made_file(NodeId, NodeId, Text, Contents)
   | replaced(NodeId, Contents)
@@ -23,7 +25,7 @@ pub Change is Bytes
 
 // The most bytes that each thing takes in a snapshot. An entry's name is extra.
 const base_weight = 16
-const member_weight = 32
+pub const member_weight = 32
 pub const chunk_weight = 64
 pub const entry_weight = 48
 pub const extent_weight = 24
@@ -39,7 +41,9 @@ pub fn Catalog.apply(edit self, batch: [Change]) fails Inconsistent {
   for change in batch {
     match change {
       :joined(drive, slots) => @layout.join(drive, slots)
+      :left(drive) => @layout.leave(drive)
       :claimed(id, role, places) => @layout.claim_chunk(id, role, places)
+      :moved(id, from, to) => @layout.move_copy(id, from, to)
       :made_folder(id, parent, name, copies) => {
         @tree.add(id, Node { parent, name, body: :folder(Folder { copies }) })
       }

@@ -5,12 +5,14 @@
 
 pub module
 
-part files
+part balance, files
 
 import ./catalog { Change }
 import ./drives
 import ./holes { Extent }
+import ./label
 import ./layout
+import ./planner
 import ./problem
 import ./room { Grant }
 import ./store { Store }

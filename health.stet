@@ -19,6 +19,9 @@ pub fn Health.give_up_on(edit self, drive: DriveId) {
   if @failed.add(drive) { @failures += 1 }
 }
 
+// This is for a drive that joins the pool anew.
+pub fn Health.forgive(edit self, drive: DriveId) { _ = @failed.swap_remove(drive) }
+
 pub fn Health.read(self, drive: DriveId, at: Size, edit into: [u8]) -> Bool {
   not @failed.has(drive) and Drives.read(drive, at, edit into)
 }

@@ -56,7 +56,8 @@ pub fn candidates(labels: [Label]) -> List<Head> {
 
 pub fn announce(head: Head, members: [DriveId], edit health: Health) {
   for round in Round.all {
-    for drive in members {
+    // The newest drive goes first, so that no label names it as a member while it's still blank.
+    for drive in reverse members {
       record = seal.wrap(bytes.encode(Label { drive, round, head }), label_key)
 
       // Writing the same label again could tear the drive's only good one.

@@ -100,6 +100,12 @@ pub fn Layout.join(edit self, drive: DriveId, slots: Size) fails Inconsistent {
   @members[drive] = Member { slots, free: slots, vacant }
 }
 
+pub fn Layout.leave(edit self, drive: DriveId) fails Inconsistent {
+  member = @members.get(drive) else fail Inconsistent {}
+  if member.free != member.slots { fail Inconsistent {} }
+  @members.retain((other, _) => other != drive)
+}
+
 // Chooses places for new chunks on the emptiest drives, without claiming them. It's none if they
 // don't all fit.
 pub fn Layout.choose_places(self, wanted: [Copies]) -> List<Places>? {
@@ -123,7 +129,7 @@ pub fn Layout.choose_places(self, wanted: [Copies]) -> List<Places>? {
 }
 
 // The first empty slot from `next` on, which is then moved past it.
-fn Layout.next_vacant(self, drive: DriveId, edit next: Size) -> Place {
+pub fn Layout.next_vacant(self, drive: DriveId, edit next: Size) -> Place {
   slot = @members.get(drive)?.vacant.first_from(next) else panic("the drive has a free slot")
   next = slot + 1
   Place { drive, slot }

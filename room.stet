@@ -1,7 +1,8 @@
 // Decides whether new data fits, and where it goes. The journal grows with the catalog, so room for
 // that is counted too.
 
-import ./catalog { Catalog, Change, chunk_weight, entry_weight, extent_weight }
+import ./catalog { Catalog, Change, chunk_weight, entry_weight, extent_weight, member_weight }
+import ./drives { DriveId }
 import ./holes { ChunkId, Extent }
 import ./journal
 import ./layout { Copies, Places }
@@ -51,6 +52,20 @@ pub fn find(catalog: Catalog, copies: Copies, size: Size, files: Size = 1) -> Gr
   extents.append(holes.choose(left) else panic("the new chunks make up what the holes lack"))
   grant.space = File.new(:stored(extents))
   grant
+}
+
+// The changes that add a drive, if the journal can take them. It grows if `may_grow` and there's
+// space. Otherwise the half that's kept for batches will do, so even a full pool can take a drive.
+pub fn find_for_drive(
+  catalog: Catalog,
+  drive: DriveId,
+  slots: Size,
+  may_grow: Bool,
+) -> List<Change>? {
+  joined: List<Change> = [:joined(drive, slots)]
+  if may_grow and find(catalog, :two, 0) is some(grant) { return grant.claims + joined }
+  capacity = catalog.layout.journal.size * journal.capacity(catalog.layout.chunk_size)
+  if catalog.weight() + member_weight <= capacity { joined } else { none }
 }
 
 fn fits(catalog: Catalog, copies: Copies, new_chunks: Size) -> Bool {

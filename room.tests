@@ -1,5 +1,3 @@
-import ./drives { DriveId }
-
 type Slots = List<u8> where it.size <= 5
 
 fn catalog_of(slots: [u8]) -> Catalog {

@@ -8,10 +8,11 @@ import bytes
 import ./catalog { Catalog, Change }
 import ./drives { DriveId, Drives }
 import ./health { Health }
-import ./holes { Extent }
+import ./holes { ChunkId, Extent }
 import ./journal { Tail }
 import ./label { Head }
-import ./layout { ChunkSize, Pair }
+import ./layout { ChunkSize, Pair, Place }
+import ./planner { Move }
 import ./problem { Problem }
 import ./room { Grant }
 import ./tree { File }
@@ -48,11 +49,11 @@ pub fn Store.format(members: [DriveId], chunk_size: ChunkSize) -> Store fails Pr
   store
 }
 
-// How many slots a drive would bring, if it can join a pool.
-pub fn usable_slots(drive: DriveId, chunk_size: ChunkSize) -> Size fails Problem {
+// How many slots a drive would bring. It has to be blank, or a former member of `pool`.
+fn usable_slots(drive: DriveId, chunk_size: ChunkSize, pool: u64? = none) -> Size fails Problem {
   slots = layout.slots_in(Drives.size(drive) else fail :no_such_drive, chunk_size)
   if slots == 0 { fail :drive_too_small }
-  if not label.read_all(drive).is_empty() { fail :drive_in_use }
+  if label.read_all(drive).any(found => pool != found.head.pool) { fail :drive_in_use }
   slots
 }
 
@@ -137,12 +138,71 @@ pub fn Store.copy_to(edit self, grant: Grant, extents: [Extent]) fails Problem {
   }
 }
 
+pub fn Store.join(edit self, drive: DriveId) fails Problem {
+  if @catalog.layout.members.has(drive) { fail :drive_in_use }
+  slots = usable_slots(drive, @head.chunk_size, @head.pool)
+  batch = room.find_for_drive(@catalog, drive, slots, @missing().is_empty()) else fail :no_room
+  if not label.erase(drive) { fail :no_such_drive }
+  @health.forgive(drive)
+  @commit(batch)
+}
+
+// Makes the moves in order, and returns how many bytes of files it copied.
+pub fn Store.make_moves(edit self, moves: [Move]) -> Size fails Problem {
+  var copied = 0, batch = List<Change>(), next_slots = Map<DriveId, Size>()
+  for number, move in moves {
+    @check_all_present()
+    to = @catalog.layout.next_vacant(move.to, edit next_slots.get_or_insert(move.to, 0))
+    batch.push(:moved(move.chunk, move.from, to))
+    if not @is_journal(move.chunk) { copied += @copy_chunk(move.chunk, to) }
+
+    // The journal moves by writing a snapshot, so a run of its moves shares one. They're all off
+    // the same drive, so none needs a slot that another frees.
+    is_in_run = @is_journal(move.chunk)
+      and moves.get(number + 1) is some(next)
+      and @is_journal(next.chunk)
+      and next.from == move.from
+    if is_in_run { continue }
+    @commit(replace(edit batch, []))
+    next_slots.clear()
+  }
+
+  copied
+}
+
+// Copies just the bytes that are in use.
+fn Store.copy_chunk(edit self, id: ChunkId, to: Place) -> Size fails Problem {
+  chunk = @catalog.layout.chunk(id)
+  var buffer = List.filled(min(chunk.used, copy_step), u8(0))
+  for part in @catalog.layout.holes(chunk.places.copies()).used_parts(id, @head.chunk_size) {
+    for offset in part.offset..part.end() by copy_step {
+      size = min(copy_step, part.end() - offset)
+      @read([Extent { chunk: id, offset, size }], edit buffer[..size])
+      at = to.start(@head.chunk_size) + offset
+      if not @health.write(to.drive, at, buffer[..size]) { fail :drive_missing }
+    }
+  }
+
+  chunk.used
+}
+
+fn Store.is_journal(self, id: ChunkId) -> Bool { @catalog.layout.chunk(id).role == :journal }
+
 // Applies a batch and saves it. Losing one drive doesn't make it fail. After a failure, the batch
 // may or may not have been saved, and no other ever is.
 pub fn Store.commit(edit self, batch: [Change]) fails Problem {
   @check_journal()
   @catalog.apply(batch) catch _ { panic("the pool made a change that doesn't fit its catalog") }
-  @save(batch)
+  @save(if batch.any(change => @needs_snapshot(change)) { none } else { batch })
+}
+
+// Whether a change concerns the labels, or where the journal itself lies.
+fn Store.needs_snapshot(self, change: Change) -> Bool {
+  match change {
+    :joined(_, _) => true
+    :moved(id, _, _) => @is_journal(id)
+    else => false
+  }
 }
 
 // Appends the batch if there is one and that's enough, and otherwise writes a snapshot.

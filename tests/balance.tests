@@ -1,0 +1,70 @@
+import drivepool { DriveId, Pool, Traffic }
+import drivepool/drives { Drives }
+import drivepool/rack { Bays, Rack }
+
+import ./helpers { chunk, claimed, drive_of, noise, pool_of, smallest_chunk }
+
+with Drives, Bays = Rack.new()
+
+test "a drive that joins a full pool is given just enough to pair all the space" {
+  var pool = pool_of([10, 10])
+  pool.write("/saves/world", noise(1, 9 * chunk))
+  expect pool.room(:two) == 0
+  expect pool.add_drive(drive_of(10)) == Traffic { chunks: 5, bytes: 5 * chunk }
+  expect claimed(pool) == [7, 8, 5] and pool.room(:two) == 5 * chunk
+  Bays.unplug(DriveId(each(0, 1, 2)))
+  expect Pool.open(Bays.all()).read("/saves/world") == noise(1, 9 * chunk)
+}
+
+test "nothing moves if that would gain nothing" {
+  var pool = pool_of([10, 10])
+  pool.write("/saves/world", noise(1, 4 * chunk))
+  expect pool.add_drive(drive_of(10)) == Traffic {}
+}
+
+test "only the bytes in use are copied" {
+  var pool = pool_of([2, 2])
+  for name in ["a", "b", "c"] { pool.write("/saves/{name}", noise(1, 100)) }
+  pool.remove("/saves/b")
+  expect pool.add_drive(drive_of(2)) == Traffic { chunks: 1, bytes: 200 }
+}
+
+test "a retired drive isn't needed, and can join another pool" {
+  var pool = pool_of([9, 8, 8, 7])
+  pool.write("/saves/world", noise(1, 5 * chunk))
+  pool.write("/games/doom", noise(2, 6 * chunk))
+  held = claimed(pool)[0]
+  expect pool.retire(DriveId(0)).chunks == held
+  expect pool.retire(DriveId(0)) fails :no_such_drive
+  _ = Pool.format([DriveId(0), drive_of(1)], chunk)
+  others = [DriveId(1), DriveId(2), DriveId(3)]
+  expect Pool.open(others).read("/games/doom") == noise(2, 6 * chunk)
+  Bays.unplug(others[each(0..3)])
+  expect Pool.open(others).read("/saves/world") == noise(1, 5 * chunk)
+}
+
+test "a drive can't retire if second copies would have nowhere to go, however much is free" {
+  var pool = pool_of([100, 9, 3])
+  pool.write("/saves/world", noise(1, 3 * chunk))
+  written = Bays.bytes_written()
+  expect pool.retire(DriveId(1)) fails :no_room
+  expect Bays.bytes_written() == written
+  _ = pool.retire(DriveId(2))
+  expect pool.retire(DriveId(1)) fails :no_room
+}
+
+test "another pool's drive has to be erased before it joins" {
+  var pool = pool_of([3, 3])
+  _ = pool_of([3, 3])
+  expect pool.add_drive(DriveId(each(0, 2))) fails :drive_in_use
+  drivepool.erase(DriveId(2))
+  expect pool.add_drive(DriveId(2)) == Traffic {}
+}
+
+test "the journal grows to list many drives, and moves off those that retire" {
+  var pool = pool_of([9, 9], smallest_chunk)
+  for _ in 0..80 { _ = pool.add_drive(drive_of(1, smallest_chunk)) }
+  _ = pool.retire(DriveId(0))
+  _ = pool.retire(DriveId(1))
+  expect Pool.open(Bays.all()).usage().size == 80
+}
