@@ -5,7 +5,8 @@
 
 part of drivepool
 
-// What a call moved. The bytes are those of files, counted once for each copy that was written.
+// How many chunks a call moved or packed. The bytes are those of files, counted once for each copy
+// that was written.
 pub data Traffic { chunks: Size = 0, bytes: Size = 0 }
 
 // Adds a blank drive, or one that used to be in this pool. Chunks move to it for as long as each
@@ -14,7 +15,7 @@ pub fn Pool.add_drive(edit self, drive: DriveId) -> Traffic fails Problem
     uses Random, drives.Drives {
   @store.join(drive)
   if not @missing_drives().is_empty() { return Traffic {} }
-  @move_chunks([])
+  @rearrange(Savings {}, [])
 }
 
 // Moves everything off a drive, and leaves it blank. If the others can't hold it all, this fails
@@ -22,7 +23,8 @@ pub fn Pool.add_drive(edit self, drive: DriveId) -> Traffic fails Problem
 pub fn Pool.retire(edit self, drive: DriveId) -> Traffic fails Problem uses Random, drives.Drives {
   if not @store.catalog.layout.members.has(drive) { fail :no_such_drive }
   @store.check_all_present()
-  traffic = @move_chunks([drive])
+  savings = packing.savings_to_leave(@store.catalog, [drive]) else fail :no_room
+  traffic = @rearrange(savings, [drive])
   @store.commit([:left(drive)])
 
   // The drive has left, so it's no harm to the pool if it dies just now.
@@ -30,12 +32,36 @@ pub fn Pool.retire(edit self, drive: DriveId) -> Traffic fails Problem uses Rand
   traffic
 }
 
+// Wins back all the room that removing files has left scattered, by packing chunks that are partly
+// empty and then moving them as `add_drive` does.
+pub fn Pool.compact(edit self) -> Traffic fails Problem uses Random, drives.Drives {
+  @store.check_all_present()
+  @rearrange(packing.most_savings(@store.catalog), [])
+}
+
 // Makes a drive of some other pool blank, so that it can be used. That pool loses the drive.
 pub fn erase(drive: DriveId) fails Problem uses drives.Drives {
   if not label.erase(drive) { fail :no_such_drive }
 }
 
-fn Pool.move_chunks(edit self, leaving: [DriveId]) -> Traffic fails Problem {
-  moves = planner.plan(@store.catalog.layout, leaving) else fail :no_room
-  Traffic { chunks: moves.size, bytes: @store.make_moves(moves) }
+// Packs chunks as the savings say, and then moves them off the drives that are leaving, and to
+// wherever they leave the most room.
+fn Pool.rearrange(edit self, savings: Savings, leaving: [DriveId]) -> Traffic fails Problem {
+  if savings.journal > 0 { @store.commit([:trimmed_journal(savings.journal)]) }
+  packed_bytes = @pack(:one, savings.singles, leaving) + @pack(:two, savings.pairs, leaving)
+  moves = planner.plan(@store.catalog.layout, leaving) else panic("the savings make it all fit")
+  Traffic {
+    chunks: savings.singles + savings.pairs + moves.size,
+    bytes: packed_bytes + @store.make_moves(moves),
+  }
+}
+
+// Returns how many bytes it wrote.
+fn Pool.pack(edit self, copies: Copies, count: Size, leaving: [DriveId]) -> Size fails Problem {
+  if count == 0 { return 0 }
+  @store.check_all_present()
+  plan = packing.plan(@store.catalog, copies, count, leaving)
+  @store.copy_to(plan.grant, plan.sources)
+  @store.commit(plan.batch)
+  plan.grant.space.size * copies.count
 }

@@ -13,6 +13,7 @@ pub type Change =
   | left(DriveId)
   | claimed(ChunkId, Role, Places)
   | moved(ChunkId, DriveId, Place)             // The copy that was on that drive.
+  | trimmed_journal(Size)                      // By so many chunks.
   | made_folder(NodeId, NodeId, Text, Copies)  // With its parent and name.
   | made_file(NodeId, NodeId, Text, Contents)
   | replaced(NodeId, Contents)
@@ -44,6 +45,7 @@ pub fn Catalog.apply(edit self, batch: [Change]) fails Inconsistent {
       :left(drive) => @layout.leave(drive)
       :claimed(id, role, places) => @layout.claim_chunk(id, role, places)
       :moved(id, from, to) => @layout.move_copy(id, from, to)
+      :trimmed_journal(count) => @layout.trim_journal(count)
       :made_folder(id, parent, name, copies) => {
         @tree.add(id, Node { parent, name, body: :folder(Folder { copies }) })
       }

@@ -12,6 +12,7 @@ import ./drives
 import ./holes { Extent }
 import ./label
 import ./layout
+import ./packing { Savings }
 import ./planner
 import ./problem
 import ./room { Grant }

@@ -159,6 +159,12 @@ pub fn Layout.move_copy(edit self, id: ChunkId, from: DriveId, to: Place) fails 
   @chunks[id] = Chunk { ..@chunk(id), places: after }
 }
 
+// Gives up the journal's last chunks.
+pub fn Layout.trim_journal(edit self, count: Size) fails Inconsistent {
+  if count >= @journal.size { fail Inconsistent {} }
+  for id in @journal.split_off(@journal.size - count) { @release(id) }
+}
+
 // Gives bytes to a file. No byte can be given twice, or to a file that wants other copies.
 pub fn Layout.occupy(edit self, extent: Extent, copies: Copies) fails Inconsistent {
   edit chunk = @chunks.get(extent.chunk) else fail Inconsistent {}

@@ -199,7 +199,7 @@ pub fn Store.commit(edit self, batch: [Change]) fails Problem {
 // Whether a change concerns the labels, or where the journal itself lies.
 fn Store.needs_snapshot(self, change: Change) -> Bool {
   match change {
-    :joined(_, _) => true
+    :joined(_, _) | :trimmed_journal(_) => true
     :moved(id, _, _) => @is_journal(id)
     else => false
   }

@@ -68,3 +68,44 @@ test "the journal grows to list many drives, and moves off those that retire" {
   _ = pool.retire(DriveId(1))
   expect Pool.open(Bays.all()).usage().size == 80
 }
+
+// Fills so many chunks with four files each, and removes all but the first of each four.
+fn leave_sparse(edit pool: Pool, folder: Str, chunks: Size) {
+  for number in 0..4 * chunks { pool.write("{folder}/{number}", noise(number, chunk / 4)) }
+  for number in 0..4 * chunks {
+    if number % 4 != 0 { pool.remove("{folder}/{number}") }
+  }
+}
+
+fn is_intact(pool: Pool, folder: Str, chunks: Size) -> Bool {
+  List.filled_by(chunks, n => 4 * n).all(n => pool.read("{folder}/{n}") == noise(n, chunk / 4))
+}
+
+test "compacting turns holes in games into room for saves" {
+  var pool = pool_of([5, 5])
+  leave_sparse(edit pool, "/games", 8)
+  expect pool.room(:two) == 0
+  expect pool.compact().bytes <= 6 * chunk / 4 + chunk
+  expect pool.room(:two) == 3 * chunk and is_intact(Pool.open(Bays.all()), "/games", 8)
+  expect pool.compact() == Traffic {}
+}
+
+test "a drive can retire if the contents fit once packed, and no more is packed than that takes" {
+  var pool = pool_of([6, 6, 6])
+  leave_sparse(edit pool, "/saves", 8)
+  _ = pool.retire(DriveId(0))
+  expect claimed(pool) == [6, 6]
+  Bays.unplug(DriveId(each(1, 2)))
+  expect is_intact(Pool.open(Bays.all()), "/saves", 8)
+}
+
+test "the journal shrinks again" {
+  var pool = pool_of([30, 30], smallest_chunk)
+  room = pool.room(:two)
+  for number in 0..100 { pool.write("/games/{number}", "") }
+  for number in 0..100 { pool.remove("/games/{number}") }
+  before = pool.usage()
+  expect pool.compact() == Traffic {}
+  expect pool.usage()[0].claimed == smallest_chunk < before[0].claimed and pool.room(:two) == room
+  expect Pool.open(Bays.all()).list("/games") == []
+}
