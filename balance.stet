@@ -32,6 +32,41 @@ pub fn Pool.retire(edit self, drive: DriveId) -> Traffic fails Problem uses Rand
   traffic
 }
 
+// Gives up for good on the missing drives, and makes a new second copy of all that they shared.
+// The files in `lost_files` stay lost even if a drive turns up later, so try plugging it back in
+// and opening the pool again first.
+//
+// If the others can't hold it all, this fails with `:no_room` before it writes anything. Then add a
+// drive or remove some files.
+pub fn Pool.repair(edit self) -> Traffic fails Problem uses Random, drives.Drives {
+  missing = @missing_drives()
+  if missing.is_empty() { return Traffic {} }
+  @store.check_journal()
+
+  // The lost files' other chunks count as room.
+  var afterward = copy @store.catalog
+  afterward.apply(afterward.write_off(missing)) catch _ { panic("the drives are members") }
+  savings = packing.savings_to_leave(afterward, missing) else fail :no_room
+
+  @store.write_off(missing)
+  traffic = @rearrange(savings, missing)
+  @store.commit(missing.map(drive => :left(drive)))
+  traffic
+}
+
+// The sorted paths of the files that need a missing drive, or that a repair gave up on. Those keep
+// their names and sizes until they're removed or written again.
+pub fn Pool.lost_files(self) -> List<Text> uses drives.Drives {
+  missing = @missing_drives()
+  var paths = @store.catalog.tree.nodes.filter_map((id, node) => {
+    is_lost = node.body is :file(file) and @store.catalog.is_lost(file, missing)
+    if is_lost { @store.catalog.tree.path(id) } else { none }
+  })
+
+  paths.sort()
+  paths
+}
+
 // Wins back all the room that removing files has left scattered, by packing chunks that are partly
 // empty and then moving them as `add_drive` does.
 pub fn Pool.compact(edit self) -> Traffic fails Problem uses Random, drives.Drives {
@@ -59,7 +94,7 @@ fn Pool.rearrange(edit self, savings: Savings, leaving: [DriveId]) -> Traffic fa
 // Returns how many bytes it wrote.
 fn Pool.pack(edit self, copies: Copies, count: Size, leaving: [DriveId]) -> Size fails Problem {
   if count == 0 { return 0 }
-  @store.check_all_present()
+  @store.check_no_new_loss()
   plan = packing.plan(@store.catalog, copies, count, leaving)
   @store.copy_to(plan.grant, plan.sources)
   @store.commit(plan.batch)

@@ -10,6 +10,7 @@ import ./tree { Contents, File, Folder, Node, NodeId, Tree }
 
 pub type Change =
   | joined(DriveId, Size)  // With its number of slots.
+  | written_off(DriveId)
   | left(DriveId)
   | claimed(ChunkId, Role, Places)
   | moved(ChunkId, DriveId, Place)             // The copy that was on that drive.
@@ -42,6 +43,7 @@ pub fn Catalog.apply(edit self, batch: [Change]) fails Inconsistent {
   for change in batch {
     match change {
       :joined(drive, slots) => @layout.join(drive, slots)
+      :written_off(drive) => @layout.write_off(drive)
       :left(drive) => @layout.leave(drive)
       :claimed(id, role, places) => @layout.claim_chunk(id, role, places)
       :moved(id, from, to) => @layout.move_copy(id, from, to)
@@ -76,10 +78,34 @@ fn Catalog.occupy(edit self, file: NodeId, extents: [Extent]) fails Inconsistent
   for extent in extents { @layout.occupy(extent, copies) }
 }
 
+// Whether some of a file has no copy apart from those on the `missing` drives.
+pub fn Catalog.is_lost(self, file: File, missing: [DriveId]) -> Bool {
+  file.is_lost or file.extents.any(extent => {
+    @layout.chunk(extent.chunk).places.list().all(place => missing.has(place.drive))
+  })
+}
+
+// The batch that gives up on the `missing` drives, and on the files that can't be read without
+// them.
+pub fn Catalog.write_off(self, missing: [DriveId]) -> List<Change> {
+  var batch: List<Change> = missing.map(drive => :written_off(drive))
+  for id, node in @tree.nodes {
+    if node.body is :file(file) and @is_lost(file, missing) {
+      batch.push(:replaced(id, :lost(file.size)))
+    }
+  }
+
+  batch
+}
+
 // One batch that turns a new catalog into this one.
 pub fn Catalog.snapshot(self) -> List<Change> {
   var batch = List<Change>()
-  for drive, member in @layout.members { batch.push(:joined(drive, member.slots)) }
+  for drive, member in @layout.members {
+    batch.push(:joined(drive, member.slots))
+    if member.is_written_off { batch.push(:written_off(drive)) }
+  }
+
   for id in @layout.journal { batch.push(:claimed(id, :journal, @layout.chunk(id).places)) }
   for id, chunk in @layout.chunks {
     if chunk.role == :files { batch.push(:claimed(id, :files, chunk.places)) }

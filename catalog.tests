@@ -31,7 +31,7 @@ test "a snapshot rebuilds the catalog" {
 test "no change takes more bytes than it weighs" {
   for change in sample().snapshot() {
     limit = match change {
-      :joined(_, _) => member_weight
+      :joined(drive, _) => member_weight - bytes.encode(Change.written_off(drive)).size
       :claimed(_, _, _) => chunk_weight
       :made_folder(_, _, name, _) | :made_file(_, _, name, :lost(_)) => entry_weight + name.size
       :made_file(_, _, name, _) => entry_weight + name.size + extent_weight

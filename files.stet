@@ -44,7 +44,7 @@ pub fn Pool.write(edit self, path: Str, contents: [u8]) fails Problem uses Rando
 pub fn Pool.append(edit self, path: Str, contents: [u8]) fails Problem uses Random, drives.Drives {
   spot = @store.catalog.tree.spot(path)
   id = spot.occupant else return @write(path, contents)
-  _ = @store.catalog.tree.file(id)
+  if @store.catalog.tree.file(id).is_lost { fail :lost }
   grant = @put(spot, contents)
   @store.commit(grant.claims + [:extended(id, grant.space.extents)])
 }
@@ -57,6 +57,7 @@ pub fn Pool.read(self, path: Str) -> List<u8> fails Problem uses drives.Drives {
 pub fn Pool.read_part(self, path: Str, offset: Size, size: Size) -> List<u8> fails Problem
     uses drives.Drives {
   file = @store.catalog.tree.file(@store.catalog.tree.find(path))
+  if file.is_lost { fail :lost }
   start = min(offset, file.size)
   var contents = List.filled(min(size, file.size - start), u8(0))
   @store.read(file.slice(start, contents.size), edit contents)

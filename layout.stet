@@ -59,7 +59,9 @@ pub type Role = journal | files
 
 pub data Chunk { role: Role, places: Places, used: Size = 0 }
 
-pub data Member { slots: Size, free: Size, vacant: BitSet }
+// A drive that's written off is never used again, and stays a member only until its chunks are
+// rebuilt.
+pub data Member { slots: Size, free: Size, vacant: BitSet, is_written_off: Bool = false }
 
 // A change doesn't fit the state that it's applied to.
 pub data Inconsistent {}
@@ -98,6 +100,15 @@ pub fn Layout.join(edit self, drive: DriveId, slots: Size) fails Inconsistent {
   var vacant = BitSet.new()
   _ = vacant.add_range(0, slots)
   @members[drive] = Member { slots, free: slots, vacant }
+}
+
+pub fn Layout.write_off(edit self, drive: DriveId) fails Inconsistent {
+  edit member = @members.get(drive) else fail Inconsistent {}
+  member.is_written_off = true
+}
+
+pub fn Layout.is_written_off(self, drive: DriveId) -> Bool {
+  @members.get(drive)?.is_written_off == true
 }
 
 pub fn Layout.leave(edit self, drive: DriveId) fails Inconsistent {

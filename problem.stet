@@ -7,6 +7,7 @@ pub type Problem =
   | not_a_file
   | not_empty
   | bad_path
+  | lost
   | no_room
   | drive_missing
   | too_many_missing
@@ -26,6 +27,7 @@ Problem is Shown {
       :not_a_file => "that isn't a file"
       :not_empty => "the folder isn't empty"
       :bad_path => "that path can't be used"
+      :lost => "the file was lost with a drive"
       :no_room => "the drives don't have enough room"
       :drive_missing => "a drive of the pool is missing"
       :too_many_missing => "both copies of the pool's directories are missing"

@@ -24,6 +24,8 @@ pub type Store {
   pub readonly catalog: Catalog,
   health: Health = Health.new(),
   head: Head,
+  // What the next head will say.
+  write_offs: Size = 0,
   // This is none until this Store has written a snapshot. The copies of an earlier one may end
   // differently, so nothing is appended to them.
   tail: Tail? = none,
@@ -64,9 +66,16 @@ pub fn Store.open(offered: [DriveId]) -> Store fails Problem {
   present = Set.of(labels.map(found => found.drive))
   for head in label.candidates(labels) {
     batches = journal.read_all(head, present) else continue
-    var store = Store { catalog: replay(batches, head.chunk_size), head }
+    var store = Store {
+      catalog: replay(batches, head.chunk_size),
+      head,
+      write_offs: head.write_offs,
+    }
+
     for drive in store.members() {
-      if not present.has(drive) { store.health.give_up_on(drive) }
+      if not present.has(drive) or store.catalog.layout.is_written_off(drive) {
+        store.health.give_up_on(drive)
+      }
     }
 
     // A power cut or a drive's absence may have left something with one copy, and this mends it.
@@ -97,6 +106,11 @@ pub fn Store.check_all_present(self) fails Problem {
   if @catalog.layout.members.any((drive, _) => @health.is_missing(drive)) { fail :drive_missing }
 }
 
+// Fails if a drive is missing that a repair hasn't given up on.
+pub fn Store.check_no_new_loss(self) fails Problem {
+  if @missing().any(drive => not @catalog.layout.is_written_off(drive)) { fail :drive_missing }
+}
+
 // Fills `into` from the extents, using whichever copy answers.
 pub fn Store.read(self, extents: [Extent], edit into: [u8]) fails Problem {
   var at = 0
@@ -111,12 +125,14 @@ pub fn Store.read(self, extents: [Extent], edit into: [u8]) fails Problem {
   }
 }
 
-// Writes to every copy of a grant's space, from `offset` on.
+// Writes to every copy of a grant's space, from `offset` on. Only a drive that's written off may be
+// left out, so the files on any other are still right if it comes back.
 pub fn Store.write(edit self, grant: Grant, offset: Size, contents: [u8]) fails Problem {
   var at = 0
   for extent in grant.space.slice(offset, contents.size) {
     places = grant.new_chunks.get(extent.chunk) else @catalog.layout.chunk(extent.chunk).places
     for place in places.list() {
+      if @catalog.layout.is_written_off(place.drive) { continue }
       start = place.start(@head.chunk_size) + extent.offset
       if not @health.write(place.drive, start, contents[at..at + extent.size]) {
         fail :drive_missing
@@ -147,11 +163,18 @@ pub fn Store.join(edit self, drive: DriveId) fails Problem {
   @commit(batch)
 }
 
+// Gives up for good on the `missing` drives, and on the files that need them.
+pub fn Store.write_off(edit self, missing: [DriveId]) fails Problem {
+  for drive in missing { @health.give_up_on(drive) }
+  @write_offs += 1
+  @commit(@catalog.write_off(missing))
+}
+
 // Makes the moves in order, and returns how many bytes of files it copied.
 pub fn Store.make_moves(edit self, moves: [Move]) -> Size fails Problem {
   var copied = 0, batch = List<Change>(), next_slots = Map<DriveId, Size>()
   for number, move in moves {
-    @check_all_present()
+    @check_no_new_loss()
     to = @catalog.layout.next_vacant(move.to, edit next_slots.get_or_insert(move.to, 0))
     batch.push(:moved(move.chunk, move.from, to))
     if not @is_journal(move.chunk) { copied += @copy_chunk(move.chunk, to) }
@@ -199,7 +222,7 @@ pub fn Store.commit(edit self, batch: [Change]) fails Problem {
 // Whether a change concerns the labels, or where the journal itself lies.
 fn Store.needs_snapshot(self, change: Change) -> Bool {
   match change {
-    :joined(_, _) | :trimmed_journal(_) => true
+    :joined(_, _) | :written_off(_) | :trimmed_journal(_) => true
     :moved(id, _, _) => @is_journal(id)
     else => false
   }
@@ -227,7 +250,14 @@ fn Store.write_snapshot(edit self) fails Problem {
   loop {
     @check_journal()
     @failures_at_snapshot = @health.failures
-    head = Head { ..@head, generation: @head.generation + 1, stamp: random_id(), start: chunks[0] }
+    head = Head {
+      ..@head,
+      write_offs: @write_offs,
+      generation: @head.generation + 1,
+      stamp: random_id(),
+      start: chunks[0],
+    }
+
     var tail = Tail.new(head)
     if not tail.append(snapshot, chunks, edit @health) { panic("the journal is kept large enough") }
     @check_journal()
@@ -239,7 +269,7 @@ fn Store.write_snapshot(edit self) fails Problem {
 
 // Fails if any of the journal's chunks has lost both copies. Then those drives are given up on, so
 // that nothing is ever saved after a gap.
-fn Store.check_journal(edit self) fails Problem {
+pub fn Store.check_journal(edit self) fails Problem {
   for pair in journal_chunks(@catalog) {
     if @health.is_missing(pair.first.drive) and @health.is_missing(pair.second.drive) {
       @health.give_up_on(pair.first.drive)

@@ -136,6 +136,17 @@ pub fn Tree.copies(self, id: NodeId) -> Copies {
   parent.copies
 }
 
+pub fn Tree.path(self, id: NodeId) -> Text {
+  var names = List<Str>(), at = id
+  while at != root {
+    names.push(@node(at).name)
+    at = @node(at).parent
+  }
+
+  names.reverse()
+  "/" + names.join("/")
+}
+
 // Whether a node is `top`, or is somewhere below it.
 pub fn Tree.is_within(self, id: NodeId, top: NodeId) -> Bool {
   var at = id

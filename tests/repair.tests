@@ -1,0 +1,93 @@
+import drivepool { DriveId, Pool, Traffic }
+import drivepool/drives { Drives }
+import drivepool/rack { Bays, Rack }
+
+import ./helpers { chunk, drive_of, names, noise, pool_of }
+
+with Drives, Bays = Rack.new()
+
+test "after a repair, the pool can lose another drive" {
+  var pool = pool_of([9, 9, 9])
+  pool.write("/saves/world", noise(1, 6 * chunk))
+  expect pool.repair() == Traffic {}
+  Bays.unplug(DriveId(each(0, 1, 2)))
+  _ = pool.repair()
+  pool.write("/saves/new", "x")
+  Bays.unplug(pool.usage()[each(0, 1)].drive)
+  expect Pool.open(Bays.all()).read("/saves/world") == noise(1, 6 * chunk)
+}
+
+test "a one-copy file that's lost stays listed until it's written again" {
+  var pool = pool_of([9, 3, 3])
+  pool.write("/games/doom", "doom")
+  Bays.unplug(DriveId(0))
+  expect pool.lost_files() == ["/games/doom"]
+  _ = pool.repair()
+  Bays.plug_in(DriveId(0))
+  pool = Pool.open(Bays.all())
+  expect pool.lost_files() == ["/games/doom"] and pool.entry("/games/doom").size == 4
+  expect pool.read("/games/doom") fails :lost
+  expect pool.append("/games/doom", "x") fails :lost
+  pool.write("/games/doom", "again")
+  expect pool.lost_files() == []
+  _ = pool.add_drive(DriveId(0))
+  expect Pool.open(Bays.all()).read("/games/doom") == copy "again".bytes
+}
+
+test "a drive that's plugged back in before a repair brings its files back" {
+  var pool = pool_of([9, 3, 3])
+  pool.write("/games/doom", "doom")
+  pool.write("/saves/old", "old")
+  Bays.unplug(DriveId(0))
+  pool.remove("/saves/old")
+  Bays.plug_in(DriveId(0))
+  pool = Pool.open(Bays.all())
+  expect pool.missing_drives() == [] and pool.lost_files() == [] and names(pool, "/saves") == []
+  expect pool.read("/games/doom") == copy "doom".bytes
+}
+
+test "a pool of two needs a new drive first, which may be smaller if the files can be packed" {
+  var pool = pool_of([5, 5])
+  for number in 0..8 { pool.write("/saves/{number}", noise(number, chunk / 2)) }
+  for number in 0..8 by 2 { pool.remove("/saves/{number}") }
+  Bays.unplug(DriveId(0))
+  written = Bays.bytes_written()
+  expect pool.repair() fails :no_room
+  expect pool.retire(DriveId(1)) fails :drive_missing
+  expect Bays.bytes_written() == written
+  expect pool.add_drive(drive_of(3)) == Traffic {}
+  _ = pool.repair()
+  Bays.unplug(DriveId(1))
+  pool = Pool.open(Bays.all())
+  for number in 1..8 by 2 {
+    expect pool.read("/saves/{number}") == noise(number, chunk / 2)
+  }
+}
+
+test "with both copies of the directories gone, nothing is changed or given up on" {
+  var pool = pool_of([9, 9, 3])
+  pool.write("/saves/world", "world")
+  for number in 0..2 { Bays.unplug(DriveId(u32(number))) }
+  expect pool.repair() fails :too_many_missing
+  expect pool.remove("/saves/world") fails :too_many_missing
+  expect Pool.open(Bays.all()) fails :too_many_missing
+  Bays.restore_power()
+  expect Pool.open(Bays.all()).read("/saves/world") == copy "world".bytes
+}
+
+test "a drive that was used by itself doesn't undo the repair that left it behind" {
+  var pool = pool_of([5, 5])
+  pool.write("/saves/world", "old")
+  for number in 0..20 { pool.write("/games/{number}", "") }
+  Bays.unplug(DriveId(0))
+  _ = pool.add_drive(drive_of(5))
+  _ = pool.repair()
+  pool.write("/saves/world", "new")
+  Bays.plug_in(DriveId(0))
+  for number in 0..20 {
+    var alone = Pool.open([DriveId(0)])
+    alone.remove("/games/{number}")
+  }
+
+  expect Pool.open(Bays.all()).read("/saves/world") == copy "new".bytes
+}
