@@ -65,7 +65,9 @@ pub fn Store.open(offered: [DriveId]) -> Store fails Problem {
   if labels.any(other => other.head.pool != first.head.pool) { fail :mixed_pools }
   present = Set.of(labels.map(found => found.drive))
   for head in label.candidates(labels) {
-    batches = journal.read_all(head, present) else continue
+    // A drive with no label for this head missed its frames, so it can't say where they end.
+    witnesses = Set.of(labels.filter(found => found.head == head).map(found => found.drive))
+    batches = journal.read_all(head, witnesses) else continue
     var store = Store {
       catalog: replay(batches, head.chunk_size),
       head,

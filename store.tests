@@ -71,3 +71,18 @@ test "unsuitable drives are refused" {
   _ = new_store(2)
   expect Store.open(Bays.all()) fails :mixed_pools
 }
+
+test "a drive that was away can't pass off its old frames as the end of the journal" {
+  var store = new_store(3)
+  for _ in 0..each(2, 5, 9, 14) { add_folder(edit store) }
+  (away, lost) = each((0, 1), (0, 2), (1, 0), (1, 2), (2, 0), (2, 1))
+  Bays.unplug(DriveId(u32(away)))
+  for number in 0..each(3, 8, 12, 20) {
+    store.commit([:renamed(1, 0, "new {number}".pad_end(200))])
+  }
+
+  Bays.plug_in(DriveId(u32(away)))
+  Bays.unplug(DriveId(u32(lost)))
+  reopened = Store.open(Bays.all()) catch :too_many_missing { return }
+  expect reopened.catalog.tree.node(1).name == store.catalog.tree.node(1).name
+}
