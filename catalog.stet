@@ -111,6 +111,7 @@ pub fn Catalog.snapshot(self) -> List<Change> {
     if chunk.role == :files { batch.push(:claimed(id, :files, chunk.places)) }
   }
 
+  batch.push(:chose(tree.root, @tree.copies(tree.root)))
   for id in @tree.subtree(tree.root)[1..] {
     node = @tree.node(id)
     batch.push(match node.body {

@@ -35,6 +35,7 @@ test "no change takes more bytes than it weighs" {
       :claimed(_, _, _) => chunk_weight
       :made_folder(_, _, name, _) | :made_file(_, _, name, :lost(_)) => entry_weight + name.size
       :made_file(_, _, name, _) => entry_weight + name.size + extent_weight
+      :chose(_, _) => entry_weight
       else => 0
     }
 

@@ -140,3 +140,11 @@ test "a conversion that doesn't fit changes nothing" {
   expect pool.rename("/games/doom", "/saves/doom") fails :no_room
   expect pool.entry("/games/doom").copies == :one and Bays.bytes_written() == written
 }
+
+test "the top folder's choice is kept in a snapshot" {
+  var pool = pool_of([4, 4])
+  pool.set_copies("/", :one)
+  pool.write("/readme", "hello")
+  for _ in 0..2 { pool = Pool.open(Bays.all()) }
+  expect pool.entry("/readme").copies == :one
+}
