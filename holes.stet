@@ -31,7 +31,7 @@ pub fn Holes.add(edit self, freed: Extent) {
     hole = Extent { ..before, size: before.size + freed.size }
   }
 
-  if @by_place.get((freed.chunk, freed.end())) is some(size) {
+  if @by_place.get((freed.chunk, Size(freed.end()))) is some(size) {
     hole.size += size
     @unlist(Extent { chunk: freed.chunk, offset: freed.end(), size })
   }

@@ -1,0 +1,83 @@
+// Times a pool of real size: terabytes of drives, a million saves, and games of many gigabytes.
+// The games are all zeros, which the simulated drives keep in no memory.
+
+import random
+
+import drivepool { Pool }
+import drivepool/drives { Drives }
+import drivepool/rack { Bays, Rack }
+
+const gigabyte = 1_000_000_000
+const save_count = 1_000_000
+const game_pieces = 12_000
+
+fn timed<E>(what: Str, work: fn() -> Text fails E) fails E {
+  start = Clock.monotonic()
+  outcome = work()
+  Console.print(
+    "{what.pad_end(34)} {"{(Clock.monotonic() - start).ms()}".pad_start(6)} ms  {outcome}"
+  )
+}
+
+fn save_path(number: Int) -> Text { "/saves/{number % 1000}/region-{number}.dat" }
+
+fn describe(traffic: drivepool.Traffic) -> Text {
+  "{traffic.chunks} chunks, {(traffic.bytes / 1_000_000).with_commas()} MB"
+}
+
+fn run() {
+  members = [120, 250, 250, 300].map(size => Bays.add(size * gigabyte))
+  var pool = Pool.format(members), rng = random.new(1)
+  filler = rng.bytes(1000)
+  pool.make_folder("/saves", :two)
+  pool.make_folder("/games", :one)
+  for number in 0..1000 { pool.make_folder("/saves/{number}", :two) }
+
+  timed("write a million saves", () => {
+    for number in 0..save_count { pool.write(save_path(number), filler[..rng.below(1000)]) }
+    ""
+  })
+
+  timed("replace a million at random", () => {
+    for _ in 0..save_count {
+      pool.write(save_path(rng.below(save_count)), filler[..rng.below(1000)])
+    }
+
+    ""
+  })
+
+  timed("read a million", () => {
+    var total = 0
+    for number in 0..save_count { total += pool.read(save_path(number)).size }
+    "{total / 1_000_000} MB"
+  })
+
+  piece = List.filled(25_000_000, u8(0))
+  timed("append 300 GB of games", () => {
+    for number in 0..game_pieces { pool.append("/games/{number % 30}", piece) }
+    ""
+  })
+
+  timed(
+    "report the room",
+    () => "{pool.room(:one) / gigabyte} GB or {pool.room(:two) / gigabyte} GB",
+  )
+  timed("open", () => {
+    pool = Pool.open(members)
+    ""
+  })
+
+  timed("add 8 TB", () => describe(pool.add_drive(Bays.add(8000 * gigabyte))))
+  timed("remove a third and compact", () => {
+    for number in 0..30 by 3 { pool.remove("/games/{number}") }
+    describe(pool.compact())
+  })
+
+  timed("retire a drive", () => describe(pool.retire(members[3])))
+  Bays.unplug(members[1])
+  timed("repair", () => describe(pool.repair()))
+}
+
+fn main() {
+  with Drives, Bays = Rack.new() { run() }
+}
