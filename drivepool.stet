@@ -26,7 +26,8 @@ pub type Problem = problem.Problem
 
 pub const default_chunk_size = 64 << 20
 
-// Keep just one Pool open on a set of drives. It needs no closing.
+// A Pool needs no closing. If its drives are opened again, it fails with `:superseded` as soon as
+// the newer one has written to them.
 pub unique type Pool { store: Store }
 
 pub data DriveUsage {

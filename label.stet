@@ -67,6 +67,12 @@ pub fn announce(head: Head, members: [DriveId], edit health: Health) {
   }
 }
 
+// A number that changes whenever a new head is proposed on the drive.
+pub fn mark(drive: DriveId) -> u64? {
+  var checksum = [u8(0); 8]
+  if Drives.read(drive, 0, edit checksum) { checksum.load_le64(0) } else { none }
+}
+
 // Makes a drive blank, and returns whether it answered.
 pub fn erase(drive: DriveId) -> Bool {
   Round.all.all(round => Drives.write(drive, Int(round) * label_size, [u8(0); label_size]))

@@ -17,6 +17,7 @@ pub type Problem =
   | no_pool
   | mixed_pools
   | damaged
+  | superseded
 
 Problem is Shown {
   fn text(self) -> Text {
@@ -36,6 +37,7 @@ Problem is Shown {
       :no_such_drive => "that drive isn't there"
       :no_pool => "none of the drives belongs to a pool"
       :mixed_pools => "the drives belong to different pools"
+      :superseded => "the drives have been opened again since this pool was"
       :damaged => "the pool's journal doesn't make sense"
     }
   }

@@ -32,6 +32,8 @@ pub type Store {
   // A drive that fails later misses frames, so a new snapshot has to mark its copies as out of
   // date.
   failures_at_snapshot: Size = 0,
+  // How each drive's labels looked when this Store last read or wrote them.
+  marks: List<(DriveId, u64)> = [],
 }
 
 pub fn Store.format(members: [DriveId], chunk_size: ChunkSize) -> Store fails Problem {
@@ -80,6 +82,8 @@ pub fn Store.open(offered: [DriveId]) -> Store fails Problem {
       }
     }
 
+    store.note_marks()
+
     // A power cut or a drive's absence may have left something with one copy, and this mends it.
     if store.missing().is_empty() { store.save(none) }
     return store
@@ -105,6 +109,7 @@ pub fn Store.missing(self) -> List<DriveId> {
 }
 
 pub fn Store.check_all_present(self) fails Problem {
+  @check_not_superseded()
   if @catalog.layout.members.any((drive, _) => @health.is_missing(drive)) { fail :drive_missing }
 }
 
@@ -115,6 +120,7 @@ pub fn Store.check_no_new_loss(self) fails Problem {
 
 // Fills `into` from the extents, using whichever copy answers.
 pub fn Store.read(self, extents: [Extent], edit into: [u8]) fails Problem {
+  @check_not_superseded()
   var at = 0
   for extent in extents {
     is_read = @catalog.layout.chunk(extent.chunk).places.list().any(place => {
@@ -157,6 +163,7 @@ pub fn Store.copy_to(edit self, grant: Grant, extents: [Extent]) fails Problem {
 }
 
 pub fn Store.join(edit self, drive: DriveId) fails Problem {
+  @check_not_superseded()
   if @catalog.layout.members.has(drive) { fail :drive_in_use }
   slots = usable_slots(drive, @head.chunk_size, @head.pool)
   batch = room.find_for_drive(@catalog, drive, slots, @missing().is_empty()) else fail :no_room
@@ -216,6 +223,7 @@ fn Store.is_journal(self, id: ChunkId) -> Bool { @catalog.layout.chunk(id).role 
 // Applies a batch and saves it. Losing one drive doesn't make it fail. After a failure, the batch
 // may or may not have been saved, and no other ever is.
 pub fn Store.commit(edit self, batch: [Change]) fails Problem {
+  @check_not_superseded()
   @check_journal()
   @catalog.apply(batch) catch _ { panic("the pool made a change that doesn't fit its catalog") }
   @save(if batch.any(change => @needs_snapshot(change)) { none } else { batch })
@@ -265,6 +273,7 @@ fn Store.write_snapshot(edit self) fails Problem {
     @check_journal()
     label.announce(head, @members(), edit @health)
     (@head, @tail) = (head, tail)
+    @note_marks()
     if @health.failures == @failures_at_snapshot { return }
   }
 }
@@ -279,6 +288,23 @@ pub fn Store.check_journal(edit self) fails Problem {
       fail :too_many_missing
     }
   }
+}
+
+// Another Store that changes anything writes labels first. This one's catalog is then out of date,
+// and it would read the wrong bytes or write over the other's files.
+fn Store.check_not_superseded(self) fails Problem {
+  for (drive, mark) in @marks {
+    if label.mark(drive) is some(now)
+        and now != mark
+        and @catalog.layout.members.has(drive)
+        and not @health.is_missing(drive) {
+      fail :superseded
+    }
+  }
+}
+
+fn Store.note_marks(edit self) {
+  @marks = @members().filter_map(drive => (drive, try label.mark(drive)))
 }
 
 fn journal_chunks(catalog: Catalog) -> List<Pair> {

@@ -86,7 +86,8 @@ test "compacting turns holes in games into room for saves" {
   leave_sparse(edit pool, "/games", 8)
   expect pool.room(:two) == 0
   expect pool.compact().bytes <= 6 * chunk / 4 + chunk
-  expect pool.room(:two) == 3 * chunk and is_intact(Pool.open(Bays.all()), "/games", 8)
+  pool = Pool.open(Bays.all())
+  expect pool.room(:two) == 3 * chunk and is_intact(pool, "/games", 8)
   expect pool.compact() == Traffic {}
 }
 
