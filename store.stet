@@ -29,6 +29,8 @@ pub type Store {
   // This is none until this Store has written a snapshot. The copies of an earlier one may end
   // differently, so nothing is appended to them.
   tail: Tail? = none,
+  // Where the journal's chunks are. Between snapshots, this only ever grows.
+  chunks: List<Pair> = [],
   // A drive that fails later misses frames, so a new snapshot has to mark its copies as out of
   // date.
   failures_at_snapshot: Size = 0,
@@ -181,21 +183,24 @@ pub fn Store.write_off(edit self, missing: [DriveId]) fails Problem {
 
 // Makes the moves in order, and returns how many bytes of files it copied.
 pub fn Store.make_moves(edit self, moves: [Move]) -> Size fails Problem {
-  var copied = 0, batch = List<Change>(), next_slots = Map<DriveId, Size>()
+  var copied = 0
+  var batch = List<Change>(), sources = Set<DriveId>(), next_slots = Map<DriveId, Size>()
   for number, move in moves {
     @check_no_new_loss()
     to = @catalog.layout.next_vacant(move.to, edit next_slots.get_or_insert(move.to, 0))
     batch.push(:moved(move.chunk, move.from, to))
     if not @is_journal(move.chunk) { copied += @copy_chunk(move.chunk, to) }
 
-    // The journal moves by writing a snapshot, so a run of its moves shares one. They're all off
-    // the same drive, so none needs a slot that another frees.
+    // The journal moves by writing a snapshot, so a run of its moves shares one. The run ends if
+    // the next move may need a slot that it frees.
+    sources.add(move.from)
     is_in_run = @is_journal(move.chunk)
       and moves.get(number + 1) is some(next)
       and @is_journal(next.chunk)
-      and next.from == move.from
+      and not sources.has(next.to)
     if is_in_run { continue }
     @commit(replace(edit batch, []))
+    sources.clear()
     next_slots.clear()
   }
 
@@ -241,8 +246,9 @@ fn Store.needs_snapshot(self, change: Change) -> Bool {
 // Appends the batch if there is one and that's enough, and otherwise writes a snapshot.
 fn Store.save(edit self, batch: [Change]?) fails Problem {
   if edit @tail is some(tail) {
-    is_appended = batch is some(changes)
-      and tail.append(bytes.encode(changes), journal_chunks(@catalog), edit @health)
+    if @chunks.size < @catalog.layout.journal.size { @chunks = journal_chunks(@catalog) }
+    is_appended =
+      batch is some(changes) and tail.append(bytes.encode(changes), @chunks, edit @health)
     if is_appended and @health.failures == @failures_at_snapshot { return }
   } else {
     // A drive with an older label would lead to the pages that are about to be written over.
@@ -254,7 +260,7 @@ fn Store.save(edit self, batch: [Change]?) fails Problem {
 
 fn Store.write_snapshot(edit self) fails Problem {
   snapshot = bytes.encode(@catalog.snapshot())
-  chunks = journal_chunks(@catalog)
+  @chunks = journal_chunks(@catalog)
 
   // If a drive fails partway, its labels may be newer than its frames, so the work is done again.
   loop {
@@ -265,11 +271,14 @@ fn Store.write_snapshot(edit self) fails Problem {
       write_offs: @write_offs,
       generation: @head.generation + 1,
       stamp: random_id(),
-      start: chunks[0],
+      start: @chunks[0],
     }
 
     var tail = Tail.new(head)
-    if not tail.append(snapshot, chunks, edit @health) { panic("the journal is kept large enough") }
+    if not tail.append(snapshot, @chunks, edit @health) {
+      panic("the journal is kept large enough")
+    }
+
     @check_journal()
     label.announce(head, @members(), edit @health)
     (@head, @tail) = (head, tail)
@@ -281,6 +290,7 @@ fn Store.write_snapshot(edit self) fails Problem {
 // Fails if any of the journal's chunks has lost both copies. Then those drives are given up on, so
 // that nothing is ever saved after a gap.
 pub fn Store.check_journal(edit self) fails Problem {
+  if @catalog.layout.members.count((drive, _) => @health.is_missing(drive)) < 2 { return }
   for pair in journal_chunks(@catalog) {
     if @health.is_missing(pair.first.drive) and @health.is_missing(pair.second.drive) {
       @health.give_up_on(pair.first.drive)

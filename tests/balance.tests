@@ -110,3 +110,13 @@ test "the journal shrinks again" {
   expect pool.usage()[0].claimed == smallest_chunk < before[0].claimed and pool.room(:two) == room
   expect Pool.open(Bays.all()).list("/games") == []
 }
+
+test "a journal of many chunks moves to a new drive with one snapshot" {
+  var pool = pool_of([60, 60], smallest_chunk)
+  for number in 0..500 { pool.write("/games/{number}", "") }
+  written = Bays.bytes_written()
+  expect pool.add_drive(drive_of(500, smallest_chunk)).chunks > 20
+
+  // One snapshot is for joining. Each has two copies, of less than 30 bytes for a file.
+  expect Bays.bytes_written() - written < 2 * 2 * 500 * 30 + 20_000
+}
