@@ -14,3 +14,20 @@
 4. I read back exactly what I wrote, or I'm told that it's lost. A power cut never leaves half a change.
 5. The room that the pool reports is real: a file of that size fits, and one byte more doesn't.
 6. Space comes from the emptiest drives, and no chunk is moved for nothing.
+
+## Other rules
+- A name has at most 255 bytes, and isn't "." or "..". Slashes at a path's ends, or doubled, mean nothing.
+- The top folder starts with two copies, and can't be removed or renamed.
+- `rename` never replaces anything. `write` and `append` make the file if there's none, but not its folder.
+- Replacing or converting files needs room for the new copies beside the old. Removing needs none.
+- Directories need two-copy room. When they can't grow, the room is 0 for both choices, and even an
+  empty file is refused. It's also 0 while a drive is missing.
+- The room counts only what's usable without moving anything, so `compact` may raise it.
+- A one-copy file may span drives, and is lost whole if any of them is. After a repair it keeps its
+  name and size, and reading it fails with `:lost`, until it's removed or written again.
+- If `add_drive`, `retire`, `compact` or `repair` is cut short, its finished moves stay. A drive that
+  joined stays joined, and `compact` finishes its rebalancing. The others can be called again.
+- A call that fails with `:too_many_missing` partway may have been saved. Open the pool again to see.
+- Once the drives are opened again and written to, the older Pool fails with `:superseded`. Opening
+  with every drive present writes to them.
+- A drive's first 8 KiB hold its labels, and what's left after its last whole chunk isn't used.
