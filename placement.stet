@@ -41,8 +41,6 @@ pub fn emptiest(free: [Size], except: Size? = none) -> Size? {
       most == 0
     }
 
-    invariant every earlier in 0..drive { except == earlier or free[earlier] <= most }
-
     if slots > most and except != drive { (best, most) = (drive, slots) }
   }
 

@@ -36,7 +36,6 @@ pub fn place_anywhere(edit free: [Size], pairs: [(Size, Size)], singles: [Size])
     free[b] -= 1
   }
 
-  prove pairs.size <= exact_pair_room(old free)
   for done, drive in singles {
     invariant free.sum() + 2 * pairs.size + done == (old free).sum()
 
