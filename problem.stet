@@ -6,11 +6,11 @@ pub type Problem =
   | not_a_folder
   | not_a_file
   | not_empty
-  | bad_path
-  | lost
+  | bad_path  // It has ".", ".." or too long a name, is the top folder, or leads into itself.
+  | lost      // A repair gave up on the file.
   | no_room
-  | drive_missing
-  | too_many_missing
+  | drive_missing     // Open the pool again with the drive, or repair it.
+  | too_many_missing  // As after a power cut. Nothing more is saved until the pool is opened again.
   | drive_in_use
   | drive_too_small
   | no_such_drive
