@@ -28,6 +28,6 @@
 - If `add_drive`, `retire`, `compact` or `repair` is cut short, its finished moves stay. A drive that
   joined stays joined, and `compact` finishes its rebalancing. The others can be called again.
 - A call that fails with `:too_many_missing` partway may have been saved. Open the pool again to see.
-- Once the drives are opened again and written to, the older Pool fails with `:superseded`. Opening
-  with every drive present writes to them.
+- Once the drives are opened again and written to, every call of the older Pool fails with
+  `:superseded`, even one that only looks. Opening with every drive present writes to them.
 - A drive's first 8 KiB hold its labels, and what's left after its last whole chunk isn't used.

@@ -13,14 +13,16 @@ pub data Traffic { chunks: Size = 0, bytes: Size = 0 }
 // makes more room for two copies. While a drive is missing, nothing moves.
 pub fn Pool.add_drive(edit self, drive: DriveId) -> Traffic fails Problem
     uses Random, drives.Drives {
+  @store.check_not_superseded()
   @store.join(drive)
-  if not @missing_drives().is_empty() { return Traffic {} }
+  if not @store.missing().is_empty() { return Traffic {} }
   @rearrange(Savings {}, [])
 }
 
 // Moves everything off a drive, and leaves it blank. If the others can't hold it all, this fails
 // with `:no_room` before it writes anything.
 pub fn Pool.retire(edit self, drive: DriveId) -> Traffic fails Problem uses Random, drives.Drives {
+  @store.check_not_superseded()
   if not @store.catalog.layout.members.has(drive) { fail :no_such_drive }
   @store.check_all_present()
   savings = packing.savings_to_leave(@store.catalog, [drive]) else fail :no_room
@@ -56,7 +58,7 @@ pub fn Pool.repair(edit self) -> Traffic fails Problem uses Random, drives.Drive
 
 // The sorted paths of the files that need a missing drive, or that a repair gave up on. Those keep
 // their names and sizes until they're removed or written again.
-pub fn Pool.lost_files(self) -> List<Text> uses drives.Drives {
+pub fn Pool.lost_files(self) -> List<Text> fails Problem uses drives.Drives {
   missing = @missing_drives()
   var paths = @store.catalog.tree.nodes.filter_map((id, node) => {
     is_lost = node.body is :file(file) and @store.catalog.is_lost(file, missing)
@@ -70,6 +72,7 @@ pub fn Pool.lost_files(self) -> List<Text> uses drives.Drives {
 // Wins back all the room that removing files has left scattered, by packing chunks that are partly
 // empty and then moving them as `add_drive` does.
 pub fn Pool.compact(edit self) -> Traffic fails Problem uses Random, drives.Drives {
+  @store.check_not_superseded()
   @store.check_all_present()
   @rearrange(packing.most_savings(@store.catalog), [])
 }

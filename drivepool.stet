@@ -17,7 +17,7 @@ import ./planner
 import ./problem
 import ./room { Grant }
 import ./store { Store }
-import ./tree { NodeId, Spot }
+import ./tree { NodeId, Spot, Tree }
 
 pub type DriveId = drives.DriveId
 pub type ChunkSize = layout.ChunkSize
@@ -26,9 +26,13 @@ pub type Problem = problem.Problem
 
 pub const default_chunk_size = 64 << 20
 
-// A Pool needs no closing. If its drives are opened again, it fails with `:superseded` as soon as
-// the newer one has written to them.
+// A Pool needs no closing. If its drives are opened again, its every call fails with
+// `:superseded` as soon as the newer one has written to them.
 pub unique type Pool { store: Store }
+  // No call that could change a pool succeeds without having checked for that.
+  claim every pub method {
+    if succeeds { Store.check_not_superseded returned _ }
+  }
 
 pub data DriveUsage {
   drive: DriveId,
@@ -51,12 +55,12 @@ pub fn Pool.open(offered: [DriveId]) -> Pool fails Problem uses Random, drives.D
 
 // The size of the largest file that can be written now, in a folder with this choice. The two
 // choices draw on the same drives, so using one lowers the other.
-pub fn Pool.room(self, copies: Copies) -> Size uses drives.Drives {
+pub fn Pool.room(self, copies: Copies) -> Size fails Problem uses drives.Drives {
   if @missing_drives().is_empty() { room.available(@store.catalog, copies) } else { 0 }
 }
 
 // The pool's drives, in the order that they joined.
-pub fn Pool.usage(self) -> List<DriveUsage> uses drives.Drives {
+pub fn Pool.usage(self) -> List<DriveUsage> fails Problem uses drives.Drives {
   chunk_size = @store.catalog.layout.chunk_size
   missing = @missing_drives()
   @store.catalog.layout.members.map((drive, member) => DriveUsage {
@@ -67,4 +71,7 @@ pub fn Pool.usage(self) -> List<DriveUsage> uses drives.Drives {
   })
 }
 
-pub fn Pool.missing_drives(self) -> List<DriveId> uses drives.Drives { @store.missing() }
+pub fn Pool.missing_drives(self) -> List<DriveId> fails Problem uses drives.Drives {
+  @store.check_not_superseded()
+  @store.missing()
+}

@@ -15,7 +15,7 @@ pub data Entry {
 
 pub fn Pool.make_folder(edit self, path: Str, copies: Copies) fails Problem
     uses Random, drives.Drives {
-  spot = @store.catalog.tree.spot(path)
+  spot = @current_tree().spot(path)
   if spot.occupant is not none { fail :exists }
   grant = @reserve(:two, 0)
   id = @store.catalog.tree.next_id
@@ -25,7 +25,7 @@ pub fn Pool.make_folder(edit self, path: Str, copies: Copies) fails Problem
 // Makes or replaces a file. The old contents are kept until the new ones are safe, so there has to
 // be room for both.
 pub fn Pool.write(edit self, path: Str, contents: [u8]) fails Problem uses Random, drives.Drives {
-  spot = @store.catalog.tree.spot(path)
+  spot = @current_tree().spot(path)
   if spot.occupant is some(id) { _ = @store.catalog.tree.file(id) }
   grant = @put(spot, contents)
   @store.commit(
@@ -42,7 +42,7 @@ pub fn Pool.write(edit self, path: Str, contents: [u8]) fails Problem uses Rando
 // Adds to the end of a file, making it if there's none. This is how to store more than fits in
 // memory.
 pub fn Pool.append(edit self, path: Str, contents: [u8]) fails Problem uses Random, drives.Drives {
-  spot = @store.catalog.tree.spot(path)
+  spot = @current_tree().spot(path)
   id = spot.occupant else return @write(path, contents)
   if @store.catalog.tree.file(id).is_lost { fail :lost }
   grant = @put(spot, contents)
@@ -50,13 +50,13 @@ pub fn Pool.append(edit self, path: Str, contents: [u8]) fails Problem uses Rand
 }
 
 pub fn Pool.read(self, path: Str) -> List<u8> fails Problem uses drives.Drives {
-  @read_part(path, 0, @entry(path).size)
+  @read_part(path, 0, Size.largest())
 }
 
 // Reads `size` bytes from `offset` on, or fewer if the file ends first.
 pub fn Pool.read_part(self, path: Str, offset: Size, size: Size) -> List<u8> fails Problem
     uses drives.Drives {
-  file = @store.catalog.tree.file(@store.catalog.tree.find(path))
+  file = @store.catalog.tree.file(@current_tree().find(path))
   if file.is_lost { fail :lost }
   start = min(offset, file.size)
   var contents = List.filled(min(size, file.size - start), u8(0))
@@ -64,13 +64,13 @@ pub fn Pool.read_part(self, path: Str, offset: Size, size: Size) -> List<u8> fai
   contents
 }
 
-pub fn Pool.entry(self, path: Str) -> Entry fails Problem {
-  @entry_of(@store.catalog.tree.find(path))
+pub fn Pool.entry(self, path: Str) -> Entry fails Problem uses drives.Drives {
+  @entry_of(@current_tree().find(path))
 }
 
 // What's in a folder, sorted by the bytes of the names.
-pub fn Pool.list(self, path: Str) -> List<Entry> fails Problem {
-  folder = @store.catalog.tree.folder(@store.catalog.tree.find(path))
+pub fn Pool.list(self, path: Str) -> List<Entry> fails Problem uses drives.Drives {
+  folder = @store.catalog.tree.folder(@current_tree().find(path))
   var entries = folder.children.map((_, id) => @entry_of(id))
   entries.sort_by(entry => entry.name[..])
   entries
@@ -78,21 +78,21 @@ pub fn Pool.list(self, path: Str) -> List<Entry> fails Problem {
 
 // Removes a file or an empty folder. Removing never needs room, and works while a drive is missing.
 pub fn Pool.remove(edit self, path: Str) fails Problem uses Random, drives.Drives {
-  body = @store.catalog.tree.node(@store.catalog.tree.find(path)).body
+  body = @store.catalog.tree.node(@current_tree().find(path)).body
   if body is :folder(folder) and not folder.children.is_empty() { fail :not_empty }
   @remove_all(path)
 }
 
 // Removes a file, or a folder and all that's in it.
 pub fn Pool.remove_all(edit self, path: Str) fails Problem uses Random, drives.Drives {
-  id = @store.catalog.tree.spot(path).occupant else fail :not_found
+  id = @current_tree().spot(path).occupant else fail :not_found
   @store.commit([:removed(id)])
 }
 
 // Moves a file or a folder to a path that's free. A file takes on its new folder's choice, and is
 // copied if that differs. A folder keeps its own.
 pub fn Pool.rename(edit self, from: Str, to: Str) fails Problem uses Random, drives.Drives {
-  id = @store.catalog.tree.spot(from).occupant else fail :not_found
+  id = @current_tree().spot(from).occupant else fail :not_found
   target = @store.catalog.tree.spot(to)
   if target.occupant is not none { fail :exists }
   if @store.catalog.tree.is_within(target.parent, id) { fail :bad_path }
@@ -107,7 +107,7 @@ pub fn Pool.rename(edit self, from: Str, to: Str) fails Problem uses Random, dri
 // kept until all the new ones are safe, so there has to be room for both.
 pub fn Pool.set_copies(edit self, path: Str, copies: Copies) fails Problem
     uses Random, drives.Drives {
-  id = @store.catalog.tree.find(path)
+  id = @current_tree().find(path)
   children = @store.catalog.tree.folder(id).children.values()
   @commit_and_convert(:chose(id, copies), children, copies)
 }
@@ -131,6 +131,12 @@ fn Pool.commit_and_convert(edit self, change: Change, ids: [NodeId], copies: Cop
   }
 
   @store.commit(batch)
+}
+
+// Each call looks up its first path in this, so that no answer comes from an out-of-date catalog.
+fn Pool.current_tree(self) -> read Tree fails Problem {
+  @store.check_not_superseded()
+  @store.catalog.tree
 }
 
 fn Pool.entry_of(self, id: NodeId) -> Entry {

@@ -35,7 +35,9 @@ pub type Store {
   // date.
   failures_at_snapshot: Size = 0,
   // How each drive's labels looked when this Store last read or wrote them.
-  marks: List<(DriveId, u64)> = [],
+  marks: Map<DriveId, u64> = Map(),
+  // The heads that this Store has found or written.
+  stamps: Set<u64> = Set(),
 }
 
 pub fn Store.format(members: [DriveId], chunk_size: ChunkSize) -> Store fails Problem {
@@ -76,6 +78,7 @@ pub fn Store.open(offered: [DriveId]) -> Store fails Problem {
       catalog: replay(batches, head.chunk_size),
       head,
       write_offs: head.write_offs,
+      stamps: Set.of(labels.map(found => found.head.stamp)),
     }
 
     for drive in store.members() {
@@ -111,7 +114,6 @@ pub fn Store.missing(self) -> List<DriveId> {
 }
 
 pub fn Store.check_all_present(self) fails Problem {
-  @check_not_superseded()
   if @catalog.layout.members.any((drive, _) => @health.is_missing(drive)) { fail :drive_missing }
 }
 
@@ -122,7 +124,6 @@ pub fn Store.check_no_new_loss(self) fails Problem {
 
 // Fills `into` from the extents, using whichever copy answers.
 pub fn Store.read(self, extents: [Extent], edit into: [u8]) fails Problem {
-  @check_not_superseded()
   var at = 0
   for extent in extents {
     is_read = @catalog.layout.chunk(extent.chunk).places.list().any(place => {
@@ -165,7 +166,6 @@ pub fn Store.copy_to(edit self, grant: Grant, extents: [Extent]) fails Problem {
 }
 
 pub fn Store.join(edit self, drive: DriveId) fails Problem {
-  @check_not_superseded()
   if @catalog.layout.members.has(drive) { fail :drive_in_use }
   slots = usable_slots(drive, @head.chunk_size, @head.pool)
   batch = room.find_for_drive(@catalog, drive, slots, @missing().is_empty()) else fail :no_room
@@ -280,6 +280,7 @@ fn Store.write_snapshot(edit self) fails Problem {
     }
 
     @check_journal()
+    @stamps.add(head.stamp)
     label.announce(head, @members(), edit @health)
     (@head, @tail) = (head, tail)
     @note_marks()
@@ -302,19 +303,29 @@ pub fn Store.check_journal(edit self) fails Problem {
 
 // Another Store that changes anything writes labels first. This one's catalog is then out of date,
 // and it would read the wrong bytes or write over the other's files.
-fn Store.check_not_superseded(self) fails Problem {
-  for (drive, mark) in @marks {
-    if label.mark(drive) is some(now)
-        and now != mark
-        and @catalog.layout.members.has(drive)
-        and not @health.is_missing(drive) {
-      fail :superseded
-    }
+pub fn Store.check_not_superseded(self) fails Problem {
+  for drive, mark in @marks {
+    if label.mark(drive) is some(now) and now != mark and @is_taken_over(drive) { fail :superseded }
   }
 }
 
+// Whether a change in a drive's labels is the work of another Store of this pool.
+fn Store.is_taken_over(self, drive: DriveId) -> Bool {
+  if not @catalog.layout.members.has(drive) or @catalog.layout.is_written_off(drive) {
+    return false
+  }
+
+  // On a drive that has failed, it may be a write of this Store's that was cut short.
+  not @health.is_missing(drive) or label.read_all(drive).any(found => {
+    found.head.pool == @head.pool and not @stamps.has(found.head.stamp)
+  })
+}
+
+// A drive that doesn't answer keeps the mark that it had.
 fn Store.note_marks(edit self) {
-  @marks = @members().filter_map(drive => (drive, try label.mark(drive)))
+  for drive in @members() {
+    if label.mark(drive) is some(mark) { @marks[drive] = mark }
+  }
 }
 
 fn journal_chunks(catalog: Catalog) -> List<Pair> {

@@ -100,8 +100,8 @@ test "a file can be built up in pieces" {
     pool.append("/saves/other", "x")
   }
 
-  expect Pool.open(Bays.all()).read("/saves/log") == whole
   expect pool.append("/saves", "x") fails :not_a_file
+  expect Pool.open(Bays.all()).read("/saves/log") == whole
 }
 
 test "a moved file takes on its folder's choice, and a moved folder keeps its own" {
@@ -147,18 +147,4 @@ test "the top folder's choice is kept in a snapshot" {
   pool.write("/readme", "hello")
   for _ in 0..2 { pool = Pool.open(Bays.all()) }
   expect pool.entry("/readme").copies == :one
-}
-
-test "a pool that's been opened again can't be used to spoil the newer one" {
-  var older = pool_of([4, 4, 4])
-  older.write("/saves/world", "old")
-  var newer = Pool.open(Bays.all())
-  newer.write("/saves/world", "new")
-  written = Bays.bytes_written()
-  expect older.write("/saves/other", "x") fails :superseded
-  expect older.remove("/saves/world") fails :superseded
-  expect older.read("/saves/world") fails :superseded
-  expect older.retire(DriveId(0)) fails :superseded
-  expect older.add_drive(Bays.add(1 << 20)) fails :superseded
-  expect Bays.bytes_written() == written
 }

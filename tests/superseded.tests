@@ -1,0 +1,107 @@
+import drivepool { DriveId, Pool }
+import drivepool/drives { Drives }
+import drivepool/rack { Bays, Rack }
+
+import ./helpers { drive_of, pool_of }
+
+with Drives, Bays = Rack.new()
+
+type Call =
+  | room
+  | usage
+  | missing_drives
+  | lost_files
+  | entry
+  | list
+  | read
+  | read_part
+  | make_folder
+  | write
+  | append
+  | remove
+  | remove_all
+  | rename
+  | set_copies
+  | add_drive
+  | retire
+  | repair
+  | compact
+
+fn make(edit pool: Pool, call: Call, path: Str = "/saves/world") {
+  match call {
+    :room => _ = pool.room(:two)
+    :usage => _ = pool.usage()
+    :missing_drives => _ = pool.missing_drives()
+    :lost_files => _ = pool.lost_files()
+    :entry => _ = pool.entry(path)
+    :list => _ = pool.list(path)
+    :read => _ = pool.read(path)
+    :read_part => _ = pool.read_part(path, 0, 0)
+    :make_folder => pool.make_folder(path, :one)
+    :write => pool.write(path, "x")
+    :append => pool.append(path, "x")
+    :remove => pool.remove(path)
+    :remove_all => pool.remove_all(path)
+    :rename => pool.rename(path, "/saves/renamed")
+    :set_copies => pool.set_copies(path, :one)
+    :add_drive => _ = pool.add_drive(drive_of(4))
+    :retire => _ = pool.retire(DriveId(0))
+    :repair => _ = pool.repair()
+    :compact => _ = pool.compact()
+  }
+}
+
+fn pool_with_a_save(slots: [Size]) -> Pool {
+  var pool = pool_of(slots)
+  pool.write("/saves/world", "old")
+  pool
+}
+
+test "every call of a pool that's been opened again fails, whatever it asks for" {
+  var older = pool_with_a_save([4, 4, 4])
+  var newer = Pool.open(Bays.all())
+  if each(false, true) {
+    newer.write("/saves/world", "new")
+    newer.make_folder("/maps", :two)
+  }
+
+  written = Bays.bytes_written()
+  path = each("/saves/world", "/saves/other", "/saves", "/maps/new")
+  expect make(edit older, each(Call.all), path) fails :superseded
+  expect Bays.bytes_written() == written
+}
+
+test "with a drive missing, opening again supersedes a pool only once something is changed" {
+  var older = pool_with_a_save([4, 4, 4])
+  Bays.unplug(DriveId(each(0, 1, 2)))
+  var newer = Pool.open(Bays.all())
+  expect older.read("/saves/world") == copy "old".bytes
+  newer.remove("/saves/world")
+  written = Bays.bytes_written()
+  expect make(edit older, each(Call.all)) fails :superseded
+  expect Bays.bytes_written() == written
+}
+
+test "a pool that a power cut stopped is superseded too" {
+  var older = pool_with_a_save([4, 4])
+  Bays.cut_power_after(0)
+  expect older.remove("/games") fails :too_many_missing
+  Bays.restore_power()
+  _ = Pool.open(Bays.all())
+  expect make(edit older, each(Call.all)) fails :superseded
+}
+
+test "a drive that comes back with a torn label doesn't supersede its own pool" {
+  var pool = pool_with_a_save([4, 4])
+  Bays.unplug_after(each(0..8), DriveId(each(0, 1)))
+  _ = pool.add_drive(drive_of(1)) catch :drive_missing { drivepool.Traffic {} }
+  Bays.restore_power()
+  expect pool.read("/saves/world") == copy "old".bytes
+}
+
+test "a drive that has retired can be used elsewhere without superseding the pool" {
+  var pool = pool_with_a_save([4, 4, 4])
+  _ = pool.retire(DriveId(0))
+  _ = Pool.format([DriveId(0), drive_of(1)], 4096)
+  expect pool.read("/saves/world") == copy "old".bytes
+}
