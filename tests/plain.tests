@@ -1,0 +1,142 @@
+// A plain map of paths that says what a pool should hold, and random steps to take in both.
+
+import random
+
+import drivepool { Copies, DriveId, Pool }
+import drivepool/rack { Bays }
+
+import ./helpers { drive_of, noise, pool_of, smallest_chunk }
+
+// A file that can't be read is none.
+pub type Item = folder(Copies) | file(List<u8>?)
+pub type Model = Map<Text, Item>
+
+pub type Step =
+  | write(Text, List<u8>)
+  | append(Text, List<u8>)
+  | make_folder(Text, Copies)
+  | set_copies(Text, Copies)
+  | rename(Text, Text)
+  | remove_all(Text)
+  | add_drive(DriveId)
+  | retire(DriveId)
+  | compact
+
+pub fn parent_of(path: Str) -> Str { path.cut_last('/').0 }
+
+fn is_within(path: Str, top: Str) -> Bool { path == top or path.starts_with("{top}/") }
+
+// What the step should lead to, or none if it's a mistake. The top folder's path is "".
+pub fn expected(before: Model, step: Step) -> Model? {
+  var model = copy before
+  match step {
+    :write(path, bytes) | :append(path, bytes) => {
+      if model.get(parent_of(path)) is not some(:folder(_)) { return none }
+      match model.get(path) {
+        some(:folder(_)) => return none
+        some(:file(start)) if step is :append(_, _) => model[path] = :file((try start) + bytes)
+        else => model[path] = :file(bytes)
+      }
+    }
+    :make_folder(path, copies) => {
+      if model.get(parent_of(path)) is not some(:folder(_)) or model.has(path) { return none }
+      model[path] = :folder(copies)
+    }
+    :set_copies(path, copies) => {
+      if model.get(path) is not some(:folder(_)) { return none }
+      model[path] = :folder(copies)
+    }
+    :rename(from, to) => {
+      if model.get(parent_of(to)) is not some(:folder(_)) { return none }
+      if not model.has(from) or model.has(to) or is_within(to, from) { return none }
+      model.clear()
+      for path, item in before {
+        model[if is_within(path, from) { "{to}{path[from.size..]}" } else { path }] = item
+      }
+    }
+    :remove_all(top) => {
+      if not model.has(top) { return none }
+      model.retain((path, _) => not is_within(path, top))
+    }
+    :add_drive(_) | :retire(_) | :compact => {}
+  }
+
+  model
+}
+
+fn run(edit pool: Pool, step: Step) {
+  match step {
+    :write(path, bytes) => pool.write(path, bytes)
+    :append(path, bytes) => pool.append(path, bytes)
+    :make_folder(path, copies) => pool.make_folder(path, copies)
+    :set_copies(path, copies) => pool.set_copies(path, copies)
+    :rename(from, to) => pool.rename(from, to)
+    :remove_all(path) => pool.remove_all(path)
+    :add_drive(drive) => _ = pool.add_drive(drive)
+    :retire(drive) => _ = pool.retire(drive)
+    :compact => _ = pool.compact()
+  }
+}
+
+pub fn failure_of(edit pool: Pool, step: Step) -> drivepool.Problem? {
+  run(edit pool, step) catch problem { return problem }
+  none
+}
+
+pub fn observe(pool: Pool) -> Model {
+  var seen = Model(), paths: List<Text> = [""]
+  while paths.pop() is some(path) {
+    entry = pool.entry(path)
+    if entry.kind == :folder {
+      seen[path] = :folder(entry.copies)
+      for child in pool.list(path) { paths.push("{path}/{child.name}") }
+    } else {
+      seen[path] = :file(some(pool.read(path)) catch :lost | :drive_missing { none })
+    }
+  }
+
+  seen
+}
+
+// Whether nothing differs, except that files in one-copy folders may be unreadable.
+pub fn survives(model: Model, seen: Model) -> Bool {
+  seen.size == model.size and model.all((path, item) => {
+    seen.get(path) == item
+      or (item is :file(_)
+        and seen.get(path) is some(:file(none))
+        and model.get(parent_of(path)) is some(:folder(:one)))
+  })
+}
+
+pub fn survives_any_loss(pool: Pool, model: Model) -> Bool {
+  pool.usage().all(lost => {
+    survives(model, observe(Pool.open(Bays.all().filter(drive => drive != lost.drive))))
+  })
+}
+
+fn random_path(edit rng: random.Rng) -> Text {
+  folder = ["", "/games", "/games", "/saves", "/saves", "/games/a", "/saves/a"][rng.below(7)]
+  "{folder}/{["a", "b", "c", "d", "e", "games", "saves"][rng.below(7)]}"
+}
+
+pub fn random_step(edit rng: random.Rng, pool: Pool) -> Step {
+  path = random_path(edit rng)
+  copies = Copies.all[rng.below(2)]
+  bytes = noise(rng.below(1000), rng.below([50, 3000, 3000, 20_000][rng.below(4)]))
+  members = pool.usage()
+  match rng.below(20) {
+    0..=7 => :write(path, bytes)
+    8..=9 => :append(path, bytes)
+    10 => :make_folder(path, copies)
+    11 => :set_copies(parent_of(path), copies)
+    12 => :rename(path, random_path(edit rng))
+    13..=14 => :remove_all(path)
+    15 => :add_drive(drive_of(rng.between(1, 14), smallest_chunk))
+    16..=18 => :retire(members[rng.below(members.size)].drive)
+    else => :compact
+  }
+}
+
+pub fn random_pool(edit rng: random.Rng) -> Pool {
+  pool_of(List.filled_by(rng.between(2, 5), _ => Size(rng.between(2, 14))), smallest_chunk)
+}
