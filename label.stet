@@ -55,15 +55,17 @@ pub fn candidates(labels: [Label]) -> List<Head> {
 }
 
 pub fn announce(head: Head, members: [DriveId], edit health: Health) {
-  for round in Round.all {
-    // The newest drive goes first, so that no label names it as a member while it's still blank.
-    for drive in reverse members {
-      record = seal.wrap(bytes.encode(Label { drive, round, head }), label_key)
+  for round in Round.all { write_round(round, head, members, edit health) }
+}
 
-      // Writing the same label again could tear the drive's only good one.
-      if read_raw(drive, round) is some(raw) and raw.starts_with(record) { continue }
-      _ = health.write(drive, Int(round) * label_size, record)
-    }
+pub fn write_round(round: Round, head: Head, members: [DriveId], edit health: Health) {
+  // The newest drive goes first, so that no label names it as a member while it's still blank.
+  for drive in reverse members {
+    record = seal.wrap(bytes.encode(Label { drive, round, head }), label_key)
+
+    // Writing the same label again could tear the drive's only good one.
+    if read_raw(drive, round) is some(raw) and raw.starts_with(record) { continue }
+    _ = health.write(drive, Int(round) * label_size, record)
   }
 }
 

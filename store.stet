@@ -281,7 +281,11 @@ fn Store.write_snapshot(edit self) fails Problem {
 
     @check_journal()
     @stamps.add(head.stamp)
-    label.announce(head, @members(), edit @health)
+    label.write_round(:proposed, head, @members(), edit @health)
+
+    // A confirmed head rules out the older ones, so each of its pages needs a drive with its label.
+    @check_journal()
+    label.write_round(:confirmed, head, @members(), edit @health)
     (@head, @tail) = (head, tail)
     @note_marks()
     if @health.failures == @failures_at_snapshot { return }

@@ -1,0 +1,28 @@
+// Drives that drop out and come back, together with a second fault.
+
+import drivepool { DriveId, Pool }
+import drivepool/drives { Drives }
+import drivepool/rack { Bays, Rack }
+
+import ./helpers { pool_of }
+
+with Drives, Bays = Rack.new()
+
+// The directories are on drives 0 and 1.
+fn pool_with_saves(slots: [Size]) -> Pool {
+  var pool = pool_of(slots)
+  for name in ["world", "a", "b"] { pool.write("/saves/{name}", name) }
+  pool
+}
+
+fn has_world(pool: Pool) -> Bool { pool.read("/saves/world") == copy "world".bytes }
+
+test "if both drives with the directories drop out, the pool opens once they're back" {
+  _ = pool_with_saves([9, 9, 3])
+  Bays.unplug(DriveId(0))
+  var pool = Pool.open(Bays.all())
+  Bays.unplug_after(each(0..16), DriveId(1))
+  pool.remove("/saves/a") catch :too_many_missing {}
+  Bays.restore_power()
+  expect has_world(Pool.open(Bays.all()))
+}
