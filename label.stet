@@ -34,10 +34,7 @@ Label is Bytes
 
 // A drive's intact labels. A blank or missing drive has none.
 pub fn read_all(drive: DriveId) -> List<Label> {
-  Round.all.filter_map(round => {
-    label = try bytes.try_decode<Label>(try seal.open(try read_raw(drive, round), label_key))
-    if label.drive == drive { label } else { none }
-  })
+  Round.all.filter_map(round => read_one(drive, round))
 }
 
 // The heads to try, best first. One that was only proposed may have been abandoned since, but
@@ -61,11 +58,16 @@ pub fn announce(head: Head, members: [DriveId], edit health: Health) {
 pub fn write_round(round: Round, head: Head, members: [DriveId], edit health: Health) {
   // The newest drive goes first, so that no label names it as a member while it's still blank.
   for drive in reverse members {
-    record = seal.wrap(bytes.encode(Label { drive, round, head }), label_key)
+    label = Label { drive, round, head }
+    existing = read_one(drive, round)
+    if existing == label { continue }
 
-    // Writing the same label again could tear the drive's only good one.
-    if read_raw(drive, round) is some(raw) and raw.starts_with(record) { continue }
-    _ = health.write(drive, Int(round) * label_size, record)
+    // This write could tear the drive's only good label, so that first takes the other's place.
+    if round == :proposed and existing is some(only) and read_one(drive, :confirmed) is none {
+      write_one(only, :confirmed, edit health)
+    }
+
+    write_one(label, round, edit health)
   }
 }
 
@@ -80,7 +82,14 @@ pub fn erase(drive: DriveId) -> Bool {
   Round.all.all(round => Drives.write(drive, Int(round) * label_size, [u8(0); label_size]))
 }
 
-fn read_raw(drive: DriveId, round: Round) -> List<u8>? {
+// Each round has its own place on the drive.
+fn read_one(drive: DriveId, place: Round) -> Label? {
   var raw = List.filled(label_size, u8(0))
-  if Drives.read(drive, Int(round) * label_size, edit raw) { raw } else { none }
+  if not Drives.read(drive, Int(place) * label_size, edit raw) { return none }
+  label = try bytes.try_decode<Label>(try seal.open(raw, label_key))
+  if label.drive == drive { label } else { none }
+}
+
+fn write_one(label: Label, place: Round, edit health: Health) {
+  _ = health.write(label.drive, Int(place) * label_size, seal.wrap(bytes.encode(label), label_key))
 }

@@ -26,3 +26,20 @@ test "if both drives with the directories drop out, the pool opens once they're 
   Bays.restore_power()
   expect has_world(Pool.open(Bays.all()))
 }
+
+fn cut_power_while_opening(writes: Size) {
+  Bays.cut_power_after(writes)
+  _ = some(Pool.open(Bays.all())) catch :too_many_missing { none }
+  Bays.restore_power()
+}
+
+test "a power cut can't take the last label of a drive that dropped out while writing the other" {
+  var pool = pool_with_saves([9, 3])
+  pool.write("/games/doom", "doom")
+  Bays.unplug_after(each(0..16), DriveId(0))
+  _ = Pool.open(Bays.all())
+  Bays.restore_power()
+  cut_power_while_opening(each(0..8))
+  pool = Pool.open(Bays.all())
+  expect pool.missing_drives() == [] and pool.read("/games/doom") == copy "doom".bytes
+}
