@@ -9,7 +9,7 @@ import bytes { Bytes }
 import ./drives { DriveId, Drives }
 import ./health { Health }
 import ./label { Head }
-import ./layout { ChunkSize, Pair }
+import ./layout { ChunkSize, Pair, Place }
 import ./seal
 
 // A batch is one frame, or several if it crosses pages. Then all but the last say where it goes on.
@@ -41,9 +41,9 @@ pub fn Tail.append(edit self, batch: [u8], chunks: [Pair], edit health: Health) 
     is_last = @offset + rest.size <= capacity(chunk_size)
     payload = rest.first_items(@room())
     frame = Frame { payload, next: if is_last { none } else { chunks[@page + 1] } }
-    record = seal.wrap(bytes.encode(frame), @key())
+    record = @seal(frame)
     for place in [chunks[@page].first, chunks[@page].second] {
-      _ = health.write(place.drive, place.start(chunk_size) + @offset_in_chunk(), record)
+      _ = health.write(place.drive, @start_in(place), record)
     }
 
     @pass(record.size, is_last)
@@ -55,16 +55,45 @@ pub fn Tail.append(edit self, batch: [u8], chunks: [Pair], edit health: Health) 
 // Reads the snapshot and each whole batch after it, from the drives in `present`. It's none if the
 // snapshot isn't all there, or if both copies of a page are missing.
 pub fn read_all(head: Head, present: Set<DriveId>) -> List<List<u8>>? {
-  var tail = Tail.new(head), chunk = head.start, batches = List<List<u8>>(), batch = List<u8>()
+  var batches = List<List<u8>>(), batch = List<u8>()
+  is_whole = each_frame(head, present, (_, _, frame) => {
+    batch.extend(frame.payload)
+    if frame.next is none { batches.push(replace(edit batch, [])) }
+  })
+
+  if is_whole and not batches.is_empty() { batches } else { none }
+}
+
+// A frame that a drive may have missed, and where on the drive it belongs.
+pub data Patch { drive: DriveId, at: Size, record: List<u8> }
+
+// The copies of the frames that belong on the drives in `behind`. It's none if they can't all be
+// read from those in `present`.
+pub fn patches(head: Head, present: Set<DriveId>, behind: [DriveId]) -> List<Patch>? {
+  var found = List<Patch>()
+  if behind.is_empty() { return found }
+  is_whole = each_frame(head, present, (tail, chunk, frame) => {
+    for place in [chunk.first, chunk.second] {
+      if not behind.has(place.drive) { continue }
+      found.push(Patch { drive: place.drive, at: tail.start_in(place), record: tail.seal(frame) })
+    }
+  })
+
+  if is_whole { found } else { none }
+}
+
+// Visits each frame with its position and its chunk. Returns whether it got to the journal's end.
+fn each_frame(head: Head, present: Set<DriveId>, visit: fn(Tail, Pair, Frame)) -> Bool {
+  var tail = Tail.new(head), chunk = head.start
   loop {
     match tail.read_frame(chunk, present) {
-      :unreachable => return none
-      :absent => return if batches.is_empty() { none } else { batches }
+      :unreachable => return false
+      :absent => return true
       :found(payload) => {
-        frame = try bytes.try_decode<Frame>(payload)
-        batch.extend(frame.payload)
+        frame = bytes.try_decode<Frame>(payload) else return false
+        visit(tail, chunk, frame)
         tail.pass(seal.header_size + payload.size, frame.next is none)
-        if frame.next is some(next) { chunk = next } else { batches.push(replace(edit batch, [])) }
+        if frame.next is some(next) { chunk = next }
       }
     }
   }
@@ -76,7 +105,7 @@ type Reading = found(List<u8>) | absent | unreachable
 fn Tail.read_frame(self, chunk: Pair, present: Set<DriveId>) -> Reading {
   var reading = Reading.unreachable
   for place in [chunk.first, chunk.second] {
-    at = place.start(@head.chunk_size) + @offset_in_chunk()
+    at = @start_in(place)
     var header = [u8(0); seal.header_size]
     if not present.has(place.drive) or not Drives.read(place.drive, at, edit header) { continue }
     size = seal.record_size(header)
@@ -95,7 +124,12 @@ fn Tail.read_frame(self, chunk: Pair, present: Set<DriveId>) -> Reading {
 // How much of a batch still fits in this page.
 fn Tail.room(self) -> Size { max(capacity(@head.chunk_size) - @offset, 0) }
 
-fn Tail.offset_in_chunk(self) -> Size { @head.generation % 2 * (@head.chunk_size / 2) + @offset }
+// Where the frame begins on the drive that has this copy of its chunk.
+fn Tail.start_in(self, place: Place) -> Size {
+  place.start(@head.chunk_size) + @head.side() * (@head.chunk_size / 2) + @offset
+}
+
+fn Tail.seal(self, frame: Frame) -> List<u8> { seal.wrap(bytes.encode(frame), @key()) }
 
 // A frame is only valid for its own snapshot, and at its own position.
 fn Tail.key(self) -> u64 { @head.stamp +% u64(@page * @head.chunk_size + @offset) }

@@ -1,4 +1,3 @@
-import ./layout { Place }
 import ./rack { Bays, Rack }
 
 with Drives, Bays = Rack.new()

@@ -26,6 +26,9 @@ pub data Head {
   start: Pair,
 }
 
+// Which page of each chunk the head's frames are in.
+pub fn Head.side(self) -> Size { @generation % 2 }
+
 pub type Round = proposed | confirmed
 
 pub data Label { drive: DriveId, round: Round, head: Head }
@@ -49,6 +52,11 @@ pub fn candidates(labels: [Label]) -> List<Head> {
   }
 
   heads
+}
+
+// The drives that can say where a head's frames end. Any other may have missed some.
+pub fn witnesses(labels: [Label], head: Head) -> Set<DriveId> {
+  Set.of(labels.filter(label => label.head == head).map(label => label.drive))
 }
 
 pub fn announce(head: Head, members: [DriveId], edit health: Health) {

@@ -11,6 +11,7 @@ import ./health { Health }
 import ./holes { ChunkId, Extent }
 import ./journal { Tail }
 import ./label { Head }
+import ./opening { Opening }
 import ./layout { ChunkSize, Pair, Place }
 import ./planner { Move }
 import ./problem { Problem }
@@ -26,8 +27,10 @@ pub type Store {
   head: Head,
   // What the next head will say.
   write_offs: Size = 0,
-  // This is none until this Store has written a snapshot. The copies of an earlier one may end
-  // differently, so nothing is appended to them.
+  // What has to be done before this Store's first snapshot.
+  opening: Opening? = none,
+  // This is none until that's written. The copies of an earlier one may end differently, so nothing
+  // is appended to them.
   tail: Tail? = none,
   // Where the journal's chunks are. Between snapshots, this only ever grows.
   chunks: List<Pair> = [],
@@ -71,9 +74,7 @@ pub fn Store.open(offered: [DriveId]) -> Store fails Problem {
   if labels.any(other => other.head.pool != first.head.pool) { fail :mixed_pools }
   present = Set.of(labels.map(found => found.drive))
   for head in label.candidates(labels) {
-    // A drive with no label for this head missed its frames, so it can't say where they end.
-    witnesses = Set.of(labels.filter(found => found.head == head).map(found => found.drive))
-    batches = journal.read_all(head, witnesses) else continue
+    batches = journal.read_all(head, label.witnesses(labels, head)) else continue
     var store = Store {
       catalog: replay(batches, head.chunk_size),
       head,
@@ -87,6 +88,8 @@ pub fn Store.open(offered: [DriveId]) -> Store fails Problem {
       }
     }
 
+    usable = store.members().filter(drive => not store.health.is_missing(drive))
+    store.opening = Opening.new(head, labels, usable) else fail :too_many_missing
     store.note_marks()
 
     // A power cut or a drive's absence may have left something with one copy, and this mends it.
@@ -250,10 +253,9 @@ fn Store.save(edit self, batch: [Change]?) fails Problem {
     is_appended =
       batch is some(changes) and tail.append(bytes.encode(changes), @chunks, edit @health)
     if is_appended and @health.failures == @failures_at_snapshot { return }
-  } else {
-    // A drive with an older label would lead to the pages that are about to be written over.
-    label.announce(@head, @members(), edit @health)
   }
+
+  if @opening.take() is some(opening) { opening.finish(@head, edit @health) }
 
   @write_snapshot()
 }

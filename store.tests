@@ -86,3 +86,18 @@ test "a drive that was away can't pass off its old frames as the end of the jour
   reopened = Store.open(Bays.all()) catch :too_many_missing { return }
   expect reopened.catalog.tree.node(1).name == store.catalog.tree.node(1).name
 }
+
+test "nor can it after a power cut that came while it was brought up to date" {
+  var store = new_store(3)
+  for _ in 0..each(5, 9) { add_folder(edit store) }
+  (away, lost) = each((0, 1), (0, 2), (1, 0), (1, 2), (2, 0), (2, 1))
+  Bays.unplug(DriveId(u32(away)))
+  for number in 0..each(3, 8) { store.commit([:renamed(1, 0, "new {number}".pad_end(200))]) }
+  Bays.plug_in(DriveId(u32(away)))
+  Bays.cut_power_after(each(0..16))
+  _ = some(Store.open(Bays.all())) catch :too_many_missing { none }
+  Bays.restore_power()
+  Bays.unplug(DriveId(u32(lost)))
+  reopened = Store.open(Bays.all()) catch :too_many_missing { return }
+  expect reopened.catalog.tree.node(1).name == store.catalog.tree.node(1).name
+}

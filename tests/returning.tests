@@ -43,3 +43,16 @@ test "a power cut can't take the last label of a drive that dropped out while wr
   pool = Pool.open(Bays.all())
   expect pool.missing_drives() == [] and pool.read("/games/doom") == copy "doom".bytes
 }
+
+test "a power cut can't spoil the last drive of two while it's brought up to date" {
+  _ = pool_with_saves([9, 9])
+  Bays.unplug(DriveId(0))
+  for name in ["a", "b"][..each(1, 2)] {
+    var pool = Pool.open(Bays.all())
+    pool.remove("/saves/{name}")
+  }
+
+  Bays.restore_power()
+  cut_power_while_opening(each(0..20))
+  expect has_world(Pool.open([DriveId(each(0, 1))]))
+}
