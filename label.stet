@@ -19,7 +19,7 @@ pub data Head {
   chunk_size: ChunkSize,
   // How many times drives were written off. Such a drive may turn up with any generation.
   write_offs: Size,
-  // How many snapshots have been written.
+  // This rises by one with each snapshot, and by two when a head is renewed.
   generation: Size,
   // A random number that tells this snapshot's frames from all earlier ones.
   stamp: u64,
@@ -29,24 +29,29 @@ pub data Head {
 // Which page of each chunk the head's frames are in.
 pub fn Head.side(self) -> Size { @generation % 2 }
 
+// A head for the same frames that outranks any snapshot that was begun after this one.
+pub fn Head.renewed(self) -> Head { Head { ..self, generation: @generation + 2 } }
+
 pub type Round = proposed | confirmed
 
 pub data Label { drive: DriveId, round: Round, head: Head }
 
 Label is Bytes
 
-// A drive's intact labels. A blank or missing drive has none.
+// A drive's intact labels, with the one that's written over first at the front. A blank or missing
+// drive has none.
 pub fn read_all(drive: DriveId) -> List<Label> {
   Round.all.filter_map(round => read_one(drive, round))
 }
 
-// The heads to try, best first. One that was only proposed may have been abandoned since, but
-// anything older than a confirmed head is out of date.
+// The heads to try, best first. One that was only proposed may have been abandoned since, in favor
+// of the one just before it. Anything older than that, or than a confirmed head, is out of date.
 pub fn candidates(labels: [Label]) -> List<Head> {
   ranked =
     labels.sorted_by(label => (label.head.write_offs, label.head.generation, Int(label.round)))
   var heads = List<Head>()
   for label in reverse ranked {
+    if heads.first() is some(best) and label.head.generation < best.generation - 1 { break }
     heads.push_unique(label.head)
     if label.round == :confirmed { break }
   }
@@ -56,7 +61,7 @@ pub fn candidates(labels: [Label]) -> List<Head> {
 
 // The drives that can say where a head's frames end. Any other may have missed some.
 pub fn witnesses(labels: [Label], head: Head) -> Set<DriveId> {
-  Set.of(labels.filter(label => label.head == head).map(label => label.drive))
+  Set.of(labels.filter(label => label.head.stamp == head.stamp).map(label => label.drive))
 }
 
 pub fn announce(head: Head, members: [DriveId], edit health: Health) {

@@ -6,8 +6,13 @@ import ./health { Health }
 import ./journal { Patch }
 import ./label { Head, Label }
 
-// The drives that are to have the head's label, and the frames that they need first.
-pub type Opening { drives: List<DriveId>, patches: List<Patch> }
+pub type Opening {
+  // The drives that are to have the head's label, and the frames that they need first.
+  drives: List<DriveId>,
+  patches: List<Patch>,
+  // This is false if a newer head was passed over because it couldn't be read.
+  is_newest: Bool,
+}
 
 // `members` are those that can be written to. It's none if the frames can't be read after all.
 pub fn Opening.new(head: Head, labels: [Label], members: [DriveId]) -> Opening? {
@@ -16,15 +21,26 @@ pub fn Opening.new(head: Head, labels: [Label], members: [DriveId]) -> Opening? 
   // A drive whose old frames are on the head's side is left for the next snapshot to bring up to
   // date. Patches would spoil those frames, which are all there is if the other drives are lost.
   drives = members.filter(drive => {
-    own = label.candidates(labels.filter(found => found.drive == drive))
-    witnesses.has(drive) or own.last()?.side() != head.side()
+    fallback = labels.last_where(found => found.drive == drive)
+    witnesses.has(drive) or fallback?.head.side() != head.side()
   })
 
   behind = drives.filter(drive => not witnesses.has(drive))
-  Opening { drives, patches: try journal.patches(head, witnesses, behind) }
+  Opening {
+    drives,
+    patches: try journal.patches(head, witnesses, behind),
+    is_newest: label.candidates(labels).first() == head,
+  }
 }
 
-pub fn Opening.finish(self, head: Head, edit health: Health) {
+// Returns the head to go on from. It's renewed, since a drive that's away may have a snapshot that
+// a power cut interrupted, and that mustn't outrank what's saved from now on.
+pub fn Opening.finish(self, head: Head, edit health: Health) -> Head {
   for patch in @patches { _ = health.write(patch.drive, patch.at, patch.record) }
-  label.announce(head, @drives, edit health)
+
+  // Confirming it first means that a renewal is never more than two ahead of what every drive
+  // knows. A head that had a successor has been confirmed already.
+  if @is_newest { label.announce(head, @drives, edit health) }
+  label.announce(head.renewed(), @drives, edit health)
+  head.renewed()
 }

@@ -255,7 +255,7 @@ fn Store.save(edit self, batch: [Change]?) fails Problem {
     if is_appended and @health.failures == @failures_at_snapshot { return }
   }
 
-  if @opening.take() is some(opening) { opening.finish(@head, edit @health) }
+  if @opening.take() is some(opening) { @head = opening.finish(@head, edit @health) }
 
   @write_snapshot()
 }

@@ -4,11 +4,11 @@ import drivepool { DriveId, Pool }
 import drivepool/drives { Drives }
 import drivepool/rack { Bays, Rack }
 
-import ./helpers { pool_of }
+import ./helpers { names, pool_of }
 
 with Drives, Bays = Rack.new()
 
-// The directories are on drives 0 and 1.
+// The directories are on the two largest drives.
 fn pool_with_saves(slots: [Size]) -> Pool {
   var pool = pool_of(slots)
   for name in ["world", "a", "b"] { pool.write("/saves/{name}", name) }
@@ -55,4 +55,36 @@ test "a power cut can't spoil the last drive of two while it's brought up to dat
   Bays.restore_power()
   cut_power_while_opening(each(0..20))
   expect has_world(Pool.open([DriveId(each(0, 1))]))
+}
+
+// Returns whether the file is sure to be gone. The power is cut after so many writes.
+fn remove_without(away: [DriveId], path: Str, writes: Size) -> Bool {
+  for drive in away { Bays.unplug(drive) }
+  Bays.cut_power_after(writes)
+  is_removed = {
+    var pool = Pool.open(Bays.all())
+    pool.remove(path)
+    true
+  } catch :too_many_missing {
+    false
+  }
+
+  Bays.restore_power()
+  is_removed
+}
+
+test "a change that a power cut left on a drive that's away doesn't outrank a later one" {
+  _ = pool_with_saves([9, 3, 9])
+  _ = remove_without([DriveId(0)], "/saves/a", each(0..14))
+  is_removed = remove_without([DriveId(each(1, 2))], "/saves/b", each(0..20))
+  pool = Pool.open(Bays.all())
+  expect has_world(pool) and not (is_removed and names(pool, "/saves").has("b"))
+}
+
+test "a torn label doesn't let a drive that was away bring back its old files" {
+  _ = pool_with_saves([9, 9, 3])
+  expect remove_without([DriveId(0)], "/saves/a", 99)
+  _ = remove_without([DriveId(0)], "/saves/b", each(0..14))
+  pool = Pool.open([DriveId(0), DriveId(2)]) catch :too_many_missing { Pool.open(Bays.all()) }
+  expect not names(pool, "/saves").has("a")
 }
