@@ -47,16 +47,32 @@ pub fn read_all(drive: DriveId) -> List<Label> {
 // The heads to try, best first. One that was only proposed may have been abandoned since, in favor
 // of the one just before it. Anything older than that, or than a confirmed head, is out of date.
 pub fn candidates(labels: [Label]) -> List<Head> {
-  ranked =
-    labels.sorted_by(label => (label.head.write_offs, label.head.generation, Int(label.round)))
+  ranked = labels.sorted_by(label => rank(label, labels))
   var heads = List<Head>()
   for label in reverse ranked {
-    if heads.first() is some(best) and label.head.generation < best.generation - 1 { break }
+    if heads.first() is some(best) and not best.may_give_way_to(label.head) { break }
     heads.push_unique(label.head)
     if label.round == :confirmed { break }
   }
 
   heads
+}
+
+// A write-off doesn't count while the drive's confirmed label is without it, since the other drives
+// may have gone on without hearing of it.
+fn rank(label: Label, labels: [Label]) -> (Size, Size, Int) {
+  confirmed = labels.first_where(other => other.drive == label.drive and other.round == :confirmed)
+  write_offs = if label.round == :proposed and confirmed is some(other) {
+    min(label.head.write_offs, other.head.write_offs)
+  } else {
+    label.head.write_offs
+  }
+
+  (write_offs, label.head.generation, Int(label.round))
+}
+
+fn Head.may_give_way_to(self, older: Head) -> Bool {
+  older.write_offs == @write_offs and older.generation >= @generation - 1
 }
 
 // The drives that can say where a head's frames end. Any other may have missed some.

@@ -25,8 +25,6 @@ pub type Store {
   pub readonly catalog: Catalog,
   health: Health = Health.new(),
   head: Head,
-  // What the next head will say.
-  write_offs: Size = 0,
   // What has to be done before this Store's first snapshot.
   opening: Opening? = none,
   // This is none until that's written. The copies of an earlier one may end differently, so nothing
@@ -78,7 +76,6 @@ pub fn Store.open(offered: [DriveId]) -> Store fails Problem {
     var store = Store {
       catalog: replay(batches, head.chunk_size),
       head,
-      write_offs: head.write_offs,
       stamps: Set.of(labels.map(found => found.head.stamp)),
     }
 
@@ -180,8 +177,14 @@ pub fn Store.join(edit self, drive: DriveId) fails Problem {
 // Gives up for good on the `missing` drives, and on the files that need them.
 pub fn Store.write_off(edit self, missing: [DriveId]) fails Problem {
   for drive in missing { @health.give_up_on(drive) }
-  @write_offs += 1
   @commit(@catalog.write_off(missing))
+
+  // From here on, the head outranks whatever those drives may say. That's a step of its own, so
+  // that a snapshot which is abandoned halfway never does.
+  @head = Head { ..@head.renewed(), write_offs: @head.write_offs + 1 }
+  label.announce(@head, @members(), edit @health)
+  @note_marks()
+  @check_journal()
 }
 
 // Makes the moves in order, and returns how many bytes of files it copied.
@@ -268,13 +271,7 @@ fn Store.write_snapshot(edit self) fails Problem {
   loop {
     @check_journal()
     @failures_at_snapshot = @health.failures
-    head = Head {
-      ..@head,
-      write_offs: @write_offs,
-      generation: @head.generation + 1,
-      stamp: random_id(),
-      start: @chunks[0],
-    }
+    head = Head { ..@head, generation: @head.generation + 1, stamp: random_id(), start: @chunks[0] }
 
     var tail = Tail.new(head)
     if not tail.append(snapshot, @chunks, edit @health) {

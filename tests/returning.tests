@@ -1,6 +1,6 @@
 // Drives that drop out and come back, together with a second fault.
 
-import drivepool { DriveId, Pool }
+import drivepool { DriveId, Pool, Traffic }
 import drivepool/drives { Drives }
 import drivepool/rack { Bays, Rack }
 
@@ -87,4 +87,16 @@ test "a torn label doesn't let a drive that was away bring back its old files" {
   _ = remove_without([DriveId(0)], "/saves/b", each(0..14))
   pool = Pool.open([DriveId(0), DriveId(2)]) catch :too_many_missing { Pool.open(Bays.all()) }
   expect not names(pool, "/saves").has("a")
+}
+
+test "a repair that a power cut left on a drive that's away doesn't outrank a later change" {
+  var pool = pool_with_saves(if each(true, false) { [9, 3, 9, 3] } else { [3, 9, 3, 9] })
+  Bays.unplug(DriveId(0))
+  Bays.cut_power_after(each(0..16))
+  _ = pool.repair() catch :too_many_missing { Traffic {} }
+  Bays.restore_power()
+  away = [DriveId(each(2, 3)), DriveId(0)][..each(1, 2)]
+  is_removed = remove_without(away, "/saves/b", 99)
+  pool = Pool.open(Bays.all())
+  expect has_world(pool) and not (is_removed and names(pool, "/saves").has("b"))
 }
