@@ -42,7 +42,7 @@ test "two power cuts and a lost drive lose no commit that returned" {
 
   Bays.restore_power()
   expect store.commit([]) fails :too_many_missing
-  Bays.cut_power_after(each(0, 3, 7, 12))
+  Bays.cut_power_after(each(0..16))
   _ = Store.open(Bays.all()) catch _ { store }
   Bays.restore_power()
   Bays.unplug(DriveId(each(0, 1, 2)))
@@ -100,4 +100,31 @@ test "nor can it after a power cut that came while it was brought up to date" {
   Bays.unplug(DriveId(u32(lost)))
   reopened = Store.open(Bays.all()) catch :too_many_missing { return }
   expect reopened.catalog.tree.node(1).name == store.catalog.tree.node(1).name
+}
+
+// Returns whether the commit returned. The power is cut after so many writes.
+fn rename_without(away: DriveId, name: Str, writes: Size) -> Bool {
+  Bays.unplug(away)
+  Bays.cut_power_after(writes)
+  is_saved = {
+    var store = Store.open(Bays.all())
+    store.commit([:renamed(1, 0, name)])
+    true
+  } catch :too_many_missing {
+    false
+  }
+
+  Bays.restore_power()
+  is_saved
+}
+
+test "two drives are away in turn, and the power keeps failing, but the store opens with both" {
+  // Each of the journal's chunks has a copy on the first drive, and the others share the rest.
+  var store = Store.format([4, 1, 1, 1].map(size => Bays.add(size << 20)), 4096)
+  for _ in 0..20 { add_folder(edit store) }
+  _ = rename_without(DriveId(0), "first", each(8..18))
+  _ = rename_without(DriveId(each(0, 3)), "second", each(0..24))
+  is_saved = each(false, true) and rename_without(DriveId(3), "third", 99)
+  reopened = Store.open(Bays.all())
+  expect folders(reopened) == 20 and (not is_saved or reopened.catalog.tree.node(1).name == "third")
 }
