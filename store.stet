@@ -169,6 +169,11 @@ pub fn Store.join(edit self, drive: DriveId) fails Problem {
   if @catalog.layout.members.has(drive) { fail :drive_in_use }
   slots = usable_slots(drive, @head.chunk_size, @head.pool)
   batch = room.find_for_drive(@catalog, drive, slots, @missing().is_empty()) else fail :no_room
+
+  // A power cut may have interrupted an earlier join of this drive. That has to be ruled out for
+  // good before the drive's labels go.
+  @finish_opening()
+  @check_journal()
   if not label.erase(drive) { fail :no_such_drive }
   @health.forgive(drive)
   @commit(batch)
@@ -258,9 +263,15 @@ fn Store.save(edit self, batch: [Change]?) fails Problem {
     if is_appended and @health.failures == @failures_at_snapshot { return }
   }
 
-  if @opening.take() is some(opening) { @head = opening.finish(@head, edit @health) }
+  @finish_opening()
 
   @write_snapshot()
+}
+
+fn Store.finish_opening(edit self) {
+  opening = @opening.take() else return
+  @head = opening.finish(@head, edit @health)
+  @note_marks()
 }
 
 fn Store.write_snapshot(edit self) fails Problem {

@@ -4,7 +4,7 @@ import drivepool { DriveId, Pool, Traffic }
 import drivepool/drives { Drives }
 import drivepool/rack { Bays, Rack }
 
-import ./helpers { names, pool_of }
+import ./helpers { drive_of, names, pool_of }
 
 with Drives, Bays = Rack.new()
 
@@ -31,6 +31,13 @@ fn cut_power_while_opening(writes: Size) {
   Bays.cut_power_after(writes)
   _ = some(Pool.open(Bays.all())) catch :too_many_missing { none }
   Bays.restore_power()
+}
+
+test "after two power cuts while opening, any drive can be lost" {
+  _ = pool_with_saves([9, 9, 3])
+  for _ in 0..2 { cut_power_while_opening(each(0..18)) }
+  Bays.unplug(DriveId(each(0, 1, 2)))
+  expect has_world(Pool.open(Bays.all()))
 }
 
 test "a power cut can't take the last label of a drive that dropped out while writing the other" {
@@ -99,4 +106,20 @@ test "a repair that a power cut left on a drive that's away doesn't outrank a la
   is_removed = remove_without(away, "/saves/b", 99)
   pool = Pool.open(Bays.all())
   expect has_world(pool) and not (is_removed and names(pool, "/saves").has("b"))
+}
+
+test "a drive whose join was abandoned isn't erased while the join could still take effect" {
+  var pool = pool_with_saves([9, 9, 3])
+  (newcomer, away) = (drive_of(9), DriveId(each(0, 1, 2)))
+  Bays.cut_power_after(each(0..8))
+  _ = pool.add_drive(newcomer) catch :too_many_missing | :no_such_drive { Traffic {} }
+  Bays.restore_power()
+  pool = Pool.open(Bays.all().filter(drive => drive != away))
+  Bays.cut_power_after(each(0..12))
+  _ = pool.add_drive(newcomer) catch :too_many_missing | :no_such_drive | :drive_in_use {
+    Traffic {}
+  }
+
+  Bays.restore_power()
+  expect Pool.open(Bays.all()).missing_drives() == []
 }
