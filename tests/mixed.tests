@@ -8,7 +8,9 @@ import drivepool/drives { Drives }
 import drivepool/rack { Bays, Rack }
 
 import ./helpers { drive_of, noise, pool_of, smallest_chunk }
-import ./plain { Model, Step, expected, failure_of, observe, random_step, survives }
+import ./plain {
+  Model, Step, expected, failure_of, may_lack_room, may_refuse, observe, random_step, survives,
+}
 
 with Drives, Bays = Rack.new()
 
@@ -162,6 +164,7 @@ fn History.take_step(edit self, edit pool: Pool) -> Bool {
   failure = @with_fault(victim, missing, () => failure_of(edit pool, step))
   if step is :add_drive(drive) and not is_plugged_in(drive) { @unusable.add(drive) }
 
+  expect failure != :no_room or (Bays.bytes_written() == written and may_lack_room(pool, step))
   if Bays.bytes_written() == written and failure is not some(:too_many_missing) { return true }
   match failure {
     none => {
@@ -198,7 +201,7 @@ fn History.repair(edit self, edit pool: Pool) -> Bool {
       @advance([repaired])
       @note_saved(pool)
     }
-    some(:no_room) => {}
+    some(:no_room) => expect may_refuse(pool, missing)
     else => @possible.extend([State { files, members }, repaired])
   }
 

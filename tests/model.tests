@@ -8,7 +8,8 @@ import drivepool/rack { Bays, Rack }
 
 import ./helpers { drive_of, smallest_chunk }
 import ./plain {
-  expected, failure_of, observe, parent_of, random_pool, random_step, survives, survives_any_loss,
+  expected, failure_of, may_lack_room, may_refuse, observe, parent_of, random_pool, random_step,
+  survives, survives_any_loss,
 }
 
 with Drives, Bays = Rack.new()
@@ -23,6 +24,7 @@ test "a pool agrees with a plain map, and could lose any drive after each step" 
     failure = failure_of(edit pool, step)
     if failure is some(problem) {
       expect Bays.bytes_written() == written and (problem == :no_room) == (after is not none)
+      expect problem != :no_room or may_lack_room(pool, step)
     }
 
     if step is :write(path, bytes) and after is not none and not bytes.is_empty() {
@@ -44,6 +46,7 @@ test "a power cut leaves all of a step or none, and any drive could still be los
     Bays.cut_power_after(rng.below([4, 12, 60][rng.below(3)]))
     failure = failure_of(edit pool, step)
     Bays.restore_power()
+    expect failure != :no_room or may_lack_room(pool, step)
     allowed = match failure {
       none => [after, after]
       some(:no_room) => [model, model]
@@ -75,7 +78,9 @@ test "a drive can die at any moment, and the pool be repaired" (seed: u32) {
       Bays.unplug_after(rng.below(12), drives[rng.below(drives.size)])
     }
 
-    if failure_of(edit pool, step) is none { model = after }
+    failure = failure_of(edit pool, step)
+    expect failure != :no_room or may_lack_room(pool, step)
+    if failure is none { model = after }
     expect survives(model, observe(pool))
     missing = pool.missing_drives()
     if not missing.is_empty() {
@@ -83,7 +88,10 @@ test "a drive can die at any moment, and the pool be repaired" (seed: u32) {
       loop {
         Bays.restore_power()
         if rng.chance(0.5) { Bays.cut_power_after(rng.below(40)) }
+        written = Bays.bytes_written()
         _ = pool.repair() catch problem {
+          expect problem != :no_room
+            or (Bays.bytes_written() == written and may_refuse(pool, missing))
           Bays.restore_power()
           pool = Pool.open(Bays.all().filter(drive => not missing.has(drive)))
           expect survives(model, observe(pool))

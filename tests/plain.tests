@@ -114,6 +114,58 @@ pub fn survives_any_loss(pool: Pool, model: Model) -> Bool {
   })
 }
 
+// How many pairs fit in so many free slots, found by placing them one at a time.
+pub fn count_pairs(free: [Int]) -> Int {
+  var left = copy free, count = 0
+  loop {
+    left.sort_by(slots => -slots)
+    if left.size < 2 or left[1] == 0 { return count }
+    left[0] -= 1
+    left[1] -= 1
+    count += 1
+  }
+}
+
+pub fn fits(slots: [Int], pairs: Int, singles: Int) -> Bool {
+  pairs <= count_pairs(slots) and 2 * pairs + singles <= slots.sum()
+}
+
+// How many chunks the readable files with so many copies would fill, if they were packed tight.
+pub fn chunks_needed(model: Model, copies: Copies) -> Int {
+  var total = 0
+  for path, item in model {
+    if item is :file(some(bytes)) and model[parent_of(path)] == :folder(copies) {
+      total += bytes.size
+    }
+  }
+
+  total.ceil_div(smallest_chunk)
+}
+
+pub fn slots_without(pool: Pool, leaving: [DriveId]) -> List<Int> {
+  pool.usage()
+    .filter(usage => not leaving.has(usage.drive))
+    .map(usage => usage.capacity / smallest_chunk)
+}
+
+// Whether `:no_room` could be the right answer when these drives are to leave. A caller can't see
+// how large the directories are, so they're taken to have all the slots that the files don't need.
+pub fn may_refuse(pool: Pool, leaving: [DriveId]) -> Bool {
+  model = observe(pool)
+  (pairs, singles) = (chunks_needed(model, :two), chunks_needed(model, :one))
+  spare = pool.usage().sum(usage => usage.claimed / smallest_chunk) - 2 * pairs - singles
+  not fits(slots_without(pool, leaving), pairs + spare / 2, singles)
+}
+
+// Whether a step that failed with `:no_room` may have been right to.
+pub fn may_lack_room(pool: Pool, step: Step) -> Bool {
+  match step {
+    :retire(drive) => may_refuse(pool, [drive])
+    :remove_all(_) | :compact => false
+    else => true
+  }
+}
+
 fn random_path(edit rng: random.Rng) -> Text {
   folder = ["", "/games", "/games", "/saves", "/saves", "/games/a", "/saves/a"][rng.below(7)]
   "{folder}/{["a", "b", "c", "d", "e", "games", "saves"][rng.below(7)]}"
