@@ -1,9 +1,8 @@
 // The pool's drives, where each chunk lies on them, and which bytes of the chunks are in use.
 
-import bitset { BitSet }
-
 import ./drives { DriveId }
 import ./holes { ChunkId, Extent, Holes }
+import ./member { Member }
 import ./placement
 
 // Each drive begins with its labels, and its slots come after them.
@@ -32,6 +31,22 @@ pub fn Places.list(self) -> List<Place> {
   }
 }
 
+spec fn Places.first(self) -> Place {
+  match self {
+    :one(place) => place
+    :two(pair) => pair.first
+  }
+}
+
+spec fn Places.last(self) -> Place {
+  match self {
+    :one(place) => place
+    :two(pair) => pair.second
+  }
+}
+
+spec fn Places.has(self, place: Place) -> Bool { place == @first() or place == @last() }
+
 pub fn Places.copies(self) -> Copies {
   if self is :one(_) { :one } else { :two }
 }
@@ -43,14 +58,14 @@ pub fn Places.is_on(self, drive: DriveId) -> Bool {
   }
 }
 
-// The places after the copy on `from` has moved. It's none if there's no such copy, or if `to` is
-// on a drive that has one already.
-fn Places.moved(self, from: DriveId, to: Place) -> Places? {
+// The places after the copy on `from` has moved, and the one that it left. It's none if there's no
+// such copy, or if `to` is on a drive that has one already.
+fn Places.moved(self, from: DriveId, to: Place) -> (Places, Place)? {
   if not @is_on(from) or @is_on(to.drive) { return none }
   match self {
-    :one(_) => :one(to)
-    :two(pair) if pair.first.drive == from => :two(Pair { first: to, second: pair.second })
-    :two(pair) => :two(Pair { first: pair.first, second: to })
+    :one(place) => (:one(to), place)
+    :two(pair) if pair.first.drive == from => (:two(Pair { ..pair, first: to }), pair.first)
+    :two(pair) => (:two(Pair { ..pair, second: to }), pair.second)
   }
 }
 
@@ -58,10 +73,6 @@ fn Places.moved(self, from: DriveId, to: Place) -> Places? {
 pub type Role = journal | files
 
 pub data Chunk { role: Role, places: Places, used: Size = 0 }
-
-// A drive that's written off is never used again, and stays a member only until its chunks are
-// rebuilt.
-pub data Member { slots: Size, free: Size, vacant: BitSet, is_written_off: Bool = false }
 
 // A change doesn't fit the state that it's applied to.
 pub data Inconsistent {}
@@ -75,6 +86,27 @@ pub type Layout {
   pub readonly next_chunk: ChunkId = 0,
   holes_by_copies: [Holes; 2] = [Holes.new(), Holes.new()],
   emptied: Set<ChunkId> = Set(),
+}
+  // Each drive's count of free slots is what its chunks leave.
+  claim every drive, member in @members {
+    member.free == member.slots - @chunks.values().count(chunk => chunk.places.is_on(drive))
+  }
+  // Every copy is in a slot of a member, which isn't on offer to another chunk.
+  claim every _, chunk in @chunks {
+    is_taken(@members, chunk.places.first()) and is_taken(@members, chunk.places.last())
+  }
+  // No two chunks share a slot.
+  claim every id, chunk in @chunks {
+    every other_id, other in @chunks {
+      id == other_id
+        or not (other.places.has(chunk.places.first()) or other.places.has(chunk.places.last()))
+    }
+  }
+
+spec fn is_taken(members: Map<DriveId, Member>, place: Place) -> Bool {
+  members.get(place.drive) is some(member)
+    and place.slot < member.slots
+    and not member.is_vacant(place.slot)
 }
 
 pub fn Layout.new(chunk_size: ChunkSize) -> Layout { Layout { chunk_size } }
@@ -95,11 +127,13 @@ pub fn Layout.holes(self, copies: Copies) -> read Holes { @holes_by_copies[Int(c
 // Each member's number of empty slots.
 pub fn Layout.free(self) -> List<Size> { @members.map((_, member) => member.free) }
 
+pub fn Layout.is_vacant(self, place: Place) -> Bool {
+  @members.get(place.drive) is some(member) and member.is_vacant(place.slot)
+}
+
 pub fn Layout.join(edit self, drive: DriveId, slots: Size) fails Inconsistent {
   if @members.has(drive) { fail Inconsistent {} }
-  var vacant = BitSet.new()
-  _ = vacant.add_range(0, slots)
-  @members[drive] = Member { slots, free: slots, vacant }
+  @members[drive] = Member.new(slots)
 }
 
 pub fn Layout.write_off(edit self, drive: DriveId) fails Inconsistent {
@@ -141,14 +175,22 @@ pub fn Layout.choose_places(self, wanted: [Copies]) -> List<Places>? {
 
 // The first empty slot from `next` on, which is then moved past it.
 pub fn Layout.next_vacant(self, drive: DriveId, edit next: Size) -> Place {
-  slot = @members.get(drive)?.vacant.first_from(next) else panic("the drive has a free slot")
+  slot = @members.get(drive)?.first_vacant(next) else panic("the drive has a free slot")
   next = slot + 1
   Place { drive, slot }
 }
 
 pub fn Layout.claim_chunk(edit self, id: ChunkId, role: Role, places: Places) fails Inconsistent {
   if @chunks.has(id) or (role == :journal and places is :one(_)) { fail Inconsistent {} }
-  for place in places.list() { @take_slot(place) }
+  match places {
+    :one(place) if @is_vacant(place) => take_slot(edit @members, place)
+    :two(pair) if @is_vacant(pair.first) and @is_vacant(pair.second) => {
+      take_slot(edit @members, pair.first)
+      take_slot(edit @members, pair.second)
+    }
+    else => fail Inconsistent {}
+  }
+
   @chunks[id] = Chunk { role, places }
   @next_chunk = max(@next_chunk, id + 1)
   match role {
@@ -160,14 +202,12 @@ pub fn Layout.claim_chunk(edit self, id: ChunkId, role: Role, places: Places) fa
 }
 
 pub fn Layout.move_copy(edit self, id: ChunkId, from: DriveId, to: Place) fails Inconsistent {
-  before = @chunks.get(id)?.places else fail Inconsistent {}
-  after = before.moved(from, to) else fail Inconsistent {}
-  @take_slot(to)
-  for place in before.list() {
-    if place.drive == from { @free_slot(place) }
-  }
-
-  @chunks[id] = Chunk { ..@chunk(id), places: after }
+  if not @is_vacant(to) { fail Inconsistent {} }
+  edit chunk = @chunks.get(id) else fail Inconsistent {}
+  (places, left) = chunk.places.moved(from, to) else fail Inconsistent {}
+  chunk.places = places
+  take_slot(edit @members, to)
+  free_slot(edit @members, left)
 }
 
 // Gives up the journal's last chunks.
@@ -205,17 +245,49 @@ pub fn Layout.release_empty(edit self) {
 
 fn Layout.release(edit self, id: ChunkId) {
   chunk = @chunks.swap_remove(id) else panic("only a claimed chunk is released")
-  for place in chunk.places.list() { @free_slot(place) }
+  match chunk.places {
+    :one(place) => free_slot(edit @members, place)
+    :two(pair) => {
+      free_slot(edit @members, pair.first)
+      free_slot(edit @members, pair.second)
+    }
+  }
 }
 
-fn Layout.take_slot(edit self, place: Place) fails Inconsistent {
-  edit member = @members.get(place.drive) else fail Inconsistent {}
-  if not member.vacant.remove(place.slot) { fail Inconsistent {} }
-  member.free -= 1
+// Whether the members are the same, except that one has `change` more free slots.
+spec fn differ_by(
+  before: Map<DriveId, Member>,
+  after: Map<DriveId, Member>,
+  changed: DriveId,
+  change: Int,
+) -> Bool {
+  every drive: DriveId {
+    after.has(drive) == before.has(drive)
+      and if before.has(drive) {
+        after[drive].slots == before[drive].slots
+          and after[drive].free == before[drive].free + if drive == changed { change } else { 0 }
+      }
+  }
 }
 
-fn Layout.free_slot(edit self, place: Place) {
-  edit member = @members.get(place.drive) else panic("chunks are only on members")
-  member.vacant.add(place.slot)
-  member.free += 1
+fn take_slot(edit members: Map<DriveId, Member>, place: Place) {
+  proved require members.get(place.drive) is some(member) and member.is_vacant(place.slot)
+  claim differ_by(old members, members, place.drive, -1)
+  claim every other: Place {
+    is_taken(members, other) == (other == place or is_taken(old members, other))
+  }
+
+  edit member = members.get(place.drive) else panic("chunks are only on members")
+  member.occupy(place.slot)
+}
+
+fn free_slot(edit members: Map<DriveId, Member>, place: Place) {
+  proved require is_taken(members, place)
+  claim differ_by(old members, members, place.drive, 1)
+  claim every other: Place {
+    is_taken(members, other) == (other != place and is_taken(old members, other))
+  }
+
+  edit member = members.get(place.drive) else panic("chunks are only on members")
+  member.vacate(place.slot)
 }

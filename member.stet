@@ -1,0 +1,59 @@
+// One of the pool's drives, and which of its slots are empty.
+
+import bitset { BitSet }
+
+pub type Member {
+  pub readonly slots: Size,
+  pub readonly free: Size,
+  vacant: BitSet,
+  // A drive that's written off is never used again, and stays a member only until its chunks are
+  // rebuilt.
+  pub is_written_off: Bool = false,
+}
+  // The count of free slots is right, and no slot lies past the drive's end.
+  claim @free == range_list(0, @slots).count(slot => @vacant.has(slot))
+  claim every slot: Int {
+    if @vacant.has(slot) { 0 <= slot < @slots }
+  }
+
+pub fn Member.new(slots: Size) -> Member {
+  claim result.slots == slots and result.free == slots
+
+  Member { slots, free: slots, vacant: BitSet.new().complement(slots) }
+}
+
+pub fn Member.is_vacant(self, slot: Size) -> Bool { @vacant.has(slot) }
+
+// The first empty slot from `start` on.
+pub fn Member.first_vacant(self, start: Size) -> Size? {
+  claim if result is some(slot) { slot >= start and @is_vacant(slot) }
+  claim if start == 0 and @free > 0 { result is not none }
+
+  @vacant.first_from(start)
+}
+
+pub fn Member.occupy(edit self, slot: Size) {
+  proved require @is_vacant(slot)
+  claim @slots == old @slots and @free == old @free - 1
+  claim every other: Size {
+    @is_vacant(other) == (other != slot and (old self).is_vacant(other))
+  }
+
+  spec before = @vacant
+  @vacant.remove(slot)
+  proof count_differs_at(range_list(0, @slots), slot, n => before.has(n), n => @vacant.has(n))
+  @free -= 1
+}
+
+pub fn Member.vacate(edit self, slot: Size) {
+  proved require slot < @slots and not @is_vacant(slot)
+  claim @slots == old @slots and @free == old @free + 1
+  claim every other: Size {
+    @is_vacant(other) == (other == slot or (old self).is_vacant(other))
+  }
+
+  spec before = @vacant
+  @vacant.add(slot)
+  proof count_differs_at(range_list(0, @slots), slot, n => before.has(n), n => @vacant.has(n))
+  @free += 1
+}
