@@ -1,7 +1,7 @@
 import random
 
 import ./holes { Extent }
-import ./layout { Pair, Place, Places }
+import ./layout { Place }
 
 // A chunk's drives are the bits of a number.
 type World { slots: List<Size>, chunks: List<u8> }
@@ -133,4 +133,8 @@ test "a plan exists if any arrangement does, leaves the most room, and has the f
     best = outcomes.map((left, count) => (-most_pairs(left), count)).min()
     expect best == (-most_pairs(free[leaving.size..]), moves.size)
   }
+}
+
+test "there's no plan if both copies of a chunk are leaving" {
+  expect moves_of(World { slots: [1, 1, 9, 9], chunks: [0b011] }, [0, 1]) is none
 }
