@@ -31,14 +31,14 @@ pub fn Places.list(self) -> List<Place> {
   }
 }
 
-spec fn Places.first(self) -> Place {
+pub spec fn Places.first(self) -> Place {
   match self {
     :one(place) => place
     :two(pair) => pair.first
   }
 }
 
-spec fn Places.last(self) -> Place {
+pub spec fn Places.last(self) -> Place {
   match self {
     :one(place) => place
     :two(pair) => pair.second
