@@ -127,6 +127,8 @@ pub fn Layout.holes(self, copies: Copies) -> read Holes { @holes_by_copies[Int(c
 // Each member's number of empty slots.
 pub fn Layout.free(self) -> List<Size> { @members.map((_, member) => member.free) }
 
+pub spec fn Layout.free_on(self, drive: DriveId) -> Int { @members.get(drive)?.free else 0 }
+
 pub fn Layout.is_vacant(self, place: Place) -> Bool {
   @members.get(place.drive) is some(member) and member.is_vacant(place.slot)
 }
@@ -146,6 +148,11 @@ pub fn Layout.is_written_off(self, drive: DriveId) -> Bool {
 }
 
 pub fn Layout.leave(edit self, drive: DriveId) fails Inconsistent {
+  // A drive leaves exactly if no chunk is on it.
+  claim succeeds
+    == ((old @members).has(drive) and every _, chunk in @chunks { not chunk.places.is_on(drive) })
+  claim if succeeds { not @members.has(drive) }
+
   member = @members.get(drive) else fail Inconsistent {}
   if member.free != member.slots { fail Inconsistent {} }
   @members.retain((other, _) => other != drive)
@@ -175,6 +182,8 @@ pub fn Layout.choose_places(self, wanted: [Copies]) -> List<Places>? {
 
 // The first empty slot from `next` on, which is then moved past it.
 pub fn Layout.next_vacant(self, drive: DriveId, edit next: Size) -> Place {
+  claim result.drive == drive and @is_vacant(result)
+
   slot = @members.get(drive)?.first_vacant(next) else panic("the drive has a free slot")
   next = slot + 1
   Place { drive, slot }
@@ -201,7 +210,38 @@ pub fn Layout.claim_chunk(edit self, id: ChunkId, role: Role, places: Places) fa
   }
 }
 
+// One copy of the chunk has changed drives, and the other chunks are as they were.
+pub spec fn is_moved(
+  before: Layout,
+  after: Layout,
+  id: ChunkId,
+  from: DriveId,
+  to: DriveId,
+) -> Bool {
+  before.chunks.get(id) is some(was)
+    and after.chunks.get(id) is some(now)
+    and now.used == was.used
+    and now.places.copies() == was.places.copies()
+    and (every other: ChunkId {
+      other == id or after.chunks.get(other) == before.chunks.get(other)
+    })
+    and (every drive: DriveId {
+      now.places.is_on(drive) == (drive == to or (drive != from and was.places.is_on(drive)))
+    })
+    and (every drive: DriveId { after.members.has(drive) == before.members.has(drive) })
+    and every drive: DriveId {
+      after.free_on(drive) == before.free_on(drive) + Int(drive == from) - Int(drive == to)
+    }
+}
+
 pub fn Layout.move_copy(edit self, id: ChunkId, from: DriveId, to: Place) fails Inconsistent {
+  claim succeeds
+    == ((old self).is_vacant(to)
+      and (old @chunks).get(id) is some(was)
+      and was.places.is_on(from)
+      and not was.places.is_on(to.drive))
+  claim if succeeds { is_moved(old self, self, id, from, to.drive) }
+
   if not @is_vacant(to) { fail Inconsistent {} }
   edit chunk = @chunks.get(id) else fail Inconsistent {}
   (places, left) = chunk.places.moved(from, to) else fail Inconsistent {}

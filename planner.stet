@@ -14,7 +14,7 @@ pub data Move { chunk: ChunkId, from: DriveId, to: DriveId }
 
 // A drive's free slots once the moves are made.
 pub spec fn free_after(layout: Layout, moves: [Move], drive: DriveId) -> Int {
-  (layout.members.get(drive)?.free else 0) + moves.sum(move => gain(move, drive))
+  layout.free_on(drive) + moves.sum(move => gain(move, drive))
 }
 
 pub spec fn gain(move: Move, drive: DriveId) -> Int {
