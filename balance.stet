@@ -22,6 +22,8 @@ pub fn Pool.add_drive(edit self, drive: DriveId) -> Traffic fails Problem
 // Moves everything off a drive, and leaves it blank. If the others can't hold it all, this fails
 // with `:no_room` before it writes anything.
 pub fn Pool.retire(edit self, drive: DriveId) -> Traffic fails Problem uses Random, drives.Drives {
+  claim if fails :no_room { drives.Drives.write never called }
+
   @store.check_not_superseded()
   if not @store.catalog.layout.members.has(drive) { fail :no_such_drive }
   @store.check_all_present()
@@ -41,6 +43,8 @@ pub fn Pool.retire(edit self, drive: DriveId) -> Traffic fails Problem uses Rand
 // If the others can't hold it all, this fails with `:no_room` before it writes anything. Then add a
 // drive or remove some files.
 pub fn Pool.repair(edit self) -> Traffic fails Problem uses Random, drives.Drives {
+  claim if fails :no_room { drives.Drives.write never called }
+
   missing = @missing_drives()
   if missing.is_empty() { return Traffic {} }
   @store.check_journal()

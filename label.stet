@@ -47,6 +47,13 @@ pub fn read_all(drive: DriveId) -> List<Label> {
 // The heads to try, best first. One that was only proposed may have been abandoned since, in favor
 // of the one just before it. Anything older than that, or than a confirmed head, is out of date.
 pub fn candidates(labels: [Label]) -> List<Head> {
+  claim result.is_empty() == labels.is_empty()
+  claim every head in result {
+    every label in labels {
+      label.round == :proposed or not head.is_older_than(label.head)
+    }
+  }
+
   ranked = labels.sorted_by(label => rank(label, labels))
   var heads = List<Head>()
   for label in reverse ranked {
@@ -69,6 +76,11 @@ fn rank(label: Label, labels: [Label]) -> (Size, Size, Int) {
   }
 
   (write_offs, label.head.generation, Int(label.round))
+}
+
+spec fn Head.is_older_than(self, other: Head) -> Bool {
+  @write_offs < other.write_offs
+    or (@write_offs == other.write_offs and @generation < other.generation)
 }
 
 fn Head.may_give_way_to(self, older: Head) -> Bool {

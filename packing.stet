@@ -5,6 +5,7 @@ import ./drives { DriveId }
 import ./holes { ChunkId, Extent }
 import ./layout { Copies }
 import ./placement
+import ./planner
 import ./room { Grant }
 import ./tree { File }
 
@@ -25,10 +26,11 @@ pub fn most_savings(catalog: Catalog) -> Savings {
 // The least that has to be saved for the other drives to hold everything. It's none if they can't,
 // however tightly it's packed.
 pub fn savings_to_leave(catalog: Catalog, leaving: [DriveId]) -> Savings? {
-  slots = catalog.layout.members.filter_map((drive, member) => {
-    if leaving.has(drive) { none } else { member.slots }
-  })
+  // If it asks for nothing, then the planner is sure to find a plan.
+  claim (result == Savings {}) == planner.others_can_hold(catalog.layout, leaving)
 
+  slots: List<Size> =
+    catalog.layout.members.map((drive, member) => if leaving.has(drive) { 0 } else { member.slots })
   pairs = catalog.layout.chunks.count((_, chunk) => chunk.places is :two(_))
   least_savings(slots, pairs, catalog.layout.chunks.size - pairs, most_savings(catalog))
 }
