@@ -134,24 +134,15 @@ pub fn plan(layout: Layout, leaving: [DriveId]) -> List<Move>? {
   // If a chunk is left over, only the drive with its other copy can have room.
   emptiest = placement.emptiest(planner.free) else return planner.finish()
   target = layout.members.key_at(emptiest)
-  prove not leaving.has(target)
-  prove slack(layout, leaving, emptiest)
-    == planner.free.sum()
-      - planner.free[emptiest]
-      + planner.moves.count(move => could_go_to(layout, move, target))
-      + planner.settled.count(item => not item.places.is_on(target))
-      - planner.pending.count(item => item.places.is_on(target))
+  prove not leaving.has(target) and planner.accounts_for_slack(emptiest)
+  prove planner.pending.is_empty() or planner.free.sum() == planner.free[emptiest]
   var spare = planner.list_spare(target)
   while planner.pending.last() is some(item) {
     invariant identical(planner.layout, layout) and planner.leaving == leaving
     invariant planner.has_spare(spare) and spare.target == target
-    invariant if not planner.pending.is_empty() { planner.free.sum() == planner.free[emptiest] }
-    invariant if not planner.pending.is_empty() {
-      spare.moves.size
-          + planner.settled.size
-          - planner.pending.count(other => other.places.is_on(target))
-        == slack(layout, leaving, emptiest)
-    }
+    invariant planner.pending.is_empty() or planner.free.sum() == planner.free[emptiest]
+    invariant planner.pending.is_empty()
+      or planner.spare_left(spare) == slack(layout, leaving, emptiest)
 
     if planner.free[emptiest] == 0 { return none }
     to = if item.places.is_on(target) { try planner.make_way(edit spare) } else { target }
@@ -166,6 +157,7 @@ pub fn plan(layout: Layout, leaving: [DriveId]) -> List<Move>? {
   planner.finish()
 }
 
+// The plan, unless some chunk has found no room.
 fn Planner.finish(self) -> List<Move>? {
   claim (result is not none) == @pending.is_empty()
   claim if result is some(moves) { is_sound(@layout, @leaving, moves) }
@@ -208,8 +200,20 @@ fn Planner.new(layout: Layout, leaving: [DriveId]) -> Planner? {
 
 // Sorts the items into the pending and the settled.
 fn split(items: [Item], leaving: [DriveId]) -> (List<Item>, List<Item>) {
-  claim is_permutation(result.0, items.filter(item => is_pending(item, leaving)))
-  claim is_permutation(result.1, items.filter(item => not is_pending(item, leaving)))
+  claim result.0.size == items.count(item => is_pending(item, leaving))
+  claim every item in result.0 { items.has(item) and is_pending(item, leaving) }
+  claim every item in result.1 { items.has(item) and not is_pending(item, leaving) }
+  claim every item in items { not is_pending(item, leaving) or result.0.has(item) }
+  claim every id: ChunkId {
+    result.0.count(item => item.chunk == id) + result.1.count(item => item.chunk == id)
+      == items.count(item => item.chunk == id)
+  }
+
+  claim every drive: DriveId {
+    result.1.count(item => not item.places.is_on(drive))
+        - result.0.count(item => item.places.is_on(drive))
+      == spare_among(items, leaving, drive)
+  }
 
   var pending = items.filter(item => copies_leaving(item.places, leaving) > 0)
   var settled = items.filter(item => copies_leaving(item.places, leaving) == 0)

@@ -69,19 +69,30 @@ spec fn slack(layout: Layout, leaving: [DriveId], at: Int) -> Int {
     - pair_count(layout)
 }
 
-// True until the spare drive is chosen. For each drive that it could be, the slack is the others'
-// free slots, plus what could make way, less the pending chunks that can't go to that drive.
+// True until the spare drive is chosen, which could still be any that stays.
 spec fn Planner.is_evacuating(self) -> Bool {
   (every move in @moves { @leaving.has(move.from) }) and every at in 0..@free.size {
-    drive = @layout.members.key_at(at)
-    @leaving.has(drive)
-      or slack(@layout, @leaving, at)
-        == @free.sum()
-          - @free[at]
-          + @moves.count(move => could_go_to(@layout, move, drive))
-          + @settled.count(item => not item.places.is_on(drive))
-          - @pending.count(item => item.places.is_on(drive))
+    @leaving.has(@layout.members.key_at(at)) or @accounts_for_slack(at)
   }
+}
+
+// The slack is the other drives' free slots, plus what could make way by going to this one, less
+// the pending chunks that can't go to it.
+spec fn Planner.accounts_for_slack(self, at: Size) -> Bool {
+  at < @layout.members.size and {
+    drive = @layout.members.key_at(at)
+    slack(@layout, @leaving, at)
+      == @free.sum()
+        - @free[at]
+        + @moves.count(move => could_go_to(@layout, move, drive))
+        + @settled.count(item => not item.places.is_on(drive))
+        - @pending.count(item => item.places.is_on(drive))
+  }
+}
+
+// How many more chunks could make way than will have to.
+spec fn Planner.spare_left(self, spare: Spare) -> Int {
+  spare.moves.size + @settled.size - @pending.count(item => item.places.is_on(spare.target))
 }
 
 proof fn adding_is_safe(layout: Layout, moves: [Move], move: Move) {
@@ -124,6 +135,7 @@ proof fn copies_add_up(layout: Layout, leaving: [DriveId], places: Places) {
   claim layout.members.entry_list().sum(entry => stays_on(places, leaving, entry.key))
     == copies_staying(places, leaving)
 
+  // Each copy's drive appears in the sum just once.
   is_listed_once(layout.members, places.first().drive)
   is_listed_once(layout.members, places.last().drive)
 }
@@ -156,6 +168,13 @@ spec fn is_pending(item: Item, leaving: [DriveId]) -> Bool {
   copies_leaving(item.places, leaving) > 0
 }
 
+// The settled items that could go to a drive, less the pending ones that can't.
+spec fn spare_among(items: [Item], leaving: [DriveId], drive: DriveId) -> Int {
+  items.count(item => not is_pending(item, leaving) and not item.places.is_on(drive))
+    - items.count(item => is_pending(item, leaving) and item.places.is_on(drive))
+}
+
+// Restates the surplus and the slack in terms of the free slots, before anything has moved.
 proof fn items_add_up(layout: Layout, leaving: [DriveId], items: [Item], free: [Size]) {
   require items.map(item => item.places) == layout.chunks.values().map(chunk => chunk.places)
   require every item in items { copies_leaving(item.places, leaving) <= 1 }
@@ -165,11 +184,7 @@ proof fn items_add_up(layout: Layout, leaving: [DriveId], items: [Item], free: [
   claim every at in 0..free.size {
     drive = layout.members.key_at(at)
     leaving.has(drive)
-      or slack(layout, leaving, at)
-        == free.sum()
-          - free[at]
-          + items.count(item => not is_pending(item, leaving) and not item.places.is_on(drive))
-          - items.count(item => is_pending(item, leaving) and item.places.is_on(drive))
+      or slack(layout, leaving, at) == free.sum() - free[at] + spare_among(items, leaving, drive)
   }
 
   slots_add_up(layout, leaving)
@@ -186,7 +201,6 @@ proof fn items_add_up(layout: Layout, leaving: [DriveId], items: [Item], free: [
   prove every drive: DriveId {
     leaving.has(drive)
       or staying - items.count(item => item.places.is_on(drive)) - pair_count(layout)
-        == items.count(item => not is_pending(item, leaving) and not item.places.is_on(drive))
-          - items.count(item => is_pending(item, leaving) and item.places.is_on(drive))
+        == spare_among(items, leaving, drive)
   }
 }
