@@ -134,10 +134,6 @@ proof fn copies_add_up(layout: Layout, leaving: [DriveId], places: Places) {
   require layout.members.has(places.first().drive), layout.members.has(places.last().drive)
   claim layout.members.entry_list().sum(entry => stays_on(places, leaving, entry.key))
     == copies_staying(places, leaving)
-
-  // Each copy's drive appears in the sum just once.
-  is_listed_once(layout.members, places.first().drive)
-  is_listed_once(layout.members, places.last().drive)
 }
 
 // Counting the copies drive by drive gives the same as counting them chunk by chunk.
