@@ -6,6 +6,13 @@
 - **How full should a new drive get?** The spec wants little traffic, so chunks move only while each
   move adds room for two copies. A join that gains nothing by moving moves nothing.
 - **Does a folder's choice reach its subfolders?** No. Each folder chooses for the files directly in it.
+- **What if a second drive goes before one that was away has caught up?** A drive that missed a change
+  counts as down until the pool has been opened with it, and has written to it. If another goes first,
+  opening may fail with `:too_many_missing`, since the only alternative is to undo saved changes.
+- **What if the drives are split into two groups, and each is changed by itself?** Drives that all
+  missed a change can't know of it, so they open as they last were. When the groups meet, the one with
+  more repairs wins, or else the one with the later label, and the other's changes are silently
+  dropped. Refusing instead would need each label to record its ancestry.
 
 ## Rules that must always hold
 1. The two copies of my data are never on the same drive.
@@ -23,10 +30,13 @@
 - Directories need two-copy room. When they can't grow, the room is 0 for both choices, and even an
   empty file is refused. It's also 0 while a drive is missing.
 - The room counts only what's usable without moving anything, so `compact` may raise it.
+- A retirement or a repair counts the directories at the size that they need before any packing.
+  Packing can shrink them, so now and then a refused retirement succeeds after `compact`.
 - A one-copy file may span drives, and is lost whole if any of them is. After a repair it keeps its
   name and size, and reading it fails with `:lost`, until it's removed or written again.
 - If `add_drive`, `retire`, `compact` or `repair` is cut short, its finished moves stay. A drive that
   joined stays joined, and `compact` finishes its rebalancing. The others can be called again.
+- A drive that drops out as it joins may stay missing when it's plugged in again, until a repair.
 - A call that fails with `:too_many_missing` partway may have been saved. Open the pool again to see.
 - Once the drives are opened again and written to, every call of the older Pool fails with
   `:superseded`, even one that only looks. Opening with every drive present writes to them.

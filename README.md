@@ -61,33 +61,56 @@ adds and unplugs drives and cuts the power. A drive is taken to answer rightly o
 have no checksums, so a drive that returns wrong bytes isn't noticed.
 
 ## What's proved
-These are about counts of free slots. Keeping the counts, and acting on the answers, is only tested.
-- The two drives that are picked for a new two-copy chunk differ, and are the two emptiest. A
-  one-copy chunk gets the emptiest.
-- The test of whether drives can hold so many chunks is exact. What it accepts fits if each chunk goes
-  to the emptiest drives, and what it refuses fits in no arrangement that keeps copies apart.
-- A retirement passes that test exactly when the chunks would fit with all the packing that's on
-  offer. It asks for no packing if they fit as they are.
-- Moving a copy to the drive that rebalancing picks makes room for one more two-copy chunk, and no
-  other single move makes any.
+These hold for calls that return. They're about the pool's record of its slots and chunks, and about
+the order of its calls. That the right bytes reach the drives, and survive faults, is only tested.
+- **Slots.** Each drive's count of free slots is exactly what its chunks leave. No two chunks share
+  a slot, and none lies past a drive's end. A drive leaves the record only if no chunk is on it.
+- **Plans.** Each move of a plan takes a copy to a drive that's staying, doesn't have the other
+  copy, and has a free slot at that point. No chunk moves twice. Made one at a time, every move is
+  accepted, every chunk keeps its copies, and the drives that are leaving end up empty. Making the
+  journal's moves in batches is only tested.
+- **Retiring and repairing.** If the other drives can hold the chunks as they are, and no chunk has
+  both copies leaving, then no packing is asked for and a plan is found. Otherwise the packing
+  that's asked for is enough by count, and the call is refused only if all that's on offer wouldn't
+  be. A refusal with `:no_room` writes nothing to any drive. How much is on offer, the packing itself,
+  and that `retire` and `repair` act on these answers, are only tested.
+- **Room.** The test of whether drives can hold so many chunks is exact. What it accepts fits if each
+  chunk goes to the emptiest drives, and what it refuses fits in no arrangement that keeps copies
+  apart.
+- **Choosing drives.** Given the counts of free slots, a new two-copy chunk gets the two emptiest
+  drives, and a one-copy chunk the emptiest. Moving a copy to the drive that rebalancing picks makes
+  room for one more two-copy chunk, and no other single move makes any. Acting on those choices is
+  only tested.
+- **Labels.** Opening never tries a journal that's older than a confirmed label that it has read.
+  That the one it picks has every saved change is only tested.
+- **Older Pools.** No call that could change a pool succeeds without having checked whether it's
+  superseded. That the check notices, and comes first, is only tested.
 
 ## What's checked on every change
-Two copies of a chunk are never on one drive. No slot or byte is given out twice. Bytes given to a file
-have as many copies as its folder chose. A drive leaves only when it's empty.
+Two copies of a chunk are never on one drive. No byte is given out twice. Bytes given to a file have
+as many copies as its folder chose.
 
 ## What's only tested
 - Files and folders agree with a plain map, and after each step, the pool opens without any one drive
   and reads every folder and two-copy file.
 - A drive can die, or the power fail, in the middle of any write, and a change is whole or absent.
+- Histories mix drives that go away and come back, die, or turn up after a repair, with power cuts
+  in any call, opening included. No file is ever read wrongly. No saved change is undone, as long as
+  one drive that's present has it, and the pool opens whenever at most one drive is down or behind.
 - A file the size of `room` fits, and one byte more doesn't.
-- In small pools, compared with every possible arrangement, a plan is found whenever there is one,
-  leaves the most room for two copies, and has the fewest moves that do.
+- On whole pools, a retirement or a repair is refused just when the files wouldn't fit packed tight
+  beside the directories, and packs no more than it has to. New chunks go to the emptiest drives.
+  Undoing a move between drives that stay would lose room, and no further move would gain any.
+- In small pools, compared with every possible arrangement, a plan leaves the most room for two
+  copies, and has the fewest moves that do.
+- Each call of a superseded Pool fails, and writes nothing.
 
 ## How it works, and how fast
 Files point at chunks (tree.stet), and chunks at slots on drives (layout.stet), so moving a chunk
 changes one record, and copies only the bytes in use. New data never overwrites what's in force. It
 takes effect when a batch of changes (catalog.stet) reaches the journal (journal.stet), which each
-drive's labels lead to (label.stet). The whole catalog is also kept in memory.
+drive's labels lead to (label.stet). Opening first makes the labels agree (opening.stet). The whole
+catalog is also kept in memory.
 
 bench/main.stet uses a million small files and 300 GB of large ones. On one core, a small file took
 about 3 µs to write, 9 µs to replace and 2 µs to read, and opening the pool took 7 s.
