@@ -17,7 +17,7 @@ const label_key: u64 = 0x6472_6976_6570_6f6c
 pub data Head {
   pool: u64,
   chunk_size: ChunkSize,
-  // How many times drives were written off. Such a drive may turn up with any generation.
+  // How many times the pool went on without a missing drive, which may turn up with any generation.
   write_offs: Size,
   // This rises by one with each snapshot, and by two when a head is renewed.
   generation: Size,

@@ -183,9 +183,13 @@ pub fn Store.join(edit self, drive: DriveId) fails Problem {
 pub fn Store.write_off(edit self, missing: [DriveId]) fails Problem {
   for drive in missing { @health.give_up_on(drive) }
   @commit(@catalog.write_off(missing))
+  @outrank_missing()
+}
 
-  // From here on, the head outranks whatever those drives may say. That's a step of its own, so
-  // that a snapshot which is abandoned halfway never does.
+// Makes the head outrank whatever the missing drives may come to say, if they're used by
+// themselves. This is apart from any snapshot, so that one which is abandoned halfway never has
+// that rank.
+pub fn Store.outrank_missing(edit self) fails Problem {
   @head = Head { ..@head.renewed(), write_offs: @head.write_offs + 1 }
   label.announce(@head, @members(), edit @health)
   @note_marks()

@@ -72,7 +72,7 @@ fn remove_without(away: [DriveId], path: Str, writes: Size) -> Bool {
     var pool = Pool.open(Bays.all())
     pool.remove(path)
     true
-  } catch :too_many_missing {
+  } catch :too_many_missing | :no_pool {
     false
   }
 
@@ -122,4 +122,19 @@ test "a drive whose join was abandoned isn't erased while the join could still t
 
   Bays.restore_power()
   expect Pool.open(Bays.all()).missing_drives() == []
+}
+
+test "a drive that dropped out as it retired, and was then used by itself, doesn't undo that" {
+  // The files are empty, so only the directories have to move.
+  var pool = pool_of([9, 9, 5])
+  for name in ["a", "b"] { pool.write("/saves/{name}", "") }
+  Bays.unplug_after(each(0..16), DriveId(0))
+  _ = pool.retire(DriveId(0))
+  Bays.restore_power()
+  pool.write("/saves/world", "new")
+  for name in ["a", "b"] {
+    _ = remove_without([DriveId(1), DriveId(2)], "/saves/{name}", 99)
+  }
+
+  expect Pool.open(Bays.all()).read("/saves/world") == copy "new".bytes
 }
