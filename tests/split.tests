@@ -1,10 +1,12 @@
 // A pool's drives are parted, each group is used by itself, and they meet again.
 
+import random
+
 import drivepool { DriveId, Pool }
 import drivepool/drives { Drives }
 import drivepool/rack { Bays, Rack }
 
-import ./helpers { drive_of, pool_of }
+import ./helpers { drive_of, noise, pool_of }
 
 with Drives, Bays = Rack.new()
 
@@ -48,4 +50,69 @@ test "a drive that the other group has erased and filled isn't read as if it wer
   alone.write("/saves/other", "xyz")
   expect world_on(Bays.all()) fails :mixed_pools
   expect world_on([DriveId(1)]) == copy "new".bytes
+}
+
+// `saves` are those that the group has written since the drives were parted.
+data Group { drives: List<DriveId>, saves: Map<Text, List<u8>> = Map(), is_repaired: Bool = false }
+
+fn Group.is_shown_by(self, pool: Pool) -> Bool {
+  @saves.all((path, bytes) => pool.read(path) == bytes)
+}
+
+// Opens the group's drives and makes one call, which may ask for a drive of the other group.
+fn Group.take_turn(edit self, edit other: Group, edit rng: random.Rng) {
+  var pool = Pool.open(@drives) catch :too_many_missing | :no_pool {
+    expect @saves.is_empty()
+    return
+  }
+
+  expect @is_shown_by(pool)
+  is_whole = pool.missing_drives().is_empty()
+  match rng.below(4) {
+    0 => {
+      drive = rng.choice(other.drives) else return
+      _ = pool.add_drive(drive) catch :drive_in_use { return }
+      other.drives.retain(kept => kept != drive)
+      @drives.push(drive)
+    }
+    1 => {
+      @drives.push(drive_of(9))
+      _ = pool.add_drive(@drives[@drives.size - 1])
+    }
+    _ if is_whole => {
+      (path, bytes) = ("/saves/{rng.below(1 << 30)}", noise(rng.below(1000), 100))
+      pool.write(path, bytes)
+      @saves[path] = bytes
+    }
+    else => {
+      _ = pool.repair() catch :no_room | :too_many_missing { return }
+      @is_repaired = true
+    }
+  }
+}
+
+test "whatever two groups do apart, no save of either is hidden or spoiled" (seed: u32) {
+  var rng = random.new(seed)
+  var first = pool_of(List.filled_by(rng.between(2, 4), _ => Size(rng.between(7, 9))))
+  first.write("/saves/world", "old")
+  (drives, cut) = (Bays.all(), rng.between(1, Bays.all().size - 1))
+  var ours = Group { drives: drives[..cut] }, theirs = Group { drives: drives[cut..] }
+  for _ in 0..rng.below(30) {
+    if rng.chance(0.5) {
+      ours.take_turn(edit theirs, edit rng)
+    } else {
+      theirs.take_turn(edit ours, edit rng)
+    }
+  }
+
+  for group in [ours, theirs] {
+    expect group.saves.is_empty() or group.is_shown_by(Pool.open(group.drives))
+  }
+
+  together = Pool.open(Bays.all()) catch :mixed_pools {
+    expect ours.is_repaired and theirs.is_repaired
+    return
+  }
+
+  expect ours.is_shown_by(together) and theirs.is_shown_by(together)
 }
