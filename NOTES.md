@@ -10,9 +10,11 @@
   counts as down until the pool has been opened with it, and has written to it. If another goes first,
   opening may fail with `:too_many_missing`, since the only alternative is to undo saved changes.
 - **What if the drives are split into two groups, and each is changed by itself?** Drives that all
-  missed a change can't know of it, so they open as they last were. When the groups meet, the one with
-  more repairs wins, or else the one with the later label, and the other's changes are silently
-  dropped. Refusing instead would need each label to record its ancestry.
+  missed a change can't know of it, so they open as they last were. A group can't store anything
+  until it's repaired, and if both were, they're two pools, which fail with `:mixed_pools` when they
+  meet. Otherwise the repaired one wins, or else the one with the later label. The other's removals
+  and added drives are silently undone, so a removed file can come back. Should that be refused too?
+  Someone would then have to choose a side before the pool opened again.
 
 ## Rules that must always hold
 1. The two copies of my data are never on the same drive.
@@ -36,6 +38,8 @@
   name and size, and reading it fails with `:lost`, until it's removed or written again.
 - If `add_drive`, `retire`, `compact` or `repair` is cut short, its finished moves stay. A drive that
   joined stays joined, and `compact` finishes its rebalancing. The others can be called again.
+- `add_drive` takes a former member without `erase`, unless it's been through a repair that this pool
+  hasn't. Groups that parted over 256 repairs ago are taken for one pool.
 - A drive that drops out as it joins may stay missing when it's plugged in again, until a repair.
 - A call that fails with `:too_many_missing` partway may have been saved. Open the pool again to see.
 - Once the drives are opened again and written to, every call of the older Pool fails with

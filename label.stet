@@ -14,6 +14,9 @@ import ./seal
 const label_size = label_area / 2
 const label_key: u64 = 0x6472_6976_6570_6f6c
 
+// This many write-offs take up most of a label.
+const max_lineage = 256
+
 pub data Head {
   pool: u64,
   chunk_size: ChunkSize,
@@ -24,13 +27,42 @@ pub data Head {
   // A random number that tells this snapshot's frames from all earlier ones.
   stamp: u64,
   start: Pair,
+  // A random number for each of the latest write-offs, with the newest last.
+  lineage: List<u64> = [],
 }
 
 // Which page of each chunk the head's frames are in.
 pub fn Head.side(self) -> Size { @generation % 2 }
 
 // A head for the same frames that outranks any snapshot that was begun after this one.
-pub fn Head.renewed(self) -> Head { Head { ..self, generation: @generation + 2 } }
+pub fn Head.renewed(self) -> Head { Head { ..copy self, generation: @generation + 2 } }
+
+// A head for the same frames, with one more write-off, which `id` tells from any other.
+pub fn Head.after_write_off(self, id: u64) -> Head {
+  Head {
+    ..@renewed(),
+    write_offs: @write_offs + 1,
+    lineage: @lineage.last_items(max_lineage - 1) + [id],
+  }
+}
+
+// Whether the labels are all of this head's pool, and have no write-off that it doesn't. Drives can
+// only store files without the rest of their pool after a write-off, so these have none that it
+// doesn't know of.
+pub fn Head.accounts_for(self, labels: [Label]) -> Bool {
+  labels.all(label => {
+    label.head.pool == @pool
+      and (overruled_by(label, labels) is not none or @descends_from(label.head))
+  })
+}
+
+// A write-off that's too old to be in the lineage is taken to be the same one.
+fn Head.descends_from(self, other: Head) -> Bool {
+  since = @write_offs - other.write_offs
+  if since < 0 { return false }
+  ours = @lineage.get(@lineage.size - 1 - since) else return true
+  other.lineage.is_empty() or other.lineage.last() == ours
+}
 
 pub type Round = proposed | confirmed
 
@@ -65,17 +97,16 @@ pub fn candidates(labels: [Label]) -> List<Head> {
   heads
 }
 
-// A write-off doesn't count while the drive's confirmed label is without it, since the other drives
-// may have gone on without hearing of it.
 fn rank(label: Label, labels: [Label]) -> (Size, Size, Int) {
-  confirmed = labels.first_where(other => other.drive == label.drive and other.round == :confirmed)
-  write_offs = if label.round == :proposed and confirmed is some(other) {
-    min(label.head.write_offs, other.head.write_offs)
-  } else {
-    label.head.write_offs
-  }
+  settled = overruled_by(label, labels) else label
+  (min(label.head.write_offs, settled.head.write_offs), label.head.generation, Int(label.round))
+}
 
-  (write_offs, label.head.generation, Int(label.round))
+// The confirmed label on a proposed one's drive. A write-off doesn't count while that's without it,
+// since the other drives may have gone on without hearing of it.
+fn overruled_by(label: Label, labels: [Label]) -> read Label? {
+  if label.round == :confirmed { return none }
+  labels.first_where(other => other.drive == label.drive and other.round == :confirmed)
 }
 
 spec fn Head.is_older_than(self, other: Head) -> Bool {
@@ -99,7 +130,7 @@ pub fn announce(head: Head, members: [DriveId], edit health: Health) {
 pub fn write_round(round: Round, head: Head, members: [DriveId], edit health: Health) {
   // The newest drive goes first, so that no label names it as a member while it's still blank.
   for drive in reverse members {
-    label = Label { drive, round, head }
+    label = Label { drive, round, head: copy head }
     existing = read_one(drive, round)
     if existing == label { continue }
 

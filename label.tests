@@ -1,3 +1,6 @@
+import codec
+import xxh
+
 import ./layout { Place }
 import ./rack { Bays, Rack }
 
@@ -39,4 +42,43 @@ test "an erased drive has no labels" {
   var health = Health.new()
   announce(head(1), [drive], edit health)
   expect read_all(drive).size == 2 and erase(drive) and read_all(drive).is_empty()
+}
+
+fn after_write_offs(start: Head, ids: [u64]) -> Head {
+  var last = copy start
+  for id in ids { last = last.after_write_off(id) }
+  last
+}
+
+type Ids = List<Bool> where it.size <= 4
+
+test "a head accounts for just those whose write-offs came before its own" (
+  ours: Ids,
+  theirs: Ids,
+) {
+  // An id is never drawn twice, so each stands for all the choices up to it.
+  heads = [ours, theirs].map(
+    choices => after_write_offs(
+      head(1),
+      List.filled_by(choices.size, n => xxh.xxh64("{choices[..n + 1]}", 0)),
+    )
+  )
+
+  expect heads[0].accounts_for([label(:confirmed, heads[1])])
+    == (ours.first_items(theirs.size) == theirs)
+}
+
+test "a label has room however many write-offs there have been" {
+  old_head = after_write_offs(head(1), [u64.max_value()])
+  newest = after_write_offs(old_head, List.filled(1000, u64.max_value() - 1))
+  expect seal.wrap(bytes.encode(label(:confirmed, newest)), label_key).size <= label_size
+  expect newest.accounts_for([label(:confirmed, old_head)])
+}
+
+test "a label that was saved without a lineage is read, and accounted for" {
+  hex = "83aa7930add9f9863604c60d64270532f4615ee80203011900"
+    + "1082257fc09082e437d9f9000182e437d9f9000007c0ae5700"
+  saved = label(:confirmed, head(2, stamp: 3, write_offs: 1))
+  expect bytes.try_decode<Label>(codec.from_hex(hex) else panic("it's hex")) == saved
+  expect saved.head.accounts_for([saved]) and saved.head.after_write_off(9).accounts_for([saved])
 }

@@ -58,20 +58,24 @@ pub fn Store.format(members: [DriveId], chunk_size: ChunkSize) -> Store fails Pr
   store
 }
 
-// How many slots a drive would bring. It has to be blank, or a former member of `pool`.
-fn usable_slots(drive: DriveId, chunk_size: ChunkSize, pool: u64? = none) -> Size fails Problem {
+// How many slots a drive would bring. It has to be blank, or a former member of the pool with this
+// head that hasn't since become part of another.
+fn usable_slots(drive: DriveId, chunk_size: ChunkSize, head: Head? = none) -> Size fails Problem {
   slots = layout.slots_in(Drives.size(drive) else fail :no_such_drive, chunk_size)
   if slots == 0 { fail :drive_too_small }
-  if label.read_all(drive).any(found => pool != found.head.pool) { fail :drive_in_use }
+  labels = label.read_all(drive)
+  is_free = if head is some(ours) { ours.accounts_for(labels) } else { labels.is_empty() }
+  if not is_free { fail :drive_in_use }
   slots
 }
 
 pub fn Store.open(offered: [DriveId]) -> Store fails Problem {
   labels = offered.flat_map(drive => label.read_all(drive))
-  first = labels.first() else fail :no_pool
-  if labels.any(other => other.head.pool != first.head.pool) { fail :mixed_pools }
+  candidates = label.candidates(labels)
+  best = candidates.first() else fail :no_pool
+  if not best.accounts_for(labels) { fail :mixed_pools }
   present = Set.of(labels.map(found => found.drive))
-  for head in label.candidates(labels) {
+  for head in candidates {
     batches = journal.read_all(head, label.witnesses(labels, head)) else continue
     var store = Store {
       catalog: replay(batches, head.chunk_size),
@@ -167,7 +171,7 @@ pub fn Store.copy_to(edit self, grant: Grant, extents: [Extent]) fails Problem {
 
 pub fn Store.join(edit self, drive: DriveId) fails Problem {
   if @catalog.layout.members.has(drive) { fail :drive_in_use }
-  slots = usable_slots(drive, @head.chunk_size, @head.pool)
+  slots = usable_slots(drive, @head.chunk_size, @head)
   batch = room.find_for_drive(@catalog, drive, slots, @missing().is_empty()) else fail :no_room
 
   // A power cut may have interrupted an earlier join of this drive. That has to be ruled out for
@@ -190,7 +194,7 @@ pub fn Store.write_off(edit self, missing: [DriveId]) fails Problem {
 // themselves. This is apart from any snapshot, so that one which is abandoned halfway never has
 // that rank.
 pub fn Store.outrank_missing(edit self) fails Problem {
-  @head = Head { ..@head.renewed(), write_offs: @head.write_offs + 1 }
+  @head = @head.after_write_off(random_id())
   label.announce(@head, @members(), edit @health)
   @note_marks()
   @check_journal()
