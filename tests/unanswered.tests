@@ -14,3 +14,36 @@ test "a drive whose labels can't be read isn't taken for blank" {
   Drives.read.answer_next(false)
   expect Pool.format([DriveId(0), drive_of(5)], chunk) fails :no_such_drive
 }
+
+// Answers so many reads, and then misses the next few.
+type Drowsy { answers: Size, misses: Size }
+
+Drowsy is Drives {
+  forward size, write
+
+  fn read(edit self, drive: DriveId, at: Size, edit into: [u8]) -> Bool {
+    if @answers > 0 {
+      @answers -= 1
+    } else if @misses > 0 {
+      @misses -= 1
+      return false
+    }
+
+    Drives.read(drive, at, edit into)
+  }
+}
+
+test "whichever reads are missed, another pool's drive isn't written to" {
+  _ = pool_of([5, 5])
+  var pool = pool_of([5, 5])
+  (blank, written) = (drive_of(5), Bays.bytes_written())
+  with Drives = Drowsy { answers: each(0..8), misses: each(1..=4) } {
+    if each(false, true) {
+      expect pool.add_drive(DriveId(0)) fails :drive_in_use | :no_such_drive
+    } else {
+      expect Pool.format([blank, DriveId(0)], chunk) fails :drive_in_use | :no_such_drive
+    }
+  }
+
+  expect Bays.bytes_written() == written
+}
