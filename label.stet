@@ -70,10 +70,10 @@ pub data Label { drive: DriveId, round: Round, head: Head }
 
 Label is Bytes
 
-// A drive's intact labels, with the one that's written over first at the front. A blank or missing
-// drive has none.
-pub fn read_all(drive: DriveId) -> List<Label> {
-  Round.all.filter_map(round => read_one(drive, round))
+// A drive's intact labels, with the one that's written over first at the front. A blank drive has
+// an empty list, and one that doesn't answer has none.
+pub fn read_all(drive: DriveId) -> List<Label>? {
+  (try read_places(drive)).filter_map(label => label)
 }
 
 // The heads to try, best first. One that was only proposed may have been abandoned since, in favor
@@ -131,11 +131,15 @@ pub fn write_round(round: Round, head: Head, members: [DriveId], edit health: He
   // The newest drive goes first, so that no label names it as a member while it's still blank.
   for drive in reverse members {
     label = Label { drive, round, head: copy head }
-    existing = read_one(drive, round)
-    if existing == label { continue }
+    existing = read_places(drive) else {
+      health.give_up_on(drive)
+      continue
+    }
+
+    if existing[Int(round)] == label { continue }
 
     // This write could tear the drive's only good label, so that first takes the other's place.
-    if round == :proposed and existing is some(only) and read_one(drive, :confirmed) is none {
+    if round == :proposed and existing is [some(only), none] {
       write_one(only, :confirmed, edit health)
     }
 
@@ -154,11 +158,15 @@ pub fn erase(drive: DriveId) -> Bool {
   Round.all.all(round => Drives.write(drive, Int(round) * label_size, [u8(0); label_size]))
 }
 
-// Each round has its own place on the drive.
-fn read_one(drive: DriveId, place: Round) -> Label? {
-  var raw = List.filled(label_size, u8(0))
-  if not Drives.read(drive, Int(place) * label_size, edit raw) { return none }
-  label = try bytes.try_decode<Label>(try seal.open(raw, label_key))
+// Each round has its own place on the drive. This is what's in each, if the drive answers.
+fn read_places(drive: DriveId) -> List<Label?>? {
+  var raw = List.filled(label_area, u8(0))
+  if not Drives.read(drive, 0, edit raw) { return none }
+  raw.chunks(label_size).map(record => decode(record, drive))
+}
+
+fn decode(record: [u8], drive: DriveId) -> Label? {
+  label = try bytes.try_decode<Label>(try seal.open(record, label_key))
   if label.drive == drive { label } else { none }
 }
 

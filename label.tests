@@ -22,7 +22,7 @@ test "a power cut leaves every drive with the old head or the new one" {
   announce(head(2), members, edit health)
   Bays.restore_power()
   for drive in members {
-    expect candidates(read_all(drive)).first() is some(best) and best.generation is 1 | 2
+    expect candidates(read_all(drive) else []).first() is some(best) and best.generation is 1 | 2
   }
 }
 
@@ -41,7 +41,7 @@ test "an erased drive has no labels" {
   drive = Bays.add(label_area)
   var health = Health.new()
   announce(head(1), [drive], edit health)
-  expect read_all(drive).size == 2 and erase(drive) and read_all(drive).is_empty()
+  expect read_all(drive)?.size == 2 and erase(drive) and read_all(drive) == []
 }
 
 fn after_write_offs(start: Head, ids: [u64]) -> Head {

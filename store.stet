@@ -63,14 +63,14 @@ pub fn Store.format(members: [DriveId], chunk_size: ChunkSize) -> Store fails Pr
 fn usable_slots(drive: DriveId, chunk_size: ChunkSize, head: Head? = none) -> Size fails Problem {
   slots = layout.slots_in(Drives.size(drive) else fail :no_such_drive, chunk_size)
   if slots == 0 { fail :drive_too_small }
-  labels = label.read_all(drive)
+  labels = label.read_all(drive) else fail :no_such_drive
   is_free = if head is some(ours) { ours.accounts_for(labels) } else { labels.is_empty() }
   if not is_free { fail :drive_in_use }
   slots
 }
 
 pub fn Store.open(offered: [DriveId]) -> Store fails Problem {
-  labels = offered.flat_map(drive => label.read_all(drive))
+  labels = offered.flat_map(drive => label.read_all(drive) else [])
   candidates = label.candidates(labels)
   best = candidates.first() else fail :no_pool
   if not best.accounts_for(labels) { fail :mixed_pools }
@@ -338,7 +338,7 @@ fn Store.is_taken_over(self, drive: DriveId) -> Bool {
   }
 
   // On a drive that has failed, it may be a write of this Store's that was cut short.
-  not @health.is_missing(drive) or label.read_all(drive).any(found => {
+  not @health.is_missing(drive) or (label.read_all(drive) else []).any(found => {
     found.head.pool == @head.pool and not @stamps.has(found.head.stamp)
   })
 }

@@ -11,7 +11,6 @@ with Drives, Bays = Rack.new()
 test "a drive whose labels can't be read isn't taken for blank" {
   _ = pool_of([5, 5])
   Drives.read.answer_next(false)
-  Drives.read.answer_next(false)
   expect Pool.format([DriveId(0), drive_of(5)], chunk) fails :no_such_drive
 }
 
