@@ -99,6 +99,16 @@ test "a drive that comes back with a torn label doesn't supersede its own pool" 
   expect pool.read("/saves/world") == copy "old".bytes
 }
 
+test "nor does one that went away just after it was given its labels" {
+  var pool = pool_with_a_save([4, 4])
+
+  // The tenth write is the last label, and goes to the other drive.
+  Bays.unplug_after(9, DriveId(1))
+  _ = pool.add_drive(drive_of(1))
+  Bays.restore_power()
+  expect pool.read("/saves/world") == copy "old".bytes
+}
+
 test "a drive that has retired can be used elsewhere without superseding the pool" {
   var pool = pool_with_a_save([4, 4, 4])
   _ = pool.retire(DriveId(0))
