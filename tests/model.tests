@@ -114,3 +114,23 @@ test "a drive can die at any moment, and the pool be repaired" (seed: u32) {
     expect survives_any_loss(pool, model)
   }
 }
+
+test "a drive can come and go during any step, and the same Pool still reads every save" (
+  seed: u32,
+) {
+  set_time_limit(120s)
+  var rng = random.new(seed), pool = random_pool(edit rng), model = observe(pool)
+  for _ in 0..60 {
+    step = random_step(edit rng, pool)
+    after = expected(model, step) else continue
+    drives = pool.usage().map(usage => usage.drive)
+    Bays.unplug_after(rng.below(20), drives[rng.below(drives.size)])
+    failure = failure_of(edit pool, step)
+    Bays.restore_power()
+    expect failure is none | some(:no_room | :drive_missing)
+    if failure is none { model = after }
+    expect survives(model, observe(pool))
+    if not pool.missing_drives().is_empty() { pool = Pool.open(Bays.all()) }
+    expect observe(pool) == model and survives_any_loss(pool, model)
+  }
+}

@@ -1,10 +1,13 @@
 // Drives that leave a read unanswered, though they're plugged in and answer again afterward.
 
+import random
+
 import drivepool { DriveId, Pool }
 import drivepool/drives { Drives }
 import drivepool/rack { Bays, Rack }
 
 import ./helpers { chunk, drive_of, pool_of }
+import ./plain { expected, failure_of, observe, random_pool, random_step, survives_any_loss }
 
 with Drives, Bays = Rack.new()
 
@@ -45,4 +48,22 @@ test "whichever reads are missed, another pool's drive isn't written to" {
   }
 
   expect Bays.bytes_written() == written
+}
+
+test "reads that are missed while opening or in a call lose nothing" (seed: u32) {
+  set_time_limit(120s)
+  var rng = random.new(seed), pool = random_pool(edit rng), model = observe(pool)
+  for _ in 0..30 {
+    step = random_step(edit rng, pool)
+    after = expected(model, step) else continue
+    with Drives = Drowsy { answers: rng.below(60), misses: rng.between(1, 4) } {
+      pool = Pool.open(Bays.all()) catch :too_many_missing | :no_pool { continue }
+      failure = failure_of(edit pool, step)
+      expect failure is none | some(:no_room | :drive_missing | :no_such_drive | :too_many_missing)
+      if failure is none { model = after }
+    }
+
+    pool = Pool.open(Bays.all())
+    expect observe(pool) == model and survives_any_loss(pool, model)
+  }
 }
