@@ -1,4 +1,4 @@
-// Remembers which drives have let the pool down.
+// Remembers which drives have let the pool down, and how it left the others.
 
 import ./drives { DriveId, Drives }
 
@@ -7,6 +7,8 @@ pub type Health {
   failed: Set<DriveId> = Set(),
   // How many times a drive has been given up on.
   pub readonly failures: Size = 0,
+  // The mark of each drive's labels, as they were found or last written.
+  pub marks: Map<DriveId, u64> = Map(),
 }
 
 pub fn Health.new() -> Health { Health {} }

@@ -170,6 +170,10 @@ fn decode(record: [u8], drive: DriveId) -> Label? {
   if label.drive == drive { label } else { none }
 }
 
+// The mark is taken from what was written, since the drive may be gone before it could be read
+// back.
 fn write_one(label: Label, place: Round, edit health: Health) {
-  _ = health.write(label.drive, Int(place) * label_size, seal.wrap(bytes.encode(label), label_key))
+  record = seal.wrap(bytes.encode(label), label_key)
+  is_written = health.write(label.drive, Int(place) * label_size, record)
+  if is_written and place == :proposed { health.marks[label.drive] = record.load_le64(0) }
 }

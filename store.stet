@@ -35,8 +35,6 @@ pub type Store {
   // A drive that fails later misses frames, so a new snapshot has to mark its copies as out of
   // date.
   failures_at_snapshot: Size = 0,
-  // How each drive's labels looked when this Store last read or wrote them.
-  marks: Map<DriveId, u64> = Map(),
   // The heads that this Store has found or written.
   stamps: Set<u64> = Set(),
 }
@@ -84,14 +82,15 @@ pub fn Store.open(offered: [DriveId]) -> Store fails Problem {
     }
 
     for drive in store.members() {
-      if not present.has(drive) or store.catalog.layout.is_written_off(drive) {
+      mark = label.mark(drive)
+      if mark is some(found) { store.health.marks[drive] = found }
+      if mark is none or not present.has(drive) or store.catalog.layout.is_written_off(drive) {
         store.health.give_up_on(drive)
       }
     }
 
     usable = store.members().filter(drive => not store.health.is_missing(drive))
     store.opening = Opening.new(head, labels, usable) else fail :too_many_missing
-    store.note_marks()
 
     // A power cut or a drive's absence may have left something with one copy, and this mends it.
     if store.missing().is_empty() { store.save(none) }
@@ -196,7 +195,6 @@ pub fn Store.write_off(edit self, missing: [DriveId]) fails Problem {
 pub fn Store.outrank_missing(edit self) fails Problem {
   @head = @head.after_write_off(random_id())
   label.announce(@head, @members(), edit @health)
-  @note_marks()
   @check_journal()
 }
 
@@ -279,7 +277,6 @@ fn Store.save(edit self, batch: [Change]?) fails Problem {
 fn Store.finish_opening(edit self) {
   opening = @opening.take() else return
   @head = opening.finish(@head, edit @health)
-  @note_marks()
 }
 
 fn Store.write_snapshot(edit self) fails Problem {
@@ -305,7 +302,6 @@ fn Store.write_snapshot(edit self) fails Problem {
     @check_journal()
     label.write_round(:confirmed, head, @members(), edit @health)
     (@head, @tail) = (head, tail)
-    @note_marks()
     if @health.failures == @failures_at_snapshot { return }
   }
 }
@@ -326,7 +322,7 @@ pub fn Store.check_journal(edit self) fails Problem {
 // Another Store that changes anything writes labels first. This one's catalog is then out of date,
 // and it would read the wrong bytes or write over the other's files.
 pub fn Store.check_not_superseded(self) fails Problem {
-  for drive, mark in @marks {
+  for drive, mark in @health.marks {
     if label.mark(drive) is some(now) and now != mark and @is_taken_over(drive) { fail :superseded }
   }
 }
@@ -341,13 +337,6 @@ fn Store.is_taken_over(self, drive: DriveId) -> Bool {
   not @health.is_missing(drive) or (label.read_all(drive) else []).any(found => {
     found.head.pool == @head.pool and not @stamps.has(found.head.stamp)
   })
-}
-
-// A drive that doesn't answer keeps the mark that it had.
-fn Store.note_marks(edit self) {
-  for drive in @members() {
-    if label.mark(drive) is some(mark) { @marks[drive] = mark }
-  }
 }
 
 fn journal_chunks(catalog: Catalog) -> List<Pair> {

@@ -56,14 +56,25 @@ test "reads that are missed while opening or in a call lose nothing" (seed: u32)
   for _ in 0..30 {
     step = random_step(edit rng, pool)
     after = expected(model, step) else continue
+    var failure: drivepool.Problem? = none
     with Drives = Drowsy { answers: rng.below(60), misses: rng.between(1, 4) } {
-      pool = Pool.open(Bays.all()) catch :too_many_missing | :no_pool { continue }
-      failure = failure_of(edit pool, step)
-      expect failure is none | some(:no_room | :drive_missing | :no_such_drive | :too_many_missing)
-      if failure is none { model = after }
+      failure = {
+        pool = Pool.open(Bays.all())
+        failure_of(edit pool, step)
+      } catch problem {
+        problem
+      }
+    }
+
+    allowed = match failure {
+      none => [after, after]
+      some(:too_many_missing) => [model, after]
+      some(:no_room | :drive_missing | :no_such_drive | :no_pool) => [model, model]
+      some(other) => panic("the step failed with {other}")
     }
 
     pool = Pool.open(Bays.all())
-    expect observe(pool) == model and survives_any_loss(pool, model)
+    model = observe(pool)
+    expect allowed.has(model) and survives_any_loss(pool, model)
   }
 }
