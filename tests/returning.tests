@@ -138,3 +138,30 @@ test "a drive that dropped out as it retired, and was then used by itself, doesn
 
   expect Pool.open(Bays.all()).read("/saves/world") == copy "new".bytes
 }
+
+test "a drive that dropped out as it joined can still be the one that a repair needs" {
+  var pool = pool_with_saves([9, 9])
+  Bays.unplug(DriveId(0))
+  spare = drive_of(9)
+  Bays.unplug_after(each(0..10), spare)
+  _ = pool.add_drive(spare) catch :no_such_drive { Traffic {} }
+  Bays.plug_in(spare)
+  Bays.cut_power_after(Size.largest())
+  pool = Pool.open(Bays.all())
+  if pool.usage().size == 2 { _ = pool.add_drive(spare) }
+  _ = pool.repair()
+  expect has_world(Pool.open([spare]))
+}
+
+test "a drive whose leaving reached one copy of the directories isn't left a blank member" {
+  var pool = pool_with_saves([9, 9, 3])
+  Bays.cut_power_after(1)
+  expect pool.retire(DriveId(2)) fails :too_many_missing
+  Bays.restore_power()
+  pool = Pool.open([DriveId(0), DriveId(2)])
+  Bays.cut_power_after(each(0..16))
+  _ = pool.add_drive(DriveId(2)) catch :too_many_missing | :no_such_drive { Traffic {} }
+  Bays.restore_power()
+  pool = Pool.open([DriveId(1), DriveId(2)]) catch :too_many_missing { Pool.open(Bays.all()) }
+  expect not pool.missing_drives().has(DriveId(2))
+}
