@@ -24,8 +24,7 @@ type History {
   // The drives that missed some write, and haven't been brought up to date since.
   behind: Set<DriveId> = Set(),
   dead: Set<DriveId> = Set(),
-  // These may stay missing though they're plugged in. A repair began to give up on them, or they
-  // dropped out as they joined, before they had a label.
+  // These may stay missing though they're plugged in. A repair began to give up on them.
   unusable: Set<DriveId> = Set(),
 }
 
@@ -162,7 +161,6 @@ fn History.take_step(edit self, edit pool: Pool) -> Bool {
   written = Bays.bytes_written()
   victim = if step is :add_drive(drive) and @rng.chance(0.3) { drive } else { @any_member() }
   failure = @with_fault(victim, missing, () => failure_of(edit pool, step))
-  if step is :add_drive(drive) and not is_plugged_in(drive) { @unusable.add(drive) }
 
   expect failure != :no_room or (Bays.bytes_written() == written and may_lack_room(pool, step))
   if Bays.bytes_written() == written and failure is not some(:too_many_missing) { return true }
