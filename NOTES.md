@@ -40,7 +40,6 @@
   joined stays joined, and `compact` finishes its rebalancing. The others can be called again.
 - `add_drive` takes a former member without `erase`, unless it's been through a repair that this pool
   hasn't. Groups that parted over 256 repairs ago are taken for one pool.
-- A drive that drops out as it joins may stay missing when it's plugged in again, until a repair.
 - A call that fails with `:too_many_missing` partway may have been saved. Open the pool again to see.
 - Once the drives are opened again and written to, every call of the older Pool fails with
   `:superseded`, even one that only looks. Opening with every drive present writes to them.

@@ -173,12 +173,13 @@ pub fn Store.join(edit self, drive: DriveId) fails Problem {
   slots = usable_slots(drive, @head.chunk_size, @head)
   batch = room.find_for_drive(@catalog, drive, slots, @missing().is_empty()) else fail :no_room
 
-  // A power cut may have interrupted an earlier join of this drive. That has to be ruled out for
-  // good before the drive's labels go.
+  // The drive is labeled before it's a member, so that opening never takes a member for a blank
+  // drive. Only a head that the other drives agree on may be passed to it.
   @finish_opening()
   @check_journal()
-  if not label.erase(drive) { fail :no_such_drive }
   @health.forgive(drive)
+  label.announce(@head, [drive], edit @health)
+  if @health.is_missing(drive) { fail :no_such_drive }
   @commit(batch)
 }
 
