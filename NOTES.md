@@ -40,6 +40,8 @@
   joined stays joined, and `compact` finishes its rebalancing. The others can be called again.
 - `add_drive` takes a former member without `erase`, unless it's been through a repair that this pool
   hasn't. Groups that parted over 256 repairs ago are taken for one pool.
+- If `format` is cut short, either `open` finds the whole pool, or it fails with `:no_pool` and the
+  drives count as blank.
 - A call that fails with `:too_many_missing` partway may have been saved. Open the pool again to see.
 - Once the drives are opened again and written to, every call of the older Pool fails with
   `:superseded`, even one that only looks. Opening with every drive present writes to them.

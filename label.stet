@@ -76,6 +76,13 @@ pub fn read_all(drive: DriveId) -> List<Label>? {
   (try read_places(drive)).filter_map(label => label)
 }
 
+// Leaves out what an interrupted format left. A pool exists once its first snapshot, which is
+// generation 1, has been confirmed on a drive.
+pub fn in_force(labels: [Label]) -> List<Label> {
+  made = labels.filter(label => label.round == :confirmed or label.head.generation > 1)
+  labels.filter(label => made.any(other => other.head.pool == label.head.pool))
+}
+
 // The heads to try, best first. One that was only proposed may have been abandoned since, in favor
 // of the one just before it. Anything older than that, or than a confirmed head, is out of date.
 pub fn candidates(labels: [Label]) -> List<Head> {
@@ -128,7 +135,6 @@ pub fn announce(head: Head, members: [DriveId], edit health: Health) {
 }
 
 pub fn write_round(round: Round, head: Head, members: [DriveId], edit health: Health) {
-  // The newest drive goes first, so that no label names it as a member while it's still blank.
   for drive in reverse members {
     label = Label { drive, round, head: copy head }
     existing = read_places(drive) else {

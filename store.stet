@@ -51,7 +51,13 @@ pub fn Store.format(members: [DriveId], chunk_size: ChunkSize) -> Store fails Pr
   catalog.apply(grant.claims) catch _ { panic("the slots were found to be free") }
   start = journal_chunks(catalog)[0]
   head = Head { pool: random_id(), chunk_size, write_offs: 0, generation: 0, stamp: 0, start }
-  var store = Store { catalog, head }
+  var store = Store { catalog, head, stamps: Set.of([head.stamp]) }
+
+  // As in a join, each drive is labeled before it's a member. Nothing may be left of an earlier
+  // try, which would be of no use if the new label were torn.
+  if not members.all(label.erase) { fail :no_such_drive }
+  label.write_round(:proposed, head, members, edit store.health)
+  if not store.missing().is_empty() { fail :no_such_drive }
   store.write_snapshot()
   store
 }
@@ -61,14 +67,14 @@ pub fn Store.format(members: [DriveId], chunk_size: ChunkSize) -> Store fails Pr
 fn usable_slots(drive: DriveId, chunk_size: ChunkSize, head: Head? = none) -> Size fails Problem {
   slots = layout.slots_in(Drives.size(drive) else fail :no_such_drive, chunk_size)
   if slots == 0 { fail :drive_too_small }
-  labels = label.read_all(drive) else fail :no_such_drive
+  labels = label.in_force(label.read_all(drive) else fail :no_such_drive)
   is_free = if head is some(ours) { ours.accounts_for(labels) } else { labels.is_empty() }
   if not is_free { fail :drive_in_use }
   slots
 }
 
 pub fn Store.open(offered: [DriveId]) -> Store fails Problem {
-  labels = offered.flat_map(drive => label.read_all(drive) else [])
+  labels = label.in_force(offered.flat_map(drive => label.read_all(drive) else []))
   candidates = label.candidates(labels)
   best = candidates.first() else fail :no_pool
   if not best.accounts_for(labels) { fail :mixed_pools }

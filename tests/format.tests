@@ -44,7 +44,7 @@ test "whatever interrupts a format, even twice, there's a whole pool or the driv
   members = shapes[each(0..3)].map(slots => drive_of(slots))
   for _ in 0..2 {
     victim = if each(false, true) { members[each(0..members.size)] } else { none }
-    if format_with_fault(members, each(0..16), victim) { break }
+    if format_with_fault(members, each(0..22), victim) { break }
   }
 
   var pool = pool_on(members) else Pool.format(members, chunk)
@@ -56,7 +56,7 @@ test "whatever interrupts a format, even twice, there's a whole pool or the driv
 test "a drive from an unfinished format can join a pool, or sit beside it" {
   var pool = Pool.format([drive_of(5), drive_of(5)], chunk)
   others = [drive_of(5), drive_of(5)]
-  if format_with_fault(others, each(0..12), none) { return }
+  if format_with_fault(others, each(0..16), none) { return }
   _ = pool.add_drive(others[each(0, 1)])
   expect Pool.open(Bays.all()).usage().size == 3
 }
