@@ -120,3 +120,21 @@ test "a journal of many chunks moves to a new drive with one snapshot" {
   // One snapshot is for joining. Each has two copies, of less than 30 bytes for a file.
   expect Bays.bytes_written() - written < 2 * 2 * 500 * 30 + 20_000
 }
+
+// Opening writes one snapshot of the directories.
+fn snapshot_size(edit pool: Pool) -> Int {
+  written = Bays.bytes_written()
+  pool = Pool.open(Bays.all())
+  Bays.bytes_written() - written
+}
+
+test "and with few if other chunks have to make way for it" {
+  var pool = pool_of([600, 100, 100], smallest_chunk)
+  for number in 0..1000 { pool.write("/games/{number}", "") }
+  pool.write("/games/big", List.filled(400 * smallest_chunk, u8(0)))
+  pool.write("/games/rest", List.filled(pool.room(:one), u8(0)))
+  pool.remove("/games/big")
+  (snapshot, written) = (snapshot_size(edit pool), Bays.bytes_written())
+  traffic = pool.retire(DriveId(1))
+  expect Bays.bytes_written() - written - traffic.bytes < 3 * snapshot
+}
