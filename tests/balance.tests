@@ -1,3 +1,5 @@
+import random
+
 import drivepool { DriveId, Pool, Traffic }
 import drivepool/drives { Drives }
 import drivepool/rack { Bays, Rack }
@@ -137,4 +139,37 @@ test "and with few if other chunks have to make way for it" {
   (snapshot, written) = (snapshot_size(edit pool), Bays.bytes_written())
   traffic = pool.retire(DriveId(1))
   expect Bays.bytes_written() - written - traffic.bytes < 3 * snapshot
+}
+
+// Many files, on drives that were full until a large one was removed.
+fn crowded_pool(edit rng: random.Rng) -> Pool {
+  slots = List.filled_by(rng.between(3, 4), _ => Size([60, 90, 300][rng.below(3)]))
+  var pool = pool_of(slots, smallest_chunk)
+  for number in 0..600 { pool.write("/games/{number}", "") }
+  pool.write("/games/big", List.filled(rng.below(pool.room(:one)), u8(0)))
+  pool.write("/saves/world", List.filled(rng.below(pool.room(:two) + 1), u8(0)))
+  pool.write("/games/rest", List.filled(pool.room(:one), u8(0)))
+  pool.remove("/games/big")
+  pool
+}
+
+test "however drives come and go, the directories are only written a few times" (seed: u32) {
+  set_time_limit(120s)
+  var rng = random.new(seed), pool = crowded_pool(edit rng)
+  for _ in 0..3 {
+    drives = pool.usage().map(usage => usage.drive)
+    drive = drives[rng.below(drives.size)]
+    (snapshot, written) = (snapshot_size(edit pool), Bays.bytes_written())
+    traffic = match rng.below(4) {
+      0 => pool.add_drive(drive_of(rng.between(1, 300), smallest_chunk))
+      1 => {
+        Bays.unplug(drive)
+        pool.repair() catch :no_room { return }
+      }
+      else => pool.retire(drive) catch :no_room { continue }
+    }
+
+    // Each move also adds a short record to the journal.
+    expect Bays.bytes_written() - written - traffic.bytes < 6 * snapshot + 200 * traffic.chunks
+  }
 }
