@@ -140,13 +140,35 @@ pub fn plan(layout: Layout, leaving: [DriveId]) -> List<Move>? {
   while planner.pending.last() is some(item) {
     invariant identical(planner.layout, layout) and planner.leaving == leaving
     invariant planner.has_spare(spare) and spare.target == target
-    invariant planner.pending.is_empty() or planner.free.sum() == planner.free[emptiest]
     invariant planner.pending.is_empty()
-      or planner.spare_left(spare) == slack(layout, leaving, emptiest)
+      or planner.free.sum() - planner.free[emptiest] <= planner.blocked(target)
+    invariant planner.pending.is_empty()
+      or planner.spare_left(spare, emptiest) == slack(layout, leaving, emptiest)
 
-    if planner.free[emptiest] == 0 { return none }
-    to = if item.places.is_on(target) { try planner.make_way(edit spare) } else { target }
-    planner.evacuate(to)
+    if not item.places.is_on(target) {
+      if planner.free[emptiest] == 0 { return none }
+      planner.evacuate(target)
+    } else if planner.emptiest_without(item.places) is some(to) {
+      planner.evacuate(to)
+    } else {
+      // Way is made for all of the journal's chunks at once, so that they move with one snapshot,
+      // and later for all the others.
+      is_journal = planner.is_journal(item)
+      count = planner.pending.count(other => {
+        other.places.is_on(target) and planner.is_journal(other) == is_journal
+      })
+
+      spec waiting = planner.pending
+      for done in 0..count {
+        invariant identical(planner.layout, layout) and planner.leaving == leaving
+        invariant planner.has_spare(spare) and spare.target == target and planner.pending == waiting
+        invariant planner.free.sum() - planner.free[emptiest] == done
+        invariant planner.spare_left(spare, emptiest) == slack(layout, leaving, emptiest)
+
+        if planner.free[emptiest] == 0 { return none }
+        _ = try planner.make_way(edit spare)
+      }
+    }
   }
 
   while placement.underused(planner.free) == emptiest and planner.make_way(edit spare) is not none {
@@ -231,6 +253,8 @@ fn copies_leaving(places: Places, leaving: [DriveId]) -> Size {
     :two(pair) => Int(leaving.has(pair.first.drive)) + Int(leaving.has(pair.second.drive))
   }
 }
+
+fn Planner.is_journal(self, item: Item) -> Bool { @layout.chunk(item.chunk).role == :journal }
 
 fn position(layout: Layout, drive: DriveId) -> Size {
   layout.members.position(drive) else panic("chunks are only on members")

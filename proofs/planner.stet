@@ -90,9 +90,15 @@ spec fn Planner.accounts_for_slack(self, at: Size) -> Bool {
   }
 }
 
-// How many more chunks could make way than will have to.
-spec fn Planner.spare_left(self, spare: Spare) -> Int {
-  spare.moves.size + @settled.size - @pending.count(item => item.places.is_on(spare.target))
+// How many pending chunks can't go to the drive, since it has their other copy.
+spec fn Planner.blocked(self, drive: DriveId) -> Int {
+  @pending.count(item => item.places.is_on(drive))
+}
+
+// How many more slots are free off the spare drive, which is at `at`, or could be freed, than will
+// be needed there.
+spec fn Planner.spare_left(self, spare: Spare, at: Size) -> Int {
+  @free.sum() - (@free.get(at) else 0) + spare.moves.size + @settled.size - @blocked(spare.target)
 }
 
 proof fn adding_is_safe(layout: Layout, moves: [Move], move: Move) {

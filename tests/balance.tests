@@ -138,7 +138,9 @@ test "and with few if other chunks have to make way for it" {
   pool.remove("/games/big")
   (snapshot, written) = (snapshot_size(edit pool), Bays.bytes_written())
   traffic = pool.retire(DriveId(1))
-  expect Bays.bytes_written() - written - traffic.bytes < 3 * snapshot
+
+  // The journal is trimmed, fills the slots that are free, and then those that were made free.
+  expect Bays.bytes_written() - written - traffic.bytes < 3 * snapshot + 200 * traffic.chunks
 }
 
 // Many files, on drives that were full until a large one was removed.
