@@ -148,11 +148,16 @@ fn crowded_pool(edit rng: random.Rng) -> Pool {
   slots = List.filled_by(rng.between(3, 4), _ => Size([60, 90, 300][rng.below(3)]))
   var pool = pool_of(slots, smallest_chunk)
   for number in 0..600 { pool.write("/games/{number}", "") }
-  pool.write("/games/big", List.filled(rng.below(pool.room(:one)), u8(0)))
-  pool.write("/saves/world", List.filled(rng.below(pool.room(:two) + 1), u8(0)))
-  pool.write("/games/rest", List.filled(pool.room(:one), u8(0)))
+  fill(edit pool, "/games/big", rng.between(1, pool.room(:one)))
+  fill(edit pool, "/saves/world", rng.below(pool.room(:two) + 1))
+  fill(edit pool, "/games/rest", pool.room(:one))
   pool.remove("/games/big")
   pool
+}
+
+// With no room at all, even an empty file may be refused.
+fn fill(edit pool: Pool, path: Str, size: Size) {
+  if size > 0 { pool.write(path, List.filled(size, u8(0))) }
 }
 
 test "however drives come and go, the directories are only written a few times" (seed: u32) {
