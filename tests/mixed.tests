@@ -263,14 +263,44 @@ fn History.run_session(edit self) {
   }
 }
 
-test "no mix of faults loses a change that was saved, or the pool while one drive is down" (
-  seed: u32,
-) {
-  set_time_limit(120s)
+fn run_history(seed: u32) {
   var history = History.new(seed)
   for _ in 0..30 {
     history.run_session()
     history.check_each_loss()
     if history.rng.chance(0.1) { history.use_a_former_member() }
   }
+}
+
+test "no mix of faults loses a change that was saved, or the pool while one drive is down" (
+  seed: u32,
+) {
+  set_time_limit(120s)
+  run_history(seed)
+}
+
+// A Rack always keeps the first half of a write that fails, but the port lets a drive keep any
+// part. These keep none of it, all of it, its start or its end.
+type Ragged { rng: random.Rng }
+
+Ragged is Drives {
+  forward size, read
+
+  fn write(edit self, drive: DriveId, at: Size, bytes: [u8]) -> Bool {
+    var left = List.filled(bytes.size, u8(0))
+    if not Drives.read(drive, at, edit left) { return false }
+    if Drives.write(drive, at, bytes) { return true }
+    cut = @rng.below(bytes.size + 1)
+    (start, end) = [(0, 0), (0, bytes.size), (0, cut), (cut, bytes.size)][@rng.below(4)]
+    left[start..end].copy_from(bytes[start..end])
+    Bays.plug_in(drive)
+    _ = Drives.write(drive, at, left)
+    Bays.unplug(drive)
+    false
+  }
+}
+
+test "nor does it, whatever part of a failed write is kept" (seed: u32) {
+  set_time_limit(120s)
+  with Drives = Ragged { rng: random.new(Int(seed) + 1) } { run_history(seed) }
 }
