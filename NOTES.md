@@ -9,12 +9,23 @@
 - **What if a second drive goes before one that was away has caught up?** A drive that missed a change
   counts as down until the pool has been opened with it, and has written to it. If another goes first,
   opening may fail with `:too_many_missing`, since the only alternative is to undo saved changes.
+  Yet if it has all the directories, that drive opens by itself as it last was, and in a pool of two
+  that happens without a word. Should there be a call that falls back to the older state on purpose?
 - **What if the drives are split into two groups, and each is changed by itself?** Drives that all
   missed a change can't know of it, so they open as they last were. A group can't store anything
   until it's repaired, and if both were, they're two pools, which fail with `:mixed_pools` when they
   meet. Otherwise the repaired one wins, or else the one with the later label. The other's removals
   and added drives are silently undone, so a removed file can come back. Should that be refused too?
   Someone would then have to choose a side before the pool opened again.
+- **Should a retirement or a repair count on the directories shrinking?** They're counted at the size
+  that they need before any packing, which is the safe side. With 4 KiB chunks and many small files
+  removed, about one refused retirement in ten succeeds after `compact`. A repair can't be helped that
+  way, since `compact` needs every drive. The alternative is to rehearse the packing before refusing.
+- **Should a member that was erased be refilled in place?** It counts as missing, and can only join
+  again after a repair. A pool of two needs a third drive for that.
+- **Should the room hold for a file that's appended in pieces?** It's exact for one `write`. Pieces
+  can take more space in the directories, so the last may be refused. That cost 3% of the room with
+  4 KiB chunks, and nothing with 1 MiB. The alternative is to report less than really fits.
 
 ## Rules that must always hold
 1. The two copies of my data are never on the same drive.
@@ -32,8 +43,6 @@
 - Directories need two-copy room. When they can't grow, the room is 0 for both choices, and even an
   empty file is refused. It's also 0 while a drive is missing.
 - The room counts only what's usable without moving anything, so `compact` may raise it.
-- A retirement or a repair counts the directories at the size that they need before any packing.
-  Packing can shrink them, so now and then a refused retirement succeeds after `compact`.
 - A one-copy file may span drives, and is lost whole if any of them is. After a repair it keeps its
   name and size, and reading it fails with `:lost`, until it's removed or written again.
 - If `add_drive`, `retire`, `compact` or `repair` is cut short, its finished moves stay. A drive that
@@ -44,5 +53,7 @@
   drives count as blank.
 - A call that fails with `:too_many_missing` partway may have been saved. Open the pool again to see.
 - Once the drives are opened again and written to, every call of the older Pool fails with
-  `:superseded`, even one that only looks. Opening with every drive present writes to them.
+  `:superseded`, even one that only looks. Opening with every drive present writes to them. It's
+  only noticed while one of those drives answers. Erasing a member stops an open Pool in the same way.
+- The drives of a pool may add up to 64 PiB. Beyond that, `room` can panic.
 - A drive's first 8 KiB hold its labels, and what's left after its last whole chunk isn't used.

@@ -40,7 +40,7 @@ demo/main.stet draws the drives as they come and go: `stet build demo/main.stet 
 | Call | What it does |
 |-|-|
 | `Pool.format(drives, chunk_size)` | Makes a pool of two or more blank drives. Chunks are 64 MiB by default, and can be from 4 KiB to 4 GiB. |
-| `Pool.open(drives)` | Finds the pool on these drives, even with one missing. |
+| `Pool.open(drives)` | Finds the pool on these drives, even with one missing. Drives that were parted, and repaired on both sides, are two pools. |
 | `write`, `append`, `read`, `read_part` | Store and fetch a file's bytes. |
 | `make_folder`, `list`, `entry`, `rename`, `remove`, `remove_all` | Work on the tree. |
 | `set_copies(folder, copies)` | Changes a folder's choice, and converts the files directly in it. |
@@ -81,8 +81,8 @@ the order of its calls. That the right bytes reach the drives, and survive fault
   drives, and a one-copy chunk the emptiest. Moving a copy to the drive that rebalancing picks makes
   room for one more two-copy chunk, and no other single move makes any. Acting on those choices is
   only tested.
-- **Labels.** Opening never tries a journal that's older than a confirmed label that it has read.
-  That the one it picks has every saved change is only tested.
+- **Labels.** The list of journals to try has none that's older than a confirmed label that it was
+  made from. That opening keeps to the list, and picks one with every saved change, is only tested.
 - **Older Pools.** No call that could change a pool succeeds without having checked whether it's
   superseded. That the check notices, and comes first, is only tested.
 
@@ -94,6 +94,10 @@ as many copies as its folder chose.
 - Files and folders agree with a plain map, and after each step, the pool opens without any one drive
   and reads every folder and two-copy file.
 - A drive can die, or the power fail, in the middle of any write, and a change is whole or absent.
+  So is a format. The failed write may leave none of its bytes, all of them, its start or its end.
+- A drive that misses a few reads loses nothing, and isn't taken for blank.
+- If two groups of drives are used apart, no file that either wrote is hidden or spoiled when they meet.
+- A join, a retirement or a repair writes the directories just a few times, however large they are.
 - Histories mix drives that go away and come back, die, or turn up after a repair, with power cuts
   in any call, opening included. No file is ever read wrongly. No saved change is undone, as long as
   one drive that's present has it, and the pool opens whenever at most one drive is down or behind.
@@ -103,7 +107,8 @@ as many copies as its folder chose.
   Undoing a move between drives that stay would lose room, and no further move would gain any.
 - In small pools, compared with every possible arrangement, a plan leaves the most room for two
   copies, and has the fewest moves that do.
-- Each call of a superseded Pool fails, and writes nothing.
+- Each call of a superseded Pool fails, and writes nothing. A drive that comes and goes doesn't
+  supersede one.
 
 ## How it works, and how fast
 Files point at chunks (tree.stet), and chunks at slots on drives (layout.stet), so moving a chunk

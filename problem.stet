@@ -15,7 +15,7 @@ pub type Problem =
   | drive_too_small
   | no_such_drive
   | no_pool
-  | mixed_pools
+  | mixed_pools  // Or groups of one pool's drives that were each repaired without the other.
   | damaged
   | superseded
 
