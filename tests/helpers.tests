@@ -1,6 +1,7 @@
 import random
 
 import drivepool { ChunkSize, DriveId, Pool }
+import drivepool/drives { Drives }
 import drivepool/rack { Bays }
 
 // With chunks of this size, a small pool's journal stays in one. With the smallest, it soon grows.
@@ -30,3 +31,10 @@ pub fn noise(seed: Int, size: Size) -> List<u8> {
 pub fn claimed(pool: Pool) -> List<Int> { pool.usage().map(drive => drive.claimed / chunk) }
 
 pub fn names(pool: Pool, path: Str) -> List<Text> { pool.list(path).map(entry => entry.name) }
+
+// Every byte of a drive.
+pub fn image(drive: DriveId) -> List<u8> {
+  var bytes = List.filled(Drives.size(drive) else panic("it's plugged in"), u8(0))
+  expect Drives.read(drive, 0, edit bytes)
+  bytes
+}
