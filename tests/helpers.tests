@@ -38,3 +38,28 @@ pub fn image(drive: DriveId) -> List<u8> {
   expect Drives.read(drive, 0, edit bytes)
   bytes
 }
+
+// The ways to make a drive blank. Spoiling changes just one byte of each label.
+pub type Wipe = erase | overwrite | spoil
+
+pub fn wipe(drive: DriveId, how: Wipe, seed: Int = 0) {
+  match how {
+    :erase => drivepool.erase(drive)
+    :overwrite => expect Drives.write(drive, 0, noise(seed, image(drive).size))
+    :spoil => for label in 0..2 { spoil_label(drive, label, seed + label) }
+  }
+}
+
+pub fn spoil_label(drive: DriveId, label: Size, seed: Int) {
+  var rng = random.new(seed)
+  at = label * 4096 + rng.below(48)
+  expect Drives.write(drive, at, [~image(drive)[at]])
+}
+
+// Makes a blank drive part of an unrelated pool, which fills it.
+pub fn give_away(drive: DriveId) {
+  var other = Pool.format([drive, drive_of(20, smallest_chunk)], smallest_chunk)
+  other.write("/theirs", noise(-1, other.room(:two)))
+}
+
+pub fn members_of(pool: Pool) -> List<DriveId> { pool.usage().map(usage => usage.drive) }

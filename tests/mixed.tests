@@ -7,7 +7,7 @@ import drivepool { DriveId, Pool, Problem }
 import drivepool/drives { Drives }
 import drivepool/rack { Bays, Rack }
 
-import ./helpers { drive_of, noise, pool_of, smallest_chunk }
+import ./helpers { drive_of, members_of, noise, pool_of, smallest_chunk }
 import ./plain {
   Model, Step, expected, failure_of, may_lack_room, may_refuse, observe, random_step, survives,
 }
@@ -27,8 +27,6 @@ type History {
   // These may stay missing though they're plugged in. A repair began to give up on them.
   unusable: Set<DriveId> = Set(),
 }
-
-fn members_of(pool: Pool) -> List<DriveId> { pool.usage().map(usage => usage.drive) }
 
 fn is_plugged_in(drive: DriveId) -> Bool { Drives.size(drive) is not none }
 

@@ -192,3 +192,10 @@ pub fn random_step(edit rng: random.Rng, pool: Pool) -> Step {
 pub fn random_pool(edit rng: random.Rng) -> Pool {
   pool_of(List.filled_by(rng.between(2, 5), _ => Size(rng.between(2, 14))), smallest_chunk)
 }
+
+// A whole pool with a past, which often leaves it full.
+pub fn used_pool(edit rng: random.Rng) -> Pool {
+  var pool = random_pool(edit rng)
+  for _ in 0..rng.below(60) { _ = failure_of(edit pool, random_step(edit rng, pool)) }
+  pool
+}

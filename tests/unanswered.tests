@@ -6,8 +6,10 @@ import drivepool { DriveId, Pool }
 import drivepool/drives { Drives }
 import drivepool/rack { Bays, Rack }
 
-import ./helpers { chunk, drive_of, pool_of }
-import ./plain { expected, failure_of, observe, random_pool, random_step, survives_any_loss }
+import ./helpers { chunk, drive_of, give_away, image, members_of, pool_of }
+import ./plain {
+  expected, failure_of, observe, random_pool, random_step, survives_any_loss, used_pool,
+}
 
 with Drives, Bays = Rack.new()
 
@@ -17,13 +19,14 @@ test "a drive whose labels can't be read isn't taken for blank" {
   expect Pool.format([DriveId(0), drive_of(5)], chunk) fails :no_such_drive
 }
 
-// Answers so many reads, and then misses the next few.
-type Drowsy { answers: Size, misses: Size }
+// Answers so many reads, and then misses the next few. Those may be of `only` one drive.
+type Drowsy { answers: Size, misses: Size, only: DriveId? = none }
 
 Drowsy is Drives {
   forward size, write
 
   fn read(edit self, drive: DriveId, at: Size, edit into: [u8]) -> Bool {
+    if @only is some(drowsy) and drive != drowsy { return Drives.read(drive, at, edit into) }
     if @answers > 0 {
       @answers -= 1
     } else if @misses > 0 {
@@ -76,5 +79,28 @@ test "reads that are missed while opening or in a call lose nothing" (seed: u32)
     pool = Pool.open(Bays.all())
     model = observe(pool)
     expect allowed.has(model) and survives_any_loss(pool, model)
+  }
+}
+
+test "whichever reads are missed, a member that's gone to another pool isn't used" (seed: u32) {
+  set_time_limit(120s)
+  var rng = random.new(seed)
+  for _ in 0..10 {
+    var pool = used_pool(edit rng)
+    (members, model) = (members_of(pool), observe(pool))
+    step = random_step(edit rng, pool)
+    victim = if step is :retire(drive) { drive } else { members[rng.below(members.size)] }
+    drivepool.erase(victim)
+    give_away(victim)
+    before = image(victim)
+    with Drives = Drowsy { answers: rng.below(60), misses: rng.below(60), only: victim } {
+      expect observe(pool).all((path, item) => item == model[path] or item is :file(none))
+    }
+
+    with Drives = Drowsy { answers: rng.below(3), misses: rng.below(200), only: victim } {
+      expect failure_of(edit pool, step) != :superseded
+    }
+
+    expect image(victim) == before
   }
 }

@@ -1,10 +1,15 @@
 // A member is wiped, and perhaps given to another pool, while a Pool is open.
 
+import random
+
 import drivepool { DriveId, Pool }
 import drivepool/drives { Drives }
 import drivepool/rack { Bays, Rack }
 
-import ./helpers { chunk, drive_of, image, names, noise }
+import ./helpers {
+  Wipe, chunk, drive_of, give_away, image, members_of, names, noise, pool_of, spoil_label, wipe,
+}
+import ./plain { expected, failure_of, observe, random_step, survives, used_pool }
 
 with Drives, Bays = Rack.new()
 
@@ -30,4 +35,59 @@ test "a member that has gone to another pool is missing, and is left alone" {
   expect pool.add_drive(a) fails :drive_in_use
   pool.remove("/save")
   expect image(a) == before and other.read("/theirs") == noise(2, 900)
+}
+
+test "however a member is wiped, it's as good as unplugged, and isn't written to" (seed: u32) {
+  var rng = random.new(seed), pool = used_pool(edit rng)
+  (members, whole) = (members_of(pool), observe(pool))
+  victim = members[rng.below(members.size)]
+  if rng.chance(0.5) { pool = Pool.open(members) }
+  Bays.unplug(victim)
+  var model = observe(pool)
+  lost = pool.lost_files()
+  Bays.plug_in(victim)
+
+  wipe(victim, Wipe.all[rng.below(3)], seed)
+  if rng.chance(0.5) { give_away(victim) }
+  before = image(victim)
+  expect pool.missing_drives() == [victim] and pool.lost_files() == lost and pool.room(:one) == 0
+  expect observe(pool) == model and survives(whole, model)
+  for _ in 0..20 {
+    step = random_step(edit rng, pool)
+    after = expected(model, step) else continue
+    failure = failure_of(edit pool, step)
+    expect failure == (if step is :remove_all(_) | :add_drive(_) { none } else { :drive_missing })
+    if failure is none { model = after }
+    expect observe(pool) == model
+  }
+
+  _ = pool.repair() catch :no_room { drivepool.Traffic {} }
+  expect observe(pool) == model and image(victim) == before
+}
+
+test "a Pool that hasn't written anything yet notices too, even if the drive had just one label" {
+  var first = pool_of([9, 9, 3])
+  first.write("/saves/world", "world")
+  victim = DriveId(each(0, 1))
+  if each(false, true) { expect Drives.write(victim, each(0, 4096), [u8(0); 4096]) }
+  var pool = Pool.open([DriveId(0), DriveId(1)])
+  wipe(victim, each(Wipe.all))
+  if each(false, true) { give_away(victim) }
+  before = image(victim)
+  expect pool.missing_drives() == [victim, DriveId(2)]
+  expect pool.read("/saves/world") == copy "world".bytes
+  pool.remove("/saves/world")
+  expect image(victim) == before
+}
+
+test "a member with one label left isn't wiped, and still shows that it was opened again" {
+  var pool = pool_of([9, 3])
+  pool.write("/games/doom", "doom")
+  spoil_label(DriveId(0), each(0, 1), each(0..20))
+  expect pool.missing_drives() == [] and pool.read("/games/doom") == copy "doom".bytes
+  expect pool.add_drive(DriveId(0)) fails :drive_in_use
+  pool.write("/saves/world", "world")
+  _ = Pool.open(Bays.all())
+  wipe(DriveId(1), each(Wipe.all))
+  expect pool.read("/saves/world") fails :superseded
 }
