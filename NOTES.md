@@ -34,6 +34,8 @@
 4. I read back exactly what I wrote, or I'm told that it's lost. A power cut never leaves half a change.
 5. The room that the pool reports is real: a file of that size fits, and one byte more doesn't.
 6. Space comes from the emptiest drives, and no chunk is moved for nothing.
+7. Wiping any one drive of a whole pool never stops me listing my folders or reading my two-copy files.
+8. The pool never writes to a drive that now belongs to an unrelated pool.
 
 ## Other rules
 - A name has at most 255 bytes, and isn't "." or "..". Slashes at a path's ends, or doubled, mean nothing.
@@ -54,6 +56,9 @@
 - A call that fails with `:too_many_missing` partway may have been saved. Open the pool again to see.
 - Once the drives are opened again and written to, every call of the older Pool fails with
   `:superseded`, even one that only looks. Opening with every drive present writes to them. It's
-  only noticed while one of those drives answers. Erasing a member stops an open Pool in the same way.
+  only noticed while one of those drives answers, and still has a label that the newer Pool wrote.
+- A member is wiped once neither of its labels is intact. With one left, it's trusted as before.
+- A drive's label is read before each use of it. If that isn't answered, the drive isn't read, or
+  counts as having missed the write.
 - The drives of a pool may add up to 64 PiB. Beyond that, `room` can panic.
 - A drive's first 8 KiB hold its labels, and what's left after its last whole chunk isn't used.

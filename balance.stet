@@ -29,13 +29,7 @@ pub fn Pool.retire(edit self, drive: DriveId) -> Traffic fails Problem uses Rand
   @store.check_all_present()
   savings = packing.savings_to_leave(@store.catalog, [drive]) else fail :no_room
   traffic = @rearrange(savings, [drive])
-
-  // A drive that dropped out on the way can't be erased, and may still have a whole journal.
-  if @store.missing().has(drive) { @store.outrank_missing() }
-  @store.commit([:left(drive)])
-
-  // The drive has left, so it's no harm to the pool if it dies just now.
-  _ = label.erase(drive)
+  @store.release(drive)
   traffic
 }
 

@@ -7,7 +7,7 @@
 import bytes { Bytes }
 
 import ./drives { DriveId, Drives }
-import ./health { Health }
+import ./health { Health, Mark }
 import ./layout { ChunkSize, Pair, label_area }
 import ./seal
 
@@ -153,10 +153,22 @@ pub fn write_round(round: Round, head: Head, members: [DriveId], edit health: He
   }
 }
 
-// A number that changes whenever a new head is proposed on the drive.
-pub fn mark(drive: DriveId) -> u64? {
-  var checksum = [u8(0); 8]
-  if Drives.read(drive, 0, edit checksum) { checksum.load_le64(0) } else { none }
+// The marks of a drive's intact labels, if it answers.
+pub fn read_marks(drive: DriveId) -> List<Mark>? {
+  raw = try read_area(drive)
+  [0, label_size].filter_map(at => {
+    payload = try seal.open(raw[at..at + label_size], label_key)
+    Mark { at, record: seal.wrap(payload, label_key) }
+  })
+}
+
+// The labels that a drive has been given since it had these marks.
+pub fn written_since(drive: DriveId, marks: [Mark]) -> List<Label> {
+  // A new head is always proposed first, so it's usually enough to look at that label.
+  if marks.any(mark => mark.at == 0 and mark.is_on(drive) != false) { return [] }
+  (read_marks(drive) else [])
+    .filter(mark => not marks.has(mark))
+    .filter_map(mark => decode(mark.record, drive))
 }
 
 // Makes a drive blank, and returns whether it answered.
@@ -166,9 +178,12 @@ pub fn erase(drive: DriveId) -> Bool {
 
 // Each round has its own place on the drive. This is what's in each, if the drive answers.
 fn read_places(drive: DriveId) -> List<Label?>? {
+  (try read_area(drive)).chunks(label_size).map(record => decode(record, drive))
+}
+
+fn read_area(drive: DriveId) -> List<u8>? {
   var raw = List.filled(label_area, u8(0))
-  if not Drives.read(drive, 0, edit raw) { return none }
-  raw.chunks(label_size).map(record => decode(record, drive))
+  if Drives.read(drive, 0, edit raw) { raw } else { none }
 }
 
 fn decode(record: [u8], drive: DriveId) -> Label? {
@@ -179,7 +194,9 @@ fn decode(record: [u8], drive: DriveId) -> Label? {
 // The mark is taken from what was written, since the drive may be gone before it could be read
 // back.
 fn write_one(label: Label, place: Round, edit health: Health) {
-  record = seal.wrap(bytes.encode(label), label_key)
-  is_written = health.write(label.drive, Int(place) * label_size, record)
-  if is_written and place == :proposed { health.marks[label.drive] = record.load_le64(0) }
+  mark = Mark { at: Int(place) * label_size, record: seal.wrap(bytes.encode(label), label_key) }
+  if not health.write(label.drive, mark.at, mark.record) { return }
+  edit marks = health.marks.get_or_insert(label.drive, [])
+  marks.retain(other => other.at != mark.at)
+  marks.push(mark)
 }

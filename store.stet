@@ -10,7 +10,7 @@ import ./drives { DriveId, Drives }
 import ./health { Health }
 import ./holes { ChunkId, Extent }
 import ./journal { Tail }
-import ./label { Head }
+import ./label { Head, Label }
 import ./opening { Opening }
 import ./layout { ChunkSize, Pair, Place }
 import ./planner { Move }
@@ -88,9 +88,9 @@ pub fn Store.open(offered: [DriveId]) -> Store fails Problem {
     }
 
     for drive in store.members() {
-      mark = label.mark(drive)
-      if mark is some(found) { store.health.marks[drive] = found }
-      if mark is none or not present.has(drive) or store.catalog.layout.is_written_off(drive) {
+      marks = label.read_marks(drive)
+      if marks is some(found) { store.health.marks[drive] = found }
+      if marks is none or not present.has(drive) or store.catalog.layout.is_written_off(drive) {
         store.health.give_up_on(drive)
       }
     }
@@ -189,6 +189,17 @@ pub fn Store.join(edit self, drive: DriveId) fails Problem {
   @commit(batch)
 }
 
+// Lets an emptied drive go, and leaves it blank.
+pub fn Store.release(edit self, drive: DriveId) fails Problem {
+  // A drive that dropped out on the way can't be erased, and may still have a whole journal.
+  is_ours = @health.is_ours(drive) == true
+  if not is_ours or @health.has_failed(drive) { @outrank_missing() }
+  @commit([:left(drive)])
+
+  // The drive has left, so it's no harm to the pool if it dies just now.
+  if is_ours { _ = label.erase(drive) }
+}
+
 // Gives up for good on the `missing` drives, and on the files that need them.
 pub fn Store.write_off(edit self, missing: [DriveId]) fails Problem {
   for drive in missing { @health.give_up_on(drive) }
@@ -199,7 +210,7 @@ pub fn Store.write_off(edit self, missing: [DriveId]) fails Problem {
 // Makes the head outrank whatever the missing drives may come to say, if they're used by
 // themselves. This is apart from any snapshot, so that one which is abandoned halfway never has
 // that rank.
-pub fn Store.outrank_missing(edit self) fails Problem {
+fn Store.outrank_missing(edit self) fails Problem {
   @head = @head.after_write_off(random_id())
   label.announce(@head, @members(), edit @health)
   @check_journal()
@@ -252,7 +263,6 @@ fn Store.is_journal(self, id: ChunkId) -> Bool { @catalog.layout.chunk(id).role 
 // Applies a batch and saves it. Losing one drive doesn't make it fail. After a failure, the batch
 // may or may not have been saved, and no other ever is.
 pub fn Store.commit(edit self, batch: [Change]) fails Problem {
-  @check_not_superseded()
   @check_journal()
   @catalog.apply(batch) catch _ { panic("the pool made a change that doesn't fit its catalog") }
   @save(if batch.any(change => @needs_snapshot(change)) { none } else { batch })
@@ -329,21 +339,20 @@ pub fn Store.check_journal(edit self) fails Problem {
 // Another Store that changes anything writes labels first. This one's catalog is then out of date,
 // and it would read the wrong bytes or write over the other's files.
 pub fn Store.check_not_superseded(self) fails Problem {
-  for drive, mark in @health.marks {
-    if label.mark(drive) is some(now) and now != mark and @is_taken_over(drive) { fail :superseded }
+  for drive, marks in @health.marks {
+    if label.written_since(drive, marks).any(found => @is_takeover(found)) { fail :superseded }
   }
 }
 
-// Whether a change in a drive's labels is the work of another Store of this pool.
-fn Store.is_taken_over(self, drive: DriveId) -> Bool {
-  if not @catalog.layout.members.has(drive) or @catalog.layout.is_written_off(drive) {
+// Whether a new label is the work of another Store of this pool.
+fn Store.is_takeover(self, found: Label) -> Bool {
+  if not @catalog.layout.members.has(found.drive) or @catalog.layout.is_written_off(found.drive) {
     return false
   }
 
   // On a drive that has failed, it may be a write of this Store's that was cut short.
-  not @health.is_missing(drive) or (label.read_all(drive) else []).any(found => {
-    found.head.pool == @head.pool and not @stamps.has(found.head.stamp)
-  })
+  found.head.pool == @head.pool
+    and not (@health.has_failed(found.drive) and @stamps.has(found.head.stamp))
 }
 
 fn journal_chunks(catalog: Catalog) -> List<Pair> {
