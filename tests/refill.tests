@@ -1,0 +1,108 @@
+// A member that was wiped is put back by `add_drive`.
+
+import drivepool { DriveId, Pool, Traffic }
+import drivepool/drives { Drives }
+import drivepool/rack { Bays, Rack }
+
+import ./helpers { Wipe, chunk, drive_of, image, members_of, noise, wipe }
+
+with Drives, Bays = Rack.new()
+
+const a = DriveId(0)
+const b = DriveId(1)
+const c = DriveId(2)
+
+// A pool of two with a small /save, or a pool of three that's filled by it, and that file's bytes.
+fn pool_with_a_save(count: Size) -> (Pool, List<u8>) {
+  var pool = Pool.format(List.filled_by(count, _ => drive_of(9)), chunk)
+  save = noise(1, if count == 2 { 900 } else { pool.room(:two) })
+  pool.write("/save", save)
+  (pool, save)
+}
+
+fn has_two_copies(save: [u8]) -> Bool {
+  Bays.all().all(lost => Pool.open(Bays.all().filter(drive => drive != lost)).read("/save") == save)
+}
+
+test "a wiped member of a pool of two is refilled" {
+  var (pool, save) = pool_with_a_save(2)
+  wipe(a, each(Wipe.all))
+  if each(false, true) { pool = Pool.open([a, b]) }
+  expect pool.read("/save") == save and pool.list("/").size == 1 and pool.missing_drives() == [a]
+  expect pool.write("/new", "x") fails :drive_missing
+
+  // The other chunk is the directories'.
+  expect pool.add_drive(a) == Traffic { chunks: 2, bytes: 900 }
+  expect pool.missing_drives() == [] and members_of(pool) == [a, b]
+  pool.write("/new", "x")
+  expect has_two_copies(save) and Pool.open([a]).read("/new") == copy "x".bytes
+  expect pool.add_drive(a) fails :drive_in_use
+}
+
+test "a full pool that can't be repaired can be refilled, but only when it's asked" {
+  (_, save) = pool_with_a_save(3)
+  drivepool.erase(a)
+  blank = image(a)
+  var pool = Pool.open([a, b, c])
+  expect pool.repair() fails :no_room
+  expect image(a) == blank
+  _ = pool.add_drive(a)
+  expect has_two_copies(save)
+}
+
+test "the one-copy files of a wiped drive are lost, though their bytes may be left" {
+  var pool = Pool.format([drive_of(20), drive_of(9)], chunk)
+  pool.make_folder("/games", :one)
+  pool.write("/games/a", noise(2, chunk))
+  pool.write("/save", noise(1, 900))
+  drivepool.erase(a)
+  expect pool.add_drive(a).bytes == 900
+  if each(false, true) { pool = Pool.open([a, b]) }
+  expect pool.lost_files() == ["/games/a"] and pool.entry("/games/a").size == chunk
+  expect pool.read("/games/a") fails :lost
+  expect pool.read("/save") == noise(1, 900)
+}
+
+test "a refill needs every other member" {
+  var pool = Pool.format([drive_of(9), drive_of(9), drive_of(9)], chunk)
+  drivepool.erase(a)
+  Bays.unplug(c)
+  if each(false, true) { pool = Pool.open([a, b, c]) }
+  written = Bays.bytes_written()
+  expect pool.add_drive(a) fails :drive_missing
+  expect Bays.bytes_written() == written
+  Bays.plug_in(c)
+  pool = Pool.open([a, b, c])
+  _ = pool.add_drive(a)
+  expect pool.missing_drives() == []
+}
+
+test "a refill that a power cut stopped at any write can be finished" {
+  var (pool, save) = pool_with_a_save(each(2, 3))
+  wipe(a, each(Wipe.all))
+  if each(false, true) { pool = Pool.open(Bays.all()) }
+  writes = each(0..=40)
+  Bays.cut_power_after(writes)
+  traffic = some(pool.add_drive(a)) catch :drive_missing | :too_many_missing { none }
+  expect writes < 40 or traffic is not none
+  Bays.restore_power()
+  pool = Pool.open(Bays.all())
+  expect pool.read("/save") == save
+  if traffic is none and pool.missing_drives() == [a] { _ = pool.add_drive(a) }
+  expect pool.missing_drives() == [] and has_two_copies(save)
+}
+
+test "a refill counts as a repair when parted drives meet" {
+  _ = Pool.format([drive_of(9), drive_of(9)], chunk)
+  var theirs = Pool.open([a])
+  _ = theirs.add_drive(drive_of(9))
+  _ = theirs.repair()
+  theirs.write("/theirs", "theirs")
+  drivepool.erase(a)
+  var ours = Pool.open([a, b])
+  _ = ours.add_drive(a)
+  ours.write("/ours", "ours")
+  expect Pool.open([a, b, c]) fails :mixed_pools
+  expect Pool.open([a, b]).read("/ours") == copy "ours".bytes
+  expect Pool.open([c]).read("/theirs") == copy "theirs".bytes
+}
