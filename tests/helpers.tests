@@ -50,6 +50,11 @@ pub fn wipe(drive: DriveId, how: Wipe, seed: Int = 0) {
   }
 }
 
+pub fn is_blank(drive: DriveId) -> Bool {
+  _ = Pool.open([drive]) catch problem { return problem == :no_pool and Drives.size(drive) is not none }
+  false
+}
+
 pub fn spoil_label(drive: DriveId, label: Size, seed: Int) {
   var rng = random.new(seed)
   at = label * 4096 + rng.below(48)

@@ -1,5 +1,5 @@
-// Histories that mix every kind of fault. Drives go away and come back, die, or turn up after a
-// repair gave up on them, and the power fails in any call, opening included.
+// Histories that mix every kind of fault. Drives go away and come back, die, are wiped, or turn up
+// after a repair gave up on them, and the power fails in any call, opening included.
 
 import random
 
@@ -7,7 +7,7 @@ import drivepool { DriveId, Pool, Problem }
 import drivepool/drives { Drives }
 import drivepool/rack { Bays, Rack }
 
-import ./helpers { drive_of, members_of, noise, pool_of, smallest_chunk }
+import ./helpers { Wipe, drive_of, is_blank, members_of, noise, pool_of, smallest_chunk, wipe }
 import ./plain {
   Model, Step, expected, failure_of, may_lack_room, may_refuse, observe, random_step, survives,
 }
@@ -24,7 +24,8 @@ type History {
   // The drives that missed some write, and haven't been brought up to date since.
   behind: Set<DriveId> = Set(),
   dead: Set<DriveId> = Set(),
-  // These may stay missing though they're plugged in. A repair began to give up on them.
+  // These may stay missing though they're plugged in. They were wiped, or a repair began to give up
+  // on them.
   unusable: Set<DriveId> = Set(),
 }
 
@@ -153,6 +154,10 @@ fn History.take_step(edit self, edit pool: Pool) -> Bool {
 
   // Giving up on two drives at once may lose saves, so that isn't done.
   if missing.size == 1 and @rng.chance(0.3) { return @repair(edit pool) }
+  if missing is [drive] and is_blank(drive) and @rng.chance(0.7) {
+    return @refill(edit pool, drive)
+  }
+
   step = @choose_step(pool, before[0].files)
   after = before.filter_map(state => after_step(state, step))
   if after.size < before.size { return true }
@@ -204,6 +209,21 @@ fn History.repair(edit self, edit pool: Pool) -> Bool {
   failure is none | some(:no_room)
 }
 
+fn History.refill(edit self, edit pool: Pool, drive: DriveId) -> Bool {
+  refilled = State { files: observe(pool), members: members_of(pool) }
+  failure = @with_fault(@any_member(), [drive], () => failure_of(edit pool, :add_drive(drive)))
+  if failure is none {
+    expect pool.missing_drives().all(member => not is_plugged_in(member))
+    @advance([refilled])
+    @note_saved(pool)
+  } else {
+    expect failure is some(:drive_missing | :too_many_missing)
+    @possible.push(refilled)
+  }
+
+  failure is none | some(:drive_missing)
+}
+
 // Someone opens a drive that a repair left behind, by itself, and removes its old files. That gives
 // it newer labels than the pool's own drives have.
 fn History.use_a_former_member(edit self) {
@@ -225,8 +245,14 @@ fn History.use_a_former_member(edit self) {
 fn History.run_session(edit self) {
   Bays.restore_power()
   doomed = @any_member()
-  if @rng.chance(0.1) and @members().all(drive => drive == doomed or @is_sound(drive)) {
-    @dead.add(doomed)
+  if @members().all(drive => drive == doomed or @is_sound(drive)) {
+    if @rng.chance(0.1) {
+      @dead.add(doomed)
+    } else if @rng.chance(0.1) and not is_blank(doomed) {
+      wipe(doomed, Wipe.all[@rng.below(3)], @rng.below(1000))
+      @behind.add(doomed)
+      @unusable.add(doomed)
+    }
   }
 
   for drive in @dead { Bays.unplug(drive) }

@@ -1,10 +1,13 @@
 // A member that was wiped is put back by `add_drive`.
 
+import random
+
 import drivepool { DriveId, Pool, Traffic }
 import drivepool/drives { Drives }
 import drivepool/rack { Bays, Rack }
 
-import ./helpers { Wipe, chunk, drive_of, image, members_of, noise, wipe }
+import ./helpers { Wipe, chunk, drive_of, image, is_blank, members_of, noise, wipe }
+import ./plain { Model, observe, survives, used_pool }
 
 with Drives, Bays = Rack.new()
 
@@ -105,4 +108,77 @@ test "a refill counts as a repair when parted drives meet" {
   expect Pool.open([a, b, c]) fails :mixed_pools
   expect Pool.open([a, b]).read("/ours") == copy "ours".bytes
   expect Pool.open([c]).read("/theirs") == copy "theirs".bytes
+}
+
+test "a drive that dropped out of its refill is taken again by the same Pool" {
+  var (pool, save) = pool_with_a_save(each(2, 3))
+  wipe(a, :overwrite)
+  Bays.unplug_after(each(0..40), a)
+  traffic = some(pool.add_drive(a)) catch :drive_missing { none }
+  Bays.restore_power()
+  expect pool.read("/save") == save and (pool.missing_drives() == [a]) == (traffic is none)
+  if traffic is none { _ = pool.add_drive(a) }
+  expect pool.missing_drives() == [] and has_two_copies(save)
+}
+
+test "a member that a repair began to give up on is in use until it's wiped" {
+  var pool = Pool.format([drive_of(9), drive_of(9), drive_of(9)], chunk)
+  pool.write("/save", noise(1, 3 * chunk))
+  Bays.unplug(a)
+  Bays.cut_power_after(each(0..40))
+  _ = pool.repair() catch :drive_missing | :too_many_missing { Traffic {} }
+  Bays.restore_power()
+  pool = Pool.open([a, b, c])
+  if not members_of(pool).has(a) { return }
+  expect pool.add_drive(a) fails :drive_in_use
+  wipe(a, :overwrite)
+  _ = pool.add_drive(a)
+  pool.write("/save", noise(2, 3 * chunk))
+  expect has_two_copies(noise(2, 3 * chunk)) and Pool.open([a, b, c]).missing_drives() == []
+}
+
+// Takes all the room for files, and then all that the directories have left.
+fn fill_up(edit pool: Pool) {
+  for copies in [drivepool.Copies.two, :one] {
+    pool.make_folder("/{copies}", copies) catch :no_room { return }
+    pool.write("/{copies}/rest", noise(0, pool.room(copies))) catch :no_room { return }
+  }
+
+  for number in 0..1000 {
+    pool.write("/{number}", "") catch :no_room { return }
+  }
+}
+
+fn can_lose_any(members: [DriveId], model: Model) -> Bool {
+  members.all(lost => survives(model, observe(Pool.open(members.filter(drive => drive != lost)))))
+}
+
+test "any member of any pool can be put back, however often that's cut short" (seed: u32) {
+  set_time_limit(120s)
+  var rng = random.new(seed), pool = used_pool(edit rng)
+  members = members_of(pool)
+  for _ in 0..4 {
+    if rng.chance(0.5) { fill_up(edit pool) }
+    (victim, whole) = (members[rng.below(members.size)], observe(pool))
+    wipe(victim, Wipe.all[rng.below(3)], rng.below(1000))
+    (model, lost) = (observe(pool), pool.lost_files())
+    expect survives(whole, model)
+    while not pool.missing_drives().is_empty() {
+      expect pool.missing_drives() == [victim]
+      (fault, writes) = (rng.below(5), rng.below(50))
+      if fault < 2 { Bays.cut_power_after(writes) }
+      if fault > 2 { Bays.unplug_after(writes, members[rng.below(members.size)]) }
+      traffic = some(pool.add_drive(victim)) catch :drive_missing | :too_many_missing { none }
+      Bays.restore_power()
+      if traffic is not none { break }
+      expect fault != 2
+      expect observe(pool).all((path, item) => item == model[path] or item is :file(none))
+      pool = Pool.open(members)
+      expect observe(pool) == model and pool.lost_files() == lost
+    }
+
+    expect pool.missing_drives() == [] and members_of(pool) == members
+    expect observe(pool) == model and pool.lost_files() == lost and can_lose_any(members, model)
+    for path in lost { expect pool.read(path) fails :lost }
+  }
 }
