@@ -21,8 +21,6 @@
   that they need before any packing, which is the safe side. With 4 KiB chunks and many small files
   removed, about one refused retirement in ten succeeds after `compact`. A repair can't be helped that
   way, since `compact` needs every drive. The alternative is to rehearse the packing before refusing.
-- **Should a member that was erased be refilled in place?** It counts as missing, and can only join
-  again after a repair. A pool of two needs a third drive for that.
 - **Should the room hold for a file that's appended in pieces?** It's exact for one `write`. Pieces
   can take more space in the directories, so the last may be refused. That cost 3% of the room with
   4 KiB chunks, and nothing with 1 MiB. The alternative is to report less than really fits.
@@ -34,8 +32,11 @@
 4. I read back exactly what I wrote, or I'm told that it's lost. A power cut never leaves half a change.
 5. The room that the pool reports is real: a file of that size fits, and one byte more doesn't.
 6. Space comes from the emptiest drives, and no chunk is moved for nothing.
-7. Wiping any one drive of a whole pool never stops me listing my folders or reading my two-copy files.
+7. Wiping any one drive of a whole pool never stops me listing my folders or reading my two-copy files,
+   and I can always put that drive back.
 8. The pool never writes to a drive that now belongs to an unrelated pool.
+9. Wherever a refill is cut short, I read back what I wrote or I'm told that it's lost. Once it
+   returns, any one drive can die again.
 
 ## Other rules
 - A name has at most 255 bytes, and isn't "." or "..". Slashes at a path's ends, or doubled, mean nothing.
@@ -51,6 +52,8 @@
   joined stays joined, and `compact` finishes its rebalancing. The others can be called again.
 - `add_drive` takes a former member without `erase`, unless it's been through a repair that this pool
   hasn't. Groups that parted over 256 repairs ago are taken for one pool.
+- A refill puts each copy back where it was, and moves nothing else. Its traffic counts the directories'
+  chunks, but not their bytes. A member that doesn't answer isn't known to be blank, so it's `:drive_in_use`.
 - If `format` is cut short, either `open` finds the whole pool, or it fails with `:no_pool` and the
   drives count as blank.
 - A call that fails with `:too_many_missing` partway may have been saved. Open the pool again to see.

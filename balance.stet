@@ -11,9 +11,19 @@ pub data Traffic { chunks: Size = 0, bytes: Size = 0 }
 
 // Adds a blank drive, or one that used to be in this pool. Chunks move to it for as long as each
 // makes more room for two copies. While a drive is missing, nothing moves.
+//
+// A member that's been wiped is refilled, which needs no room but all the other members. The files
+// in `lost_files` then stay lost, as after a repair.
 pub fn Pool.add_drive(edit self, drive: DriveId) -> Traffic fails Problem
     uses Random, drives.Drives {
+  claim if fails :drive_in_use { drives.Drives.write never called }
+
   @store.check_not_superseded()
+  if @store.catalog.layout.members.has(drive) {
+    (chunks, bytes) = @store.refill(drive)
+    return Traffic { chunks, bytes }
+  }
+
   @store.join(drive)
   if not @store.missing().is_empty() { return Traffic {} }
   @rearrange(Savings {}, [])

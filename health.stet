@@ -55,7 +55,7 @@ pub fn Health.give_up_on(edit self, drive: DriveId) {
   if @failed.add(drive) { @failures += 1 }
 }
 
-// This is for a drive that joins the pool anew, and has just been found to be free.
+// This is for a drive that's to join or be refilled, and has just been found to be free.
 pub fn Health.forgive(edit self, drive: DriveId) {
   _ = @failed.swap_remove(drive)
   _ = @marks.swap_remove(drive)

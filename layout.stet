@@ -133,9 +133,14 @@ pub fn Layout.is_vacant(self, place: Place) -> Bool {
   @members.get(place.drive) is some(member) and member.is_vacant(place.slot)
 }
 
+// A member that's written off may join again, to be refilled. Its chunks keep their places.
 pub fn Layout.join(edit self, drive: DriveId, slots: Size) fails Inconsistent {
-  if @members.has(drive) { fail Inconsistent {} }
-  @members[drive] = Member.new(slots)
+  if edit @members.get(drive) is some(member) {
+    if not member.is_written_off or member.slots != slots { fail Inconsistent {} }
+    member.is_written_off = false
+  } else {
+    @members[drive] = Member.new(slots)
+  }
 }
 
 pub fn Layout.write_off(edit self, drive: DriveId) fails Inconsistent {

@@ -6,8 +6,8 @@ pub type Member {
   pub readonly slots: Size,
   pub readonly free: Size,
   vacant: BitSet,
-  // A drive that's written off is never used again, and stays a member only until its chunks are
-  // rebuilt.
+  // Unless it's refilled, a drive that's written off is never used again, and stays a member only
+  // until its chunks are rebuilt.
   pub is_written_off: Bool = false,
 }
   // The count of free slots is right, and no slot lies past the drive's end.

@@ -37,6 +37,8 @@ pub type Store {
   failures_at_snapshot: Size = 0,
   // The heads that this Store has found or written.
   stamps: Set<u64> = Set(),
+  // A drive whose refill was cut short, and the stamp of the labels that it may have been given.
+  half_refilled: (DriveId, u64)? = none,
 }
 
 pub fn Store.format(members: [DriveId], chunk_size: ChunkSize) -> Store fails Problem {
@@ -174,8 +176,8 @@ pub fn Store.copy_to(edit self, grant: Grant, extents: [Extent]) fails Problem {
   }
 }
 
+// Adds a drive that isn't a member.
 pub fn Store.join(edit self, drive: DriveId) fails Problem {
-  if @catalog.layout.members.has(drive) { fail :drive_in_use }
   slots = usable_slots(drive, @head.chunk_size, @head)
   batch = room.find_for_drive(@catalog, drive, slots, @missing().is_empty()) else fail :no_room
 
@@ -187,6 +189,56 @@ pub fn Store.join(edit self, drive: DriveId) fails Problem {
   label.announce(@head, [drive], edit @health)
   if @health.is_missing(drive) { fail :no_such_drive }
   @commit(batch)
+}
+
+// Puts a blank member's copies back where they were, and gives up on the files that had no other.
+// Returns how many chunks it copied, and how many bytes of files.
+//
+// The drive is labeled last. Until then it's blank, so opening takes nothing from it.
+pub fn Store.refill(edit self, drive: DriveId) -> (Size, Size) fails Problem {
+  if not @is_refillable(drive) { fail :drive_in_use }
+  @health.give_up_on(drive)
+  if @missing() != [drive] or not label.erase(drive) { fail :drive_missing }
+
+  // This snapshot has a new stamp, so no frame that's left on the drive can pass for one of its
+  // own.
+  @commit(@catalog.write_off([drive]) + [:joined(drive, @catalog.layout.members[drive].slots)])
+  @outrank_missing()
+  if @missing() != [drive] { fail :drive_missing }
+
+  @health.forgive(drive)
+  @copy_back(drive) catch problem {
+    @health.give_up_on(drive)
+    @half_refilled = (drive, @head.stamp)
+    fail problem
+  }
+}
+
+fn Store.is_refillable(self, drive: DriveId) -> Bool {
+  labels = label.read_all(drive) else return false
+  if labels.any(found => found.head.pool == @head.pool) {
+    return labels.all(found => @half_refilled == (drive, found.head.stamp))
+  }
+
+  label.in_force(labels).is_empty()
+}
+
+// Gives a drive its chunks of files, then its frames, and then its labels.
+fn Store.copy_back(edit self, drive: DriveId) -> (Size, Size) fails Problem {
+  var chunks = 0, copied = 0
+  for id in @catalog.layout.chunks.keys() {
+    places = @catalog.layout.chunk(id).places.list()
+    to = places.first_where(place => place.drive == drive) else continue
+    chunks += 1
+    if not @is_journal(id) { copied += @copy_chunk(id, to) }
+  }
+
+  others = Set.of(@members().filter(other => other != drive))
+  patches = journal.patches(@head, others, [drive]) else fail :drive_missing
+  for patch in patches { _ = @health.write(drive, patch.at, patch.record) }
+  label.announce(@head, [drive], edit @health)
+  @check_all_present()
+  (chunks, copied)
 }
 
 // Lets an emptied drive go, and leaves it blank.

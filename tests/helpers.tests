@@ -51,7 +51,10 @@ pub fn wipe(drive: DriveId, how: Wipe, seed: Int = 0) {
 }
 
 pub fn is_blank(drive: DriveId) -> Bool {
-  _ = Pool.open([drive]) catch problem { return problem == :no_pool and Drives.size(drive) is not none }
+  _ = Pool.open([drive]) catch problem {
+    return problem == :no_pool and Drives.size(drive) is not none
+  }
+
   false
 }
 

@@ -110,6 +110,23 @@ test "a refill counts as a repair when parted drives meet" {
   expect Pool.open([c]).read("/theirs") == copy "theirs".bytes
 }
 
+test "a refill outranks a group that wasn't repaired, however much that changed" {
+  var pool = Pool.format([drive_of(9), drive_of(9)], chunk)
+  for number in 0..9 { pool.write("/{number}", "") }
+  var theirs = Pool.open([a])
+  _ = theirs.add_drive(drive_of(9))
+  for number in 0..9 {
+    theirs = Pool.open([a, c])
+    theirs.remove("/{number}")
+  }
+
+  drivepool.erase(a)
+  pool = Pool.open([a, b])
+  _ = pool.add_drive(a)
+  pool.write("/ours", "ours")
+  expect Pool.open([a, b, c]).read("/ours") == copy "ours".bytes
+}
+
 test "a drive that dropped out of its refill is taken again by the same Pool" {
   var (pool, save) = pool_with_a_save(each(2, 3))
   wipe(a, :overwrite)
@@ -119,6 +136,17 @@ test "a drive that dropped out of its refill is taken again by the same Pool" {
   expect pool.read("/save") == save and (pool.missing_drives() == [a]) == (traffic is none)
   if traffic is none { _ = pool.add_drive(a) }
   expect pool.missing_drives() == [] and has_two_copies(save)
+}
+
+test "a half-refilled drive that left and joined again is in use like any other" {
+  var pool = Pool.format([drive_of(9), drive_of(9), drive_of(9)], chunk)
+  drivepool.erase(a)
+  Bays.unplug_after(each(0..20), a)
+  _ = pool.add_drive(a) catch :drive_missing { Traffic {} }
+  Bays.restore_power()
+  _ = pool.repair()
+  if not members_of(pool).has(a) { _ = pool.add_drive(a) }
+  expect pool.add_drive(a) fails :drive_in_use
 }
 
 test "a member that a repair began to give up on is in use until it's wiped" {
@@ -138,14 +166,14 @@ test "a member that a repair began to give up on is in use until it's wiped" {
 }
 
 // Takes all the room for files, and then all that the directories have left.
-fn fill_up(edit pool: Pool) {
+fn fill_up(edit pool: Pool, prefix: Str) {
   for copies in [drivepool.Copies.two, :one] {
-    pool.make_folder("/{copies}", copies) catch :no_room { return }
-    pool.write("/{copies}/rest", noise(0, pool.room(copies))) catch :no_room { return }
+    pool.make_folder("{prefix}{copies}", copies) catch :no_room { return }
+    pool.write("{prefix}{copies}/rest", noise(0, pool.room(copies))) catch :no_room { return }
   }
 
   for number in 0..1000 {
-    pool.write("/{number}", "") catch :no_room { return }
+    pool.write("{prefix}{number}", "") catch :no_room { return }
   }
 }
 
@@ -157,8 +185,8 @@ test "any member of any pool can be put back, however often that's cut short" (s
   set_time_limit(120s)
   var rng = random.new(seed), pool = used_pool(edit rng)
   members = members_of(pool)
-  for _ in 0..4 {
-    if rng.chance(0.5) { fill_up(edit pool) }
+  for round in 0..4 {
+    if rng.chance(0.5) { fill_up(edit pool, "/{round}-") }
     (victim, whole) = (members[rng.below(members.size)], observe(pool))
     wipe(victim, Wipe.all[rng.below(3)], rng.below(1000))
     (model, lost) = (observe(pool), pool.lost_files())

@@ -6,7 +6,7 @@ import drivepool { DriveId, Pool }
 import drivepool/drives { Drives }
 import drivepool/rack { Bays, Rack }
 
-import ./helpers { chunk, drive_of, give_away, image, members_of, pool_of }
+import ./helpers { chunk, drive_of, give_away, image, members_of, pool_of, smallest_chunk, wipe }
 import ./plain {
   expected, failure_of, observe, random_pool, random_step, survives_any_loss, used_pool,
 }
@@ -51,6 +51,22 @@ test "whichever reads are missed, another pool's drive isn't written to" {
   }
 
   expect Bays.bytes_written() == written
+}
+
+test "whichever reads are missed, only a blank member is refilled, and all of it or none" {
+  var pool = pool_of([9, 5, 5], smallest_chunk)
+  for name in ["/games/a", "/saves/b", "/saves/c"] { pool.write(name.pad_end(250), name) }
+  (victim, is_wiped) = (DriveId(each(0, 1)), each(false, true))
+  if is_wiped { wipe(victim, :overwrite) }
+  model = observe(pool)
+  with Drives = Drowsy { answers: each(0..150), misses: each(1, 2, 5) } {
+    failure = failure_of(edit pool, :add_drive(victim))
+    expect is_wiped or failure == :drive_in_use
+  }
+
+  pool = Pool.open(Bays.all())
+  if is_wiped and pool.missing_drives() == [victim] { _ = pool.add_drive(victim) }
+  expect observe(pool) == model and survives_any_loss(pool, model)
 }
 
 test "reads that are missed while opening or in a call lose nothing" (seed: u32) {
