@@ -66,6 +66,12 @@ test "a file the size of the room fits, and one byte more doesn't" (
   expect Pool.open(Bays.all()).read(path) == noise(3, room)
 }
 
+test "the room of a huge pool is the largest size there is" {
+  pool = Pool.format([Bays.add(40 << 50), Bays.add(40 << 50)], 4 << 30)
+  expect pool.room(:one) == 72_057_594_037_927_936
+  expect (39 << 50) < pool.room(:two) < (40 << 50)
+}
+
 test "a full pool can still remove, and gets its room back" {
   var pool = pool_of([3, 3]), count = 0
   loop {
