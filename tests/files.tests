@@ -72,6 +72,31 @@ test "the room of a huge pool is the largest size there is" {
   expect (39 << 50) < pool.room(:two) < (40 << 50)
 }
 
+test "however large the drives are, the room is what fits, up to the largest size" {
+  set_time_limit(120s)
+  chunk_size = each(1 << 32, (1 << 32) - 1)
+  most = Size.largest() / chunk_size - 1
+
+  // These lie on both sides of the limit for each choice, and the last has more bytes than an Int.
+  (count, slots) = each(
+    (2, most / 2 + 2),
+    (2, most / 2 + 3),
+    (2, most / 2 + 4),
+    (4, most / 2),
+    (4, most / 2 + 2),
+    (130, most),
+  )
+  var pool = pool_of(List.filled(count, Size(slots)), chunk_size)
+  (copies, used) = (each(Copies.all), each(0, 900))
+  pool.write(if copies == :one { "/games/a" } else { "/saves/a" }, noise(1, used))
+
+  // The directories need one chunk to list a file of 32 PiB, and two for one of 64 PiB.
+  directories = if (count, copies) == (2, Copies.two) { 1 } else { 2 }
+  fits = i128((count * slots - 2 * directories) / copies.count) * chunk_size - used
+  expect pool.room(copies) == min(fits, 1 << 56)
+  expect pool.usage().all(usage => usage.capacity == slots * chunk_size)
+}
+
 test "a full pool can still remove, and gets its room back" {
   var pool = pool_of([3, 3]), count = 0
   loop {
