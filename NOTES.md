@@ -31,6 +31,7 @@
 3. A drive retires only if the others can hold everything under rules 1 and 2. If they can't, nothing changes.
 4. I read back exactly what I wrote, or I'm told that it's lost. A power cut never leaves half a change.
 5. The room that the pool reports is real: a file of that size fits, and one byte more doesn't.
+   Where more than 64 PiB would fit, it's 64 PiB.
 6. Space comes from the emptiest drives, and no chunk is moved for nothing.
 7. Wiping any one drive of a whole pool never stops me listing my folders or reading my two-copy files,
    and I can always put that drive back.
@@ -63,5 +64,4 @@
 - A member is wiped once neither of its labels is intact. With one left, it's trusted as before.
 - A drive's label is read before each use of it. If that isn't answered, the drive isn't read, or
   counts as having missed the write.
-- The drives of a pool may add up to 64 PiB. Beyond that, `room` can panic.
 - A drive's first 8 KiB hold its labels, and what's left after its last whole chunk isn't used.

@@ -54,7 +54,7 @@ pub fn Pool.open(offered: [DriveId]) -> Pool fails Problem uses Random, drives.D
 }
 
 // The size of the largest file that can be written now, in a folder with this choice. The two
-// choices draw on the same drives, so using one lowers the other.
+// choices draw on the same drives, so using one lowers the other. It's at most 64 PiB.
 pub fn Pool.room(self, copies: Copies) -> Size fails Problem uses drives.Drives {
   if @missing_drives().is_empty() { room.available(@store.catalog, copies) } else { 0 }
 }

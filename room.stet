@@ -17,16 +17,17 @@ pub data Grant {
   space: File = File.new(:stored([])),
 }
 
-// The largest file that `find` has space for.
+// The largest file that `find` has space for. No file is larger than the largest Size.
 pub fn available(catalog: Catalog, copies: Copies) -> Size {
   if not fits(catalog, copies, 0) { return 0 }
-  var most = 0, too_many = catalog.layout.free().sum() + 1
+  chunk_size = catalog.layout.chunk_size
+  var most = 0, too_many = min(catalog.layout.free().sum(), Size.largest().ceil_div(chunk_size)) + 1
   while most + 1 < too_many {
     middle = (most + too_many) / 2
     if fits(catalog, copies, middle) { most = middle } else { too_many = middle }
   }
 
-  catalog.layout.holes(copies).total + most * catalog.layout.chunk_size
+  min(catalog.layout.holes(copies).total + most * chunk_size, Size.largest())
 }
 
 // Finds `size` bytes, to be shared among so many files, and room in the journal for one new entry.
