@@ -67,12 +67,15 @@ fn run() {
     ""
   })
 
-  timed("add 8 TB", () => describe(pool.add_drive(Bays.add(8000 * gigabyte))))
+  largest = Bays.add(8000 * gigabyte)
+  timed("add 8 TB", () => describe(pool.add_drive(largest)))
   timed("remove a third and compact", () => {
     for number in 0..30 by 3 { pool.remove("/games/{number}") }
     describe(pool.compact())
   })
 
+  drivepool.erase(largest)
+  timed("refill the 8 TB", () => describe(pool.add_drive(largest)))
   timed("retire a drive", () => describe(pool.retire(members[3])))
   Bays.unplug(members[1])
   timed("repair", () => describe(pool.repair()))
