@@ -1,36 +1,17 @@
 # Notes
 
 ## Open questions
-- **May a pool take new data while a drive is missing?** The spec only promises reading. The pool
-  refuses until it's repaired, since the new file's directory entry might have just one copy.
-- **How full should a new drive get?** The spec wants little traffic, so chunks move only while each
-  move adds room for two copies. A join that gains nothing by moving moves nothing.
-- **Does a folder's choice reach its subfolders?** No. Each folder chooses for the files directly in it.
-- **What if a second drive goes before one that was away has caught up?** A drive that missed a change
-  counts as down until the pool has been opened with it, and has written to it. If another goes first,
-  opening may fail with `:too_many_missing`, since the only alternative is to undo saved changes.
-  Yet if it has all the directories, that drive opens by itself as it last was, and in a pool of two
-  that happens without a word. Should there be a call that falls back to the older state on purpose?
-- **What if the drives are split into two groups, and each is changed by itself?** Drives that all
-  missed a change can't know of it, so they open as they last were. A group can't store anything
-  until it's repaired, and if both were, they're two pools, which fail with `:mixed_pools` when they
-  meet. Otherwise the repaired one wins, or else the one with the later label. The other's removals
-  and added drives are silently undone, so a removed file can come back. Should that be refused too?
-  Someone would then have to choose a side before the pool opened again.
-- **Should a retirement or a repair count on the directories shrinking?** They're counted at the size
-  that they need before any packing, which is the safe side. With 4 KiB chunks and many small files
-  removed, about one refused retirement in ten succeeds after `compact`. A repair can't be helped that
-  way, since `compact` needs every drive. The alternative is to rehearse the packing before refusing.
-- **Should the room hold for a file that's appended in pieces?** It's exact for one `write`. Pieces
-  can take more space in the directories, so the last may be refused. That cost 3% of the room with
-  4 KiB chunks, and nothing with 1 MiB. The alternative is to report less than really fits.
+- **Should a label say which join gave it to the drive?** Say that a repair leaves Z behind and brings
+  in A, and A is later overwritten. If someone opens Z alone and adds A to it, A has this pool's labels
+  again. Unless that group is repaired too, the real pool takes A for a drive that was only away, and
+  reads wrong bytes from it, against rule 4. Telling the two apart needs a change to the saved format.
 
 ## Rules that must always hold
 1. The two copies of my data are never on the same drive.
 2. Whichever drive dies, and whenever it does, I can still list every folder and read every two-copy file.
 3. A drive retires only if the others can hold everything under rules 1 and 2. If they can't, nothing changes.
 4. I read back exactly what I wrote, or I'm told that it's lost. A power cut never leaves half a change.
-5. The room that the pool reports is real: a file of that size fits, and one byte more doesn't.
+5. The room that the pool reports is real: one `write` of that size fits, and one byte more doesn't.
    Where more than 64 PiB would fit, it's 64 PiB.
 6. Space comes from the emptiest drives, and no chunk is moved for nothing.
 7. Wiping any one drive of a whole pool never stops me listing my folders or reading my two-copy files,
@@ -42,6 +23,7 @@
 ## Other rules
 - A name has at most 255 bytes, and isn't "." or "..". Slashes at a path's ends, or doubled, mean nothing.
 - The top folder starts with two copies, and can't be removed or renamed.
+- A folder's choice is for the files directly in it, and doesn't reach its subfolders.
 - `rename` never replaces anything. `write` and `append` make the file if there's none, but not its folder.
 - Replacing or converting files needs room for the new copies beside the old. Removing needs none.
 - Directories need two-copy room. When they can't grow, the room is 0 for both choices, and even an
@@ -51,10 +33,14 @@
   name and size, and reading it fails with `:lost`, until it's removed or written again.
 - If `add_drive`, `retire`, `compact` or `repair` is cut short, its finished moves stay. A drive that
   joined stays joined, and `compact` finishes its rebalancing. The others can be called again.
-- `add_drive` takes a former member without `erase`, unless it's been through a repair that this pool
-  hasn't. Groups that parted over 256 repairs ago are taken for one pool.
+- `add_drive` takes a former member without `erase`, unless it's been through a repair or a refill that
+  this pool hasn't. Groups that parted over 256 of those ago are taken for one pool.
 - A refill puts each copy back where it was, and moves nothing else. Its traffic counts the directories'
   chunks, but not their bytes. A member that doesn't answer isn't known to be blank, so it's `:drive_in_use`.
+- A half-refilled drive is blank until its labels, which are written last. If it drops out just then, the
+  same Pool can refill it again, and opening the pool with it finds it refilled.
+- A drive that missed a change counts as down until the pool has been opened with it, and has written to it.
+- When parted groups meet and neither was repaired, the one with the later label wins.
 - If `format` is cut short, either `open` finds the whole pool, or it fails with `:no_pool` and the
   drives count as blank.
 - A call that fails with `:too_many_missing` partway may have been saved. Open the pool again to see.

@@ -40,12 +40,12 @@ demo/main.stet draws the drives as they come and go: `stet build demo/main.stet 
 | Call | What it does |
 |-|-|
 | `Pool.format(drives, chunk_size)` | Makes a pool of two or more blank drives. Chunks are 64 MiB by default, and can be from 4 KiB to 4 GiB. |
-| `Pool.open(drives)` | Finds the pool on these drives, even with one missing. Drives that were parted, and repaired on both sides, are two pools. |
+| `Pool.open(drives)` | Finds the pool on these drives, even with one missing. Drives that were parted, and repaired or refilled on both sides, are two pools. |
 | `write`, `append`, `read`, `read_part` | Store and fetch a file's bytes. |
 | `make_folder`, `list`, `entry`, `rename`, `remove`, `remove_all` | Work on the tree. |
 | `set_copies(folder, copies)` | Changes a folder's choice, and converts the files directly in it. |
-| `room(copies)`, `usage()` | The largest file that fits now with that choice, and how full each drive is. |
-| `add_drive(drive)` | Moves chunks to it for as long as each move makes more room for two copies. |
+| `room(copies)`, `usage()` | The largest file that one `write` can store now with that choice, up to 64 PiB, and how full each drive is. |
+| `add_drive(drive)` | Moves chunks to it for as long as each move makes more room for two copies. A member that was wiped is refilled instead. |
 | `retire(drive)` | Empties a drive, or fails with `:no_room` and changes nothing. |
 | `compact()` | Packs partly empty chunks, to win back room after files are removed. |
 | `missing_drives()`, `lost_files()` | Say which drives are gone, and which files went with them. |
@@ -54,11 +54,28 @@ demo/main.stet draws the drives as they come and go: `stet build demo/main.stet 
 
 A call that fails does so with a `Problem` (problem.stet). A change is saved when its call returns.
 While a drive is missing you can read, remove, add a drive and repair, but not store anything. If
-the drive is only unplugged, plug it in and open the pool again, and nothing is lost.
+the drive is only unplugged, plug it in and open the pool again, and its files are back.
+
+A member that's been wiped, or given to another pool, is missing from the next call on. Neither `open`
+nor `repair` writes to it. If it's blank, `add_drive` refills it, which needs every other member but no
+free room. Its one-copy files are lost, as after a repair. If that's cut short, open the pool again,
+and call `add_drive` once more if the drive is still missing.
 
 A pool reaches its drives through the port `Drives`. `Rack` provides it, along with `Bays`, which
 adds and unplugs drives and cuts the power. A drive is taken to answer rightly or not at all: files
 have no checksums, so a drive that returns wrong bytes isn't noticed.
+
+## Limits
+- **Drives that all missed a change open as they last were.** If a second drive goes before one that
+  was away has caught up, opening may fail with `:too_many_missing`, or silently give the older state.
+- **When parted groups meet, and they weren't both repaired, one wins.** That's the repaired one, if
+  there is one. The other's removals and added drives are undone. A refill counts as a repair.
+- **`room` holds for one `write`.** Many appends or many files may run out well before it.
+- **A refused retirement may succeed after `compact`.** A retirement or a repair counts the
+  directories at the size that they need before any packing. `compact` needs every drive, so it can't
+  help a repair.
+- Put a wiped member back through the pool that it belongs to. If it's added to a drive that a repair
+  left behind, the pool may trust what's on it again. See the open question in NOTES.md.
 
 ## What's proved
 These hold for calls that return. They're about the pool's record of its slots and chunks, and about
@@ -85,6 +102,8 @@ the order of its calls. That the right bytes reach the drives, and survive fault
   made from. That opening keeps to the list, and picks one with every saved change, is only tested.
 - **Older Pools.** No call that could change a pool succeeds without having checked whether it's
   superseded. That the check notices, and comes first, is only tested.
+- **Drives in use.** An `add_drive` that fails with `:drive_in_use` writes nothing to any drive. Which
+  drives it refuses is only tested.
 
 ## What's checked on every change
 Two copies of a chunk are never on one drive. No byte is given out twice. Bytes given to a file have
@@ -96,15 +115,22 @@ as many copies as its folder chose.
 - A drive can die, or the power fail, in the middle of any write, and a change is whole or absent.
   So is a format. The failed write may leave none of its bytes, all of them, its start or its end.
 - A drive that misses a few reads loses nothing, and isn't taken for blank.
-- If two groups of drives are used apart, no file that either wrote is hidden or spoiled when they meet.
+- A member that's erased, overwritten or has both labels spoiled is as good as unplugged. If it's gone
+  to another pool, no file is read from it and nothing is written to it, even when it misses reads.
+- Any member of a pool, however full, can be wiped and refilled, with a fault at any write. No file is
+  read wrongly on the way, and afterward any one drive can be lost.
+- If two groups of drives are used apart, then when they meet, either opening fails with
+  `:mixed_pools` and each keeps the files that it wrote, or the pool has all of those files.
 - A join, a retirement or a repair writes the directories just a few times, however large they are.
-- Histories mix drives that go away and come back, die, or turn up after a repair, with power cuts
-  in any call, opening included. No file is ever read wrongly. No saved change is undone, as long as
-  one drive that's present has it, and the pool opens whenever at most one drive is down or behind.
-- A file the size of `room` fits, and one byte more doesn't.
+- Histories mix drives that go away and come back, die, are wiped and refilled, or turn up after a
+  repair, with power cuts in any call, opening included. No file is read wrongly. Apart from what a
+  parted group did, no saved change is undone, as long as one drive that's present has it. The pool
+  opens whenever at most one drive is down or behind.
+- One `write` the size of `room` fits, and one byte more doesn't. Huge pools report at most 64 PiB.
 - On whole pools, a retirement or a repair is refused just when the files wouldn't fit packed tight
-  beside the directories, and packs no more than it has to. New chunks go to the emptiest drives.
-  Undoing a move between drives that stay would lose room, and no further move would gain any.
+  beside the directories as they are before packing, and packs no more than it has to. New chunks go
+  to the emptiest drives. Undoing a move between drives that stay would lose room, and no further move
+  would gain any.
 - In small pools, compared with every possible arrangement, a plan leaves the most room for two
   copies, and has the fewest moves that do.
 - Each call of a superseded Pool fails, and writes nothing. A drive that comes and goes doesn't
