@@ -210,3 +210,16 @@ test "any member of any pool can be put back, however often that's cut short" (s
     for path in lost { expect pool.read(path) fails :lost }
   }
 }
+
+test "hundreds of refills make the labels long, and spoiling their ends is still noticed" {
+  var (pool, save) = pool_with_a_save(2)
+  for round in 0..300 {
+    drivepool.erase([a, b][round % 2])
+    _ = pool.add_drive([a, b][round % 2])
+  }
+
+  for at in [2000, 4096 + 2000] { expect Drives.write(a, at, [~image(a)[at]]) }
+  expect pool.missing_drives() == [a]
+  _ = pool.add_drive(a)
+  expect has_two_copies(save)
+}
