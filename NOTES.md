@@ -1,11 +1,5 @@
 # Notes
 
-## Open questions
-- **Should a label say which join gave it to the drive?** Say that a repair leaves Z behind and brings
-  in A, and A is later overwritten. If someone opens Z alone and adds A to it, A has this pool's labels
-  again. Unless that group is repaired too, the real pool takes A for a drive that was only away, and
-  reads wrong bytes from it, against rule 4. Telling the two apart needs a change to the saved format.
-
 ## Rules that must always hold
 1. The two copies of my data are never on the same drive.
 2. Whichever drive dies, and whenever it does, I can still list every folder and read every two-copy file.
@@ -19,6 +13,12 @@
 8. The pool never writes to a drive that now belongs to an unrelated pool.
 9. Wherever a refill is cut short, I read back what I wrote or I'm told that it's lost. Once it
    returns, any one drive can die again.
+10. While drives are away, any one other drive can die, and I can still list every folder and read every
+    two-copy file that wasn't at risk or unreadable already. With the away drives back, I can read them
+    all, as last saved.
+11. Being away costs a drive nothing. Once it's back, each of its files that I haven't replaced or removed
+    reads exactly as written, and any one drive can die again.
+12. Whatever I stored while a drive was away is never silently undone when it returns.
 
 ## Other rules
 - A name has at most 255 bytes, and isn't "." or "..". Slashes at a path's ends, or doubled, mean nothing.
@@ -27,14 +27,14 @@
 - `rename` never replaces anything. `write` and `append` make the file if there's none, but not its folder.
 - Replacing or converting files needs room for the new copies beside the old. Removing needs none.
 - Directories need two-copy room. When they can't grow, the room is 0 for both choices, and even an
-  empty file is refused. It's also 0 while a drive is missing.
+  empty file is refused. It's also 0 while a drive is missing that isn't away.
 - The room counts only what's usable without moving anything, so `compact` may raise it.
 - A one-copy file may span drives, and is lost whole if any of them is. After a repair it keeps its
   name and size, and reading it fails with `:lost`, until it's removed or written again.
 - If `add_drive`, `retire`, `compact` or `repair` is cut short, its finished moves stay. A drive that
   joined stays joined, and `compact` finishes its rebalancing. The others can be called again.
-- `add_drive` takes a former member without `erase`, unless it's been through a repair or a refill that
-  this pool hasn't. Groups that parted over 256 of those ago are taken for one pool.
+- `add_drive` takes a former member without `erase`, unless it's been through a repair, a refill or a
+  `carry_on` that this pool hasn't. Groups that parted over 256 of those ago are taken for one pool.
 - A refill puts each copy back where it was, and moves nothing else. Its traffic counts the directories'
   chunks, but not their bytes. A member that doesn't answer isn't known to be blank, so it's `:drive_in_use`.
 - A half-refilled drive is blank until its labels, which are written last. If it drops out just then, the
@@ -45,9 +45,22 @@
   drives count as blank.
 - A call that fails with `:too_many_missing` partway may have been saved. Open the pool again to see.
 - Once the drives are opened again and written to, every call of the older Pool fails with
-  `:superseded`, even one that only looks. Opening with every drive present writes to them. It's
-  only noticed while one of those drives answers, and still has a label that the newer Pool wrote.
+  `:superseded`, even one that only looks. Opening writes to them if every drive is present or away, or
+  if one comes back. It's only noticed while one of those drives answers, isn't away, and still has a
+  label that the newer Pool wrote.
 - A member is wiped once neither of its labels is intact. With one left, it's trusted as before.
 - A drive's label is read before each use of it. If that isn't answered, the drive isn't read, or
   counts as having missed the write.
 - A drive's first 8 KiB hold its labels, and what's left after its last whole chunk isn't used.
+- `carry_on` moves only the directories' chunks that were on the missing drives. If that's the only way
+  to fit, it also gives up their spare chunks, or moves others of theirs to make way.
+- `carry_on` does nothing if every missing drive is away already. It fails with `:drive_missing` if a repair
+  was left unfinished, and with `:too_many_missing` if both copies of the directories are missing.
+- Nothing is written to an away drive, and spare space in a chunk that has a copy there isn't used.
+- A file that needs an away drive can be appended to, replaced, removed, or renamed without converting.
+  Converting it fails with `:drive_missing` even if there's no room either. `read_part` gives any part of
+  it that's on the drives that are present, as it does for any missing drive.
+- A drive's coming back is saved by the `open` that finds it, so any drive that's missing then has missed a change.
+- A drive stops being away as soon as a repair or a refill of it has begun, even if that's cut short.
+- If a drive drops out of a call that stores something while others are away, and the call still returns,
+  that counts as a repair when parted groups meet.

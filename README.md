@@ -75,7 +75,7 @@ have no checksums, so a drive that returns wrong bytes isn't noticed.
   directories at the size that they need before any packing. `compact` needs every drive, so it can't
   help a repair.
 - Put a wiped member back through the pool that it belongs to. If it's added to a drive that a repair
-  left behind, the pool may trust what's on it again. See the open question in NOTES.md.
+  left behind, the pool may trust what's on it again.
 
 ## What's proved
 These hold for calls that return. They're about the pool's record of its slots and chunks, and about
