@@ -71,13 +71,14 @@ pub fn Pool.repair(edit self) -> Traffic fails Problem uses Random, drives.Drive
 // their names and sizes until they're removed or written again.
 pub fn Pool.lost_files(self) -> List<Text> fails Problem uses drives.Drives {
   missing = @missing_drives()
-  var paths = @store.catalog.tree.nodes.filter_map((id, node) => {
-    is_lost = node.body is :file(file) and @store.catalog.is_lost(file, missing)
-    if is_lost { @store.catalog.tree.path(id) } else { none }
-  })
+  @store.catalog.tree.paths_where(file => @store.catalog.is_lost(file, missing))
+}
 
-  paths.sort()
-  paths
+// The sorted paths of the two-copy files that can be read, but have some bytes on only one drive
+// that's present.
+pub fn Pool.files_at_risk(self) -> List<Text> fails Problem uses drives.Drives {
+  missing = @missing_drives()
+  @store.catalog.tree.paths_where(file => @store.catalog.is_at_risk(file, missing))
 }
 
 // Wins back all the room that removing files has left scattered, by packing chunks that are partly

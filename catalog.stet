@@ -85,6 +85,13 @@ pub fn Catalog.is_lost(self, file: File, missing: [DriveId]) -> Bool {
   })
 }
 
+// Whether a file can be read without the `missing` drives, but some of it has lost a copy to them.
+pub fn Catalog.is_at_risk(self, file: File, missing: [DriveId]) -> Bool {
+  not @is_lost(file, missing) and file.extents.any(extent => {
+    missing.any(drive => @layout.chunk(extent.chunk).places.is_on(drive))
+  })
+}
+
 // The batch that gives up on the `missing` drives, and on the files that can't be read without
 // them.
 pub fn Catalog.write_off(self, missing: [DriveId]) -> List<Change> {

@@ -147,6 +147,16 @@ pub fn Tree.path(self, id: NodeId) -> Text {
   "/" + names.join("/")
 }
 
+// The sorted paths of the files that pass a test.
+pub fn Tree.paths_where(self, is_wanted: fn(File) -> Bool) -> List<Text> {
+  var paths = @nodes.filter_map((id, node) => {
+    if node.body is :file(file) and is_wanted(file) { @path(id) } else { none }
+  })
+
+  paths.sort()
+  paths
+}
+
 // Whether a node is `top`, or is somewhere below it.
 pub fn Tree.is_within(self, id: NodeId, top: NodeId) -> Bool {
   var at = id

@@ -11,6 +11,7 @@ type Call =
   | usage
   | missing_drives
   | lost_files
+  | files_at_risk
   | entry
   | list
   | read
@@ -33,6 +34,7 @@ fn make(edit pool: Pool, call: Call, path: Str = "/saves/world") {
     :usage => _ = pool.usage()
     :missing_drives => _ = pool.missing_drives()
     :lost_files => _ = pool.lost_files()
+    :files_at_risk => _ = pool.files_at_risk()
     :entry => _ = pool.entry(path)
     :list => _ = pool.list(path)
     :read => _ = pool.read(path)
