@@ -14,14 +14,25 @@ pub fn Extent.end(self) -> Int { @offset + @size }
 pub type Holes {
   // From a hole's chunk and offset to its size.
   by_place: SortedMap<(ChunkId, Size), Size> = SortedMap.new(),
-  // The same holes, as their size, chunk and offset.
+  // The holes that are on offer, as their size, chunk and offset, and their total size.
   by_size: SortedSet<(Size, ChunkId, Size)> = SortedSet.new(),
   pub readonly total: Size = 0,
+  // The chunks whose holes aren't on offer.
+  withheld: Set<ChunkId> = Set(),
 }
 
 pub fn Holes.new() -> Holes { Holes {} }
 
-pub fn Holes.count(self) -> Size { @by_size.size() }
+pub fn Holes.count(self) -> Size { @by_place.size }
+
+// Takes a chunk's holes off offer, along with any that it comes to have, or puts them back.
+pub fn Holes.set_withheld(edit self, chunk: ChunkId, is_withheld: Bool) {
+  if @withheld.has(chunk) == is_withheld { return }
+  holes = @in_chunk(chunk)
+  for hole in holes { @unlist(hole) }
+  if is_withheld { @withheld.add(chunk) } else { _ = @withheld.swap_remove(chunk) }
+  for hole in holes { @list(hole) }
+}
 
 // Frees bytes that were in use.
 pub fn Holes.add(edit self, freed: Extent) {
@@ -76,12 +87,12 @@ pub fn Holes.choose(self, size: Size, avoided: Set<ChunkId> = Set()) -> List<Ext
 // The parts of a chunk that aren't holes, in order.
 pub fn Holes.used_parts(self, chunk: ChunkId, chunk_size: Size) -> List<Extent> {
   var parts = List<Extent>(), at = 0
-  for ((_, offset), size) in @by_place.iter()
-      .at_least((chunk, 0))
-      .at_most((chunk, chunk_size))
-      .pairs() {
-    if offset > at { parts.push(Extent { chunk, offset: at, size: offset - at }) }
-    at = offset + size
+  for hole in @in_chunk(chunk) {
+    if hole.offset > at {
+      parts.push(Extent { chunk, offset: at, size: hole.offset - at })
+    }
+
+    at = hole.end()
   }
 
   if at < chunk_size {
@@ -89,6 +100,14 @@ pub fn Holes.used_parts(self, chunk: ChunkId, chunk_size: Size) -> List<Extent> 
   }
 
   parts
+}
+
+// A chunk's holes, in order.
+fn Holes.in_chunk(self, chunk: ChunkId) -> List<Extent> {
+  @by_place.iter()
+    .at_least((chunk, 0))
+    .at_most((chunk, Size.largest()))
+    .map(((_, offset), size) => Extent { chunk, offset, size })
 }
 
 // The chunk's last hole that starts at or before `offset`.
@@ -100,12 +119,14 @@ fn Holes.last_from(self, chunk: ChunkId, offset: Size) -> Extent? {
 fn Holes.list(edit self, hole: Extent) {
   if hole.size == 0 { return }
   _ = @by_place.put((hole.chunk, hole.offset), hole.size)
+  if @withheld.has(hole.chunk) { return }
   _ = @by_size.add((hole.size, hole.chunk, hole.offset))
   @total += hole.size
 }
 
 fn Holes.unlist(edit self, hole: Extent) {
   _ = @by_place.remove((hole.chunk, hole.offset))
+  if @withheld.has(hole.chunk) { return }
   _ = @by_size.remove((hole.size, hole.chunk, hole.offset))
   @total -= hole.size
 }

@@ -19,10 +19,11 @@ test "no hole is chosen twice when they run out" {
   expect holes_of([(0, 0, 9), (1, 0, 2)]).choose(14) is none
 }
 
-type Step = allocate(u8) | free(u8)
+type Step = allocate(u8) | free(u8) | withhold(Bool, Bool)
 
 test "holes agree with a flag for each byte" (steps: List<Step>) {
   var holes = holes_of([(0, 0, 32), (1, 0, 32)]), is_used = [[false; 32]; 2], held = List<Extent>()
+  var is_withheld = [false; 2]
   for step in steps {
     match step {
       :allocate(number) => {
@@ -32,6 +33,7 @@ test "holes agree with a flag for each byte" (steps: List<Step>) {
         extents = chosen else continue
         expect extents.sum(extent => extent.size) == size
         for extent in extents {
+          expect not is_withheld[extent.chunk]
           expect not is_used[extent.chunk][extent.offset..extent.end()].has(true)
           expect holes.fill(extent) and not holes.fill(extent)
           is_used[extent.chunk][extent.offset..extent.end()].fill(true)
@@ -43,9 +45,16 @@ test "holes agree with a flag for each byte" (steps: List<Step>) {
         holes.add(extent)
         is_used[extent.chunk][extent.offset..extent.end()].fill(false)
       }
+      :withhold(first, second) => {
+        count = holes.count()
+        is_withheld = [first, second]
+        for chunk, flag in is_withheld { holes.set_withheld(chunk, flag) }
+        expect holes.count() == count
+      }
     }
 
-    expect holes.total == is_used.sum(flags => flags.count(flag => not flag))
+    offered = [0, 1].filter(chunk => not is_withheld[chunk])
+    expect holes.total == offered.sum(chunk => is_used[chunk].count(flag => not flag))
     for chunk, flags in is_used {
       parts = holes.used_parts(chunk, 32)
       for at, flag in flags {
