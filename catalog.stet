@@ -22,6 +22,7 @@ pub type Change =
   | renamed(NodeId, NodeId, Text)  // With its new parent and name.
   | chose(NodeId, Copies)
   | removed(NodeId)
+  | went_away(DriveId)  // Until it joins again, or is written off.
 
 pub Change is Bytes
 
@@ -44,6 +45,7 @@ pub fn Catalog.apply(edit self, batch: [Change]) fails Inconsistent {
     match change {
       :joined(drive, slots) => @layout.join(drive, slots)
       :written_off(drive) => @layout.write_off(drive)
+      :went_away(drive) => @layout.mark_away(drive)
       :left(drive) => @layout.leave(drive)
       :claimed(id, role, places) => @layout.claim_chunk(id, role, places)
       :moved(id, from, to) => @layout.move_copy(id, from, to)
@@ -110,12 +112,17 @@ pub fn Catalog.snapshot(self) -> List<Change> {
   var batch = List<Change>()
   for drive, member in @layout.members {
     batch.push(:joined(drive, member.slots))
-    if member.is_written_off { batch.push(:written_off(drive)) }
+    if member.standing == :written_off { batch.push(:written_off(drive)) }
   }
 
   for id in @layout.journal { batch.push(:claimed(id, :journal, @layout.chunk(id).places)) }
   for id, chunk in @layout.chunks {
     if chunk.role == :files { batch.push(:claimed(id, :files, chunk.places)) }
+  }
+
+  // These come after the chunks, since none can be claimed on a drive that's away.
+  for drive, member in @layout.members {
+    if member.standing == :away { batch.push(:went_away(drive)) }
   }
 
   batch.push(:chose(tree.root, @tree.copies(tree.root)))

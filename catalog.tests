@@ -28,6 +28,16 @@ test "a snapshot rebuilds the catalog" {
   expect rebuilt.snapshot() == original.snapshot() and rebuilt.weight() == original.weight()
 }
 
+test "a snapshot keeps a drive away, which weighs no more than writing it off" {
+  var original = sample(), rebuilt = Catalog.new(1 << 32)
+  (drive, weight) = (DriveId(0xffff_ffff), original.weight())
+  original.apply([:went_away(drive)])
+  rebuilt.apply(bytes.try_decode<List<Change>>(bytes.encode(original.snapshot())) else [])
+  expect rebuilt.layout.is_away(drive) and rebuilt.layout.holes(:two).total == 0
+  expect rebuilt.weight() == weight
+  expect bytes.encode(Change.went_away(drive)).size <= bytes.encode(Change.written_off(drive)).size
+}
+
 test "no change takes more bytes than it weighs" {
   for change in sample().snapshot() {
     limit = match change {

@@ -2,7 +2,7 @@
 
 import ./drives { DriveId }
 import ./holes { ChunkId, Extent, Holes }
-import ./member { Member }
+import ./member { Member, Standing }
 import ./placement
 
 // Each drive begins with its labels, and its slots come after them.
@@ -124,8 +124,10 @@ pub fn Layout.chunk(self, id: ChunkId) -> read Chunk {
 
 pub fn Layout.holes(self, copies: Copies) -> read Holes { @holes_by_copies[Int(copies)] }
 
-// Each member's number of empty slots.
-pub fn Layout.free(self) -> List<Size> { @members.map((_, member) => member.free) }
+// How many empty slots each member has on offer.
+pub fn Layout.free(self) -> List<Size> {
+  @members.map((_, member) => if member.standing == :away { 0 } else { member.free })
+}
 
 pub spec fn Layout.free_on(self, drive: DriveId) -> Int { @members.get(drive)?.free else 0 }
 
@@ -133,23 +135,49 @@ pub fn Layout.is_vacant(self, place: Place) -> Bool {
   @members.get(place.drive) is some(member) and member.is_vacant(place.slot)
 }
 
-// A member that's written off may join again, to be refilled. Its chunks keep their places.
+// A member may join again, when it's back from being away, or is written off and is to be refilled.
+// Its chunks keep their places.
 pub fn Layout.join(edit self, drive: DriveId, slots: Size) fails Inconsistent {
-  if edit @members.get(drive) is some(member) {
-    if not member.is_written_off or member.slots != slots { fail Inconsistent {} }
-    member.is_written_off = false
+  if @members.get(drive) is some(member) {
+    if member.standing == :active or member.slots != slots { fail Inconsistent {} }
+    @set_standing(drive, :active)
   } else {
     @members[drive] = Member.new(slots)
   }
 }
 
 pub fn Layout.write_off(edit self, drive: DriveId) fails Inconsistent {
+  @set_standing(drive, :written_off)
+}
+
+// The journal has to have been moved off the drive.
+pub fn Layout.mark_away(edit self, drive: DriveId) fails Inconsistent {
+  if @is_written_off(drive) or @journal.any(id => @chunk(id).places.is_on(drive)) {
+    fail Inconsistent {}
+  }
+
+  @set_standing(drive, :away)
+}
+
+// A chunk's holes are withheld for as long as either of its drives is away.
+fn Layout.set_standing(edit self, drive: DriveId, standing: Standing) fails Inconsistent {
   edit member = @members.get(drive) else fail Inconsistent {}
-  member.is_written_off = true
+  member.standing = standing
+  for id, chunk in @chunks {
+    if not chunk.places.is_on(drive) { continue }
+    is_withheld = @has_away(chunk.places)
+    @holes_by_copies[Int(chunk.places.copies())].set_withheld(id, is_withheld)
+  }
 }
 
 pub fn Layout.is_written_off(self, drive: DriveId) -> Bool {
-  @members.get(drive)?.is_written_off == true
+  @members.get(drive)?.standing == :written_off
+}
+
+pub fn Layout.is_away(self, drive: DriveId) -> Bool { @members.get(drive)?.standing == :away }
+
+fn Layout.has_away(self, places: Places) -> Bool {
+  places.list().any(place => @is_away(place.drive))
 }
 
 pub fn Layout.leave(edit self, drive: DriveId) fails Inconsistent {
@@ -196,6 +224,7 @@ pub fn Layout.next_vacant(self, drive: DriveId, edit next: Size) -> Place {
 
 pub fn Layout.claim_chunk(edit self, id: ChunkId, role: Role, places: Places) fails Inconsistent {
   if @chunks.has(id) or (role == :journal and places is :one(_)) { fail Inconsistent {} }
+  if @has_away(places) { fail Inconsistent {} }
   match places {
     :one(place) if @is_vacant(place) => take_slot(edit @members, place)
     :two(pair) if @is_vacant(pair.first) and @is_vacant(pair.second) => {
@@ -283,7 +312,9 @@ pub fn Layout.release_empty(edit self) {
     chunk = @chunk(id)
     if chunk.used > 0 { continue }
     whole = Extent { chunk: id, offset: 0, size: @chunk_size }
-    _ = @holes_by_copies[Int(chunk.places.copies())].fill(whole)
+    edit holes = @holes_by_copies[Int(chunk.places.copies())]
+    _ = holes.fill(whole)
+    holes.set_withheld(id, false)
     @release(id)
   }
 }

@@ -42,3 +42,33 @@ test "a chunk gives up its slots along with its last byte" {
   layout.release_empty()
   expect layout.free() == [2, 2] and layout.holes(:two).total == 0
 }
+
+test "a drive that's away offers no slot, and nor do its chunks' holes, until it joins again" {
+  var layout = layout_of([9, 3, 3])
+  layout.claim_chunk(0, :files, pair(place(0, 0), place(1, 0)))
+  layout.claim_chunk(1, :files, pair(place(1, 1), place(2, 0)))
+  layout.mark_away(DriveId(0))
+  expect layout.holes(:two).total == 4096
+  expect layout.choose_places([:two]) == [pair(place(2, 1), place(1, 2))]
+  expect layout.claim_chunk(2, :files, :one(place(0, 1))) fails Inconsistent {}
+  layout.mark_away(DriveId(1))
+  layout.join(DriveId(0), 9)
+  expect layout.free() == [8, 0, 2] and layout.holes(:two).total == 0
+  layout.join(DriveId(1), 3)
+  expect layout.free() == [8, 1, 2] and layout.holes(:two).total == 8192
+}
+
+test "a repair can pack into the holes of a drive that was away" {
+  var layout = layout_of([2, 2])
+  layout.claim_chunk(0, :files, pair(place(0, 0), place(1, 0)))
+  layout.mark_away(DriveId(0))
+  layout.write_off(DriveId(0))
+  expect layout.holes(:two).total == 4096 and not layout.is_away(DriveId(0))
+  expect layout.mark_away(DriveId(0)) fails Inconsistent {}
+}
+
+test "a drive can't be away with a copy of the journal" {
+  var layout = layout_of([2, 2])
+  layout.claim_chunk(0, :journal, pair(place(0, 0), place(1, 0)))
+  expect layout.mark_away(DriveId(each(0, 1))) fails Inconsistent {}
+}

@@ -2,13 +2,16 @@
 
 import bitset { BitSet }
 
+// A drive that's away keeps its files' chunks, but gets nothing new until it's back. Unless it's
+// refilled, one that's written off is never used again, and stays a member only until its chunks
+// are rebuilt.
+pub type Standing = active | away | written_off
+
 pub type Member {
   pub readonly slots: Size,
   pub readonly free: Size,
   vacant: BitSet,
-  // Unless it's refilled, a drive that's written off is never used again, and stays a member only
-  // until its chunks are rebuilt.
-  pub is_written_off: Bool = false,
+  pub standing: Standing = :active,
 }
   // The count of free slots is right, and no slot lies past the drive's end.
   claim @free == range_list(0, @slots).count(slot => @vacant.has(slot))
