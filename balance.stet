@@ -43,6 +43,23 @@ pub fn Pool.retire(edit self, drive: DriveId) -> Traffic fails Problem uses Rand
   traffic
 }
 
+// Marks the missing drives as away, so that the pool stores again without giving up on them. The
+// directories get two copies on the other drives, and no file is copied. If there's no space for
+// that, this fails with `:no_room` before it writes anything.
+//
+// If it's cut short, open the pool and call it again.
+pub fn Pool.carry_on(edit self) -> Traffic fails Problem uses Random, drives.Drives {
+  claim if fails :no_room { drives.Drives.write never called }
+
+  missing = @missing_drives()
+  if missing == @store.away() { return Traffic {} }
+  if missing.any(drive => @store.catalog.layout.is_written_off(drive)) { fail :drive_missing }
+  @store.check_journal()
+  plan = rescue.plan(@store.catalog, missing) else fail :no_room
+  @store.go_on_without(missing, plan)
+  Traffic { chunks: plan.moves.size }
+}
+
 // Gives up for good on the missing drives, and makes a new second copy of all that they shared.
 // The files in `lost_files` stay lost even if a drive turns up later, so try plugging it back in
 // and opening the pool again first.

@@ -82,8 +82,12 @@ fn Catalog.occupy(edit self, file: NodeId, extents: [Extent]) fails Inconsistent
 
 // Whether some of a file has no copy apart from those on the `missing` drives.
 pub fn Catalog.is_lost(self, file: File, missing: [DriveId]) -> Bool {
-  file.is_lost or file.extents.any(extent => {
-    @layout.chunk(extent.chunk).places.list().all(place => missing.has(place.drive))
+  file.is_lost or not @can_read(file.extents, missing)
+}
+
+pub fn Catalog.can_read(self, extents: [Extent], missing: [DriveId]) -> Bool {
+  extents.all(extent => {
+    @layout.chunk(extent.chunk).places.list().any(place => not missing.has(place.drive))
   })
 }
 

@@ -1,7 +1,8 @@
 // A file system that spreads one or two copies of each file across drives of any sizes.
 //
 // Each call that changes a pool is saved when it returns, and a power cut leaves all of it or none.
-// While a drive is missing, calls that would store something fail with `:drive_missing`.
+// While a drive is missing, calls that would store something fail with `:drive_missing`, unless
+// `carry_on` has marked it as away.
 
 pub module
 
@@ -15,6 +16,7 @@ import ./layout
 import ./packing { Savings }
 import ./planner
 import ./problem
+import ./rescue
 import ./room { Grant }
 import ./store { Store }
 import ./tree { NodeId, Spot, Tree }
@@ -56,7 +58,8 @@ pub fn Pool.open(offered: [DriveId]) -> Pool fails Problem uses Random, drives.D
 // The size of the largest file that can be written now, in a folder with this choice. The two
 // choices draw on the same drives, so using one lowers the other. It's at most 64 PiB.
 pub fn Pool.room(self, copies: Copies) -> Size fails Problem uses drives.Drives {
-  if @missing_drives().is_empty() { room.available(@store.catalog, copies) } else { 0 }
+  @store.check_not_superseded()
+  if @store.can_store() { room.available(@store.catalog, copies) } else { 0 }
 }
 
 // The pool's drives, in the order that they joined.
@@ -74,4 +77,10 @@ pub fn Pool.usage(self) -> List<DriveUsage> fails Problem uses drives.Drives {
 pub fn Pool.missing_drives(self) -> List<DriveId> fails Problem uses drives.Drives {
   @store.check_not_superseded()
   @store.missing()
+}
+
+// The missing drives that `carry_on` has marked as away, in the order that they joined.
+pub fn Pool.away_drives(self) -> List<DriveId> fails Problem uses drives.Drives {
+  @store.check_not_superseded()
+  @store.away()
 }

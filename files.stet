@@ -122,6 +122,7 @@ fn Pool.commit_and_convert(edit self, change: Change, ids: [NodeId], copies: Cop
     sizes.push((id, file.size))
   }
 
+  if not @store.catalog.can_read(sources, @store.away()) { fail :drive_missing }
   grant = @reserve(copies, sizes.sum(((_, size)) => size), max(sizes.size, 1))
   @store.copy_to(grant, sources)
   var batch = grant.claims + [change], offset = 0
@@ -156,6 +157,6 @@ fn Pool.put(edit self, spot: Spot, contents: [u8]) -> Grant fails Problem {
 }
 
 fn Pool.reserve(self, copies: Copies, size: Size, files: Size = 1) -> Grant fails Problem {
-  @store.check_all_present()
+  if not @store.can_store() { fail :drive_missing }
   room.find(@store.catalog, copies, size, files) else fail :no_room
 }

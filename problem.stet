@@ -9,7 +9,7 @@ pub type Problem =
   | bad_path  // It has ".", ".." or too long a name, is the top folder, or leads into itself.
   | lost      // A repair gave up on the file.
   | no_room
-  | drive_missing     // Open the pool again with the drive, refill the drive, or repair the pool.
+  | drive_missing     // Open the pool again with the drive, refill it, carry on, or repair.
   | too_many_missing  // As after a power cut. Nothing more is saved until the pool is opened again.
   | drive_in_use
   | drive_too_small

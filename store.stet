@@ -15,6 +15,7 @@ import ./opening { Opening }
 import ./layout { ChunkSize, Pair, Place }
 import ./planner { Move }
 import ./problem { Problem }
+import ./rescue { Rescue }
 import ./room { Grant }
 import ./tree { File }
 
@@ -92,16 +93,16 @@ pub fn Store.open(offered: [DriveId]) -> Store fails Problem {
     for drive in store.members() {
       marks = label.read_marks(drive)
       if marks is some(found) { store.health.marks[drive] = found }
-      if marks is none or not present.has(drive) or store.catalog.layout.is_written_off(drive) {
-        store.health.give_up_on(drive)
-      }
+      is_active = store.catalog.layout.members[drive].standing == :active
+      if marks is none or not present.has(drive) or not is_active { store.health.give_up_on(drive) }
     }
 
     usable = store.members().filter(drive => not store.health.is_missing(drive))
     store.opening = Opening.new(head, labels, usable) else fail :too_many_missing
 
     // A power cut or a drive's absence may have left something with one copy, and this mends it.
-    if store.missing().is_empty() { store.save(none) }
+    // It also stops any older Store, before this one can write files.
+    if store.can_store() { store.save(none) }
     return store
   }
 
@@ -124,13 +125,30 @@ pub fn Store.missing(self) -> List<DriveId> {
   @members().filter(drive => @health.is_missing(drive))
 }
 
+// Each of these has been given up on, so it's missing even if it's plugged in.
+pub fn Store.away(self) -> List<DriveId> {
+  @members().filter(drive => @catalog.layout.is_away(drive))
+}
+
 pub fn Store.check_all_present(self) fails Problem {
   if @catalog.layout.members.any((drive, _) => @health.is_missing(drive)) { fail :drive_missing }
 }
 
-// Fails if a drive is missing that a repair hasn't given up on.
-pub fn Store.check_no_new_loss(self) fails Problem {
-  if @missing().any(drive => not @catalog.layout.is_written_off(drive)) { fail :drive_missing }
+// Whether every missing drive is away.
+pub fn Store.can_store(self) -> Bool { @count_missing_not_away() == 0 }
+
+fn Store.count_missing_not_away(self) -> Size {
+  @catalog.layout.members.count((drive, member) => {
+    member.standing != :away and @health.is_missing(drive)
+  })
+}
+
+// Fails if a drive is missing that a repair hasn't given up on, and that isn't `expected` to be.
+pub fn Store.check_no_new_loss(self, expected: [DriveId] = []) fails Problem {
+  if @missing()
+      .any(drive => not @catalog.layout.is_written_off(drive) and not expected.has(drive)) {
+    fail :drive_missing
+  }
 }
 
 // Fills `into` from the extents, using whichever copy answers.
@@ -179,7 +197,7 @@ pub fn Store.copy_to(edit self, grant: Grant, extents: [Extent]) fails Problem {
 // Adds a drive that isn't a member.
 pub fn Store.join(edit self, drive: DriveId) fails Problem {
   slots = usable_slots(drive, @head.chunk_size, @head)
-  batch = room.find_for_drive(@catalog, drive, slots, @missing().is_empty()) else fail :no_room
+  batch = room.find_for_drive(@catalog, drive, slots, @can_store()) else fail :no_room
 
   // The drive is labeled before it's a member, so that opening never takes a member for a blank
   // drive. Only a head that the other drives agree on may be passed to it.
@@ -259,6 +277,21 @@ pub fn Store.write_off(edit self, missing: [DriveId]) fails Problem {
   @outrank_missing()
 }
 
+// Moves the journal off the `missing` drives as planned, and marks them as away.
+pub fn Store.go_on_without(edit self, missing: [DriveId], plan: Rescue) fails Problem {
+  for drive in missing { @health.give_up_on(drive) }
+
+  // Only a head that the other drives agree on may be raised. That comes before the moves, since a
+  // slot that's free here may hold a file as far as the missing drives know.
+  @commit([])
+  @outrank_missing()
+  if plan.trimmed > 0 { @commit([:trimmed_journal(plan.trimmed)]) }
+  _ = @make_moves(plan.moves, missing)
+
+  // This comes last, so that a call which is cut short leaves the pool unable to store.
+  @commit(missing.map(drive => :went_away(drive)))
+}
+
 // Makes the head outrank whatever the missing drives may come to say, if they're used by
 // themselves. This is apart from any snapshot, so that one which is abandoned halfway never has
 // that rank.
@@ -268,12 +301,14 @@ fn Store.outrank_missing(edit self) fails Problem {
   @check_journal()
 }
 
-// Makes the moves in order, and returns how many bytes of files it copied.
-pub fn Store.make_moves(edit self, moves: [Move]) -> Size fails Problem {
+// Makes the moves in order, and returns how many bytes of files it copied. It stops if a drive is
+// missing, other than those that are written off or `going_away`.
+pub fn Store.make_moves(edit self, moves: [Move], going_away: [DriveId] = []) -> Size
+    fails Problem {
   var copied = 0
   var batch = List<Change>(), sources = Set<DriveId>(), next_slots = Map<DriveId, Size>()
   for number, move in moves {
-    @check_no_new_loss()
+    @check_no_new_loss(going_away)
     to = @catalog.layout.next_vacant(move.to, edit next_slots.get_or_insert(move.to, 0))
     batch.push(:moved(move.chunk, move.from, to))
     if not @is_journal(move.chunk) { copied += @copy_chunk(move.chunk, to) }
@@ -378,7 +413,8 @@ fn Store.write_snapshot(edit self) fails Problem {
 // Fails if any of the journal's chunks has lost both copies. Then those drives are given up on, so
 // that nothing is ever saved after a gap.
 pub fn Store.check_journal(edit self) fails Problem {
-  if @catalog.layout.members.count((drive, _) => @health.is_missing(drive)) < 2 { return }
+  // A drive that's away has none of them.
+  if @count_missing_not_away() < 2 { return }
   for pair in journal_chunks(@catalog) {
     if @health.is_missing(pair.first.drive) and @health.is_missing(pair.second.drive) {
       @health.give_up_on(pair.first.drive)
@@ -398,9 +434,8 @@ pub fn Store.check_not_superseded(self) fails Problem {
 
 // Whether a new label is the work of another Store of this pool.
 fn Store.is_takeover(self, found: Label) -> Bool {
-  if not @catalog.layout.members.has(found.drive) or @catalog.layout.is_written_off(found.drive) {
-    return false
-  }
+  // This Store outranks whatever is done with a drive that's away or written off.
+  if @catalog.layout.members.get(found.drive)?.standing != :active { return false }
 
   // On a drive that has failed, it may be a write of this Store's that was cut short.
   found.head.pool == @head.pool

@@ -60,3 +60,12 @@ test "an old pool opens" {
   expect pool.read("/save") == copy "a castle and a moat".bytes
   expect pool.read("/games/doom") == copy "doom".bytes
 }
+
+test "an old pool can carry on" {
+  plug_in_the_old_drives()
+  Bays.unplug(DriveId(each(0, 1, 2)))
+  var pool = Pool.open(Bays.all())
+  _ = pool.carry_on()
+  pool.append("/save", "!")
+  expect Pool.open(Bays.all()).read("/save") == copy "a castle and a moat!".bytes
+}

@@ -10,6 +10,7 @@ type Call =
   | room
   | usage
   | missing_drives
+  | away_drives
   | lost_files
   | files_at_risk
   | entry
@@ -25,6 +26,7 @@ type Call =
   | set_copies
   | add_drive
   | retire
+  | carry_on
   | repair
   | compact
 
@@ -33,6 +35,7 @@ fn make(edit pool: Pool, call: Call, path: Str = "/saves/world") {
     :room => _ = pool.room(:two)
     :usage => _ = pool.usage()
     :missing_drives => _ = pool.missing_drives()
+    :away_drives => _ = pool.away_drives()
     :lost_files => _ = pool.lost_files()
     :files_at_risk => _ = pool.files_at_risk()
     :entry => _ = pool.entry(path)
@@ -48,6 +51,7 @@ fn make(edit pool: Pool, call: Call, path: Str = "/saves/world") {
     :set_copies => pool.set_copies(path, :one)
     :add_drive => _ = pool.add_drive(drive_of(4))
     :retire => _ = pool.retire(DriveId(0))
+    :carry_on => _ = pool.carry_on()
     :repair => _ = pool.repair()
     :compact => _ = pool.compact()
   }
@@ -115,5 +119,23 @@ test "a drive that has retired can be used elsewhere without superseding the poo
   var pool = pool_with_a_save([4, 4, 4])
   _ = pool.retire(DriveId(0))
   _ = Pool.format([DriveId(0), drive_of(1)], 4096)
+  expect pool.read("/saves/world") == copy "old".bytes
+}
+
+test "opening again while a drive is away supersedes a pool at once, since both could store" {
+  var older = pool_with_a_save([4, 4, 4])
+  Bays.unplug(DriveId(each(0, 1, 2)))
+  _ = older.carry_on()
+  _ = Pool.open(Bays.all())
+  expect make(edit older, each(Call.all)) fails :superseded
+}
+
+test "a drive that was used by itself while it was away doesn't supersede its pool" {
+  var pool = pool_with_a_save([4, 4, 4])
+  Bays.unplug(DriveId(0))
+  _ = pool.carry_on()
+  Bays.plug_in(DriveId(0))
+  var alone = Pool.open([DriveId(0)])
+  alone.remove("/saves/world")
   expect pool.read("/saves/world") == copy "old".bytes
 }

@@ -1,0 +1,157 @@
+// The pool carries on while drives are away.
+
+import drivepool { DriveId, Pool, Traffic }
+import drivepool/drives { Drives }
+import drivepool/rack { Bays, Rack }
+
+import ./helpers { chunk, claimed, drive_of, noise }
+
+with Drives, Bays = Rack.new()
+
+const a = DriveId(0)
+const b = DriveId(1)
+const c = DriveId(2)
+
+fn old_save() -> List<u8> { noise(1, 900) }
+
+fn game() -> List<u8> { noise(2, chunk) }
+
+fn pool_with_a_save(count: Size) -> Pool {
+  var pool = Pool.format(List.filled_by(count, _ => drive_of(9)), chunk)
+  pool.write("/save", old_save())
+  pool
+}
+
+// /games/a is on A, which is away, and /save is on A and C.
+fn pool_without_a_game() -> Pool {
+  var pool = Pool.format([drive_of(20), drive_of(9), drive_of(9)], chunk)
+  pool.make_folder("/games", :one)
+  pool.write("/games/a", game())
+  pool.write("/save", old_save())
+  Bays.unplug(a)
+  _ = pool.carry_on()
+  pool
+}
+
+// The same, once /games/b is written and /save has grown to `longer_save`.
+fn pool_that_went_on() -> Pool {
+  var pool = pool_without_a_game()
+  pool.write("/games/b", noise(3, 100))
+  pool.append("/save", noise(4, 100))
+  pool
+}
+
+fn longer_save() -> List<u8> { old_save() + noise(4, 100) }
+
+fn can_lose_any(path: Str, bytes: [u8]) -> Bool {
+  Bays.all().all(lost => Pool.open(Bays.all().filter(drive => drive != lost)).read(path) == bytes)
+}
+
+test "after carrying on, saves get two copies on the drives that are left" {
+  var pool = pool_with_a_save(3)
+  Bays.unplug(a)
+  expect pool.files_at_risk() == ["/save"] and pool.away_drives() == []
+  expect pool.write("/new", "x") fails :drive_missing
+  expect pool.carry_on() == Traffic { chunks: 1, bytes: 0 }
+  expect pool.away_drives() == [a] and pool.missing_drives() == [a]
+  expect pool.files_at_risk() == ["/save"]
+  expect pool.room(:two) == 114_688 and pool.room(:one) == 245_760
+  written = Bays.bytes_written()
+  expect pool.write("/new", noise(0, 114_689)) fails :no_room
+  expect pool.carry_on() == Traffic {} and Bays.bytes_written() == written
+  if each(false, true) {
+    pool.write("/new", noise(0, 114_688))
+    pool.remove("/new")
+  }
+
+  pool.write("/save", noise(5, 900))
+  expect pool.files_at_risk() == []
+  expect Pool.open([each(b, c)]).read("/save") == noise(5, 900)
+}
+
+test "with no drive missing, carrying on does nothing" {
+  var pool = pool_with_a_save(3)
+  written = Bays.bytes_written()
+  expect pool.carry_on() == Traffic {} and Bays.bytes_written() == written
+}
+
+test "a file that needs an away drive can't be read or converted, but can be changed" {
+  var pool = pool_without_a_game()
+  expect pool.lost_files() == ["/games/a"]
+  expect pool.read("/games/a") fails :drive_missing
+
+  // This comes before /games/a in its folder, and could be converted.
+  pool.write("/games/b", noise(3, each(100, 9 * chunk)))
+  pool.rename("/games/a", "/games/c")
+  pool.append("/games/c", "more")
+  written = Bays.bytes_written()
+  expect pool.set_copies("/games", :two) fails :drive_missing
+  expect pool.rename("/games/c", "/c") fails :drive_missing
+  expect Bays.bytes_written() == written and pool.entry("/games").copies == :one
+  expect pool.lost_files() == ["/games/c"] and pool.entry("/games/c").size == chunk + 4
+  expect pool.read_part("/games/c", chunk, 4) == copy "more".bytes
+  if each(false, true) { pool.write("/games/c", "anew") } else { pool.remove("/games/c") }
+  expect pool.lost_files() == []
+}
+
+test "a pool of two needs a new drive before it can carry on" {
+  var pool = pool_with_a_save(2)
+  Bays.unplug(a)
+  written = Bays.bytes_written()
+  expect pool.carry_on() fails :no_room
+  expect Bays.bytes_written() == written
+  _ = pool.add_drive(drive_of(9))
+  _ = pool.carry_on()
+  pool.write("/new", "x")
+}
+
+test "a drive joins without moving anything while another is away, and is used at once" {
+  var pool = pool_that_went_on()
+  before = claimed(pool)
+  expect pool.add_drive(drive_of(99)) == Traffic {} and claimed(pool) == before + [0]
+  pool.write("/games/d", noise(6, 2 * chunk))
+  expect claimed(pool) == before + [2] and pool.away_drives() == [a]
+}
+
+test "an away drive stops retiring and compacting, until it's repaired or refilled" {
+  var pool = pool_that_went_on()
+  if each(false, true) { pool = Pool.open(Bays.all()) }
+  expect pool.retire(each(a, b)) fails :drive_missing
+  expect pool.compact() fails :drive_missing
+  if each(false, true) {
+    _ = pool.repair()
+  } else {
+    Bays.plug_in(a)
+    expect pool.add_drive(a) fails :drive_in_use
+    drivepool.erase(a)
+    if each(false, true) { pool = Pool.open(Bays.all()) }
+    expect pool.away_drives() == [a]
+    _ = pool.add_drive(a)
+  }
+
+  if each(false, true) { pool = Pool.open(Bays.all()) }
+  expect pool.away_drives() == [] and pool.missing_drives() == [] and pool.files_at_risk() == []
+  expect pool.read("/games/a") fails :lost
+  expect can_lose_any("/save", longer_save())
+}
+
+test "a repair that was left unfinished has to be finished" {
+  var pool = pool_that_went_on()
+  Bays.cut_power_after(each(0..30))
+  _ = pool.repair() catch :drive_missing | :too_many_missing { Traffic {} }
+  Bays.restore_power()
+  pool = Pool.open([b, c])
+  if pool.missing_drives() == pool.away_drives() { return }
+  written = Bays.bytes_written()
+  expect pool.carry_on() fails :drive_missing
+  expect pool.write("/new", "x") fails :drive_missing
+  expect Bays.bytes_written() == written
+  _ = pool.repair()
+  pool.write("/new", "x")
+}
+
+test "with both copies of the directories gone, the pool can't carry on" {
+  var pool = pool_with_a_save(4)
+  for drive in [a, b] { Bays.unplug(drive) }
+  expect pool.carry_on() fails :too_many_missing
+}
