@@ -50,7 +50,8 @@ pub fn Pool.format(members: [DriveId], chunk_size: ChunkSize = default_chunk_siz
   Pool { store: Store.format(members, chunk_size) }
 }
 
-// Opens the pool that's on these drives. Blank, retired and unplugged ones are passed over.
+// Opens the pool that's on these drives. Blank, retired and unplugged ones are passed over. Any
+// that was away comes back.
 pub fn Pool.open(offered: [DriveId]) -> Pool fails Problem uses Random, drives.Drives {
   Pool { store: Store.open(offered) }
 }

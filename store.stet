@@ -93,20 +93,29 @@ pub fn Store.open(offered: [DriveId]) -> Store fails Problem {
     for drive in store.members() {
       marks = label.read_marks(drive)
       if marks is some(found) { store.health.marks[drive] = found }
-      is_active = store.catalog.layout.members[drive].standing == :active
-      if marks is none or not present.has(drive) or not is_active { store.health.give_up_on(drive) }
+      if marks is none or not present.has(drive) or store.catalog.layout.is_written_off(drive) {
+        store.health.give_up_on(drive)
+      }
     }
 
     usable = store.members().filter(drive => not store.health.is_missing(drive))
     store.opening = Opening.new(head, labels, usable) else fail :too_many_missing
 
-    // A power cut or a drive's absence may have left something with one copy, and this mends it.
-    // It also stops any older Store, before this one can write files.
-    if store.can_store() { store.save(none) }
+    // A power cut or a drive's absence may have left something with one copy, and this snapshot
+    // mends it. It also stops any older Store, before this one can write files.
+    returns = store.returns()
+    if store.can_store() or not returns.is_empty() { store.commit(returns) }
     return store
   }
 
   fail :too_many_missing
+}
+
+// The changes that take back the away drives that opening found. Their chunks are as they were.
+fn Store.returns(self) -> List<Change> {
+  @away()
+    .filter(drive => not @health.has_failed(drive))
+    .map(drive => :joined(drive, @catalog.layout.members[drive].slots))
 }
 
 fn replay(batches: [List<u8>], chunk_size: ChunkSize) -> Catalog fails Problem {

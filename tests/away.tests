@@ -4,13 +4,14 @@ import drivepool { DriveId, Pool, Traffic }
 import drivepool/drives { Drives }
 import drivepool/rack { Bays, Rack }
 
-import ./helpers { chunk, claimed, drive_of, noise }
+import ./helpers { chunk, claimed, drive_of, image, names, noise }
 
 with Drives, Bays = Rack.new()
 
 const a = DriveId(0)
 const b = DriveId(1)
 const c = DriveId(2)
+const d = DriveId(3)
 
 fn old_save() -> List<u8> { noise(1, 900) }
 
@@ -154,4 +155,131 @@ test "with both copies of the directories gone, the pool can't carry on" {
   var pool = pool_with_a_save(4)
   for drive in [a, b] { Bays.unplug(drive) }
   expect pool.carry_on() fails :too_many_missing
+}
+
+test "a drive comes back with its files when the pool is opened with it, and not before" {
+  _ = pool_that_went_on()
+  var pool = Pool.open(Bays.all())
+  expect pool.away_drives() == [a]
+  pool.rename("/games/a", "/games/c")
+  Bays.plug_in(a)
+  before = image(a)
+  pool.make_folder("/maps", :two)
+  expect pool.away_drives() == [a] and image(a) == before
+  expect pool.read("/games/c") fails :drive_missing
+
+  written = Bays.bytes_written()
+  pool = Pool.open(Bays.all())
+  expect Bays.bytes_written() - written < 16_384
+  expect pool.away_drives() == [] and pool.missing_drives() == []
+  expect pool.lost_files() == [] and pool.files_at_risk() == []
+  expect pool.read("/games/b") == noise(3, 100) and pool.read("/games/c") == game()
+  expect can_lose_any("/save", longer_save())
+}
+
+test "a drive comes back to a pool that's full, and brings its room" {
+  var pool = pool_without_a_game()
+  pool.write("/games/rest", noise(3, pool.room(:one)))
+  expect pool.room(:one) == 0 and pool.room(:two) == 0
+  Bays.plug_in(a)
+  pool = Pool.open(Bays.all())
+  expect pool.read("/games/a") == game()
+  expect pool.room(:one) == 18 * chunk and pool.room(:two) == chunk - 900
+}
+
+test "a drive that comes back makes up for one that died meanwhile" {
+  _ = pool_that_went_on()
+  Bays.unplug(c)
+  alone = Pool.open([b])
+  expect names(alone, "/games") == ["a", "b"] and alone.entry("/save").size == 1000
+  expect alone.read("/save") fails :drive_missing
+
+  Bays.plug_in(a)
+  var pool = Pool.open([a, b])
+  expect pool.read("/save") == longer_save() and pool.read("/games/a") == game()
+  expect pool.missing_drives() == [c] and pool.away_drives() == []
+  expect Pool.open([b]).away_drives() == []
+  expect pool.write("/new", "x") fails :drive_missing
+  _ = pool.carry_on()
+  pool.write("/new", "x")
+}
+
+test "drives go away, and come back, one at a time" {
+  var pool = pool_with_a_save(4)
+  Bays.unplug(a)
+  _ = pool.carry_on()
+  Bays.unplug(d)
+  expect pool.write("/new", "x") fails :drive_missing
+  expect pool.room(:one) == 0
+  _ = pool.carry_on()
+  expect pool.away_drives() == [a, d]
+  pool.write("/new", "x")
+
+  Bays.plug_in(a)
+  pool = Pool.open(Bays.all())
+  expect pool.away_drives() == [d]
+  pool.write("/newer", "y")
+  Bays.plug_in(d)
+  expect Pool.open(Bays.all()).missing_drives() == []
+  expect can_lose_any("/save", old_save()) and can_lose_any("/new", "x")
+  expect can_lose_any("/newer", "y")
+}
+
+test "storing goes on once a second missing drive is back" {
+  var pool = pool_that_went_on()
+  Bays.unplug(c)
+  expect pool.write("/new", "x") fails :drive_missing
+  is_behind = each(false, true)
+  if is_behind { pool.remove("/games/b") }
+  Bays.plug_in(c)
+  if is_behind { pool = Pool.open(Bays.all()) }
+  pool.write("/new", "x")
+  expect Pool.open([each(b, c)]).read("/new") == copy "x".bytes
+}
+
+test "groups that each carried on are two pools, and one that only removed a file gives way" {
+  _ = pool_with_a_save(4)
+  var ours = Pool.open([a, c])
+  _ = ours.carry_on()
+  ours.write("/ours", "ours")
+  var theirs = Pool.open([b, d])
+  if each(false, true) {
+    _ = theirs.carry_on()
+    theirs.write("/theirs", "theirs")
+    expect Pool.open(Bays.all()) fails :mixed_pools
+    expect Pool.open([b, d]).read("/theirs") == copy "theirs".bytes
+    expect Pool.open([a, c]).read("/ours") == copy "ours".bytes
+  } else {
+    theirs.remove("/save")
+    expect Pool.open(Bays.all()).missing_drives() == []
+    expect can_lose_any("/save", old_save()) and can_lose_any("/ours", "ours")
+  }
+}
+
+test "a power cut in carrying on, in saving or in coming back leaves the old save or the new" {
+  var pool = pool_with_a_save(3), is_saved = false
+  (new_save, writes) = (noise(5, 900), each(0..=60))
+  Bays.unplug(a)
+  Bays.cut_power_after(writes)
+  {
+    _ = pool.carry_on()
+    pool.write("/save", new_save)
+    is_saved = true
+    if Drives.size(b) is not none { Bays.plug_in(a) }
+    _ = Pool.open(Bays.all())
+  } catch :drive_missing | :too_many_missing {}
+
+  expect writes < 60 or Drives.size(a) is not none
+  Bays.restore_power()
+  is_back = each(false, true)
+  pool = Pool.open(Bays.all().filter(drive => is_back or drive != a))
+  save = pool.read("/save")
+  expect save == new_save or (save == old_save() and not is_saved)
+  if not is_back {
+    _ = pool.carry_on()
+    pool.write("/new", "x")
+    expect Pool.open(Bays.all()).missing_drives() == [] and can_lose_any("/new", "x")
+  }
+
+  expect can_lose_any("/save", save)
 }
