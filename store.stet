@@ -364,6 +364,14 @@ pub fn Store.commit(edit self, batch: [Change]) fails Problem {
   @save(if batch.any(change => @needs_snapshot(change)) { none } else { batch })
 }
 
+// Commits a batch that stores something. A drive that drops out just then may miss it, and mustn't
+// be able to undo it by being used with the drives that are away.
+pub fn Store.commit_stored(edit self, batch: [Change]) fails Problem {
+  failures = @health.failures
+  @commit(batch)
+  if @health.failures > failures and not @away().is_empty() { @outrank_missing() }
+}
+
 // Whether a change concerns the labels, or where the journal itself lies.
 fn Store.needs_snapshot(self, change: Change) -> Bool {
   match change {

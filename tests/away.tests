@@ -283,3 +283,31 @@ test "a power cut in carrying on, in saving or in coming back leaves the old sav
 
   expect can_lose_any("/save", save)
 }
+
+test "what's stored as a second drive drops out isn't undone by the two that missed it" {
+  var pool = pool_that_went_on()
+  (dropped, call) = (each(b, c), each(0..4))
+  Bays.unplug_after(each(0..6), dropped)
+  {
+    match call {
+      0 => pool.write("/new", "x")
+      1 => pool.make_folder("/new", :one)
+      2 => pool.rename("/save", "/new")
+      else => pool.append("/save", "x")
+    }
+  } catch :drive_missing {
+    return
+  }
+
+  stored = pool.list("/")
+  Bays.restore_power()
+  var theirs = Pool.open([a, dropped])
+  has_carried_on = each(false, true)
+  if has_carried_on { _ = theirs.carry_on() }
+  pool = Pool.open(Bays.all()) catch :mixed_pools {
+    expect has_carried_on
+    Pool.open([if dropped == b { c } else { b }])
+  }
+
+  expect pool.list("/") == stored
+}
