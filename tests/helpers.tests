@@ -71,3 +71,29 @@ pub fn give_away(drive: DriveId) {
 }
 
 pub fn members_of(pool: Pool) -> List<DriveId> { pool.usage().map(usage => usage.drive) }
+
+// Keeps writes to itself, so that a pool can be opened on trial and leave the drives as they were.
+pub type Scratch { writes: List<(DriveId, Size, List<u8>)> = [] }
+
+pub fn Scratch.new() -> Scratch { Scratch {} }
+
+pub Scratch is Drives {
+  forward size
+
+  fn read(self, drive: DriveId, at: Size, edit into: [u8]) -> Bool {
+    if not Drives.read(drive, at, edit into) { return false }
+    for (written, start, bytes) in @writes {
+      (from, to) = (max(at, start), min(at + into.size, start + bytes.size))
+      if written == drive and from < to {
+        into[from - at..to - at].copy_from(bytes[from - start..to - start])
+      }
+    }
+
+    true
+  }
+
+  fn write(edit self, drive: DriveId, at: Size, bytes: [u8]) -> Bool {
+    @writes.push((drive, at, copy bytes))
+    Drives.size(drive) is not none
+  }
+}
