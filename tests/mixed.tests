@@ -1,5 +1,6 @@
 // Histories that mix every kind of fault. Drives go away and come back, die, are wiped, or turn up
-// after a repair gave up on them, and the power fails in any call, opening included.
+// after a repair gave up on them, and the power fails in any call, opening included. In some,
+// the pool carries on without the missing drives.
 
 import random
 
@@ -7,7 +8,9 @@ import drivepool { DriveId, Pool, Problem }
 import drivepool/drives { Drives }
 import drivepool/rack { Bays, Rack }
 
-import ./helpers { Wipe, drive_of, is_blank, members_of, noise, pool_of, smallest_chunk, wipe }
+import ./helpers {
+  Scratch, Wipe, drive_of, is_blank, members_of, noise, pool_of, smallest_chunk, wipe,
+}
 import ./plain {
   Model, Step, expected, failure_of, may_lack_room, may_refuse, observe, random_step, survives,
 }
@@ -27,6 +30,9 @@ type History {
   // These may stay missing though they're plugged in. They were wiped, or a repair began to give up
   // on them.
   unusable: Set<DriveId> = Set(),
+  may_carry_on: Bool,
+  // These are sure to be away, so the pool has to open without them and one more.
+  away: Set<DriveId> = Set(),
 }
 
 fn is_plugged_in(drive: DriveId) -> Bool { Drives.size(drive) is not none }
@@ -59,7 +65,7 @@ fn after_step(state: State, step: Step) -> State? {
   State { files: try expected(state.files, step), members }
 }
 
-fn History.new(seed: u32) -> History {
+fn History.new(seed: u32, may_carry_on: Bool) -> History {
   var rng = random.new(seed)
   var pool =
     pool_of(List.filled_by(rng.between(2, 4), _ => Size(rng.between(8, 14))), smallest_chunk)
@@ -70,7 +76,11 @@ fn History.new(seed: u32) -> History {
     pool.write(path, noise(number, rng.below(1500))) catch :no_room {}
   }
 
-  History { rng, possible: [State { files: observe(pool), members: members_of(pool) }] }
+  History {
+    rng,
+    may_carry_on,
+    possible: [State { files: observe(pool), members: members_of(pool) }],
+  }
 }
 
 fn History.members(self) -> List<DriveId> {
@@ -98,20 +108,23 @@ fn History.any_file(edit self, files: Model) -> Text? {
   @rng.choice(paths)
 }
 
-// Opens the pool without each drive in turn, which writes nothing.
+// Opens the pool on trial without each drive in turn.
 fn History.check_each_loss(self) {
   Bays.restore_power()
   for lost in @members() {
     if @possible.any(state => not state.members.has(lost)) { continue }
     offered = @living().filter(drive => drive != lost)
-    pool = Pool.open(offered) catch :too_many_missing | :no_pool {
-      expect @members().any(drive => drive != lost and not @is_sound(drive))
-      continue
-    }
+    with Drives = Scratch.new() {
+      pool = Pool.open(offered) catch :too_many_missing | :no_pool {
+        expect @members()
+          .any(drive => drive != lost and not @is_sound(drive) and not @away.has(drive))
+        continue
+      }
 
-    // Drives that all missed a change can't know of it, but they still mustn't give wrong bytes.
-    allowed = if @is_informed(offered) { @possible } else { @past + @possible }
-    expect not matching(allowed, pool).is_empty()
+      // Drives that all missed a change can't know of it, but they still mustn't give wrong bytes.
+      allowed = if @is_informed(offered) { @possible } else { @past + @possible }
+      expect not matching(allowed, pool).is_empty()
+    }
   }
 }
 
@@ -140,6 +153,7 @@ fn History.note_saved(edit self, pool: Pool) {
   missing = pool.missing_drives()
   @behind.retain(drive => missing.has(drive))
   @unusable.retain(drive => missing.has(drive))
+  @away = Set.of(pool.away_drives())
 }
 
 fn History.advance(edit self, take states: List<State>) {
@@ -151,6 +165,10 @@ fn History.take_step(edit self, edit pool: Pool) -> Bool {
   before = matching(@possible, pool)
   expect not before.is_empty()
   missing = pool.missing_drives()
+
+  if @may_carry_on and missing != pool.away_drives() and @rng.chance(0.6) {
+    return @carry_on(edit pool)
+  }
 
   // Giving up on two drives at once may lose saves, so that isn't done.
   if missing.size == 1 and @rng.chance(0.3) { return @repair(edit pool) }
@@ -181,17 +199,35 @@ fn History.take_step(edit self, edit pool: Pool) -> Bool {
 }
 
 fn History.choose_step(edit self, pool: Pool, files: Model) -> Step {
-  if pool.missing_drives().is_empty() and @rng.chance(0.8) { return random_step(edit @rng, pool) }
+  can_store = pool.missing_drives() == pool.away_drives()
+  if can_store and @rng.chance(0.8) { return random_step(edit @rng, pool) }
   if @rng.chance(0.7) and @any_file(files) is some(path) { return :remove_all(path) }
   members = members_of(pool)
   former = plugged_in().filter(drive => not members.has(drive))
   :add_drive(@rng.choice(former) else drive_of(@rng.between(8, 14), smallest_chunk))
 }
 
+fn History.carry_on(edit self, edit pool: Pool) -> Bool {
+  missing = pool.missing_drives()
+  failure = @with_fault(@any_member(), missing, () => {
+    _ = pool.carry_on() catch problem { return problem }
+    none
+  })
+
+  if failure is none {
+    expect pool.away_drives() == missing
+    @advance(matching(@possible, pool))
+    @note_saved(pool)
+  }
+
+  failure is none | some(:no_room)
+}
+
 fn History.repair(edit self, edit pool: Pool) -> Bool {
   (files, members, missing) = (observe(pool), members_of(pool), pool.missing_drives())
   repaired = State { files, members: members.filter(drive => not missing.has(drive)) }
   @unusable.extend(missing)
+  @away.clear()
   failure = @with_fault(@any_member(), missing, () => {
     _ = pool.repair() catch problem { return problem }
     none
@@ -211,6 +247,7 @@ fn History.repair(edit self, edit pool: Pool) -> Bool {
 
 fn History.refill(edit self, edit pool: Pool, drive: DriveId) -> Bool {
   refilled = State { files: observe(pool), members: members_of(pool) }
+  @away.clear()
   failure = @with_fault(@any_member(), [drive], () => failure_of(edit pool, :add_drive(drive)))
   if failure is none {
     expect pool.missing_drives().all(member => not is_plugged_in(member))
@@ -224,10 +261,10 @@ fn History.refill(edit self, edit pool: Pool, drive: DriveId) -> Bool {
   failure is none | some(:drive_missing)
 }
 
-// Someone opens a drive that a repair left behind, by itself, and removes its old files. That gives
-// it newer labels than the pool's own drives have.
+// Someone opens a drive that's away or was left behind, by itself, and removes its files. That
+// gives it newer labels than the pool's own drives have.
 fn History.use_a_former_member(edit self) {
-  former = @living().filter(drive => not @members().has(drive))
+  former = @living().filter(drive => not @members().has(drive) or @away.has(drive))
   drive = @rng.choice(former) else return
   for _ in 0..@rng.below(6) {
     var alone = Pool.open([drive]) catch :too_many_missing | :no_pool { return }
@@ -257,12 +294,19 @@ fn History.run_session(edit self) {
 
   for drive in @dead { Bays.unplug(drive) }
   if @rng.chance(0.5) { Bays.unplug(@any_member()) }
+  for drive in @away {
+    if @rng.chance(0.6) { Bays.unplug(drive) }
+  }
+
   up = plugged_in()
   is_all_back = @members().all(drive => up.has(drive) or @dead.has(drive))
-  down = @members().count(drive => not up.has(drive) or not @is_sound(drive))
+  down = @members().count(drive => {
+    not @away.has(drive) and (not up.has(drive) or not @is_sound(drive))
+  })
 
   // To change the pool on drives that all missed a change would make two pools of it.
   if not is_all_back and not @is_informed(up) { return }
+  @away.retain(drive => not up.has(drive))
   var opened: Pool? = none
   failure = @with_fault(@any_member(), [], () => {
     opened = Pool.open(Bays.all()) catch problem { return problem }
@@ -276,7 +320,7 @@ fn History.run_session(edit self) {
 
   if plugged_in().is_empty() { return }
   expect pool.missing_drives().all(drive => not is_plugged_in(drive) or @unusable.has(drive))
-  if pool.missing_drives().is_empty() {
+  if pool.missing_drives() == pool.away_drives() {
     @advance(matching(@possible, pool))
     @note_saved(pool)
   }
@@ -287,8 +331,8 @@ fn History.run_session(edit self) {
   }
 }
 
-fn run_history(seed: u32) {
-  var history = History.new(seed)
+fn run_history(seed: u32, may_carry_on: Bool = false) {
+  var history = History.new(seed, may_carry_on)
   for _ in 0..30 {
     history.run_session()
     history.check_each_loss()
@@ -327,4 +371,9 @@ Ragged is Drives {
 test "nor does it, whatever part of a failed write is kept" (seed: u32) {
   set_time_limit(120s)
   with Drives = Ragged { rng: random.new(Int(seed) + 1) } { run_history(seed) }
+}
+
+test "nor does it when the pool carries on without the drives that are missing" (seed: u32) {
+  set_time_limit(120s)
+  with Drives = Ragged { rng: random.new(Int(seed) + 1) } { run_history(seed, may_carry_on: true) }
 }
