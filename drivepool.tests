@@ -37,6 +37,7 @@ fn count_chunks(layout: Layout, copies: Copies) -> Int {
 // No drive that was passed over for a new chunk had more free slots than one that was chosen.
 fn check_new_chunks(before: Layout, after: Layout) {
   var free = free_of(before)
+  free.retain((drive, _) => not before.is_away(drive))
   for id in before.next_chunk..after.next_chunk {
     chosen = drives_of(after.chunk(id))
     expect chosen.all(
@@ -132,5 +133,25 @@ test "drives leave just when the rest can hold everything, and no chunk moves fo
         )
       }
     }
+  }
+}
+
+test "with a drive away, new chunks go to the emptiest of the others, and no file moves" (
+  seed: u32,
+) {
+  var rng = random.new(seed), pool = random_pool(edit rng)
+  for _ in 0..rng.below(30) { _ = failure_of(edit pool, random_step(edit rng, pool)) }
+  var before = copy pool.store.catalog.layout
+  Bays.unplug(before.members.key_at(rng.below(before.members.size)))
+  _ = pool.carry_on() catch :no_room { return }
+  for _ in 0..40 {
+    after = copy pool.store.catalog.layout
+    expect after.chunks.all((id, chunk) => {
+      chunk.role == :journal or chunk.places == (before.chunks.get(id) else chunk).places
+    })
+
+    before = after
+    _ = failure_of(edit pool, random_step(edit rng, pool))
+    check_new_chunks(before, pool.store.catalog.layout)
   }
 }

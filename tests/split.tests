@@ -60,14 +60,14 @@ fn Group.is_shown_by(self, pool: Pool) -> Bool {
 }
 
 // Opens the group's drives and makes one call, which may ask for a drive of the other group.
-fn Group.take_turn(edit self, edit other: Group, edit rng: random.Rng) {
+fn Group.take_turn(edit self, edit other: Group, edit rng: random.Rng, may_carry_on: Bool) {
   var pool = Pool.open(@drives) catch :too_many_missing | :no_pool {
     expect @saves.is_empty()
     return
   }
 
   expect @is_shown_by(pool)
-  is_whole = pool.missing_drives().is_empty()
+  can_store = pool.missing_drives() == pool.away_drives()
   match rng.below(4) {
     0 => {
       drive = rng.choice(other.drives) else return
@@ -79,10 +79,14 @@ fn Group.take_turn(edit self, edit other: Group, edit rng: random.Rng) {
       @drives.push(drive_of(9))
       _ = pool.add_drive(@drives[@drives.size - 1])
     }
-    _ if is_whole => {
+    _ if can_store => {
       (path, bytes) = ("/saves/{rng.below(1 << 30)}", noise(rng.below(1000), 100))
       pool.write(path, bytes)
       @saves[path] = bytes
+    }
+    _ if may_carry_on and rng.chance(0.7) => {
+      _ = pool.carry_on() catch :no_room | :too_many_missing { return }
+      @is_repaired = true
     }
     else => {
       _ = pool.repair() catch :no_room | :too_many_missing { return }
@@ -92,6 +96,7 @@ fn Group.take_turn(edit self, edit other: Group, edit rng: random.Rng) {
 }
 
 test "whatever two groups do apart, no save of either is hidden or spoiled" (seed: u32) {
+  may_carry_on = each(false, true)
   var rng = random.new(seed)
   var first = pool_of(List.filled_by(rng.between(2, 4), _ => Size(rng.between(7, 9))))
   first.write("/saves/world", "old")
@@ -99,9 +104,9 @@ test "whatever two groups do apart, no save of either is hidden or spoiled" (see
   var ours = Group { drives: drives[..cut] }, theirs = Group { drives: drives[cut..] }
   for _ in 0..rng.below(30) {
     if rng.chance(0.5) {
-      ours.take_turn(edit theirs, edit rng)
+      ours.take_turn(edit theirs, edit rng, may_carry_on)
     } else {
-      theirs.take_turn(edit ours, edit rng)
+      theirs.take_turn(edit ours, edit rng, may_carry_on)
     }
   }
 

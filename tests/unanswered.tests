@@ -120,3 +120,23 @@ test "whichever reads are missed, a member that's gone to another pool isn't use
     expect image(victim) == before
   }
 }
+
+test "whichever reads are missed while carrying on or coming back, nothing is lost" {
+  var pool = pool_of([9, 5, 5, 5], smallest_chunk)
+  for name in ["/games/a", "/saves/b", "/saves/c"] { pool.write(name.pad_end(250), name) }
+  model = observe(pool)
+  Bays.unplug(DriveId(0))
+  with Drives = Drowsy { answers: each(0..300), misses: each(1, 2, 5) } {
+    {
+      _ = pool.carry_on()
+      Bays.plug_in(DriveId(0))
+
+      // Five misses in a row can hide every drive's labels.
+      _ = some(Pool.open(Bays.all())) catch :no_pool { none }
+    } catch :drive_missing | :too_many_missing {}
+  }
+
+  Bays.plug_in(DriveId(0))
+  pool = Pool.open(Bays.all())
+  expect pool.missing_drives() == [] and observe(pool) == model and survives_any_loss(pool, model)
+}
