@@ -135,9 +135,20 @@ pub fn Layout.is_vacant(self, place: Place) -> Bool {
   @members.get(place.drive) is some(member) and member.is_vacant(place.slot)
 }
 
+// The same chunks lie in the same places, and each drive has as many free slots.
+spec fn keeps_places(before: Layout, after: Layout) -> Bool {
+  identical(after.chunks, before.chunks)
+    and every drive: DriveId { after.free_on(drive) == before.free_on(drive) }
+}
+
 // A member may join again, when it's back from being away, or is written off and is to be refilled.
 // Its chunks keep their places.
 pub fn Layout.join(edit self, drive: DriveId, slots: Size) fails Inconsistent {
+  // An away drive can always come back, however full the pool is.
+  claim if (old self).is_away(drive) and (old @members)[drive].slots == slots {
+    succeeds and not @is_away(drive) and keeps_places(old self, self)
+  }
+
   if @members.get(drive) is some(member) {
     if member.standing == :active or member.slots != slots { fail Inconsistent {} }
     @set_standing(drive, :active)
@@ -152,6 +163,8 @@ pub fn Layout.write_off(edit self, drive: DriveId) fails Inconsistent {
 
 // The journal has to have been moved off the drive.
 pub fn Layout.mark_away(edit self, drive: DriveId) fails Inconsistent {
+  claim if succeeds { @is_away(drive) and keeps_places(old self, self) }
+
   if @is_written_off(drive) or @journal.any(id => @chunk(id).places.is_on(drive)) {
     fail Inconsistent {}
   }
@@ -223,6 +236,11 @@ pub fn Layout.next_vacant(self, drive: DriveId, edit next: Size) -> Place {
 }
 
 pub fn Layout.claim_chunk(edit self, id: ChunkId, role: Role, places: Places) fails Inconsistent {
+  // No chunk is ever claimed on a drive that's away.
+  claim if succeeds {
+    every drive: DriveId { not (places.is_on(drive) and (old self).is_away(drive)) }
+  }
+
   if @chunks.has(id) or (role == :journal and places is :one(_)) { fail Inconsistent {} }
   if @has_away(places) { fail Inconsistent {} }
   match places {

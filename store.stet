@@ -12,7 +12,7 @@ import ./holes { ChunkId, Extent }
 import ./journal { Tail }
 import ./label { Head, Label }
 import ./opening { Opening }
-import ./layout { ChunkSize, Pair, Place }
+import ./layout { ChunkSize, Layout, Pair, Place }
 import ./planner { Move }
 import ./problem { Problem }
 import ./rescue { Rescue }
@@ -288,6 +288,10 @@ pub fn Store.write_off(edit self, missing: [DriveId]) fails Problem {
 
 // Moves the journal off the `missing` drives as planned, and marks them as away.
 pub fn Store.go_on_without(edit self, missing: [DriveId], plan: Rescue) fails Problem {
+  // A drive is never away, and nor has the journal moved, before the others outrank it.
+  claim before Store.make_moves(_, _, _) { Store.outrank_missing returned _ }
+  claim before Layout.mark_away(_, _) { Store.outrank_missing returned _ }
+
   for drive in missing { @health.give_up_on(drive) }
 
   // Only a head that the other drives agree on may be raised. That comes before the moves, since a
