@@ -25,6 +25,14 @@ fn describe(traffic: drivepool.Traffic) -> Text {
   "{traffic.chunks} chunks, {(traffic.bytes / 1_000_000).with_commas()} MB"
 }
 
+fn replace_saves(edit pool: Pool, edit rng: random.Rng, filler: [u8]) -> Text {
+  for _ in 0..save_count {
+    pool.write(save_path(rng.below(save_count)), filler[..rng.below(1000)])
+  }
+
+  ""
+}
+
 fn run() {
   members = [120, 250, 250, 300].map(size => Bays.add(size * gigabyte))
   var pool = Pool.format(members), rng = random.new(1)
@@ -38,13 +46,7 @@ fn run() {
     ""
   })
 
-  timed("replace a million at random", () => {
-    for _ in 0..save_count {
-      pool.write(save_path(rng.below(save_count)), filler[..rng.below(1000)])
-    }
-
-    ""
-  })
+  timed("replace a million at random", () => replace_saves(edit pool, edit rng, filler))
 
   timed("read a million", () => {
     var total = 0
@@ -63,6 +65,16 @@ fn run() {
     () => "{pool.room(:one) / gigabyte} GB or {pool.room(:two) / gigabyte} GB",
   )
   timed("open", () => {
+    pool = Pool.open(members)
+    ""
+  })
+
+  Bays.unplug(members[3])
+  timed("carry on without a drive", () => describe(pool.carry_on()))
+  timed("list the files at risk", () => "{pool.files_at_risk().size.with_commas()} files")
+  timed("replace a million while it's away", () => replace_saves(edit pool, edit rng, filler))
+  Bays.plug_in(members[3])
+  timed("open with it back", () => {
     pool = Pool.open(members)
     ""
   })
