@@ -289,15 +289,15 @@ pub fn Store.write_off(edit self, missing: [DriveId]) fails Problem {
 // Moves the journal off the `missing` drives as planned, and marks them as away.
 pub fn Store.go_on_without(edit self, missing: [DriveId], plan: Rescue) fails Problem {
   // A drive is never away, and nor has the journal moved, before the others outrank it.
-  claim before Store.make_moves(_, _, _) { Store.outrank_missing returned _ }
-  claim before Layout.mark_away(_, _) { Store.outrank_missing returned _ }
+  claim before Store.make_moves(_, _, _) { Store.outrank_away returned _ }
+  claim before Layout.mark_away(_, _) { Store.outrank_away returned _ }
 
   for drive in missing { @health.give_up_on(drive) }
 
   // Only a head that the other drives agree on may be raised. That comes before the moves, since a
   // slot that's free here may hold a file as far as the missing drives know.
   @commit([])
-  @outrank_missing()
+  @outrank_away(@head.after_write_off(random_id()))
   if plan.trimmed > 0 { @commit([:trimmed_journal(plan.trimmed)]) }
   _ = @make_moves(plan.moves, missing)
 
@@ -312,6 +312,17 @@ fn Store.outrank_missing(edit self) fails Problem {
   @head = @head.after_write_off(random_id())
   label.announce(@head, @members(), edit @health)
   @check_journal()
+}
+
+// Does the same for drives that may come back, with a `raised` head for the same frames. Those may
+// be opened with a drive that drops out now, and write over its frames. So the head is confirmed
+// only if each of its pages has a drive with its label.
+fn Store.outrank_away(edit self, take raised: Head) fails Problem {
+  @head = raised
+  for round in label.Round.all {
+    label.write_round(round, @head, @members(), edit @health)
+    @check_journal()
+  }
 }
 
 // Makes the moves in order, and returns how many bytes of files it copied. It stops if a drive is
@@ -373,7 +384,9 @@ pub fn Store.commit(edit self, batch: [Change]) fails Problem {
 pub fn Store.commit_stored(edit self, batch: [Change]) fails Problem {
   failures = @health.failures
   @commit(batch)
-  if @health.failures > failures and not @away().is_empty() { @outrank_missing() }
+  if @health.failures > failures and not @away().is_empty() {
+    @outrank_away(@head.after_write_off(random_id()))
+  }
 }
 
 // Whether a change concerns the labels, or where the journal itself lies.

@@ -311,3 +311,15 @@ test "what's stored as a second drive drops out isn't undone by the two that mis
 
   expect pool.list("/") == stored
 }
+
+test "if a second drive drops out of `carry_on` and is used with the first, all three still open" {
+  var pool = pool_with_a_save(3)
+  pool.write("/note", "")
+  Bays.unplug(a)
+  Bays.unplug_after(each(0..30), b)
+  _ = pool.carry_on() catch :drive_missing | :too_many_missing { Traffic {} }
+  Bays.restore_power()
+  pool = Pool.open([a, b])
+  pool.remove("/note")
+  expect Pool.open(Bays.all()).missing_drives() == [] and can_lose_any("/save", old_save())
+}
