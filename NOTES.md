@@ -64,3 +64,6 @@
 - A drive stops being away as soon as a repair or a refill of it has begun, even if that's cut short.
 - If a drive drops out of a call that stores something while others are away, and the call still returns,
   that counts as a repair when parted groups meet.
+- While drives are away, a Pool's first call that stores something or adds a drive writes new labels first. If
+  a drive drops out just then, it fails with `:drive_missing`, but counts as a repair against a group with that
+  drive. However often that's done, it uses up none of the 256.

@@ -156,7 +156,9 @@ fn Pool.put(edit self, spot: Spot, contents: [u8]) -> Grant fails Problem {
   grant
 }
 
-fn Pool.reserve(self, copies: Copies, size: Size, files: Size = 1) -> Grant fails Problem {
+fn Pool.reserve(edit self, copies: Copies, size: Size, files: Size = 1) -> Grant fails Problem {
   if not @store.can_store() { fail :drive_missing }
-  room.find(@store.catalog, copies, size, files) else fail :no_room
+  grant = room.find(@store.catalog, copies, size, files) else fail :no_room
+  @store.resume()
+  grant
 }

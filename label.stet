@@ -17,6 +17,9 @@ const label_key: u64 = 0x6472_6976_6570_6f6c
 // This many write-offs take up most of a label.
 const max_lineage = 256
 
+// Numbers in a lineage that are closer than this are of one write-off, and weren't drawn apart.
+const resumption_span = 1 << 32
+
 pub data Head {
   pool: u64,
   chunk_size: ChunkSize,
@@ -27,7 +30,8 @@ pub data Head {
   // A random number that tells this snapshot's frames from all earlier ones.
   stamp: u64,
   start: Pair,
-  // A random number for each of the latest write-offs, with the newest last.
+  // A random number for each of the latest write-offs, with the newest last. Each has risen by one
+  // for every time that it was resumed.
   lineage: List<u64> = [],
 }
 
@@ -46,9 +50,19 @@ pub fn Head.after_write_off(self, id: u64) -> Head {
   }
 }
 
+// A head for the same frames, with its last write-off resumed. That outranks this one as another
+// write-off would, but pushes nothing out of the lineage, however often it's done.
+pub fn Head.resumed(self) -> Head {
+  require not @lineage.is_empty()
+
+  var head = @renewed()
+  head.lineage[@lineage.size - 1] +%= 1
+  head
+}
+
 // Whether the labels are all of this head's pool, and have no write-off that it doesn't. Drives can
-// only store files without the rest of their pool after a write-off, so these have none that it
-// doesn't know of.
+// only store files without the rest of their pool after making or resuming a write-off, so these
+// have none that it doesn't know of.
 pub fn Head.accounts_for(self, labels: [Label]) -> Bool {
   labels.all(label => {
     label.head.pool == @pool
@@ -61,8 +75,14 @@ fn Head.descends_from(self, other: Head) -> Bool {
   since = @write_offs - other.write_offs
   if since < 0 { return false }
   ours = @lineage.get(@lineage.size - 1 - since) else return true
-  other.lineage.is_empty() or other.lineage.last() == ours
+  theirs = other.lineage.last() else return true
+  ours -% theirs < resumption_span
 }
+
+// A head of a later era outranks one of an earlier, whatever their generations.
+type Era = (Size, u64)
+
+fn Head.era(self) -> Era { (@write_offs, @lineage.last() else 0) }
 
 pub type Round = proposed | confirmed
 
@@ -104,9 +124,9 @@ pub fn candidates(labels: [Label]) -> List<Head> {
   heads
 }
 
-fn rank(label: Label, labels: [Label]) -> (Size, Size, Int) {
+fn rank(label: Label, labels: [Label]) -> (Era, Size, Int) {
   settled = overruled_by(label, labels) else label
-  (min(label.head.write_offs, settled.head.write_offs), label.head.generation, Int(label.round))
+  (min(label.head.era(), settled.head.era()), label.head.generation, Int(label.round))
 }
 
 // The confirmed label on a proposed one's drive. A write-off doesn't count while that's without it,
@@ -118,7 +138,8 @@ fn overruled_by(label: Label, labels: [Label]) -> read Label? {
 
 spec fn Head.is_older_than(self, other: Head) -> Bool {
   @write_offs < other.write_offs
-    or (@write_offs == other.write_offs and @generation < other.generation)
+    or (@write_offs == other.write_offs
+      and (@lineage.last() else 0, @generation) < (other.lineage.last() else 0, other.generation))
 }
 
 fn Head.may_give_way_to(self, older: Head) -> Bool {

@@ -68,6 +68,17 @@ test "a head accounts for just those whose write-offs came before its own" (
     == (ours.first_items(theirs.size) == theirs)
 }
 
+test "a resumed write-off outranks what it was, and a later one of that doesn't account for it" (
+  id: u32,
+) {
+  heard = head(1).after_write_off(id)
+  (resumed, busy) = (heard.resumed(), Head { ..copy heard, generation: 99 })
+  labels = [label(:confirmed, resumed), label(:confirmed, busy)]
+  expect candidates(labels) == [resumed] and resumed.accounts_for(labels)
+  expect resumed.after_write_off(5).accounts_for(labels)
+  expect not busy.after_write_off(5).accounts_for(labels)
+}
+
 test "a label has room however many write-offs there have been" {
   old_head = after_write_offs(head(1), [u64.max_value()])
   newest = after_write_offs(old_head, List.filled(1000, u64.max_value() - 1))

@@ -40,6 +40,8 @@ pub type Store {
   stamps: Set<u64> = Set(),
   // A drive whose refill was cut short, and the stamp of the labels that it may have been given.
   half_refilled: (DriveId, u64)? = none,
+  // Whether this Store has raised the head, in a way that no drive that's away can have heard of.
+  has_outranked_away: Bool = false,
 }
 
 pub fn Store.format(members: [DriveId], chunk_size: ChunkSize) -> Store fails Problem {
@@ -136,7 +138,9 @@ pub fn Store.missing(self) -> List<DriveId> {
 
 // Each of these has been given up on, so it's missing even if it's plugged in.
 pub fn Store.away(self) -> List<DriveId> {
-  @members().filter(drive => @catalog.layout.is_away(drive))
+  @catalog.layout.members.filter_map((drive, member) => {
+    if member.standing == :away { drive } else { none }
+  })
 }
 
 pub fn Store.check_all_present(self) fails Problem {
@@ -207,6 +211,7 @@ pub fn Store.copy_to(edit self, grant: Grant, extents: [Extent]) fails Problem {
 pub fn Store.join(edit self, drive: DriveId) fails Problem {
   slots = usable_slots(drive, @head.chunk_size, @head)
   batch = room.find_for_drive(@catalog, drive, slots, @can_store()) else fail :no_room
+  if @can_store() { @resume() }
 
   // The drive is labeled before it's a member, so that opening never takes a member for a blank
   // drive. Only a head that the other drives agree on may be passed to it.
@@ -323,6 +328,18 @@ fn Store.outrank_away(edit self, take raised: Head) fails Problem {
     label.write_round(round, @head, @members(), edit @health)
     @check_journal()
   }
+
+  @has_outranked_away = true
+}
+
+// This comes before any free space is used. Since an earlier Store's write-off, a drive that's away
+// may have heard of it from part of the pool. It could then pass for this Store's successor, and
+// undo what's stored from now on.
+pub fn Store.resume(edit self) fails Problem {
+  if @has_outranked_away or @away().is_empty() { return }
+  @commit([])
+  @outrank_away(@head.resumed())
+  if not @can_store() { fail :drive_missing }
 }
 
 // Makes the moves in order, and returns how many bytes of files it copied. It stops if a drive is

@@ -323,3 +323,68 @@ test "if a second drive drops out of `carry_on` and is used with the first, all 
   pool.remove("/note")
   expect Pool.open(Bays.all()).missing_drives() == [] and can_lose_any("/save", old_save())
 }
+
+// Opens these drives and removes a file, which gives them later labels.
+fn remove_a_note(offered: [DriveId]) {
+  var pool = Pool.open(offered) catch :too_many_missing { return }
+  pool.remove("/notes/{names(pool, "/notes")[0]}")
+}
+
+test "a drive that heard of the `carry_on` that left it out can't undo what's stored later" {
+  var pool = pool_with_a_save(3)
+  pool.make_folder("/notes", :two)
+  for number in 0..9 { pool.write("/notes/{number}", "") }
+
+  // B drops out partway, and passes what it knows to A. C has the rest, and the later label.
+  Bays.unplug(a)
+  Bays.unplug_after(each(0..30), b)
+  _ = pool.carry_on() catch :drive_missing | :too_many_missing { Traffic {} }
+  Bays.restore_power()
+  remove_a_note([a, b])
+  for _ in 0..2 { remove_a_note([c]) }
+  pool = Pool.open([b, c])
+  _ = pool.carry_on()
+  pool.write("/ours", "ours")
+
+  if each(false, true) {
+    var theirs = Pool.open([a]) catch :too_many_missing { return }
+    _ = theirs.add_drive(drive_of(9))
+    _ = theirs.carry_on()
+    expect Pool.open(Bays.all()) fails :mixed_pools
+    expect Pool.open([b, c]).read("/ours") == copy "ours".bytes
+  } else {
+    for _ in 0..6 { remove_a_note([a]) }
+    expect Pool.open(Bays.all()).missing_drives() == [] and can_lose_any("/ours", "ours")
+  }
+}
+
+test "groups that each carried on are still two pools after hundreds of restarts" {
+  _ = pool_with_a_save(4)
+  for (group, restarts) in [([a, c], 1), ([b, d], 300)] {
+    for _ in 0..restarts {
+      var pool = Pool.open(group)
+      _ = pool.carry_on()
+      pool.write("/save", "x")
+    }
+  }
+
+  expect Pool.open(Bays.all()) fails :mixed_pools
+}
+
+test "a fault in the first save after a restart leaves the old save or the new" {
+  _ = pool_that_went_on()
+  var pool = Pool.open(Bays.all()), is_saved = true
+  (writes, victim) = (each(0..=12), each(none, some(b), some(c)))
+  if victim is some(drive) {
+    Bays.unplug_after(writes, drive)
+  } else {
+    Bays.cut_power_after(writes)
+  }
+
+  pool.write("/save", "new") catch :drive_missing | :too_many_missing { is_saved = false }
+  expect writes < 12 or is_saved
+  Bays.restore_power()
+  save = Pool.open(Bays.all()).read("/save")
+  expect save == copy "new".bytes or (save == longer_save() and not is_saved)
+  expect can_lose_any("/save", save)
+}

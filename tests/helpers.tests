@@ -32,6 +32,8 @@ pub fn claimed(pool: Pool) -> List<Int> { pool.usage().map(drive => drive.claime
 
 pub fn names(pool: Pool, path: Str) -> List<Text> { pool.list(path).map(entry => entry.name) }
 
+pub fn is_plugged_in(drive: DriveId) -> Bool { Drives.size(drive) is not none }
+
 // Every byte of a drive.
 pub fn image(drive: DriveId) -> List<u8> {
   var bytes = List.filled(Drives.size(drive) else panic("it's plugged in"), u8(0))

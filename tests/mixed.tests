@@ -9,7 +9,8 @@ import drivepool/drives { Drives }
 import drivepool/rack { Bays, Rack }
 
 import ./helpers {
-  Scratch, Wipe, drive_of, is_blank, members_of, noise, pool_of, smallest_chunk, wipe,
+  Scratch, Wipe, drive_of, is_blank, is_plugged_in, members_of, noise, pool_of, smallest_chunk,
+  wipe,
 }
 import ./plain {
   Model, Step, expected, failure_of, may_lack_room, may_refuse, observe, random_step, survives,
@@ -34,8 +35,6 @@ type History {
   // These are sure to be away, so the pool has to open without them and one more.
   away: Set<DriveId> = Set(),
 }
-
-fn is_plugged_in(drive: DriveId) -> Bool { Drives.size(drive) is not none }
 
 fn plugged_in() -> List<DriveId> { Bays.all().filter(is_plugged_in) }
 

@@ -6,7 +6,7 @@ import drivepool { DriveId, Pool }
 import drivepool/drives { Drives }
 import drivepool/rack { Bays, Rack }
 
-import ./helpers { drive_of, noise, pool_of }
+import ./helpers { drive_of, is_plugged_in, noise, pool_of }
 
 with Drives, Bays = Rack.new()
 
@@ -120,4 +120,62 @@ test "whatever two groups do apart, no save of either is hidden or spoiled" (see
   }
 
   expect ours.is_shown_by(together) and theirs.is_shown_by(together)
+}
+
+// A file that was stored, and the drives that were there from start to end.
+data Stored { path: Text, bytes: List<u8>, witnesses: List<DriveId> }
+
+// Only drives that all missed the file may be without it, and none may read it wrongly.
+fn Stored.check(self, pool: Pool, offered: [DriveId]) {
+  bytes = pool.read(@path) catch problem {
+    match problem {
+      :not_found => expect not @witnesses.any(drive => offered.has(drive))
+      else => expect problem == :drive_missing and pool.lost_files().has(@path)
+    }
+
+    return
+  }
+
+  expect bytes == @bytes
+}
+
+// Opens the offered drives, perhaps carries on, and tries to store a file.
+fn meet(offered: [DriveId], edit stored: List<Stored>, edit rng: random.Rng) {
+  var pool = Pool.open(offered)
+  if offered.all(is_plugged_in) {
+    for file in stored { file.check(pool, offered) }
+  }
+
+  if rng.chance(0.3) { _ = pool.carry_on() }
+  path = "{["/games", "/saves"][rng.below(2)]}/{rng.below(1 << 30)}"
+  bytes = noise(rng.below(1000), 3000)
+  pool.write(path, bytes)
+  stored.push(Stored { path, bytes, witnesses: offered.filter(is_plugged_in) })
+}
+
+fn regroup(seed: u32) {
+  var rng = random.new(seed), stored = List<Stored>()
+  _ = pool_of(List.filled_by(rng.between(3, 5), _ => Size(rng.between(7, 9))))
+  for _ in 0..40 {
+    Bays.restore_power()
+    offered = Bays.all().filter(_ => rng.chance(0.7))
+    match rng.below(5) {
+      0 => Bays.cut_power_after(rng.below(40))
+      1 if rng.choice(offered) is some(victim) => Bays.unplug_after(rng.below(20), victim)
+      else => {}
+    }
+
+    meet(offered, edit stored, edit rng) catch :too_many_missing | :no_pool | :mixed_pools
+      | :drive_missing | :no_room {}
+  }
+}
+
+test "however the drives are regrouped, what one of them saw stored is never undone" (seed: u32) {
+  set_time_limit(120s)
+  regroup(seed)
+}
+
+// One drive drops out of a `carry_on` with each of the other two, and then stores with the first.
+test "nor is it by a drive that carried on from a half-finished `carry_on`" {
+  regroup(2_609_191_622)
 }
