@@ -40,7 +40,7 @@ demo/main.stet draws the drives as they come and go: `stet build demo/main.stet 
 | Call | What it does |
 |-|-|
 | `Pool.format(drives, chunk_size)` | Makes a pool of two or more blank drives. Chunks are 64 MiB by default, and can be from 4 KiB to 4 GiB. |
-| `Pool.open(drives)` | Finds the pool on these drives, even with one missing. Drives that were parted, and repaired or refilled on both sides, are two pools. |
+| `Pool.open(drives)` | Finds the pool on these drives, even with one missing, and takes back any that were away. Drives that were parted, and repaired, refilled or carried on with on both sides, are two pools. |
 | `write`, `append`, `read`, `read_part` | Store and fetch a file's bytes. |
 | `make_folder`, `list`, `entry`, `rename`, `remove`, `remove_all` | Work on the tree. |
 | `set_copies(folder, copies)` | Changes a folder's choice, and converts the files directly in it. |
@@ -49,12 +49,14 @@ demo/main.stet draws the drives as they come and go: `stet build demo/main.stet 
 | `retire(drive)` | Empties a drive, or fails with `:no_room` and changes nothing. |
 | `compact()` | Packs partly empty chunks, to win back room after files are removed. |
 | `missing_drives()`, `lost_files()` | Say which drives are gone, and which files went with them. |
+| `carry_on()` | Marks the missing drives as away, so that the pool stores again without giving up on them. |
+| `away_drives()`, `files_at_risk()` | Say which drives are away, and which two-copy files have bytes on only one drive that's present. |
 | `repair()` | Gives up on the missing drives, and makes new second copies. |
 | `drivepool.erase(drive)` | Makes another pool's drive blank. |
 
 A call that fails does so with a `Problem` (problem.stet). A change is saved when its call returns.
-While a drive is missing you can read, remove, add a drive and repair, but not store anything. If
-the drive is only unplugged, plug it in and open the pool again, and its files are back.
+While a drive is missing you can read, remove, add a drive and repair, but not store anything until
+you carry on. If the drive is only unplugged, plug it in and open the pool again, and its files are back.
 
 A member that's been wiped, or given to another pool, is missing from the next call on. Neither `open`
 nor `repair` writes to it. If it's blank, `add_drive` refills it, which needs every other member but no
@@ -65,11 +67,49 @@ A pool reaches its drives through the port `Drives`. `Rack` provides it, along w
 adds and unplugs drives and cuts the power. A drive is taken to answer rightly or not at all: files
 have no checksums, so a drive that returns wrong bytes isn't noticed.
 
+## Lend a drive
+
+```stet
+members = [2000, 500, 500].map(size => Bays.add(size * gigabyte))
+var pool = Pool.format(members)
+pool.make_folder("/games", :one)
+pool.write("/games/doom", "a maze")
+pool.write("/world.dat", "a castle")
+
+Bays.unplug(members[0])
+_ = pool.carry_on()
+Console.print(pool.lost_files().join(" "))     // /games/doom
+Console.print(pool.files_at_risk().join(" "))  // /world.dat
+pool.write("/world.dat", "a castle and a moat")  // It has two copies again.
+
+Bays.plug_in(members[0])
+pool = Pool.open(members)
+Console.print(pool.read("/games/doom").utf8_lossy())  // a maze
+Console.print(pool.read("/world.dat").utf8_lossy())   // a castle and a moat
+```
+
+`carry_on` gives the directories two copies on the drives that are present, and copies no file. If they
+don't fit, it fails with `:no_room`, so add a drive or remove some files. If it's cut short, open the
+pool and call it again. If another drive goes missing, storing stops until you carry on again or repair,
+or that drive is back.
+
+New bytes go only to the drives that are present, and `room` counts only those. A file that needs an
+away drive can't be read or converted, but can be appended to, replaced, renamed or removed. `retire` and
+`compact` are refused, and a new drive joins without moving anything. A drive stays away, even across
+restarts, until the pool is opened with it. That copies no file and needs no room.
+
+**Choose `repair` instead** if the drive isn't coming back, or if you can't risk the files in
+`files_at_risk` until it does. They rest on one drive, so if that dies, they can't be read until the away
+drive returns. A repair gives them second copies now, but gives up for good on all that's in `lost_files`.
+If that list is empty, a repair loses no file. You can carry on first and repair later, and writing a
+file anew takes it out of risk without a repair.
+
 ## Limits
 - **Drives that all missed a change open as they last were.** If a second drive goes before one that
-  was away has caught up, opening may fail with `:too_many_missing`, or silently give the older state.
+  was missing has caught up, opening may fail with `:too_many_missing`, or silently give the older state.
 - **When parted groups meet, and they weren't both repaired, one wins.** That's the repaired one, if
-  there is one. The other's removals and added drives are undone. A refill counts as a repair.
+  there is one. The other's removals and added drives are undone. A refill or a `carry_on` counts as a
+  repair, so whoever borrows a drive mustn't carry on with it.
 - **`room` holds for one `write`.** Many appends or many files may run out well before it.
 - **A refused retirement may succeed after `compact`.** A retirement or a repair counts the
   directories at the size that they need before any packing. `compact` needs every drive, so it can't
@@ -98,6 +138,11 @@ the order of its calls. That the right bytes reach the drives, and survive fault
   drives, and a one-copy chunk the emptiest. Moving a copy to the drive that rebalancing picks makes
   room for one more two-copy chunk, and no other single move makes any. Acting on those choices is
   only tested.
+- **Away drives.** Marking a drive as away, or as back, changes no chunk's place and no drive's count of
+  free slots. The record takes an away drive back however full the pool is, and lets no new chunk be claimed
+  on one. `carry_on` raises the labels before it moves the directories or marks a drive, and writes nothing if
+  it fails with `:no_room`. That the raised labels win, and that nothing is written to an away drive, are
+  only tested.
 - **Labels.** The list of journals to try has none that's older than a confirmed label that it was
   made from. That opening keeps to the list, and picks one with every saved change, is only tested.
 - **Older Pools.** No call that could change a pool succeeds without having checked whether it's
@@ -121,11 +166,18 @@ as many copies as its folder chose.
   read wrongly on the way, and afterward any one drive can be lost.
 - If two groups of drives are used apart, then when they meet, either opening fails with
   `:mixed_pools` and each keeps the files that it wrote, or the pool has all of those files.
+- While drives are lent and returned, with power cuts, files agree with a plain map, `room` is exact, and no
+  byte of an away drive changes. Any one other drive can die, which takes no folder, and no two-copy file
+  that wasn't at risk. With the away drives back, it takes none at all.
+- However the drives are regrouped and carry on, with faults, a pool that opens with a drive that saw a
+  file stored still has that file.
+- `carry_on` is refused for room just when no arrangement of the directories fits beside the files.
+- A pool that was saved before drives could be away opens, and can carry on.
 - A join, a retirement or a repair writes the directories just a few times, however large they are.
 - Histories mix drives that go away and come back, die, are wiped and refilled, or turn up after a
-  repair, with power cuts in any call, opening included. No file is read wrongly. Apart from what a
-  parted group did, no saved change is undone, as long as one drive that's present has it. The pool
-  opens whenever at most one drive is down or behind.
+  repair, with power cuts in any call, opening and `carry_on` included. No file is read wrongly. Apart
+  from what a parted group did, no saved change is undone, as long as one drive that's present has it.
+  The pool opens whenever at most one drive is down or behind, besides those that are away.
 - One `write` the size of `room` fits, and one byte more doesn't. Huge pools report at most 64 PiB.
 - On whole pools, a retirement or a repair is refused just when the files wouldn't fit packed tight
   beside the directories as they are before packing, and packs no more than it has to. New chunks go
@@ -144,4 +196,5 @@ drive's labels lead to (label.stet). Opening first makes the labels agree (openi
 catalog is also kept in memory.
 
 bench/main.stet uses a million small files and 300 GB of large ones. On one core, a small file took
-about 3 µs to write, 9 µs to replace and 2 µs to read, and opening the pool took 7 s.
+about 3 µs to write, 9 µs to replace and 2 µs to read, and opening the pool took 7 s. On a faster
+machine, where opening took 3 s, `carry_on` took 0.4 s, and opening with the drive back took 4 s.
