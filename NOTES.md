@@ -1,5 +1,13 @@
 # Notes
 
+## Open questions
+Mending either of these would change what a program sees that never calls `carry_on`.
+- **Should a save that a drive drops out of always count as a repair?** It does only while others are away.
+  Otherwise, if that drive is opened alone and changed, it may have the later label, and silently undo the save.
+- **Should a repair wait to confirm its labels, as `carry_on` does?** Say that the drive with the directories'
+  last copy drops out just as a repair raises the labels, and is then opened apart and changed. Opening all
+  the drives fails with `:too_many_missing`, though that drive still opens without the raised ones.
+
 ## Rules that must always hold
 1. The two copies of my data are never on the same drive.
 2. Whichever drive dies, and whenever it does, I can still list every folder and read every two-copy file.

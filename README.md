@@ -40,7 +40,7 @@ demo/main.stet draws the drives as they come and go: `stet build demo/main.stet 
 | Call | What it does |
 |-|-|
 | `Pool.format(drives, chunk_size)` | Makes a pool of two or more blank drives. Chunks are 64 MiB by default, and can be from 4 KiB to 4 GiB. |
-| `Pool.open(drives)` | Finds the pool on these drives, even with one missing, and takes back any that were away. Drives that were parted, and repaired, refilled or carried on with on both sides, are two pools. |
+| `Pool.open(drives)` | Finds the pool on these drives, even with one missing, and takes back any that were away. Drives that were parted, with a repair, a refill or a `carry_on` on both sides, are two pools. |
 | `write`, `append`, `read`, `read_part` | Store and fetch a file's bytes. |
 | `make_folder`, `list`, `entry`, `rename`, `remove`, `remove_all` | Work on the tree. |
 | `set_copies(folder, copies)` | Changes a folder's choice, and converts the files directly in it. |
@@ -110,6 +110,9 @@ file anew takes it out of risk without a repair.
 - **When parted groups meet, and they weren't both repaired, one wins.** That's the repaired one, if
   there is one. The other's removals and added drives are undone. A refill or a `carry_on` counts as a
   repair, so whoever borrows a drive mustn't carry on with it.
+- **If a drive drops out of a call, open it with the others before you change anything on it.** Otherwise
+  it may undo a save that it missed while no drive was away. If the call was a repair, opening them together
+  may fail with `:too_many_missing`. See the open questions in NOTES.md.
 - **`room` holds for one `write`.** Many appends or many files may run out well before it.
 - **A refused retirement may succeed after `compact`.** A retirement or a repair counts the
   directories at the size that they need before any packing. `compact` needs every drive, so it can't
@@ -169,8 +172,8 @@ as many copies as its folder chose.
 - While drives are lent and returned, with power cuts, files agree with a plain map, `room` is exact, and no
   byte of an away drive changes. Any one other drive can die, which takes no folder, and no two-copy file
   that wasn't at risk. With the away drives back, it takes none at all.
-- However the drives are regrouped and carry on, with faults, a pool that opens with a drive that saw a
-  file stored still has that file.
+- Drives are regrouped at random, with faults, and each group may carry on and write. A pool that opens with
+  a drive that saw a file stored still has that file.
 - `carry_on` is refused for room just when no arrangement of the directories fits beside the files.
 - A pool that was saved before drives could be away opens, and can carry on.
 - A join, a retirement or a repair writes the directories just a few times, however large they are.
