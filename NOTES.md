@@ -1,13 +1,5 @@
 # Notes
 
-## Open questions
-Mending either of these would change what a program sees that never calls `carry_on`.
-- **Should a save that a drive drops out of always count as a repair?** It does only while others are away.
-  Otherwise, if that drive is opened alone and changed, it may have the later label, and silently undo the save.
-- **Should a repair wait to confirm its labels, as `carry_on` does?** Say that the drive with the directories'
-  last copy drops out just as a repair raises the labels, and is then opened apart and changed. Opening all
-  the drives fails with `:too_many_missing`, though that drive still opens without the raised ones.
-
 ## Rules that must always hold
 1. The two copies of my data are never on the same drive.
 2. Whichever drive dies, and whenever it does, I can still list every folder and read every two-copy file.
@@ -27,6 +19,9 @@ Mending either of these would change what a program sees that never calls `carry
 11. Being away costs a drive nothing. Once it's back, each of its files that I haven't replaced or removed
     reads exactly as written, and any one drive can die again.
 12. Whatever I stored while a drive was away is never silently undone when it returns.
+13. Once `write_part` returns, the file reads as it did but for the bytes that I gave, and no other file
+    has changed.
+14. Changing a few bytes of a large file never copies the rest of it.
 
 ## Other rules
 - A name has at most 255 bytes, and isn't "." or "..". Slashes at a path's ends, or doubled, mean nothing.
@@ -34,6 +29,8 @@ Mending either of these would change what a program sees that never calls `carry
 - A folder's choice is for the files directly in it, and doesn't reach its subfolders.
 - `rename` never replaces anything. `write` and `append` make the file if there's none, but not its folder.
 - Replacing or converting files needs room for the new copies beside the old. Removing needs none.
+- `write_part` needs room for the bytes given, beside those that they replace. It reports `:past_end` before
+  a missing drive or a lack of room. Given no bytes, it still fails wherever an empty `append` would.
 - Directories need two-copy room. When they can't grow, the room is 0 for both choices, and even an
   empty file is refused. It's also 0 while a drive is missing that isn't away.
 - The room counts only what's usable without moving anything, so `compact` may raise it.
@@ -65,9 +62,9 @@ Mending either of these would change what a program sees that never calls `carry
 - `carry_on` does nothing if every missing drive is away already. It fails with `:drive_missing` if a repair
   was left unfinished, and with `:too_many_missing` if both copies of the directories are missing.
 - Nothing is written to an away drive, and spare space in a chunk that has a copy there isn't used.
-- A file that needs an away drive can be appended to, replaced, removed, or renamed without converting.
-  Converting it fails with `:drive_missing` even if there's no room either. `read_part` gives any part of
-  it that's on the drives that are present, as it does for any missing drive.
+- A file that needs an away drive can be appended to, changed by `write_part`, replaced, removed, or renamed
+  without converting. Converting it fails with `:drive_missing` even if there's no room either. `read_part`
+  gives any part of it that's on the drives that are present, as it does for any missing drive.
 - A drive's coming back is saved by the `open` that finds it, so any drive that's missing then has missed a change.
 - A drive stops being away as soon as a repair or a refill of it has begun, even if that's cut short.
 - If a drive drops out of a call that stores something while others are away, and the call still returns,

@@ -112,7 +112,7 @@ file anew takes it out of risk without a repair.
   repair, so whoever borrows a drive mustn't carry on with it.
 - **If a drive drops out of a call, open it with the others before you change anything on it.** Otherwise
   it may undo a save that it missed while no drive was away. If the call was a repair, opening them together
-  may fail with `:too_many_missing`. See the open questions in NOTES.md.
+  may fail with `:too_many_missing`. Both are known faults.
 - **`room` holds for one `write`.** Many appends or many files may run out well before it.
 - **A refused retirement may succeed after `compact`.** A retirement or a repair counts the
   directories at the size that they need before any packing. `compact` needs every drive, so it can't
