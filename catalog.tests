@@ -1,3 +1,5 @@
+import codec
+
 import ./layout { Pair, Place }
 
 // This has the largest numbers that there are, since those take the most bytes.
@@ -65,4 +67,31 @@ test "a file can't have other copies than its folder chose" {
   var catalog = sample()
   catalog.apply([:made_folder(1, tree.root, "games", :one)])
   expect catalog.apply([:made_file(2, 1, "doom", :stored([extent(0, 1)]))]) fails Inconsistent {}
+}
+
+test "a batch that was saved before files could be overwritten is read as it was" {
+  (a, b) = (DriveId(1), DriveId(2))
+  pair = Pair { first: Place { drive: a, slot: 3 }, second: Place { drive: b, slot: 4 } }
+  batch: List<Change> = [
+    :joined(a, 9),
+    :written_off(a),
+    :left(a),
+    :claimed(5, :files, :two(pair)),
+    :moved(5, a, pair.second),
+    :trimmed_journal(1),
+    :made_folder(6, tree.root, "saves", :two),
+    :made_file(7, 6, "world", :stored([extent(0, 8)])),
+    :replaced(7, :lost(8)),
+    :extended(7, [extent(8, 2)]),
+    :renamed(7, tree.root, "old"),
+    :chose(6, :one),
+    :removed(6),
+    :went_away(b),
+  ]
+
+  hex = "6ec24d190109c1af5b01c13afe01c396bc05c0777ec10d3682257fc09082e437d9f9040282e437d9"
+    + "f90301c3411e050182e437d9f90402c1267701c49d390600457361766573c00d36c4298b07064577"
+    + "6f726c64c1b393a1037dbd02c7fcfa1ef7ffffffffffff0008c21da007c10f9108c2ed7d07a1037d"
+    + "bd02c7fcfa1ef7ffffffffffff0802c3027d0700436f6c64c2801106c0c8a3c12cc006c115ac02"
+  expect bytes.try_decode<List<Change>>(codec.from_hex(hex) else panic("it's hex")) == batch
 }
