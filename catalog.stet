@@ -22,7 +22,8 @@ pub type Change =
   | renamed(NodeId, NodeId, Text)  // With its new parent and name.
   | chose(NodeId, Copies)
   | removed(NodeId)
-  | went_away(DriveId)  // Until it joins again, or is written off.
+  | went_away(DriveId)                       // Until it joins again, or is written off.
+  | overwritten(NodeId, Size, List<Extent>)  // From that offset on.
 
 pub Change is Bytes
 
@@ -64,6 +65,12 @@ pub fn Catalog.apply(edit self, batch: [Change]) fails Inconsistent {
       :extended(id, extents) => {
         @tree.extend(id, extents)
         @occupy(id, extents)
+      }
+      :overwritten(id, offset, extents) => {
+        // In this order, the new bytes can't lie where the old ones do.
+        replaced = @tree.overwrite(id, offset, extents)
+        @occupy(id, extents)
+        for extent in replaced { @layout.vacate(extent) }
       }
       :renamed(id, parent, name) => @tree.rename(id, parent, name)
       :chose(id, copies) => @tree.choose(id, copies)

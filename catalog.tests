@@ -69,6 +69,14 @@ test "a file can't have other copies than its folder chose" {
   expect catalog.apply([:made_file(2, 1, "doom", :stored([extent(0, 1)]))]) fails Inconsistent {}
 }
 
+test "overwriting frees the old bytes, and can't put the new ones where those are" {
+  var catalog = sample()
+  free = catalog.layout.holes(:two).total
+  catalog.apply([:overwritten(big + 1, 100, [extent(0, 10)])])
+  expect catalog.layout.holes(:two).total == free and catalog.layout.chunk(big).used == 1 << 30
+  expect catalog.apply([:overwritten(big + 1, 100, [extent(0, 10)])]) fails Inconsistent {}
+}
+
 test "a batch that was saved before files could be overwritten is read as it was" {
   (a, b) = (DriveId(1), DriveId(2))
   pair = Pair { first: Place { drive: a, slot: 3 }, second: Place { drive: b, slot: 4 } }

@@ -83,6 +83,34 @@ fn File.extend(edit self, extents: [Extent]) {
   }
 }
 
+// Puts the extents in place of the bytes from `offset` on, and returns those that held them.
+fn File.overwrite(edit self, offset: Size, extents: [Extent]) -> List<Extent> {
+  require not @is_lost, offset <= @size
+
+  end = min(offset + extents.sum(extent => extent.size), @size)
+  freed = @slice(offset, end - offset)
+
+  // The extents that have the byte before and the byte after are made again, so that the new ones
+  // can merge with them.
+  first = @ends.partition_point(at => at < offset)
+  past = min(@ends.partition_point(at => at <= end) + 1, @ends.size)
+  (from, to) = (@start_of(first), @start_of(past))
+  var middle = File { size: from }
+  middle.extend(@slice(from, offset - from))
+  middle.extend(extents)
+  middle.extend(@slice(end, to - end))
+
+  @size = max(@size, middle.size)
+  @extents.replace_range(first, past, take middle.extents)
+  @ends.replace_range(first, past, take middle.ends)
+  freed
+}
+
+// Where an extent begins in the file. One past the last begins at the file's end.
+fn File.start_of(self, index: Size) -> Size {
+  if index == 0 { 0 } else { @ends[index - 1] }
+}
+
 pub fn Tree.new() -> Tree {
   top = Node { parent: root, name: "", body: :folder(Folder { copies: :two }) }
   Tree { nodes: Map.of_pairs([(root, top)]) }
@@ -216,6 +244,18 @@ pub fn Tree.extend(edit self, id: NodeId, extents: [Extent]) fails Inconsistent 
   count_before = file.extents.size
   file.extend(extents)
   @extent_count += file.extents.size - count_before
+}
+
+// Gives a file new bytes from `offset` on, and returns the extents of those that they replace.
+pub fn Tree.overwrite(edit self, id: NodeId, offset: Size, extents: [Extent]) -> List<Extent>
+    fails Inconsistent {
+  edit node = @nodes.get(id) else fail Inconsistent {}
+  :file(file) = edit node.body else fail Inconsistent {}
+  if file.is_lost or offset > file.size { fail Inconsistent {} }
+  count_before = file.extents.size
+  freed = file.overwrite(offset, extents)
+  @extent_count += file.extents.size - count_before
+  freed
 }
 
 pub fn Tree.rename(edit self, id: NodeId, parent: NodeId, name: Str) fails Inconsistent {

@@ -1,3 +1,5 @@
+import random
+
 fn extent(chunk: Size, offset: Size, size: Size) -> Extent { Extent { chunk, offset, size } }
 
 // This has /games, which keeps one copy, and /games/doom.
@@ -30,4 +32,46 @@ test "removing a folder frees all that's below it" {
   expect tree.remove(1) == [extent(0, 10, 10), extent(3, 0, 7)]
   expect tree.nodes.size == 1 and tree.name_bytes == 0 and tree.extent_count == 0
   expect tree.remove(root) fails Inconsistent {}
+}
+
+test "overwriting splits the extents at its ends, and gives back what lay between" {
+  var tree = sample()
+  expect tree.overwrite(2, 8, [extent(5, 0, 3)]) == [extent(0, 18, 2), extent(3, 0, 1)]
+  expect tree.file(2).extents == [extent(0, 10, 8), extent(5, 0, 3), extent(3, 1, 6)]
+  expect tree.overwrite(2, 16, [extent(6, 0, 4)]) == [extent(3, 6, 1)]
+  expect tree.file(2).size == 20 and tree.extent_count == 4
+  expect tree.overwrite(2, 21, []) fails Inconsistent {}
+  expect tree.overwrite(1, 0, []) fails Inconsistent {}
+  _ = tree.replace(2, :lost(20))
+  expect tree.overwrite(2, 0, []) fails Inconsistent {}
+}
+
+// An extent for each byte.
+fn one_by_one(extents: [Extent]) -> List<Extent> {
+  extents.flat_map(run => List.filled_by(run.size, n => extent(run.chunk, run.offset + n, 1)))
+}
+
+// These are few and small, so that they often touch.
+fn random_extents(edit rng: random.Rng) -> List<Extent> {
+  List.filled_by(rng.below(4), _ => extent(rng.below(2), rng.below(5), rng.between(1, 4)))
+}
+
+test "an overwritten file is the one that a plain list of its bytes would make" (seed: u32) {
+  var rng = random.new(seed), tree = sample(), plain = List<Extent>()
+  _ = tree.replace(2, :stored([]))
+  for _ in 0..30 {
+    (offset, extents) = (rng.below(plain.size + 1), random_extents(edit rng))
+    var replaced = List<Extent>()
+    for number, byte in one_by_one(extents) {
+      if offset + number == plain.size {
+        plain.push(byte)
+      } else {
+        replaced.push(replace(edit plain[offset + number], byte))
+      }
+    }
+
+    expect one_by_one(tree.overwrite(2, offset, extents)) == replaced
+    expect tree.file(2) == File.new(:stored(plain))
+    expect tree.extent_count == tree.file(2).extents.size
+  }
 }
