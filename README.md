@@ -42,6 +42,7 @@ demo/main.stet draws the drives as they come and go: `stet build demo/main.stet 
 | `Pool.format(drives, chunk_size)` | Makes a pool of two or more blank drives. Chunks are 64 MiB by default, and can be from 4 KiB to 4 GiB. |
 | `Pool.open(drives)` | Finds the pool on these drives, even with one missing, and takes back any that were away. Drives that were parted, with a repair, a refill or a `carry_on` on both sides, are two pools. |
 | `write`, `append`, `read`, `read_part` | Store and fetch a file's bytes. |
+| `write_part(path, offset, bytes)` | Puts the bytes in place of a file's own from `offset` on, and writes only those. They may run past its end, but can't start beyond it (`:past_end`). It needs the room that an `append` would, and then frees the old bytes. |
 | `make_folder`, `list`, `entry`, `rename`, `remove`, `remove_all` | Work on the tree. |
 | `set_copies(folder, copies)` | Changes a folder's choice, and converts the files directly in it. |
 | `room(copies)`, `usage()` | The largest file that one `write` can store now with that choice, up to 64 PiB, and how full each drive is. |

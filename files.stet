@@ -49,6 +49,20 @@ pub fn Pool.append(edit self, path: Str, contents: [u8]) fails Problem uses Rand
   @store.commit_stored(grant.claims + [:extended(id, grant.space.extents)])
 }
 
+// Puts bytes in place of those that a file has from `offset` on. Any that run past its end make it
+// longer. The old bytes are kept until the new ones are safe, so it needs the room that an `append`
+// would.
+pub fn Pool.write_part(edit self, path: Str, offset: Size, contents: [u8]) fails Problem
+    uses Random, drives.Drives {
+  spot = @current_tree().spot(path)
+  id = spot.occupant else fail :not_found
+  file = @store.catalog.tree.file(id)
+  if file.is_lost { fail :lost }
+  if offset > file.size { fail :past_end }
+  grant = @put(spot, contents)
+  @store.commit_stored(grant.claims + [:overwritten(id, offset, grant.space.extents)])
+}
+
 pub fn Pool.read(self, path: Str) -> List<u8> fails Problem uses drives.Drives {
   @read_part(path, 0, Size.largest())
 }

@@ -18,6 +18,7 @@ pub type Problem =
   | mixed_pools  // Or groups of one pool's drives that were each repaired without the other.
   | damaged
   | superseded
+  | past_end  // The offset is beyond the file's size.
 
 Problem is Shown {
   fn text(self) -> Text {
@@ -39,6 +40,7 @@ Problem is Shown {
       :mixed_pools => "the drives belong to different pools"
       :superseded => "the drives have been opened again since this pool was"
       :damaged => "the pool's journal doesn't make sense"
+      :past_end => "the offset is past the end of the file"
     }
   }
 }

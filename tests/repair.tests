@@ -28,6 +28,7 @@ test "a one-copy file that's lost stays listed until it's written again" {
   expect pool.lost_files() == ["/games/doom"] and pool.entry("/games/doom").size == 4
   expect pool.read("/games/doom") fails :lost
   expect pool.append("/games/doom", "x") fails :lost
+  expect pool.write_part("/games/doom", each(0, 4, 5), each("", "x")) fails :lost
   pool.write("/games/doom", "again")
   expect pool.lost_files() == []
   _ = pool.add_drive(DriveId(0))

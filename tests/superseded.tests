@@ -20,6 +20,7 @@ type Call =
   | make_folder
   | write
   | append
+  | write_part
   | remove
   | remove_all
   | rename
@@ -45,6 +46,7 @@ fn make(edit pool: Pool, call: Call, path: Str = "/saves/world") {
     :make_folder => pool.make_folder(path, :one)
     :write => pool.write(path, "x")
     :append => pool.append(path, "x")
+    :write_part => pool.write_part(path, 4, "x")
     :remove => pool.remove(path)
     :remove_all => pool.remove_all(path)
     :rename => pool.rename(path, "/saves/renamed")

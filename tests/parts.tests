@@ -1,0 +1,119 @@
+// Changing part of a file.
+
+import drivepool { DriveId, Pool }
+import drivepool/drives { Drives }
+import drivepool/rack { Bays, Rack }
+
+import ./helpers { chunk, drive_of, noise }
+
+with Drives, Bays = Rack.new()
+
+fn pool_with_a_world(contents: [u8]) -> Pool {
+  var pool = Pool.format(List.filled_by(3, _ => drive_of(9)), chunk)
+  pool.write("/world", contents)
+  pool
+}
+
+fn world(pool: Pool) -> Text { pool.read("/world").utf8_lossy() }
+
+test "bytes are put in the middle of a file" {
+  var pool = pool_with_a_world("a castle and a moat")
+  pool.write_part("/world", 2, "palace")
+  expect world(pool) == "a palace and a moat" and pool.entry("/world").size == 19
+  expect world(Pool.open(Bays.all())) == "a palace and a moat"
+}
+
+test "bytes may run past a file's end, but can't start beyond it" {
+  var pool = pool_with_a_world("a castle and a moat")
+  pool.write_part("/world", 15, "garden")
+  expect world(pool) == "a castle and a garden" and pool.entry("/world").size == 21
+  pool.write_part("/world", 21, "!")
+  expect world(pool) == "a castle and a garden!"
+  pool.write_part("/world", each(0, 7, 22), "")
+  written = Bays.bytes_written()
+  expect pool.write_part("/world", each(23, Size.largest()), each("x", "")) fails :past_end
+  expect Bays.bytes_written() == written and world(pool) == "a castle and a garden!"
+  expect world(Pool.open(Bays.all())) == "a castle and a garden!"
+}
+
+test "a mistake in the path is reported before one in the offset, and no file is made" {
+  var pool = pool_with_a_world("")
+  pool.make_folder("/games", :one)
+  expect pool.write_part("/nothing", each(0, 5), "x") fails :not_found
+  expect pool.entry("/nothing") fails :not_found
+  expect pool.write_part("/games", 5, "x") fails :not_a_file
+  expect pool.write_part(each("/games/../world", "/"), 5, "x") fails :bad_path
+  expect pool.write_part("/world/x", 5, "x") fails :not_a_folder
+  expect pool.write_part("/world", 5, "x") fails :past_end
+  pool.write_part("/world", 0, "x")
+  expect world(pool) == "x"
+}
+
+test "the bytes that are replaced no longer take up room" {
+  start = noise(-1, 40_000)
+  var pool = pool_with_a_world(start)
+  expect pool.room(:two) == 156_608
+  written = Bays.bytes_written()
+  pool.write_part("/world", 16_000, noise(0, 1000))
+  expect Bays.bytes_written() - written < 8000
+  expect pool.read_part("/world", 15_990, 1020)
+    == concat([start[15_990..16_000], noise(0, 1000), start[17_000..17_010]])
+  for number in 1..=5000 { pool.write_part("/world", 16_000, noise(number, 1000)) }
+  expect pool.read("/world") == concat([start[..16_000], noise(5000, 1000), start[17_000..]])
+  expect pool.room(:two) == 156_608
+}
+
+test "overlapping changes to a one-copy file survive converting, packing and moving it" {
+  var pool = Pool.format(List.filled_by(3, _ => drive_of(9)), chunk)
+  (first, second, third) = (noise(1, 40_000), noise(2, 10_000), noise(3, 100))
+  pool.make_folder("/games", :one)
+  pool.write("/games/a", first)
+  written = Bays.bytes_written()
+  pool.write_part("/games/a", 5000, second)
+  expect Bays.bytes_written() - written < 16_384
+  pool.write_part("/games/a", 14_950, third)
+  whole = concat([first[..5000], second[..9950], third, first.last_items(24_950)])
+  expect pool.read("/games/a") == whole
+  pool.set_copies("/games", :two)
+  expect pool.read("/games/a") == whole
+  _ = pool.compact()
+  expect pool.read("/games/a") == whole
+  _ = pool.retire(DriveId(2))
+  expect pool.read("/games/a") == whole
+}
+
+test "changing a large file writes little more than the bytes given" {
+  set_time_limit(120s)
+  var pool = Pool.format([Bays.add(120_000_000_000), Bays.add(250_000_000_000)])
+  var whole = noise(-1, 100_000_000)
+  pool.write("/world", whole)
+  written = Bays.bytes_written()
+  for n in 0..2000 {
+    piece = noise(n, 4096)
+    pool.write_part("/world", n * 50_000, piece)
+    whole[n * 50_000..n * 50_000 + 4096].copy_from(piece)
+  }
+
+  expect Bays.bytes_written() - written < 20_000_000
+  expect pool.entry("/world").size == 100_000_000
+  expect Pool.open(Bays.all()).read("/world") == whole
+}
+
+test "the new bytes need room beside the old" {
+  var pool = pool_with_a_world(noise(1, 12 * chunk - 10))
+  written = Bays.bytes_written()
+  expect pool.write_part("/world", 0, "eleven long") fails :no_room
+  expect pool.write_part("/world", 12 * chunk, "eleven long") fails :past_end
+  expect Bays.bytes_written() == written
+  pool.write_part("/world", 0, "a ten long")
+  expect pool.read_part("/world", 0, 10) == copy "a ten long".bytes and pool.room(:two) == 10
+}
+
+test "nothing is changed while a drive is missing, and a bad offset is reported first" {
+  var pool = pool_with_a_world("a castle")
+  Bays.unplug(DriveId(each(0, 1, 2)))
+  written = Bays.bytes_written()
+  expect pool.write_part("/world", 2, each("palace", "")) fails :drive_missing
+  expect pool.write_part("/world", 9, "x") fails :past_end
+  expect Bays.bytes_written() == written and world(pool) == "a castle"
+}
