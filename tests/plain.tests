@@ -14,6 +14,7 @@ pub type Model = Map<Text, Item>
 pub type Step =
   | write(Text, List<u8>)
   | append(Text, List<u8>)
+  | write_part(Text, Size, List<u8>)
   | make_folder(Text, Copies)
   | set_copies(Text, Copies)
   | rename(Text, Text)
@@ -37,6 +38,11 @@ pub fn expected(before: Model, step: Step) -> Model? {
         some(:file(start)) if step is :append(_, _) => model[path] = :file((try start) + bytes)
         else => model[path] = :file(bytes)
       }
+    }
+    :write_part(path, offset, bytes) => {
+      some(:file(some(was))) = before.get(path) else return none
+      if offset > was.size { return none }
+      model[path] = :file(concat([was[..offset], bytes, was[min(offset + bytes.size, was.size)..]]))
     }
     :make_folder(path, copies) => {
       if model.get(parent_of(path)) is not some(:folder(_)) or model.has(path) { return none }
@@ -68,6 +74,7 @@ fn run(edit pool: Pool, step: Step) {
   match step {
     :write(path, bytes) => pool.write(path, bytes)
     :append(path, bytes) => pool.append(path, bytes)
+    :write_part(path, offset, bytes) => pool.write_part(path, offset, bytes)
     :make_folder(path, copies) => pool.make_folder(path, copies)
     :set_copies(path, copies) => pool.set_copies(path, copies)
     :rename(from, to) => pool.rename(from, to)
@@ -171,12 +178,27 @@ fn random_path(edit rng: random.Rng) -> Text {
   "{folder}/{["a", "b", "c", "d", "e", "games", "saves"][rng.below(7)]}"
 }
 
+// A path and an offset for `write_part`. It's usually a file, and often at or just past an end.
+pub fn random_part(edit rng: random.Rng, pool: Pool) -> (Text, Size) {
+  folder = ["", "/games", "/saves"][rng.below(3)]
+  entries = pool.list(folder) catch :not_found | :not_a_folder { [] }
+  entry = rng.choice(entries) else return (random_path(edit rng), 0)
+  offset = match rng.below(10) {
+    0 => 0
+    1 => entry.size
+    2 => entry.size + 1
+    else => rng.below(entry.size + 1)
+  }
+
+  ("{folder}/{entry.name}", offset)
+}
+
 pub fn random_step(edit rng: random.Rng, pool: Pool) -> Step {
   path = random_path(edit rng)
   copies = Copies.all[rng.below(2)]
   bytes = noise(rng.below(1000), rng.below([50, 3000, 3000, 20_000][rng.below(4)]))
   members = pool.usage()
-  match rng.below(20) {
+  match rng.below(24) {
     0..=7 => :write(path, bytes)
     8..=9 => :append(path, bytes)
     10 => :make_folder(path, copies)
@@ -185,7 +207,11 @@ pub fn random_step(edit rng: random.Rng, pool: Pool) -> Step {
     13..=14 => :remove_all(path)
     15 => :add_drive(drive_of(rng.between(1, 14), smallest_chunk))
     16..=18 => :retire(members[rng.below(members.size)].drive)
-    else => :compact
+    19 => :compact
+    else => {
+      (file, offset) = random_part(edit rng, pool)
+      :write_part(file, offset, bytes)
+    }
   }
 }
 
