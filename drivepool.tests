@@ -1,13 +1,15 @@
-// Checks rules 3 and 6 on whole pools, by comparing where the chunks lie before and after each
+// Checks rules 3, 6 and 14 on whole pools, by comparing where the chunks lie before and after each
 // call.
 
 import random
 
 import ./drives { Drives }
+import ./journal
 import ./layout { Chunk, Layout }
 import ./rack { Bays, Rack }
 import ./tests/plain {
-  chunks_needed, count_pairs, failure_of, fits, observe, random_pool, random_step, slots_without,
+  chunks_needed, count_pairs, failure_of, fits, observe, random_part, random_pool, random_step,
+  slots_without, used_pool,
 }
 
 with Drives, Bays = Rack.new()
@@ -153,5 +155,37 @@ test "with a drive away, new chunks go to the emptiest of the others, and no fil
     before = after
     _ = failure_of(edit pool, random_step(edit rng, pool))
     check_new_chunks(before, pool.store.catalog.layout)
+  }
+}
+
+// Whether a position on a drive is in its labels, or in a chunk of the journal.
+fn is_in_directories(layout: Layout, drive: DriveId, at: Size) -> Bool {
+  layout.journal.any(id => layout.chunk(id).places.list().any(place => {
+    place.drive == drive and 0 <= at - place.start(layout.chunk_size) < layout.chunk_size
+  })) or at < 8192
+}
+
+test "`write_part` writes just the bytes given, once a copy, and the directories keep up" (
+  seed: u32,
+) {
+  set_time_limit(120s)
+  var rng = random.new(seed), pool = used_pool(edit rng)
+  for _ in 0..100 {
+    (path, offset) = random_part(edit rng, pool)
+    bytes = rng.bytes(rng.below([30, 30, 30, 9000][rng.below(4)]))
+    earlier = Drives.write.calls.size
+    if failure_of(edit pool, :write_part(path, offset, bytes)) is not none { continue }
+    layout = pool.store.catalog.layout
+    written = Drives.write.calls[earlier..].sum(call => {
+      if is_in_directories(layout, call.args.drive, call.args.at) {
+        0
+      } else {
+        call.args.bytes.size
+      }
+    })
+
+    expect written == bytes.size * pool.entry(path).copies.count
+    expect pool.store.catalog.weight()
+      <= layout.journal.size * journal.capacity(layout.chunk_size) / 2
   }
 }

@@ -95,6 +95,25 @@ test "a file that needs an away drive can't be read or converted, but can be cha
   expect pool.lost_files() == []
 }
 
+test "part of a file that needs an away drive can be changed, and the rest comes back with it" {
+  var pool = pool_without_a_game()
+  pool.write_part("/games/a", 100, "mod")
+  pool.write_part("/save", 100, "new")
+  expect pool.read_part("/games/a", 100, 3) == copy "mod".bytes
+  expect pool.lost_files() == ["/games/a"] and pool.files_at_risk() == ["/save"]
+  Bays.plug_in(a)
+  expect Pool.open(Bays.all()).read("/games/a") == concat([game()[..100], "mod", game()[103..]])
+  expect can_lose_any("/save", concat([old_save()[..100], "new", old_save()[103..]]))
+}
+
+test "a file no longer needs an away drive once all of its bytes there are replaced" {
+  var pool = pool_without_a_game()
+  pool.write_part("/games/a", 0, noise(3, chunk))
+  pool.write_part("/save", 0, noise(4, 900))
+  expect pool.lost_files() == [] and pool.files_at_risk() == []
+  expect pool.read("/games/a") == noise(3, chunk)
+}
+
 test "a pool of two needs a new drive before it can carry on" {
   var pool = pool_with_a_save(2)
   Bays.unplug(a)
@@ -286,13 +305,14 @@ test "a power cut in carrying on, in saving or in coming back leaves the old sav
 
 test "what's stored as a second drive drops out isn't undone by the two that missed it" {
   var pool = pool_that_went_on()
-  (dropped, call) = (each(b, c), each(0..4))
+  (dropped, call) = (each(b, c), each(0..5))
   Bays.unplug_after(each(0..6), dropped)
   {
     match call {
       0 => pool.write("/new", "x")
       1 => pool.make_folder("/new", :one)
       2 => pool.rename("/save", "/new")
+      3 => pool.write_part("/save", 999, "xy")
       else => pool.append("/save", "x")
     }
   } catch :drive_missing {

@@ -1,10 +1,13 @@
 // Changing part of a file.
 
+import random
+
 import drivepool { DriveId, Pool }
 import drivepool/drives { Drives }
 import drivepool/rack { Bays, Rack }
 
-import ./helpers { chunk, drive_of, noise }
+import ./helpers { Scratch, chunk, drive_of, members_of, noise }
+import ./plain { Step, expected, failure_of, observe, random_part, survives_any_loss, used_pool }
 
 with Drives, Bays = Rack.new()
 
@@ -116,4 +119,67 @@ test "nothing is changed while a drive is missing, and a bad offset is reported 
   expect pool.write_part("/world", 2, each("palace", "")) fails :drive_missing
   expect pool.write_part("/world", 9, "x") fails :past_end
   expect Bays.bytes_written() == written and world(pool) == "a castle"
+}
+
+test "a power cut at any write leaves all the new bytes or none" {
+  start = noise(1, 40_000)
+  var pool = pool_with_a_world(start)
+  Bays.cut_power_after(each(0..10))
+  failure = failure_of(edit pool, :write_part("/world", 15_000, noise(2, 30_000)))
+  Bays.restore_power()
+  if each(false, true) { Bays.unplug(DriveId(each(0, 1, 2))) }
+  seen = Pool.open(Bays.all()).read("/world")
+  expect seen == concat([start[..15_000], noise(2, 30_000)])
+    or (seen == start and failure is not none)
+}
+
+// How a step would fail. The drives are left as they were.
+fn failure_on_trial(step: Step) -> drivepool.Problem? {
+  with Drives = Scratch.new() {
+    var pool = Pool.open(Bays.all())
+    failure_of(edit pool, step)
+  }
+}
+
+test "it succeeds or fails as an append would, with a drive missing, away or neither" (seed: u32) {
+  set_time_limit(120s)
+  var rng = random.new(seed), pool = used_pool(edit rng)
+  if rng.chance(0.5) {
+    Bays.unplug(rng.choice(members_of(pool)) else panic("a pool has drives"))
+    if rng.chance(0.8) {
+      _ = pool.carry_on() catch :no_room { drivepool.Traffic {} }
+    }
+  }
+
+  for _ in 0..40 {
+    (path, offset) = random_part(edit rng, pool)
+    entry = pool.entry(path) catch :not_found | :not_a_folder { continue }
+    if offset > entry.size { continue }
+    room = pool.room(entry.copies)
+    bytes =
+      noise(rng.below(1000), [0, rng.below(50), rng.below(3000), room, room + 1][rng.below(5)])
+    as_append = failure_on_trial(:append(path, bytes))
+    expect failure_of(edit pool, :write_part(path, offset, bytes)) == as_append
+  }
+}
+
+test "files in so many pieces that the directories grow can still be packed and moved" (seed: u32) {
+  set_time_limit(120s)
+  var rng = random.new(seed), pool = used_pool(edit rng), model = observe(pool)
+  for _ in 0..3 {
+    for _ in 0..150 {
+      (path, offset) = random_part(edit rng, pool)
+      step = Step.write_part(path, offset, noise(rng.below(1000), rng.below(40)))
+      after = expected(model, step) else continue
+      failure = failure_of(edit pool, step)
+      expect failure is none or (failure == :no_room and pool.room(pool.entry(path).copies) < 40)
+      if failure is none { model = after }
+    }
+
+    leaving = rng.choice(members_of(pool)) else panic("a pool has drives")
+    expect failure_of(edit pool, :retire(leaving)) is none | some(:no_room)
+    _ = pool.compact()
+    expect observe(pool) == model and survives_any_loss(pool, model)
+    pool = Pool.open(Bays.all())
+  }
 }
