@@ -31,6 +31,8 @@
 - Replacing or converting files needs room for the new copies beside the old. Removing needs none.
 - `write_part` needs room for the bytes given, beside those that they replace. It reports `:past_end` before
   a missing drive or a lack of room. Given no bytes, it still fails wherever an empty `append` would.
+- `write_part` claims a new chunk rather than spread its bytes over more than four gaps, if that leaves a chunk
+  for the directories. The gaps still count as room for the file's choice, and `compact` frees them for the other.
 - Directories need two-copy room. When they can't grow, the room is 0 for both choices, and even an
   empty file is refused. It's also 0 while a drive is missing that isn't away.
 - The room counts only what's usable without moving anything, so `compact` may raise it.

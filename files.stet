@@ -54,12 +54,14 @@ pub fn Pool.append(edit self, path: Str, contents: [u8]) fails Problem uses Rand
 // would.
 pub fn Pool.write_part(edit self, path: Str, offset: Size, contents: [u8]) fails Problem
     uses Random, drives.Drives {
-  spot = @current_tree().spot(path)
-  id = spot.occupant else fail :not_found
+  id = @current_tree().spot(path).occupant else fail :not_found
   file = @store.catalog.tree.file(id)
   if file.is_lost { fail :lost }
   if offset > file.size { fail :past_end }
-  grant = @put(spot, contents)
+  copies = @store.catalog.tree.copies(id)
+  reserved = @reserve(copies, contents.size)
+  grant = room.gather(@store.catalog, copies, reserved)
+  @store.write(grant, 0, contents)
   @store.commit_stored(grant.claims + [:overwritten(id, offset, grant.space.extents)])
 }
 

@@ -9,6 +9,9 @@ import ./layout { Copies, Places }
 import ./placement
 import ./tree { File }
 
+// How many holes a change to part of a file may be spread over, if a new chunk could be had.
+const max_scatter = 4
+
 // Space that has been found but isn't claimed until its changes are committed.
 pub data Grant {
   claims: List<Change> = [],
@@ -33,9 +36,25 @@ pub fn available(catalog: Catalog, copies: Copies) -> Size {
 // Finds `size` bytes, to be shared among so many files, and room in the journal for one new entry.
 // It takes as few new chunks as it can.
 pub fn find(catalog: Catalog, copies: Copies, size: Size, files: Size = 1) -> Grant? {
+  lacking = max(size - catalog.layout.holes(copies).total, 0)
+  find_with(catalog, copies, size, files, lacking.ceil_div(catalog.layout.chunk_size))
+}
+
+// Trades a grant that's scattered over many holes for one with another new chunk. Overwriting frees
+// smaller pieces than it takes, so using only those would break a file up without end.
+pub fn gather(catalog: Catalog, copies: Copies, take grant: Grant) -> Grant {
+  count = grant.new_chunks.size
+  if grant.space.extents.size - count <= max_scatter { return grant }
+
+  // The last pair of slots is left for the journal to grow into.
+  if not fits(catalog, :two, count + 2) { return grant }
+  find_with(catalog, copies, grant.space.size, 1, count + 1) else panic("more than that fits")
+}
+
+// Fills `count` new chunks first, and then holes.
+fn find_with(catalog: Catalog, copies: Copies, size: Size, files: Size, count: Size) -> Grant? {
   chunk_size = catalog.layout.chunk_size
   holes = catalog.layout.holes(copies)
-  count = max(size - holes.total, 0).ceil_div(chunk_size)
   growth = journal_growth(catalog, count, files)
   var grant = Grant {}, extents = List<Extent>(), left = size
   if growth + count > 0 {

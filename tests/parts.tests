@@ -102,6 +102,22 @@ test "changing a large file writes little more than the bytes given" {
   expect Pool.open(Bays.all()).read("/world") == whole
 }
 
+test "changes all over a tightly packed file don't make the directories grow without end" {
+  var pool = Pool.format([drive_of(200), drive_of(200)], chunk), rng = random.new(1)
+  var whole = rng.bytes(16 * chunk - 1000)
+  pool.write("/world", whole)
+  room = pool.room(:two)
+  for _ in 0..10_000 {
+    (offset, piece) = (rng.below(whole.size - 1000), rng.bytes(1000))
+    pool.write_part("/world", offset, piece)
+    whole[offset..offset + 1000].copy_from(piece)
+  }
+
+  // The directories take about 100 bytes for each piece of the file, and for each hole.
+  expect room - pool.room(:two) < whole.size and (room - pool.room(:two)) % chunk == 0
+  expect Pool.open(Bays.all()).read("/world") == whole
+}
+
 test "the new bytes need room beside the old" {
   var pool = pool_with_a_world(noise(1, 12 * chunk - 10))
   written = Bays.bytes_written()
