@@ -10,6 +10,7 @@ import drivepool/rack { Bays, Rack }
 const gigabyte = 1_000_000_000
 const save_count = 1_000_000
 const game_pieces = 12_000
+const region_size = 100_000_000
 
 fn timed<E>(what: Str, work: fn() -> Text fails E) fails E {
   start = Clock.monotonic()
@@ -91,6 +92,21 @@ fn run() {
   timed("retire a drive", () => describe(pool.retire(members[3])))
   Bays.unplug(members[1])
   timed("repair", () => describe(pool.repair()))
+
+  pool.write("/saves/region", List.filled(region_size, u8(0)))
+  timed("change 4 KiB a million times", () => {
+    (patch, written) = (rng.bytes(4096), Bays.bytes_written())
+    for _ in 0..1_000_000 {
+      pool.write_part("/saves/region", rng.below(region_size - patch.size), patch)
+    }
+
+    "{((Bays.bytes_written() - written) / 1_000_000).with_commas()} MB"
+  })
+
+  timed("open with the region in pieces", () => {
+    pool = Pool.open(Bays.all())
+    ""
+  })
 }
 
 fn main() {
