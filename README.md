@@ -149,6 +149,9 @@ the order of its calls. That the right bytes reach the drives, and survive fault
   only tested.
 - **Labels.** The list of journals to try has none that's older than a confirmed label that it was
   made from. That opening keeps to the list, and picks one with every saved change, is only tested.
+- **Changing part of a file.** `write_part` never calls the code that reads files' bytes, and passes on only
+  the bytes given to be written, at most once. If it fails with `:not_found`, `:past_end` or `:no_room`, it
+  writes nothing to any drive. That the file then reads rightly, and that no other changes, are only tested.
 - **Older Pools.** No call that could change a pool succeeds without having checked whether it's
   superseded. That the check notices, and comes first, is only tested.
 - **Drives in use.** An `add_drive` that fails with `:drive_in_use` writes nothing to any drive. Which

@@ -10,6 +10,7 @@ part balance, files
 
 import ./catalog { Change }
 import ./drives
+import ./health
 import ./holes { Extent }
 import ./label
 import ./layout

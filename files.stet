@@ -54,6 +54,12 @@ pub fn Pool.append(edit self, path: Str, contents: [u8]) fails Problem uses Rand
 // would.
 pub fn Pool.write_part(edit self, path: Str, offset: Size, contents: [u8]) fails Problem
     uses Random, drives.Drives {
+  // The rest of the file is never copied, since no file's bytes are even read.
+  claim health.Health.read never called
+  claim Store.write.calls.size <= 1
+  claim before Store.write(_, _, _, written) { written == contents }
+  claim if fails :not_found | :past_end | :no_room { drives.Drives.write never called }
+
   id = @current_tree().spot(path).occupant else fail :not_found
   file = @store.catalog.tree.file(id)
   if file.is_lost { fail :lost }
