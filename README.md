@@ -95,9 +95,9 @@ pool and call it again. If another drive goes missing, storing stops until you c
 or that drive is back.
 
 New bytes go only to the drives that are present, and `room` counts only those. A file that needs an
-away drive can't be read or converted, but can be appended to, replaced, renamed or removed. `retire` and
-`compact` are refused, and a new drive joins without moving anything. A drive stays away, even across
-restarts, until the pool is opened with it. That copies no file and needs no room.
+away drive can't be read or converted, but can be appended to, changed in part, replaced, renamed or removed.
+`retire` and `compact` are refused, and a new drive joins without moving anything. A drive stays away, even
+across restarts, until the pool is opened with it. That copies no file and needs no room.
 
 **Choose `repair` instead** if the drive isn't coming back, or if you can't risk the files in
 `files_at_risk` until it does. They rest on one drive, so if that dies, they can't be read until the away
@@ -115,6 +115,9 @@ file anew takes it out of risk without a repair.
   it may undo a save that it missed while no drive was away. If the call was a repair, opening them together
   may fail with `:too_many_missing`. Both are known faults.
 - **`room` holds for one `write`.** Many appends or many files may run out well before it.
+- **`write_part` leaves a file in more pieces,** and the directories list each one. That levels off while the
+  pool has free chunks, but in a full pool it may use up their room. A call, and the next `open`, also take
+  longer the more pieces a file has. `compact` doesn't join them.
 - **A refused retirement may succeed after `compact`.** A retirement or a repair counts the
   directories at the size that they need before any packing. `compact` needs every drive, so it can't
   help a repair.
@@ -166,6 +169,8 @@ as many copies as its folder chose.
   and reads every folder and two-copy file.
 - A drive can die, or the power fail, in the middle of any write, and a change is whole or absent.
   So is a format. The failed write may leave none of its bytes, all of them, its start or its end.
+- `write_part` succeeds or fails as an `append` would, with a drive missing, away or neither. Outside the
+  directories, it writes exactly the bytes given, once for each copy, and those it replaces count as room again.
 - A drive that misses a few reads loses nothing, and isn't taken for blank.
 - A member that's erased, overwritten or has both labels spoiled is as good as unplugged. If it's gone
   to another pool, no file is read from it and nothing is written to it, even when it misses reads.
@@ -205,3 +210,5 @@ catalog is also kept in memory.
 bench/main.stet uses a million small files and 300 GB of large ones. On one core, a small file took
 about 3 µs to write, 9 µs to replace and 2 µs to read, and opening the pool took 7 s. On a faster
 machine, where opening took 3 s, `carry_on` took 0.4 s, and opening with the drive back took 4 s.
+There, changing 4 KiB of a 100 MB file took 17 µs, and after a million such changes the next opening took
+16 s, since it replays them. In a 1 GB file, the 400,000th change took about 100 µs, and opening then took 24 s.
