@@ -125,40 +125,40 @@ file anew takes it out of risk without a repair.
   left behind, the pool may trust what's on it again.
 
 ## What's proved
-These hold for calls that return. They're about the pool's record of its slots and chunks, and about
-the order of its calls. That the right bytes reach the drives, and survive faults, is only tested.
-- **Slots.** Each drive's count of free slots is exactly what its chunks leave. No two chunks share
-  a slot, and none lies past a drive's end. A drive leaves the record only if no chunk is on it.
-- **Plans.** Each move of a plan takes a copy to a drive that's staying, doesn't have the other
-  copy, and has a free slot at that point. No chunk moves twice. Made one at a time, every move is
-  accepted, every chunk keeps its copies, and the drives that are leaving end up empty. Making the
-  journal's moves in batches is only tested.
-- **Retiring and repairing.** If the other drives can hold the chunks as they are, and no chunk has
-  both copies leaving, then no packing is asked for and a plan is found. Otherwise the packing
-  that's asked for is enough by count, and the call is refused only if all that's on offer wouldn't
-  be. A refusal with `:no_room` writes nothing to any drive. How much is on offer, the packing itself,
-  and that `retire` and `repair` act on these answers, are only tested.
-- **Room.** The test of whether drives can hold so many chunks is exact. What it accepts fits if each
-  chunk goes to the emptiest drives, and what it refuses fits in no arrangement that keeps copies
-  apart.
-- **Choosing drives.** Given the counts of free slots, a new two-copy chunk gets the two emptiest
-  drives, and a one-copy chunk the emptiest. Moving a copy to the drive that rebalancing picks makes
-  room for one more two-copy chunk, and no other single move makes any. Acting on those choices is
-  only tested.
-- **Away drives.** Marking a drive as away, or as back, changes no chunk's place and no drive's count of
-  free slots. The record takes an away drive back however full the pool is, and lets no new chunk be claimed
-  on one. `carry_on` raises the labels before it moves the directories or marks a drive, and writes nothing if
-  it fails with `:no_room`. That the raised labels win, and that nothing is written to an away drive, are
-  only tested.
-- **Labels.** The list of journals to try has none that's older than a confirmed label that it was
-  made from. That opening keeps to the list, and picks one with every saved change, is only tested.
+The proofs cover the pool's record of where its chunks are, the sums and plans that it decides by, and the
+order of some steps, in calls that return. A slot is the space for one chunk on a drive. **The rest is only
+tested:** that the calls give those sums the right numbers and follow the plans, that the right bytes reach
+the drives, and that they survive faults.
+- **Slots.** Each drive's count of free slots is exactly what its chunks leave. No two chunks share a slot,
+  and none lies past a drive's last slot. A drive leaves the record only if no chunk is on it.
+- **Fitting chunks.** The test of whether drives can hold so many chunks is exact. What it accepts fits if each
+  chunk goes to the emptiest drives, and what it refuses fits in no arrangement that keeps copies apart. The
+  number of bytes that `room` reports is only tested.
+- **Choosing drives.** A new two-copy chunk gets the two emptiest drives, and a one-copy chunk the emptiest.
+  Moving a copy to the drive that rebalancing picks makes room for one more two-copy chunk, and no other
+  single move makes any.
+- **Plans for moving chunks.** Each move takes a copy to a drive that's staying, doesn't have the other copy,
+  and has a free slot by then. No chunk moves twice. If the moves are made in order, every chunk keeps its
+  copies, and the drives that are leaving end up empty. That they're the fewest is only tested.
+- **Retiring and repairing.** If the other drives can hold the chunks as they are, and no chunk has both copies
+  leaving, a plan is found with no packing. If they can't, the pool works out a number of chunks to free by
+  packing that's enough, and refuses only if freeing all that it can wouldn't be. How many it can free, and
+  the packing itself, are only tested.
+- **Refusals write nothing to any drive,** when `retire`, `repair`, `carry_on` or `write_part` fails with
+  `:no_room`, `write_part` with `:not_found` or `:past_end`, or `add_drive` with `:drive_in_use`. That they're
+  refused at the right times is only tested.
+- **Away drives.** Marking a drive as away, or as back, changes no chunk's place and no drive's count of free
+  slots. The record takes an away drive back however full the pool is, and lets no new chunk be claimed on one.
+  `carry_on` moves and marks nothing before the step that makes the present drives win when the others return.
+  That this step works, and that nothing is written to an away drive, are only tested.
+- **Opening.** The list of versions of the directories to try has none older than one that a drive's label
+  confirms. That the labels are read rightly, and that the version chosen has every saved change, are only tested.
 - **Changing part of a file.** `write_part` never calls the code that reads files' bytes, and passes on only
-  the bytes given to be written, at most once. If it fails with `:not_found`, `:past_end` or `:no_room`, it
-  writes nothing to any drive. That the file then reads rightly, and that no other changes, are only tested.
-- **Older Pools.** No call that could change a pool succeeds without having checked whether it's
-  superseded. That the check notices, and comes first, is only tested.
-- **Drives in use.** An `add_drive` that fails with `:drive_in_use` writes nothing to any drive. Which
-  drives it refuses is only tested.
+  the bytes given to be written, at most once. That the file then reads rightly, and that no other changes,
+  are only tested.
+- **Two Pools on the same drives.** No call that could change a Pool succeeds without having checked whether
+  it's superseded. That the check notices, and comes first, is only tested, and it misses a case: a Pool that's
+  opened with a drive missing can read wrong bytes and undo saves if an older Pool goes on writing (REVIEWS.md).
 
 ## What's checked on every change
 Two copies of a chunk are never on one drive. No byte is given out twice. Bytes given to a file have
