@@ -72,3 +72,75 @@ README.md or NOTES.md names each of these, and I saw each. The owner has already
 - **Opening is slow after many `write_part`s:** 72 s after 800,000 changes of 4 KiB to a 1 GB file.
 - **Small appends get little of the room.** Appending 20 bytes to two files in turn stored 32,760 bytes
   where `room` was 196,608.
+
+## 2027-01-08, at c6b82bd
+A second look at the same code, through callers that aren't committed. I tried a fault at the writes of a
+repair and of a retirement, repairing two drives at once, long runs of plain `write`, and the gaps below.
+
+These found nothing: converting, renaming and moving a folder of a million files, a tree 200,000 folders deep,
+and retiring 198 of 200 drives. Six million random steps, with long and odd names, brim-full pools, lending,
+wiping and power cuts, gave no wrong byte, wrong `room` or panic. Six times, a repair that was cut short put a
+safe file at risk, as in bug 5.
+
+### Bugs, worst first, numbered on from those above
+**5. A repair that has to pack can lose a file whose two drives never failed.**
+```stet
+members = [2, 2, 1, 1].map(chunks => Bays.add(8192 + chunks * 16_384))
+var pool = Pool.format(members, 16_384)
+pool.write("/diary", "my diary")                 // It goes to drives 0 and 1.
+pool.write("/junk", List.filled(16_376, u8(0)))
+pool.write("/world", "a castle and a moat")      // It goes to drives 2 and 3.
+pool.remove("/junk")
+Bays.unplug(members[3])
+_ = pool.carry_on()                // Only /world is at risk, and `lost_files` is empty.
+Bays.unplug_after(15, members[2])  // Drive 2 dies during the repair.
+_ = pool.repair() catch _ {}
+Bays.plug_in(members[3])
+pool = Pool.open(members)          // `lost_files` is /diary and /world.
+```
+- Right: /diary reads "my diary". It wasn't at risk, and only one drive died. See SPEC.md's "Losing any one
+  drive", and NOTES.md's rules 2 and 10.
+- Seen: reading it fails with `:drive_missing`, and with `:lost` once the repair is finished. Drive 2 needn't die
+  during the call: if a power cut stops the repair at that stage, losing the drive afterward takes /diary too.
+
+**6. A repair loses a file though `lost_files` was empty, and a good copy is plugged in.** Do as in bug 5, with
+0 in place of 15.
+- Right: /world is read from drive 3, which hasn't been written to. README.md says of `lost_files`, "If that list
+  is empty, a repair loses no file", and advises a repair to protect the files at risk. With no repair, the same
+  death loses nothing once drive 3 is back. NOTES.md does say that a drive stops being away when its repair
+  begins, so if the owner wants this, it's README.md's promise that's wrong.
+- Seen: /world fails with `:drive_missing`, and with `:lost` after another repair. `add_drive` refuses drive 3 with
+  `:drive_in_use`, and opening it alone fails with `:too_many_missing`. With README.md's drives of 2,000, 500 and
+  500 GB and the first away, the third's death at any of the repair's first ten writes also leaves the save
+  unreadable, though there the first drive can still be opened alone.
+
+**7. Rewriting files at the same sizes can use up all the room, with no `write_part`.** On three drives of 8 KiB
+and 9 chunks of 16 KiB, write 63 + i zeros to "/p{i}", for each i from 0 to 199. That's 32,500 bytes, and leaves a
+`room(:two)` of 98,572. Then keep writing one of them anew, picked by `rng.below(200)` from `random.new(1)`.
+- Right: the writes succeed, since no file is added and none grows. README.md warns only of many appends, many
+  files and `write_part`.
+- Seen: the 2,776th fails with `:no_room`. `room` is 0 for both choices, even after `compact`, and an empty file is
+  refused. It takes files that nearly fill their chunks. With each one byte smaller, no write failed in 100,000,
+  but the room fell to 33,236. None failed in hundreds of trials with sizes that I hadn't picked.
+
+**8. Repairing two drives at once takes minutes with small chunks.** Format four drives of 500 GB with chunks of
+16 KiB, and write 800 files of 10,000,000 zeros. Unplug the first and the third, which loses no file, and repair.
+- Right: about 2 s. With only the first unplugged, it copies half as much in 0.9 s.
+- Seen: 164 s. For 1, 2 and 4 GB of files it took 2, 8 and 33 s. With 1 GB it was as slow if one of the two was
+  away. With the default chunks, the 8 GB take 0.2 s.
+
+### More gaps that could hurt a user, for the owner to decide
+I saw each of these. README.md or NOTES.md allows all but the last.
+- **A blank member can't stand in for a dead one.** Of three drives, one is wiped and one dies. The two good ones
+  could hold everything, but `add_drive` fails with `:drive_missing`, and `repair` and `carry_on` with `:no_room`.
+- **A drive that reads but no longer writes takes its games with it.** Once `retire` has tried to write to it, its
+  one-copy files fail with `:drive_missing`, even after opening all the drives again, and it can't retire.
+- **Looking stops the server.** If a second program only opens the drives and lists a folder, the first one's next
+  `write` fails with `:superseded`.
+- **A superseded Pool can answer again.** A newer Pool carried on without one drive and replaced a save. With only
+  that drive plugged in, the older Pool stopped failing and read the old save.
+- **Choosing one copy to win room needs room.** With 140,000 bytes in a two-copy folder of bug 7's drives, and a
+  `room(:two)` of 56,608, `set_copies(folder, :one)` fails with `:no_room`.
+- **Giving a folder two copies leaves its subfolders' files with one.**
+- **A retired drive is blank only in its labels.** The friend who takes it home can read the saves' bytes from it.
+  If the power fails as it's erased, `retire` still succeeds, and `format` refuses the drive with `:drive_in_use`.
