@@ -2,7 +2,7 @@ import drivepool { DriveId, Pool }
 import drivepool/drives { Drives }
 import drivepool/rack { Bays, Rack }
 
-import ./helpers { drive_of, pool_of }
+import ./helpers { drive_of, names, pool_of }
 
 with Drives, Bays = Rack.new()
 
@@ -140,4 +140,45 @@ test "a drive that was used by itself while it was away doesn't supersede its po
   var alone = Pool.open([DriveId(0)])
   alone.remove("/saves/world")
   expect pool.read("/saves/world") == copy "old".bytes
+}
+
+fn server() -> Pool {
+  var pool = Pool.format([500, 500, 120].map(size => Bays.add(size * 1_000_000_000)))
+  pool.write("/world", "a castle")
+  pool.write("/junk", "x")
+  pool
+}
+
+// Opens the pool without some drives, which are unplugged meanwhile or just not offered.
+fn viewer_without(left_out: [DriveId], is_unplugged: Bool) -> Pool {
+  written = Bays.bytes_written()
+  if is_unplugged {
+    for drive in left_out { Bays.unplug(drive) }
+  }
+
+  viewer = Pool.open(Bays.all().filter(drive => is_unplugged or not left_out.has(drive)))
+  Bays.restore_power()
+  expect Bays.bytes_written() == written
+  viewer
+}
+
+test "a pool that's opened with a drive missing is superseded once the older one saves" {
+  var older = server(), viewer = viewer_without([DriveId(each(0, 1, 2))], each(false, true))
+  expect viewer.read("/world") == copy "a castle".bytes
+  older.write("/world", "a palace")
+  older.write("/diary", "my diary")
+  written = Bays.bytes_written()
+  for call in Call.all { expect make(edit viewer, call, "/junk") fails :superseded }
+  expect Bays.bytes_written() == written
+  pool = Pool.open(Bays.all())
+  expect ["/world", "/diary", "/junk"].map(path => pool.read(path).utf8_lossy())
+    == ["a palace", "my diary", "x"]
+}
+
+test "if it saves first, it's the older one that's superseded" {
+  var older = server(), viewer = viewer_without([DriveId(each(0, 1, 2))], each(false, true))
+  viewer.remove("/junk")
+  expect older.write("/world", "a palace") fails :superseded
+  pool = Pool.open(Bays.all())
+  expect names(pool, "/") == ["world"] and pool.read("/world") == copy "a castle".bytes
 }
