@@ -1,8 +1,11 @@
+import random
+
 import drivepool { DriveId, Pool }
 import drivepool/drives { Drives }
 import drivepool/rack { Bays, Rack }
 
-import ./helpers { drive_of, names, pool_of }
+import ./helpers { drive_of, is_plugged_in, members_of, names, pool_of }
+import ./plain { Model, expected, failure_of, observe, random_step, used_pool }
 
 with Drives, Bays = Rack.new()
 
@@ -181,4 +184,99 @@ test "if it saves first, it's the older one that's superseded" {
   expect older.write("/world", "a palace") fails :superseded
   pool = Pool.open(Bays.all())
   expect names(pool, "/") == ["world"] and pool.read("/world") == copy "a castle".bytes
+}
+
+// Whichever drives answer, a Pool that's out of date reads no file but as it knew it.
+fn check_reads(pool: Pool, known: Model) {
+  seen = observe(pool) catch :superseded { return }
+  expect seen.all((path, item) => item == known[path] or item is :file(none))
+}
+
+test "whichever of several Pools saves first, the others can't misread or undo it" (seed: u32) {
+  set_time_limit(120s)
+  var rng = random.new(seed), pools: List<Pool> = [used_pool(edit rng)]
+  (members, known) = (members_of(pools[0]), observe(pools[0]))
+  for _ in 0..rng.between(1, 3) {
+    pools.push(viewer_without([members[rng.below(members.size)]], rng.chance(0.5)))
+  }
+
+  var saver = pools.remove(if rng.chance(0.7) { 0 } else { rng.below(pools.size) })
+  var model = copy known, has_dropped_out = false
+  for _ in 0..rng.between(1, 12) {
+    step = random_step(edit rng, saver)
+    after = expected(model, step) else continue
+    if rng.chance(0.05) and saver.missing_drives().is_empty() {
+      Bays.unplug_after(rng.below(6), members[rng.below(members.size)])
+    }
+
+    if failure_of(edit saver, step) is none { model = after }
+    if not members.all(is_plugged_in) { has_dropped_out = true }
+    Bays.restore_power()
+  }
+
+  if model == known { return }
+  written = Bays.bytes_written()
+  for edit other in pools {
+    for drive in members.filter(_ => rng.chance(0.4)) { Bays.unplug(drive) }
+    check_reads(other, known)
+
+    // With just the drive that missed the change, nothing shows it.
+    if not has_dropped_out and members.count(is_plugged_in) > 1 {
+      expect other.remove_all("/saves") fails :superseded | :too_many_missing | :not_found
+    }
+
+    Bays.restore_power()
+    for call in Call.all { expect make(edit other, call) fails :superseded }
+  }
+
+  expect Bays.bytes_written() == written and observe(Pool.open(Bays.all())) == model
+}
+
+test "a viewer that can't tell whether it's superseded reads no file and changes nothing" {
+  // The directories are on the first two drives, and the save is on the others.
+  var older = pool_with_a_save([4, 4, 4, 4])
+  older.write("/saves/junk", "x")
+  var viewer = viewer_without([DriveId(each(0, 2))], each(false, true))
+  has_saved = each(false, true)
+  if has_saved {
+    for name in ["world", "diary"] { older.write("/saves/{name}", "new") }
+  }
+
+  for number in 0..2 { Bays.unplug(DriveId(u32(number))) }
+  written = Bays.bytes_written()
+  expect viewer.read("/saves/world") fails :drive_missing
+  expect viewer.missing_drives().has(DriveId(1))
+  expect viewer.add_drive(drive_of(4)) fails :too_many_missing
+  expect Bays.bytes_written() == written
+
+  // Either copy of the directories shows it, even one that the viewer was opened without.
+  Bays.plug_in(DriveId(each(0, 1)))
+  if has_saved {
+    expect viewer.read("/saves/world") fails :superseded
+  } else {
+    expect viewer.read("/saves/world") == copy "old".bytes
+  }
+}
+
+test "of two viewers that share no drive, the one that saves supersedes the other" {
+  _ = pool_with_a_save([4, 4])
+  is_unplugged = each(false, true)
+  var first = viewer_without([DriveId(0)], is_unplugged)
+  var second = viewer_without([DriveId(1)], is_unplugged)
+  second.remove("/saves/world")
+  expect make(edit first, each(Call.all)) fails :superseded
+}
+
+test "what a power cut left on the missing drive doesn't supersede a viewer" {
+  var older = pool_with_a_save([4, 4, 4])
+  Bays.cut_power_after(each(0..20))
+  {
+    older.write("/saves/other", "x")
+    _ = Pool.open(Bays.all())
+  } catch :drive_missing | :too_many_missing {}
+
+  Bays.restore_power()
+  var viewer = viewer_without([DriveId(each(0, 1, 2))], each(false, true))
+  expect viewer.read("/saves/world") == copy "old".bytes
+  viewer.remove("/saves/world")
 }

@@ -140,3 +140,20 @@ test "whichever reads are missed while carrying on or coming back, nothing is lo
   pool = Pool.open(Bays.all())
   expect pool.missing_drives() == [] and observe(pool) == model and survives_any_loss(pool, model)
 }
+
+test "whichever reads are missed, a viewer that's out of date reads and writes nothing" {
+  var server = pool_of([5, 5, 5, 5])
+  for name in ["world", "junk"] { server.write("/saves/{name}", "old") }
+  var viewer = Pool.open(Bays.all()[..3])
+  for name in ["world", "diary"] { server.write("/saves/{name}", name) }
+  written = Bays.bytes_written()
+  with Drives = Drowsy { answers: each(0..12), misses: each(0..30) } {
+    if each(false, true) {
+      expect viewer.read("/saves/world") fails :superseded | :drive_missing
+    } else {
+      expect viewer.remove("/saves/junk") fails :superseded | :too_many_missing
+    }
+  }
+
+  expect Bays.bytes_written() == written
+}
