@@ -4,7 +4,8 @@
 1. The two copies of my data are never on the same drive.
 2. Whichever drive dies, and whenever it does, I can still list every folder and read every two-copy file.
 3. A drive retires only if the others can hold everything under rules 1 and 2. If they can't, nothing changes.
-4. I read back exactly what I wrote, or I'm told that it's lost. A power cut never leaves half a change.
+4. I read back exactly what I last saved, or the call fails. I'm never given another file's bytes. A power
+   cut never leaves half a change.
 5. The room that the pool reports is real: one `write` of that size fits, and one byte more doesn't.
    Where more than 64 PiB would fit, it's 64 PiB.
 6. Space comes from the emptiest drives, and no chunk is moved for nothing.
@@ -22,6 +23,7 @@
 13. Once `write_part` returns, the file reads as it did but for the bytes that I gave, and no other file
     has changed.
 14. Changing a few bytes of a large file never copies the rest of it.
+15. Once either of two Pools has saved a change, every call of the other fails and writes nothing.
 
 ## Other rules
 - A name has at most 255 bytes, and isn't "." or "..". Slashes at a path's ends, or doubled, mean nothing.
@@ -51,10 +53,9 @@
 - If `format` is cut short, either `open` finds the whole pool, or it fails with `:no_pool` and the
   drives count as blank.
 - A call that fails with `:too_many_missing` partway may have been saved. Open the pool again to see.
-- Once the drives are opened again and written to, every call of the older Pool fails with
-  `:superseded`, even one that only looks. Opening writes to them if every drive is present or away, or
-  if one comes back. It's only noticed while one of those drives answers, isn't away, and still has a
-  label that the newer Pool wrote.
+- A Pool watches every member that isn't away or given up on for another Pool's changes, even one that it
+  wasn't opened with. If one was unplugged then, and turns up with a later change, that supersedes the Pool
+  even if it was made before.
 - A member is wiped once neither of its labels is intact. With one left, it's trusted as before.
 - A drive's label is read before each use of it. If that isn't answered, the drive isn't read, or
   counts as having missed the write.

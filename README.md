@@ -59,6 +59,9 @@ A call that fails does so with a `Problem` (problem.stet). A change is saved whe
 While a drive is missing you can read, remove, add a drive and repair, but not store anything until
 you carry on. If the drive is only unplugged, plug it in and open the pool again, and its files are back.
 
+If two Pools have the same drives open, then once either has saved a change, every call of the other fails with
+`:superseded`. Opening counts as a change, unless a drive is missing that isn't away, and none comes back.
+
 A member that's been wiped, or given to another pool, is missing from the next call on. Neither `open`
 nor `repair` writes to it. If it's blank, `add_drive` refills it, which needs every other member but no
 free room. Its one-copy files are lost, as after a repair. If that's cut short, open the pool again,
@@ -114,6 +117,11 @@ file anew takes it out of risk without a repair.
 - **If a drive drops out of a call, open it with the others before you change anything on it.** Otherwise
   it may undo a save that it missed while no drive was away. If the call was a repair, opening them together
   may fail with `:too_many_missing`. Both are known faults.
+- **A Pool learns that it's superseded from the drives that answer.** If all that saw the change are unplugged,
+  it answers as the pool was before. Pools that share no drive may not notice each other, and are parted groups.
+- **A Pool that's opened with a drive missing has to see the directories' latest page,** until it has saved
+  something itself. While neither copy answers, it can't tell whether it's superseded. It still lists what it knew,
+  but reading a file fails with `:drive_missing`, and a change with `:too_many_missing`.
 - **`room` holds for one `write`.** Many appends or many files may run out well before it.
 - **`write_part` leaves a file in more pieces,** and the directories list each one. That levels off while the
   pool has free chunks, but in a full pool it may use up their room. A call, and the next `open`, also take
@@ -157,8 +165,7 @@ the drives, and that they survive faults.
   the bytes given to be written, at most once. That the file then reads rightly, and that no other changes,
   are only tested.
 - **Two Pools on the same drives.** No call that could change a Pool succeeds without having checked whether
-  it's superseded. That the check notices, and comes first, is only tested, and it misses a case: a Pool that's
-  opened with a drive missing can read wrong bytes and undo saves if an older Pool goes on writing (REVIEWS.md).
+  it's superseded. That the check notices, and comes first, is only tested.
 
 ## What's checked on every change
 Two copies of a chunk are never on one drive. No byte is given out twice. Bytes given to a file have
@@ -197,8 +204,9 @@ as many copies as its folder chose.
   would gain any.
 - In small pools, compared with every possible arrangement, a plan leaves the most room for two
   copies, and has the fewest moves that do.
-- Each call of a superseded Pool fails, and writes nothing. A drive that comes and goes doesn't
-  supersede one.
+- Of several Pools on the same drives, the first to save supersedes the rest, whose every call then fails and
+  writes nothing. Whichever drives answer them, they read no other file's bytes. A drive that comes and goes
+  doesn't supersede a Pool.
 
 ## How it works, and how fast
 Files point at chunks (tree.stet), and chunks at slots on drives (layout.stet), so moving a chunk

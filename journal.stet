@@ -7,7 +7,7 @@
 import bytes { Bytes }
 
 import ./drives { DriveId, Drives }
-import ./health { Health }
+import ./health { Health, Mark }
 import ./label { Head }
 import ./layout { ChunkSize, Pair, Place }
 import ./seal
@@ -52,16 +52,41 @@ pub fn Tail.append(edit self, batch: [u8], chunks: [Pair], edit health: Health) 
   }
 }
 
+// Where a journal ended when it was read. The Store that wrote it may still be adding to it.
+pub type End { tail: Tail, chunk: Pair, leftovers: List<Leftover> }
+
+// What a drive had where a frame's header would be.
+type Leftover = (DriveId, Mark)
+
+// Whether a frame has been added since. It's none if no drive answers that would have been given
+// it.
+pub fn End.has_moved(self, health: Health) -> Bool? {
+  // Leftover bytes may pass for the header of a huge frame, so they're only read on if they differ.
+  unchanged = @leftovers.filter_map(((drive, mark)) => {
+    if health.is_ours(drive) == true { mark.is_on(drive) } else { none }
+  })
+
+  if unchanged.has(true) and not unchanged.has(false) { return false }
+  labels = [@chunk.first, @chunk.second].flat_map(place => label.read_all(place.drive) else [])
+  match @tail.read_frame(@chunk, label.witnesses(labels, @tail.head)) {
+    :found(_) => true
+    :absent(_) => false
+    :unreachable => none
+  }
+}
+
+pub data Contents { batches: List<List<u8>>, end: End }
+
 // Reads the snapshot and each whole batch after it, from the drives in `present`. It's none if the
 // snapshot isn't all there, or if both copies of a page are missing.
-pub fn read_all(head: Head, present: Set<DriveId>) -> List<List<u8>>? {
+pub fn read_all(head: Head, present: Set<DriveId>) -> Contents? {
   var batches = List<List<u8>>(), batch = List<u8>()
-  is_whole = each_frame(head, present, (_, _, frame) => {
+  end = try each_frame(head, present, (_, _, frame) => {
     batch.extend(frame.payload)
     if frame.next is none { batches.push(replace(edit batch, [])) }
   })
 
-  if is_whole and not batches.is_empty() { batches } else { none }
+  if batches.is_empty() { none } else { Contents { batches, end } }
 }
 
 // A frame that a drive may have missed, and where on the drive it belongs.
@@ -72,25 +97,25 @@ pub data Patch { drive: DriveId, at: Size, record: List<u8> }
 pub fn patches(head: Head, present: Set<DriveId>, behind: [DriveId]) -> List<Patch>? {
   var found = List<Patch>()
   if behind.is_empty() { return found }
-  is_whole = each_frame(head, present, (tail, chunk, frame) => {
+  _ = try each_frame(head, present, (tail, chunk, frame) => {
     for place in [chunk.first, chunk.second] {
       if not behind.has(place.drive) { continue }
       found.push(Patch { drive: place.drive, at: tail.start_in(place), record: tail.seal(frame) })
     }
   })
 
-  if is_whole { found } else { none }
+  found
 }
 
-// Visits each frame with its position and its chunk. Returns whether it got to the journal's end.
-fn each_frame(head: Head, present: Set<DriveId>, visit: fn(Tail, Pair, Frame)) -> Bool {
+// Visits each frame with its position and its chunk. Returns the journal's end, if it got there.
+fn each_frame(head: Head, present: Set<DriveId>, visit: fn(Tail, Pair, Frame)) -> End? {
   var tail = Tail.new(head), chunk = head.start
   loop {
     match tail.read_frame(chunk, present) {
-      :unreachable => return false
-      :absent => return true
+      :unreachable => return none
+      :absent(leftovers) => return End { tail, chunk, leftovers }
       :found(payload) => {
-        frame = bytes.try_decode<Frame>(payload) else return false
+        frame = bytes.try_decode<Frame>(payload) else return none
         visit(tail, chunk, frame)
         tail.pass(seal.header_size + payload.size, frame.next is none)
         if frame.next is some(next) { chunk = next }
@@ -99,11 +124,11 @@ fn each_frame(head: Head, present: Set<DriveId>, visit: fn(Tail, Pair, Frame)) -
   }
 }
 
-type Reading = found(List<u8>) | absent | unreachable
+type Reading = found(List<u8>) | absent(List<Leftover>) | unreachable
 
 // Takes the frame from either copy, since a drive may have missed it.
 fn Tail.read_frame(self, chunk: Pair, present: Set<DriveId>) -> Reading {
-  var reading = Reading.unreachable
+  var leftovers = List<Leftover>()
   for place in [chunk.first, chunk.second] {
     at = @start_in(place)
     var header = [u8(0); seal.header_size]
@@ -115,10 +140,10 @@ fn Tail.read_frame(self, chunk: Pair, present: Set<DriveId>) -> Reading {
       if seal.open(record, @key()) is some(payload) { return :found(payload) }
     }
 
-    reading = :absent
+    leftovers.push((place.drive, Mark { at, record: copy header[..] }))
   }
 
-  reading
+  if leftovers.is_empty() { :unreachable } else { :absent(leftovers) }
 }
 
 // How much of a batch still fits in this page.

@@ -28,7 +28,7 @@ test "the batches that fit are read back, without any one drive" (sizes: Sizes, 
   }
 
   Bays.unplug(DriveId(u32(lost % 3)))
-  expect read_all(head(chunks[0]), all_drives()) == written
+  expect read_all(head(chunks[0]), all_drives())?.batches == written
 }
 
 test "a snapshot can fill every page, and leaves the one before it alone" {
@@ -41,7 +41,8 @@ test "a snapshot can fill every page, and leaves the one before it alone" {
     expect not tail.append([], chunks, edit health)
   }
 
-  expect read_all(head(chunks[0], 1), all_drives()) == [List.filled(3 * capacity(4096), u8(1))]
+  expect read_all(head(chunks[0], 1), all_drives())?.batches
+    == [List.filled(3 * capacity(4096), u8(1))]
   expect read_all(head(chunks[0], 3), all_drives()) is none
 }
 
@@ -53,7 +54,7 @@ test "a power cut leaves all of a batch or none of it" {
   Bays.cut_power_after(writes)
   _ = tail.append(List.filled(4000, u8(7)), chunks, edit health)
   Bays.restore_power()
-  expect read_all(head(chunks[0]), all_drives())?.map(batch => batch.size)
+  expect read_all(head(chunks[0]), all_drives())?.batches.map(batch => batch.size)
     == if writes < 5 { [8] } else { [8, 4000] }
 }
 

@@ -84,6 +84,10 @@ type Era = (Size, u64)
 
 fn Head.era(self) -> Era { (@write_offs, @lineage.last() else 0) }
 
+pub fn Head.outranks(self, other: Head) -> Bool {
+  (@era(), @generation) > (other.era(), other.generation)
+}
+
 pub type Round = proposed | confirmed
 
 pub data Label { drive: DriveId, round: Round, head: Head }

@@ -7,9 +7,9 @@ import bytes
 
 import ./catalog { Catalog, Change }
 import ./drives { DriveId, Drives }
-import ./health { Health }
+import ./health { Health, Mark }
 import ./holes { ChunkId, Extent }
-import ./journal { Tail }
+import ./journal { End, Tail }
 import ./label { Head, Label }
 import ./opening { Opening }
 import ./layout { ChunkSize, Layout, Pair, Place }
@@ -31,6 +31,8 @@ pub type Store {
   // This is none until that's written. The copies of an earlier one may end differently, so nothing
   // is appended to them.
   tail: Tail? = none,
+  // Until then, an older Store may go on with the journal that this one was opened from.
+  opened_at: End? = none,
   // Where the journal's chunks are. Between snapshots, this only ever grows.
   chunks: List<Pair> = [],
   // A drive that fails later misses frames, so a new snapshot has to mark its copies as out of
@@ -85,16 +87,17 @@ pub fn Store.open(offered: [DriveId]) -> Store fails Problem {
   if not best.accounts_for(labels) { fail :mixed_pools }
   present = Set.of(labels.map(found => found.drive))
   for head in candidates {
-    batches = journal.read_all(head, label.witnesses(labels, head)) else continue
+    saved = journal.read_all(head, label.witnesses(labels, head)) else continue
     var store = Store {
-      catalog: replay(batches, head.chunk_size),
+      catalog: replay(saved.batches, head.chunk_size),
       head,
+      opened_at: saved.end,
       stamps: Set.of(labels.map(found => found.head.stamp)),
     }
 
     for drive in store.members() {
       marks = label.read_marks(drive)
-      if marks is some(found) { store.health.marks[drive] = found }
+      store.health.marks[drive] = marks else []
       if marks is none or not present.has(drive) or store.catalog.layout.is_written_off(drive) {
         store.health.give_up_on(drive)
       }
@@ -166,6 +169,8 @@ pub fn Store.check_no_new_loss(self, expected: [DriveId] = []) fails Problem {
 
 // Fills `into` from the extents, using whichever copy answers.
 pub fn Store.read(self, extents: [Extent], edit into: [u8]) fails Problem {
+  // An older Store may have given the space to other files.
+  if @is_out_of_date() != false { fail :drive_missing }
   var at = 0
   for extent in extents {
     is_read = @catalog.layout.chunk(extent.chunk).places.list().any(place => {
@@ -211,6 +216,7 @@ pub fn Store.copy_to(edit self, grant: Grant, extents: [Extent]) fails Problem {
 pub fn Store.join(edit self, drive: DriveId) fails Problem {
   slots = usable_slots(drive, @head.chunk_size, @head)
   batch = room.find_for_drive(@catalog, drive, slots, @can_store()) else fail :no_room
+  @check_up_to_date()
   if @can_store() { @resume() }
 
   // The drive is labeled before it's a member, so that opening never takes a member for a blank
@@ -392,6 +398,7 @@ fn Store.is_journal(self, id: ChunkId) -> Bool { @catalog.layout.chunk(id).role 
 // may or may not have been saved, and no other ever is.
 pub fn Store.commit(edit self, batch: [Change]) fails Problem {
   @check_journal()
+  @check_up_to_date()
   @catalog.apply(batch) catch _ { panic("the pool made a change that doesn't fit its catalog") }
   @save(if batch.any(change => @needs_snapshot(change)) { none } else { batch })
 }
@@ -456,7 +463,7 @@ fn Store.write_snapshot(edit self) fails Problem {
     // A confirmed head rules out the older ones, so each of its pages needs a drive with its label.
     @check_journal()
     label.write_round(:confirmed, head, @members(), edit @health)
-    (@head, @tail) = (head, tail)
+    (@head, @tail, @opened_at) = (head, tail, none)
     if @health.failures == @failures_at_snapshot { return }
   }
 }
@@ -475,18 +482,34 @@ pub fn Store.check_journal(edit self) fails Problem {
   }
 }
 
-// Another Store that changes anything writes labels first. This one's catalog is then out of date,
-// and it would read the wrong bytes or write over the other's files.
+// A newer Store that changes anything writes labels first, and an older one adds to the journal.
+// This one would then read the wrong bytes, or write over the other's files.
 pub fn Store.check_not_superseded(self) fails Problem {
+  if @is_out_of_date() == true { fail :superseded }
   for drive, marks in @health.marks {
-    if label.written_since(drive, marks).any(found => @is_takeover(found)) { fail :superseded }
+    // This Store outranks whatever is done with a drive that's away or written off.
+    if @catalog.layout.members.get(drive)?.standing != :active { continue }
+    if label.written_since(drive, marks).any(found => @is_takeover(found, marks)) {
+      fail :superseded
+    }
   }
 }
 
-// Whether a new label is the work of another Store of this pool.
-fn Store.is_takeover(self, found: Label) -> Bool {
-  // This Store outranks whatever is done with a drive that's away or written off.
-  if @catalog.layout.members.get(found.drive)?.standing != :active { return false }
+// Whether an older Store has added to the journal. It's none if the drives that answer can't say.
+fn Store.is_out_of_date(self) -> Bool? {
+  end = @opened_at else return false
+  end.has_moved(@health)
+}
+
+// The first snapshot would undo whatever an older Store has added, so that has to be ruled out.
+fn Store.check_up_to_date(self) fails Problem {
+  if @is_out_of_date() != false { fail :too_many_missing }
+}
+
+// Whether a label that isn't among its drive's marks is the work of another Store of this pool.
+fn Store.is_takeover(self, found: Label, marks: [Mark]) -> Bool {
+  // Labels that opening couldn't read may be from before it, or be left from a power cut.
+  if marks.is_empty() and (found.round == :proposed or @head.outranks(found.head)) { return false }
 
   // On a drive that has failed, it may be a write of this Store's that was cut short.
   found.head.pool == @head.pool
