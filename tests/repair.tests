@@ -2,7 +2,7 @@ import drivepool { DriveId, Pool, Traffic }
 import drivepool/drives { Drives }
 import drivepool/rack { Bays, Rack }
 
-import ./helpers { chunk, drive_of, names, noise, pool_of }
+import ./helpers { chunk, drive_of, is_plugged_in, names, noise, pool_of }
 
 with Drives, Bays = Rack.new()
 
@@ -91,4 +91,32 @@ test "a drive that was used by itself doesn't undo the repair that left it behin
   }
 
   expect Pool.open(Bays.all()).read("/saves/world") == copy "new".bytes
+}
+
+// /diary is on the first two drives. /world is on the third, and on the fourth, which is away. The
+// three have room for only one of the two chunks.
+fn pool_that_has_to_pack() -> Pool {
+  var pool = Pool.format([2, 2, 1, 1].map(slots => drive_of(slots)), chunk)
+  pool.write("/diary", "my diary")
+  pool.write("/junk", List.filled(16_376, u8(0)))
+  pool.write("/world", "a castle and a moat")
+  pool.remove("/junk")
+  Bays.unplug(DriveId(3))
+  _ = pool.carry_on()
+  expect pool.files_at_risk() == ["/world"]
+  pool
+}
+
+test "a repair that has to pack, and is cut short, doesn't lose a save that wasn't at risk" {
+  var pool = pool_that_has_to_pack()
+  (writes, dead) = (each(0..40), DriveId(each(0, 1, 2)))
+  if each(false, true) { Bays.cut_power_after(writes) } else { Bays.unplug_after(writes, dead) }
+  traffic = some(pool.repair()) catch :drive_missing | :too_many_missing { none }
+  has_struck = not is_plugged_in(dead)
+  expect (has_struck or traffic is not none) and (writes < 39 or not has_struck)
+  Bays.restore_power()
+  pool = Pool.open(Bays.all()[..3].filter(drive => drive != dead))
+  expect pool.read("/diary") == copy "my diary".bytes
+  world = some(pool.read("/world").utf8_lossy()) catch :drive_missing { none }
+  expect world == "a castle and a moat" or (world is none and has_struck)
 }
