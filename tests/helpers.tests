@@ -75,7 +75,7 @@ pub fn give_away(drive: DriveId) {
 pub fn members_of(pool: Pool) -> List<DriveId> { pool.usage().map(usage => usage.drive) }
 
 // Keeps writes to itself, so that a pool can be opened on trial and leave the drives as they were.
-pub type Scratch { writes: List<(DriveId, Size, List<u8>)> = [] }
+pub type Scratch { pub readonly writes: List<(DriveId, Size, List<u8>)> = [] }
 
 pub fn Scratch.new() -> Scratch { Scratch {} }
 
