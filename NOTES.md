@@ -24,6 +24,7 @@
     has changed.
 14. Changing a few bytes of a large file never copies the rest of it.
 15. Once either of two Pools has saved a change, every call of the other fails and writes nothing.
+16. A repair never puts a file at risk that wasn't, wherever it's cut short.
 
 ## Other rules
 - A name has at most 255 bytes, and isn't "." or "..". Slashes at a path's ends, or doubled, mean nothing.

@@ -105,8 +105,10 @@ across restarts, until the pool is opened with it. That copies no file and needs
 **Choose `repair` instead** if the drive isn't coming back, or if you can't risk the files in
 `files_at_risk` until it does. They rest on one drive, so if that dies, they can't be read until the away
 drive returns. A repair gives them second copies now, but gives up for good on all that's in `lost_files`.
-If that list is empty, a repair loses no file. You can carry on first and repair later, and writing a
-file anew takes it out of risk without a repair.
+If that list is empty, a repair loses no file, unless another drive dies before it ends. **It gives up on an
+away drive from its start,** so then the files at risk may be lost, even if that drive comes back. It never
+puts a file at risk that wasn't. You can carry on first and repair later, and writing a file anew takes it
+out of risk without a repair.
 
 ## Limits
 - **Drives that all missed a change open as they last were.** If a second drive goes before one that
@@ -122,6 +124,8 @@ file anew takes it out of risk without a repair.
 - **A Pool that's opened with a drive missing has to see the directories' latest page,** until it has saved
   something itself. While neither copy answers, it can't tell whether it's superseded. It still lists what it knew,
   but reading a file fails with `:drive_missing`, and a change with `:too_many_missing`.
+- **`files_at_risk` doesn't count the directories.** If a missing drive had a copy of them, every file rests on
+  the other copy until `carry_on` or a repair has made a new one.
 - **`room` holds for one `write`.** Many appends or many files may run out well before it.
 - **`write_part` leaves a file in more pieces,** and the directories list each one. That levels off while the
   pool has free chunks, but in a full pool it may use up their room. A call, and the next `open`, also take
@@ -192,6 +196,8 @@ as many copies as its folder chose.
   a drive that saw a file stored still has that file.
 - `carry_on` is refused for room just when no arrangement of the directories fits beside the files.
 - A pool that was saved before drives could be away opens, and can carry on.
+- Wherever a repair is stopped, a two-copy file that wasn't at risk still isn't, and survives the loss of any
+  drive that the directories could spare before.
 - A join, a retirement or a repair writes the directories just a few times, however large they are.
 - Histories mix drives that go away and come back, die, are wiped and refilled, or turn up after a
   repair, with power cuts in any call, opening and `carry_on` included. No file is read wrongly. Apart

@@ -3,7 +3,7 @@
 import ./catalog { Catalog, Change }
 import ./drives { DriveId }
 import ./holes { ChunkId, Extent }
-import ./layout { Copies }
+import ./layout { Copies, Layout }
 import ./placement
 import ./planner
 import ./room { Grant }
@@ -63,23 +63,37 @@ fn least_savings(slots: [Size], pairs: Size, singles: Size, most: Savings) -> Sa
 }
 
 // Plans to free `count` chunks of files with so many copies. `most_savings` has to allow that many.
+//
+// A chunk is degraded if it has a copy on a drive that's written off, and is otherwise sound. A
+// sound chunk's bytes only go to sound ones, or they'd have one copy until the repair was finished.
 pub fn plan(catalog: Catalog, copies: Copies, count: Size, leaving: [DriveId]) -> Packing {
-  victims = cheapest_chunks(catalog, copies, count, leaving)
-  size = victims.keys().sum(id => catalog.layout.chunk(id).used)
-  extents = catalog.layout.holes(copies).choose(size, victims)
-    else panic("the other chunks' holes are as large as what's moved")
-  space = File.new(:stored(extents))
+  layout = catalog.layout
+  degraded = Set.of(layout.chunks.filter_map((id, chunk) => {
+    if chunk.places.list().any(place => layout.is_written_off(place.drive)) { id } else { none }
+  }))
 
-  var sources = List<Extent>(), batch = List<Change>(), offset = 0
+  victims = cheapest_chunks(layout, copies, count, leaving, degraded)
+  sound_size = used_in(layout, victims.difference(degraded))
+  var holes = copy layout.holes(copies)
+  for_sound = holes.choose(sound_size, victims.union(degraded))
+    else panic("the other sound chunks' holes are as large as what's moved to them")
+  for extent in for_sound { _ = holes.fill(extent) }
+  for_degraded = holes.choose(used_in(layout, victims) - sound_size, victims)
+    else panic("the other chunks' holes are as large as what's moved")
+  space = File.new(:stored(for_sound + for_degraded))
+
+  var from_sound = Share { next: 0 }, from_degraded = Share { next: sound_size }
+  var batch = List<Change>()
   for id, node in catalog.tree.nodes {
     :file(file) = node.body else continue
     if not file.extents.any(extent => victims.has(extent.chunk)) { continue }
     var packed = List<Extent>()
     for extent in file.extents {
       if victims.has(extent.chunk) {
-        sources.push(extent)
-        packed.append(space.slice(offset, extent.size))
-        offset += extent.size
+        edit share = if degraded.has(extent.chunk) { from_degraded } else { from_sound }
+        share.sources.push(extent)
+        packed.append(space.slice(share.next, extent.size))
+        share.next += extent.size
       } else {
         packed.push(extent)
       }
@@ -88,24 +102,41 @@ pub fn plan(catalog: Catalog, copies: Copies, count: Size, leaving: [DriveId]) -
     batch.push(:replaced(id, :stored(packed)))
   }
 
-  Packing { sources, grant: Grant { space }, batch }
+  Packing { sources: from_sound.sources + from_degraded.sources, grant: Grant { space }, batch }
 }
 
+// The bytes that are bound for one stretch of a packing's space, and where in it the next go.
+data Share { sources: List<Extent> = [], next: Size }
+
+fn used_in(layout: Layout, chunks: Set<ChunkId>) -> Size {
+  chunks.keys().sum(id => layout.chunk(id).used)
+}
+
+// It takes no more sound chunks than the sound ones' holes add up to. There are always enough
+// degraded ones for the rest, since each of those has less than a chunk of holes.
 fn cheapest_chunks(
-  catalog: Catalog,
+  layout: Layout,
   copies: Copies,
   count: Size,
   leaving: [DriveId],
+  degraded: Set<ChunkId>,
 ) -> Set<ChunkId> {
-  var costs = List<(Int, ChunkId)>()
-  for id, chunk in catalog.layout.chunks {
+  var costs = List<(Int, ChunkId)>(), sound_costs = List<(Int, ChunkId)>(), sound_holes = 0
+  for id, chunk in layout.chunks {
     if chunk.role == :journal or chunk.places.copies() != copies { continue }
 
     // A copy on a drive that's leaving would have been written again anyway.
-    staying = chunk.places.list().count(place => not leaving.has(place.drive))
-    costs.push((chunk.used * staying, id))
+    cost = chunk.used * chunk.places.list().count(place => not leaving.has(place.drive))
+    if degraded.has(id) {
+      costs.push((cost, id))
+    } else {
+      sound_costs.push((cost, id))
+      sound_holes += layout.chunk_size - chunk.used
+    }
   }
 
+  sound_costs.sort()
+  costs.extend(sound_costs.first_items(sound_holes / layout.chunk_size))
   costs.sort()
   Set.of(costs[..count].map(((_, id)) => id))
 }
