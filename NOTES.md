@@ -19,7 +19,8 @@
     all, as last saved.
 11. Being away costs a drive nothing. Once it's back, each of its files that I haven't replaced or removed
     reads exactly as written, and any one drive can die again.
-12. Whatever I stored while a drive was away is never silently undone when it returns.
+12. A save that returned is never silently undone when the pool is opened with a drive that saw it, even if
+    another was away or dropped out of it.
 13. Once `write_part` returns, the file reads as it did but for the bytes that I gave, and no other file
     has changed.
 14. Changing a few bytes of a large file never copies the rest of it.
@@ -71,8 +72,8 @@
   gives any part of it that's on the drives that are present, as it does for any missing drive.
 - A drive's coming back is saved by the `open` that finds it, so any drive that's missing then has missed a change.
 - A drive stops being away as soon as a repair or a refill of it has begun, even if that's cut short.
-- If a drive drops out of a call that stores something while others are away, and the call still returns,
-  that counts as a repair when parted groups meet.
+- A drive has dropped out of a save only if it missed one of its writes. One that's unplugged after the last has
+  the save, so it may be repaired or carried on with apart, and then wins with no `:mixed_pools`.
 - While drives are away, a Pool's first call that stores something or adds a drive writes new labels first. If
   a drive drops out just then, it fails with `:drive_missing`, but counts as a repair against a group with that
   drive. However often that's done, it uses up none of the 256.

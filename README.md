@@ -115,10 +115,8 @@ out of risk without a repair.
   was missing has caught up, opening may fail with `:too_many_missing`, or silently give the older state.
 - **When parted groups meet, and they weren't both repaired, one wins.** That's the repaired one, if
   there is one. The other's removals and added drives are undone. A refill or a `carry_on` counts as a
-  repair, so whoever borrows a drive mustn't carry on with it.
-- **If a drive drops out of a call, open it with the others before you change anything on it.** Otherwise
-  it may undo a save that it missed while no drive was away. If the call was a repair, opening them together
-  may fail with `:too_many_missing`. Both are known faults.
+  repair, so whoever borrows a drive mustn't carry on with it, or opening with it fails with `:mixed_pools`.
+  A save or a retirement that a drive drops out of, and that still returns, counts as one too.
 - **A Pool learns that it's superseded from the drives that answer.** If all that saw the change are unplugged,
   it answers as the pool was before. Pools that share no drive may not notice each other, and are parted groups.
 - **A Pool that's opened with a drive missing has to see the directories' latest page,** until it has saved
@@ -189,6 +187,8 @@ as many copies as its folder chose.
   read wrongly on the way, and afterward any one drive can be lost.
 - If two groups of drives are used apart, then when they meet, either opening fails with
   `:mixed_pools` and each keeps the files that it wrote, or the pool has all of those files.
+- A drive may drop out of any call, and have files removed on it alone. The drives then open together, with
+  all that the call stored if it returned.
 - While drives are lent and returned, with power cuts, files agree with a plain map, `room` is exact, and no
   byte of an away drive changes. Any one other drive can die, which takes no folder, and no two-copy file
   that wasn't at risk. With the away drives back, it takes none at all.

@@ -281,10 +281,10 @@ fn Store.copy_back(edit self, drive: DriveId) -> (Size, Size) fails Problem {
 
 // Lets an emptied drive go, and leaves it blank.
 pub fn Store.release(edit self, drive: DriveId) fails Problem {
-  // A drive that dropped out on the way can't be erased, and may still have a whole journal.
+  // Any drive that dropped out on the way may have a whole journal, in which this one has chunks.
   is_ours = @health.is_ours(drive) == true
-  if not is_ours or @health.has_failed(drive) { @outrank_missing() }
-  @commit([:left(drive)])
+  if not is_ours or @members().any(other => @health.has_failed(other)) { @outrank_missing() }
+  @commit_stored([:left(drive)])
 
   // The drive has left, so it's no harm to the pool if it dies just now.
   if is_ours { _ = label.erase(drive) }
@@ -300,15 +300,15 @@ pub fn Store.write_off(edit self, missing: [DriveId]) fails Problem {
 // Moves the journal off the `missing` drives as planned, and marks them as away.
 pub fn Store.go_on_without(edit self, missing: [DriveId], plan: Rescue) fails Problem {
   // A drive is never away, and nor has the journal moved, before the others outrank it.
-  claim before Store.make_moves(_, _, _) { Store.outrank_away returned _ }
-  claim before Layout.mark_away(_, _) { Store.outrank_away returned _ }
+  claim before Store.make_moves(_, _, _) { Store.outrank_missing returned _ }
+  claim before Layout.mark_away(_, _) { Store.outrank_missing returned _ }
 
   for drive in missing { @health.give_up_on(drive) }
 
   // Only a head that the other drives agree on may be raised. That comes before the moves, since a
   // slot that's free here may hold a file as far as the missing drives know.
   @commit([])
-  @outrank_away(@head.after_write_off(random_id()))
+  @outrank_missing()
   if plan.trimmed > 0 { @commit([:trimmed_journal(plan.trimmed)]) }
   _ = @make_moves(plan.moves, missing)
 
@@ -319,16 +319,12 @@ pub fn Store.go_on_without(edit self, missing: [DriveId], plan: Rescue) fails Pr
 // Makes the head outrank whatever the missing drives may come to say, if they're used by
 // themselves. This is apart from any snapshot, so that one which is abandoned halfway never has
 // that rank.
-fn Store.outrank_missing(edit self) fails Problem {
-  @head = @head.after_write_off(random_id())
-  label.announce(@head, @members(), edit @health)
-  @check_journal()
-}
+fn Store.outrank_missing(edit self) fails Problem { @raise(@head.after_write_off(random_id())) }
 
-// Does the same for drives that may come back, with a `raised` head for the same frames. Those may
-// be opened with a drive that drops out now, and write over its frames. So the head is confirmed
-// only if each of its pages has a drive with its label.
-fn Store.outrank_away(edit self, take raised: Head) fails Problem {
+// Announces a `raised` head for the same frames. A drive that drops out now may be used without the
+// others, and write over its frames. So the head is confirmed only if each of its pages has a drive
+// with its label.
+fn Store.raise(edit self, take raised: Head) fails Problem {
   @head = raised
   for round in label.Round.all {
     label.write_round(round, @head, @members(), edit @health)
@@ -344,7 +340,7 @@ fn Store.outrank_away(edit self, take raised: Head) fails Problem {
 pub fn Store.resume(edit self) fails Problem {
   if @has_outranked_away or @away().is_empty() { return }
   @commit([])
-  @outrank_away(@head.resumed())
+  @raise(@head.resumed())
   if not @can_store() { fail :drive_missing }
 }
 
@@ -403,14 +399,12 @@ pub fn Store.commit(edit self, batch: [Change]) fails Problem {
   @save(if batch.any(change => @needs_snapshot(change)) { none } else { batch })
 }
 
-// Commits a batch that stores something. A drive that drops out just then may miss it, and mustn't
-// be able to undo it by being used with the drives that are away.
+// Commits a batch that stores something, or lets a drive be erased. A drive that drops out just
+// then may miss it, and mustn't be able to undo it by being used without the others.
 pub fn Store.commit_stored(edit self, batch: [Change]) fails Problem {
   failures = @health.failures
   @commit(batch)
-  if @health.failures > failures and not @away().is_empty() {
-    @outrank_away(@head.after_write_off(random_id()))
-  }
+  if @health.failures > failures { @outrank_missing() }
 }
 
 // Whether a change concerns the labels, or where the journal itself lies.
