@@ -91,3 +91,28 @@ test "a member with one label left isn't wiped, and still shows that it was open
   wipe(DriveId(1), each(Wipe.all))
   expect pool.read("/saves/world") fails :superseded
 }
+
+test "a wiped member that joined a drive which was left behind is still missing" {
+  (a, b, c) = (drive_of(9), drive_of(9), drive_of(9))
+  var pool = Pool.format([a, b], chunk)
+  pool.write("/world", "a castle")
+  Bays.unplug(a)
+  _ = pool.add_drive(c)
+  _ = pool.repair()
+  pool.make_folder("/games", :one)
+  pool.write("/games/a", noise(1, 49_152))
+  wipe(c, :overwrite)
+  Bays.plug_in(a)
+  var left_behind = Pool.open([a])
+  _ = left_behind.add_drive(c)
+
+  before = image(c)
+  pool = Pool.open([a, b, c][each(0, 1)..])
+  expect pool.missing_drives() == [c] and pool.read("/world") == copy "a castle".bytes
+  expect pool.read("/games/a") fails :drive_missing
+  expect pool.add_drive(c) fails :drive_in_use
+  expect image(c) == before
+  drivepool.erase(c)
+  _ = pool.add_drive(c)
+  expect Pool.open([c]).read("/world") == copy "a castle".bytes
+}
