@@ -4,8 +4,8 @@
 1. The two copies of my data are never on the same drive.
 2. Whichever drive dies, and whenever it does, I can still list every folder and read every two-copy file.
 3. A drive retires only if the others can hold everything under rules 1 and 2. If they can't, nothing changes.
-4. I read back exactly what I last saved, or the call fails. I'm never given another file's bytes. A power
-   cut never leaves half a change.
+4. I read back exactly what I last saved, or the call fails. I'm never given another file's bytes, or a
+   wiped drive's. A power cut never leaves half a change.
 5. The room that the pool reports is real: one `write` of that size fits, and one byte more doesn't.
    Where more than 64 PiB would fit, it's 64 PiB.
 6. Space comes from the emptiest drives, and no chunk is moved for nothing.

@@ -65,7 +65,8 @@ If two Pools have the same drives open, then once either has saved a change, eve
 A member that's been wiped, or given to another pool, is missing from the next call on. Neither `open`
 nor `repair` writes to it. If it's blank, `add_drive` refills it, which needs every other member but no
 free room. Its one-copy files are lost, as after a repair. If that's cut short, open the pool again,
-and call `add_drive` once more if the drive is still missing.
+and call `add_drive` once more if the drive is still missing. A wiped member stays missing even if it has since
+joined a drive that the pool left behind, and then has to be erased before it's refilled.
 
 A pool reaches its drives through the port `Drives`. `Rack` provides it, along with `Bays`, which
 adds and unplugs drives and cuts the power. A drive is taken to answer rightly or not at all: files
@@ -131,8 +132,8 @@ out of risk without a repair.
 - **A refused retirement may succeed after `compact`.** A retirement or a repair counts the
   directories at the size that they need before any packing. `compact` needs every drive, so it can't
   help a repair.
-- Put a wiped member back through the pool that it belongs to. If it's added to a drive that a repair
-  left behind, the pool may trust what's on it again.
+- **Earlier versions of this package can't open a pool that this one has written to.** A wiped member that one
+  of them added to a drive which was left behind can't be told from the member, so erase it.
 
 ## What's proved
 The proofs cover the pool's record of where its chunks are, the sums and plans that it decides by, and the
@@ -192,8 +193,8 @@ as many copies as its folder chose.
 - While drives are lent and returned, with power cuts, files agree with a plain map, `room` is exact, and no
   byte of an away drive changes. Any one other drive can die, which takes no folder, and no two-copy file
   that wasn't at risk. With the away drives back, it takes none at all.
-- Drives are regrouped at random, with faults, and each group may carry on and write. A pool that opens with
-  a drive that saw a file stored still has that file.
+- Drives are regrouped and wiped at random, with faults, and each group may write, remove, add and retire drives,
+  carry on and repair. No file is read wrongly, and a pool that opens with a drive that saw a file stored still has it.
 - `carry_on` is refused for room just when no arrangement of the directories fits beside the files.
 - A pool that was saved before drives could be away opens, and can carry on.
 - Wherever a repair is stopped, a two-copy file that wasn't at risk still isn't, and survives the loss of any

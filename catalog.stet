@@ -6,6 +6,7 @@ import bytes { Bytes }
 import ./drives { DriveId }
 import ./holes { ChunkId, Extent }
 import ./layout { ChunkSize, Copies, Inconsistent, Layout, Place, Places, Role }
+import ./member { Badge }
 import ./tree { Contents, File, Folder, Node, NodeId, Tree }
 
 pub type Change =
@@ -24,6 +25,7 @@ pub type Change =
   | removed(NodeId)
   | went_away(DriveId)                       // Until it joins again, or is written off.
   | overwritten(NodeId, Size, List<Extent>)  // From that offset on.
+  | joined_as(DriveId, Size, Badge)          // As `joined`, which leaves the badge as it was.
 
 pub Change is Bytes
 
@@ -45,6 +47,10 @@ pub fn Catalog.apply(edit self, batch: [Change]) fails Inconsistent {
   for change in batch {
     match change {
       :joined(drive, slots) => @layout.join(drive, slots)
+      :joined_as(drive, slots, badge) => {
+        @layout.join(drive, slots)
+        @layout.set_badge(drive, badge)
+      }
       :written_off(drive) => @layout.write_off(drive)
       :went_away(drive) => @layout.mark_away(drive)
       :left(drive) => @layout.leave(drive)
@@ -122,7 +128,7 @@ pub fn Catalog.write_off(self, missing: [DriveId]) -> List<Change> {
 pub fn Catalog.snapshot(self) -> List<Change> {
   var batch = List<Change>()
   for drive, member in @layout.members {
-    batch.push(:joined(drive, member.slots))
+    batch.push(:joined_as(drive, member.slots, member.badge))
     if member.standing == :written_off { batch.push(:written_off(drive)) }
   }
 

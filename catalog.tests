@@ -11,7 +11,7 @@ fn sample() -> Catalog {
   var catalog = Catalog.new(1 << 32)
   catalog.apply([
     :joined(a, 1 << 17),
-    :joined(b, 1 << 17),
+    :joined_as(b, 1 << 17, u64.max_value()),
     :claimed(big, :files, :two(pair)),
     :made_folder(big, tree.root, "saves", :two),
     :made_file(big + 1, big, "w".repeat(255), :stored([extent(1 << 31, 1 << 30)])),
@@ -43,7 +43,7 @@ test "a snapshot keeps a drive away, which weighs no more than writing it off" {
 test "no change takes more bytes than it weighs" {
   for change in sample().snapshot() {
     limit = match change {
-      :joined(drive, _) => member_weight - bytes.encode(Change.written_off(drive)).size
+      :joined_as(drive, _, _) => member_weight - bytes.encode(Change.written_off(drive)).size
       :claimed(_, _, _) => chunk_weight
       :made_folder(_, _, name, _) | :made_file(_, _, name, :lost(_)) => entry_weight + name.size
       :made_file(_, _, name, _) => entry_weight + name.size + extent_weight
@@ -53,6 +53,12 @@ test "no change takes more bytes than it weighs" {
 
     expect bytes.encode(change).size <= limit
   }
+}
+
+test "nor does the largest drive that there can be" {
+  drive = DriveId(0xffff_ffff)
+  joined = Change.joined_as(drive, layout.slots_in(Size.largest(), 4096), u64.max_value())
+  expect bytes.encode(joined).size + bytes.encode(Change.written_off(drive)).size <= member_weight
 }
 
 test "a chunk that one change empties is still there for the next" {

@@ -1,6 +1,7 @@
 // Remembers which drives have let the pool down, and how it left the others.
 
 import ./drives { DriveId, Drives }
+import ./member { Badge }
 
 // The bytes of one of a drive's labels, and where they lie.
 pub data Mark { at: Size, record: List<u8> }
@@ -24,6 +25,8 @@ pub type Health {
   pub readonly failures: Size = 0,
   // Each drive's intact labels, as they were found or last written.
   pub marks: Map<DriveId, List<Mark>> = Map(),
+  // The badge that goes in each drive's labels.
+  pub badges: Map<DriveId, Badge> = Map(),
 }
 
 pub fn Health.new() -> Health { Health {} }
@@ -56,7 +59,8 @@ pub fn Health.give_up_on(edit self, drive: DriveId) {
 }
 
 // This is for a drive that's to join or be refilled, and has just been found to be free.
-pub fn Health.forgive(edit self, drive: DriveId) {
+pub fn Health.forgive(edit self, drive: DriveId, badge: Badge) {
+  @badges[drive] = badge
   _ = @failed.swap_remove(drive)
   _ = @marks.swap_remove(drive)
 }

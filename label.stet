@@ -9,6 +9,7 @@ import bytes { Bytes }
 import ./drives { DriveId, Drives }
 import ./health { Health, Mark }
 import ./layout { ChunkSize, Pair, label_area }
+import ./member { Badge }
 import ./seal
 
 const label_size = label_area / 2
@@ -90,7 +91,7 @@ pub fn Head.outranks(self, other: Head) -> Bool {
 
 pub type Round = proposed | confirmed
 
-pub data Label { drive: DriveId, round: Round, head: Head }
+pub data Label { drive: DriveId, round: Round, head: Head, badge: Badge = 0 }
 
 Label is Bytes
 
@@ -161,7 +162,7 @@ pub fn announce(head: Head, members: [DriveId], edit health: Health) {
 
 pub fn write_round(round: Round, head: Head, members: [DriveId], edit health: Health) {
   for drive in reverse members {
-    label = Label { drive, round, head: copy head }
+    label = Label { drive, round, head: copy head, badge: health.badges.get(drive) else 0 }
     existing = read_places(drive) else {
       health.give_up_on(drive)
       continue

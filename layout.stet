@@ -2,7 +2,7 @@
 
 import ./drives { DriveId }
 import ./holes { ChunkId, Extent, Holes }
-import ./member { Member, Standing }
+import ./member { Badge, Member, Standing }
 import ./placement
 
 // Each drive begins with its labels, and its slots come after them.
@@ -155,6 +155,11 @@ pub fn Layout.join(edit self, drive: DriveId, slots: Size) fails Inconsistent {
   } else {
     @members[drive] = Member.new(slots)
   }
+}
+
+pub fn Layout.set_badge(edit self, drive: DriveId, badge: Badge) fails Inconsistent {
+  edit member = @members.get(drive) else fail Inconsistent {}
+  member.badge = badge
 }
 
 pub fn Layout.write_off(edit self, drive: DriveId) fails Inconsistent {

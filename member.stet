@@ -7,11 +7,18 @@ import bitset { BitSet }
 // are rebuilt.
 pub type Standing = active | away | written_off
 
+// A random number that a blank drive is given as it joins or is refilled, and that its labels keep.
+// If it's wiped, and labeled again by a group that doesn't know of it, the badge is all that
+// differs. It's 0 for the drives that a pool was formatted with, and any that joined before there
+// were badges.
+pub type Badge = u64
+
 pub type Member {
   pub readonly slots: Size,
   pub readonly free: Size,
   vacant: BitSet,
   pub standing: Standing = :active,
+  pub badge: Badge = 0,
 }
   // The count of free slots is right, and no slot lies past the drive's end.
   claim @free == range_list(0, @slots).count(slot => @vacant.has(slot))

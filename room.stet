@@ -6,6 +6,7 @@ import ./drives { DriveId }
 import ./holes { ChunkId, Extent }
 import ./journal
 import ./layout { Copies, Places }
+import ./member { Badge }
 import ./placement
 import ./tree { File }
 
@@ -80,9 +81,10 @@ pub fn find_for_drive(
   catalog: Catalog,
   drive: DriveId,
   slots: Size,
+  badge: Badge,
   may_grow: Bool,
 ) -> List<Change>? {
-  joined: List<Change> = [:joined(drive, slots)]
+  joined: List<Change> = [:joined_as(drive, slots, badge)]
   if may_grow and find(catalog, :two, 0) is some(grant) { return grant.claims + joined }
   capacity = catalog.layout.journal.size * journal.capacity(catalog.layout.chunk_size)
   if catalog.weight() + member_weight <= capacity { joined } else { none }

@@ -13,6 +13,7 @@ import ./journal { End, Tail }
 import ./label { Head, Label }
 import ./opening { Opening }
 import ./layout { ChunkSize, Layout, Pair, Place }
+import ./member { Badge }
 import ./planner { Move }
 import ./problem { Problem }
 import ./rescue { Rescue }
@@ -49,9 +50,8 @@ pub type Store {
 pub fn Store.format(members: [DriveId], chunk_size: ChunkSize) -> Store fails Problem {
   var catalog = Catalog.new(chunk_size)
   for drive in members {
-    catalog.apply([:joined(drive, usable_slots(drive, chunk_size))]) catch layout.Inconsistent(_) {
-      fail :drive_in_use
-    }
+    (slots, _) = inspect_newcomer(drive, chunk_size)
+    catalog.apply([:joined(drive, slots)]) catch layout.Inconsistent(_) { fail :drive_in_use }
   }
 
   grant = room.find(catalog, :two, 0) else fail :no_room
@@ -69,15 +69,16 @@ pub fn Store.format(members: [DriveId], chunk_size: ChunkSize) -> Store fails Pr
   store
 }
 
-// How many slots a drive would bring. It has to be blank, or a former member of the pool with this
-// head that hasn't since become part of another.
-fn usable_slots(drive: DriveId, chunk_size: ChunkSize, head: Head? = none) -> Size fails Problem {
+// How many slots a drive would bring, and its badge if it has one. It has to be blank, or a former
+// member of the pool with this head that hasn't since become part of another.
+fn inspect_newcomer(drive: DriveId, chunk_size: ChunkSize, head: Head? = none) -> (Size, Badge?)
+    fails Problem {
   slots = layout.slots_in(Drives.size(drive) else fail :no_such_drive, chunk_size)
   if slots == 0 { fail :drive_too_small }
   labels = label.in_force(label.read_all(drive) else fail :no_such_drive)
   is_free = if head is some(ours) { ours.accounts_for(labels) } else { labels.is_empty() }
   if not is_free { fail :drive_in_use }
-  slots
+  (slots, labels.first()?.badge)
 }
 
 pub fn Store.open(offered: [DriveId]) -> Store fails Problem {
@@ -85,7 +86,7 @@ pub fn Store.open(offered: [DriveId]) -> Store fails Problem {
   candidates = label.candidates(labels)
   best = candidates.first() else fail :no_pool
   if not best.accounts_for(labels) { fail :mixed_pools }
-  present = Set.of(labels.map(found => found.drive))
+  present = Set.of(labels.map(found => (found.drive, found.badge)))
   for head in candidates {
     saved = journal.read_all(head, label.witnesses(labels, head)) else continue
     var store = Store {
@@ -95,10 +96,13 @@ pub fn Store.open(offered: [DriveId]) -> Store fails Problem {
       stamps: Set.of(labels.map(found => found.head.stamp)),
     }
 
-    for drive in store.members() {
+    for drive, member in store.catalog.layout.members {
       marks = label.read_marks(drive)
       store.health.marks[drive] = marks else []
-      if marks is none or not present.has(drive) or store.catalog.layout.is_written_off(drive) {
+      store.health.badges[drive] = member.badge
+      if marks is none
+          or not present.has((drive, member.badge))
+          or member.standing == :written_off {
         store.health.give_up_on(drive)
       }
     }
@@ -214,8 +218,10 @@ pub fn Store.copy_to(edit self, grant: Grant, extents: [Extent]) fails Problem {
 
 // Adds a drive that isn't a member.
 pub fn Store.join(edit self, drive: DriveId) fails Problem {
-  slots = usable_slots(drive, @head.chunk_size, @head)
-  batch = room.find_for_drive(@catalog, drive, slots, @can_store()) else fail :no_room
+  // A former member keeps its badge, since its leaving may turn out not to have been saved.
+  (slots, worn) = inspect_newcomer(drive, @head.chunk_size, @head)
+  badge = worn else random_id()
+  batch = room.find_for_drive(@catalog, drive, slots, badge, @can_store()) else fail :no_room
   @check_up_to_date()
   if @can_store() { @resume() }
 
@@ -223,7 +229,7 @@ pub fn Store.join(edit self, drive: DriveId) fails Problem {
   // drive. Only a head that the other drives agree on may be passed to it.
   @finish_opening()
   @check_journal()
-  @health.forgive(drive)
+  @health.forgive(drive, badge)
   label.announce(@head, [drive], edit @health)
   if @health.is_missing(drive) { fail :no_such_drive }
   @commit(batch)
@@ -240,11 +246,12 @@ pub fn Store.refill(edit self, drive: DriveId) -> (Size, Size) fails Problem {
 
   // This snapshot has a new stamp, so no frame that's left on the drive can pass for one of its
   // own.
-  @commit(@catalog.write_off([drive]) + [:joined(drive, @catalog.layout.members[drive].slots)])
+  (slots, badge) = (@catalog.layout.members[drive].slots, random_id())
+  @commit(@catalog.write_off([drive]) + [:joined_as(drive, slots, badge)])
   @outrank_missing()
   if @missing() != [drive] { fail :drive_missing }
 
-  @health.forgive(drive)
+  @health.forgive(drive, badge)
   @copy_back(drive) catch problem {
     @health.give_up_on(drive)
     @half_refilled = (drive, @head.stamp)
@@ -410,7 +417,7 @@ pub fn Store.commit_stored(edit self, batch: [Change]) fails Problem {
 // Whether a change concerns the labels, or where the journal itself lies.
 fn Store.needs_snapshot(self, change: Change) -> Bool {
   match change {
-    :joined(_, _) | :written_off(_) | :trimmed_journal(_) => true
+    :joined(_, _) | :joined_as(_, _, _) | :written_off(_) | :trimmed_journal(_) => true
     :moved(id, _, _) => @is_journal(id)
     else => false
   }
