@@ -4,7 +4,7 @@ import drivepool { DriveId, Pool, Traffic }
 import drivepool/drives { Drives }
 import drivepool/rack { Bays, Rack }
 
-import ./helpers { drive_of, names, pool_of }
+import ./helpers { chunk, drive_of, names, pool_of }
 
 with Drives, Bays = Rack.new()
 
@@ -164,4 +164,16 @@ test "a drive whose leaving reached one copy of the directories isn't left a bla
   Bays.restore_power()
   pool = Pool.open([DriveId(1), DriveId(2)]) catch :too_many_missing { Pool.open(Bays.all()) }
   expect not pool.missing_drives().has(DriveId(2))
+}
+
+test "a drive that was unplugged as its retirement ended can join the same Pool again" {
+  var pool = Pool.format([drive_of(9), drive_of(9), drive_of(9)], chunk)
+  pool.write("/world", "a castle")
+  Bays.unplug_after(each(3, 4), DriveId(2))
+  _ = pool.retire(DriveId(2))
+  Bays.restore_power()
+  _ = pool.add_drive(DriveId(2))
+  expect pool.missing_drives() == [] and pool.room(:two) == 196_600
+  pool = Pool.open(Bays.all())
+  expect pool.usage().size == 3 and pool.read("/world") == copy "a castle".bytes
 }
