@@ -1,10 +1,12 @@
 // Drives that drop out and come back, together with a second fault.
 
+import random
+
 import drivepool { DriveId, Pool, Traffic }
 import drivepool/drives { Drives }
 import drivepool/rack { Bays, Rack }
 
-import ./helpers { chunk, drive_of, names, pool_of }
+import ./helpers { chunk, drive_of, is_plugged_in, members_of, names, pool_of }
 
 with Drives, Bays = Rack.new()
 
@@ -176,4 +178,28 @@ test "a drive that was unplugged as its retirement ended can join the same Pool 
   expect pool.missing_drives() == [] and pool.room(:two) == 196_600
   pool = Pool.open(Bays.all())
   expect pool.usage().size == 3 and pool.read("/world") == copy "a castle".bytes
+}
+
+test "however a drive was unplugged as it left or joined, the same Pool takes it" (seed: u32) {
+  set_time_limit(120s)
+  var rng = random.new(seed), pool = pool_with_saves([9, 9, 9, 9])
+  for _ in 0..20 {
+    drive = DriveId(u32(rng.below(4)))
+    if rng.chance(0.7) { Bays.unplug_after(rng.below(12), drive) }
+    if members_of(pool).has(drive) {
+      _ = pool.retire(drive) catch :drive_missing { Traffic {} }
+    } else {
+      traffic = some(pool.add_drive(drive)) catch :no_such_drive | :drive_missing { none }
+      expect not is_plugged_in(drive) or (traffic is not none and pool.missing_drives() == [])
+    }
+
+    // This calls off a fault that hasn't struck.
+    Bays.cut_power_after(Size.largest())
+    if pool.usage().size - pool.missing_drives().size < 3 { _ = pool.add_drive(drive_of(9)) }
+    _ = pool.repair()
+    Bays.restore_power()
+  }
+
+  reopened = Pool.open(Bays.all())
+  expect reopened.missing_drives() == [] and has_world(reopened)
 }
