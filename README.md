@@ -181,6 +181,7 @@ as many copies as its folder chose.
   So is a format. The failed write may leave none of its bytes, all of them, its start or its end.
 - `write_part` succeeds or fails as an `append` would, with a drive missing, away or neither. Outside the
   directories, it writes exactly the bytes given, once for each copy, and those it replaces count as room again.
+- A drive that's unplugged at any write as it retires or joins can be added to the same Pool, once it's no member.
 - A drive that misses a few reads loses nothing, and isn't taken for blank.
 - A member that's erased, overwritten or has both labels spoiled is as good as unplugged. If it's gone
   to another pool, no file is read from it and nothing is written to it, even when it misses reads.

@@ -47,6 +47,10 @@ pub fn Health.is_ours(self, drive: DriveId) -> Bool? {
   answer
 }
 
+pub fn Health.has_mark(self, drive: DriveId, at: Size) -> Bool {
+  @marks.get(drive) is some(marks) and marks.any(mark => mark.at == at)
+}
+
 // Missing a few reads isn't enough, or a repair would give up on a good drive.
 pub fn Health.is_missing(self, drive: DriveId) -> Bool {
   @has_failed(drive) or Drives.size(drive) is none or @is_ours(drive) == false

@@ -168,7 +168,10 @@ pub fn write_round(round: Round, head: Head, members: [DriveId], edit health: He
       continue
     }
 
-    if existing[Int(round)] == label { continue }
+    // A drive that joins may have this label already, but it's only ours once the label is marked.
+    if existing[Int(round)] == label and health.has_mark(drive, Int(round) * label_size) {
+      continue
+    }
 
     // This write could tear the drive's only good label, so that first takes the other's place.
     if round == :proposed and existing is [some(only), none] {
