@@ -1,4 +1,5 @@
 // Any of a pool's drives may be opened together for any call, with faults, and be wiped in between.
+// The Pools of earlier meetings stay open, and go on making calls.
 
 import random
 
@@ -16,12 +17,14 @@ data Save { bytes: List<u8>, witnesses: List<DriveId> = [] }
 // No path is written twice.
 type Roaming { rng: random.Rng, saves: Map<Text, Save> = Map() }
 
-fn Roaming.check(self, pool: Pool, offered: [DriveId]) {
+// `offered` is given if the Pool was just opened. An older one may be out of date, but never wrong.
+fn Roaming.check(self, pool: Pool, offered: [DriveId]?) {
   lost = pool.lost_files()
   for path, save in @saves {
     bytes = pool.read(path) catch problem {
+      drives = offered else continue
       match problem {
-        :not_found => expect not save.witnesses.any(drive => offered.has(drive))
+        :not_found => expect not save.witnesses.any(drive => drives.has(drive))
         else => expect problem is :drive_missing | :lost and lost.has(path)
       }
 
@@ -68,7 +71,7 @@ fn Roaming.make_call(edit self, edit pool: Pool) {
   }
 }
 
-fn Roaming.meet(edit self) {
+fn Roaming.meet(edit self, edit pools: List<Pool>) {
   share = [0.3, 0.7, 1.0][@rng.below(3)]
   offered = Bays.all().filter(_ => @rng.chance(share))
   match @rng.below(5) {
@@ -77,8 +80,18 @@ fn Roaming.meet(edit self) {
     else => {}
   }
 
-  var pool = Pool.open(offered)
-  if offered.all(is_plugged_in) { @check(pool, offered) }
+  if @rng.chance(0.5) {
+    for drive in Bays.all().filter(other => not offered.has(other)) { Bays.unplug(drive) }
+  }
+
+  is_new = @rng.chance(0.6)
+  if is_new { pools.insert(0, Pool.open(offered)) }
+  pools.truncate(4)
+  edit pool = pools[if is_new { 0 } else { @rng.below(pools.size) }]
+  if offered.all(is_plugged_in) {
+    @check(pool, if is_new { offered } else { none })
+  }
+
   for _ in 0..@rng.below(5) {
     @make_call(edit pool) catch :drive_in_use | :no_room {}
   }
@@ -100,13 +113,13 @@ fn Roaming.wipe_one(edit self) {
 fn roam(seed: u32) {
   var roaming = Roaming { rng: random.new(seed) }
   slots = List.filled_by(roaming.rng.between(2, 4), _ => Size(roaming.rng.between(8, 14)))
-  var first = pool_of(slots, smallest_chunk)
-  for _ in 0..4 { roaming.write(edit first) }
+  var pools: List<Pool> = [pool_of(slots, smallest_chunk)]
+  for _ in 0..4 { roaming.write(edit pools[0]) }
   for _ in 0..2 { _ = drive_of(14, smallest_chunk) }
   may_wipe = roaming.rng.chance(0.5)
-  for _ in 0..40 {
-    roaming.meet() catch :too_many_missing | :no_pool | :mixed_pools | :drive_missing
-      | :no_such_drive {}
+  for _ in 0..60 {
+    roaming.meet(edit pools) catch :superseded | :too_many_missing | :no_pool | :mixed_pools
+      | :drive_missing | :no_such_drive {}
     Bays.restore_power()
     if may_wipe and roaming.rng.chance(0.1) { roaming.wipe_one() }
   }
