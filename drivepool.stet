@@ -29,8 +29,8 @@ pub type Problem = problem.Problem
 
 pub const default_chunk_size = 64 << 20
 
-// A Pool needs no closing. If its drives are opened again, its every call fails with
-// `:superseded` as soon as the newer one has written to them.
+// A Pool needs no closing. If another has the same drives open, every call of either fails with
+// `:superseded` as soon as the other has saved a change.
 pub unique type Pool { store: Store }
   // No call that could change a pool succeeds without having checked for that.
   claim every pub method {

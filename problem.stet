@@ -38,7 +38,7 @@ Problem is Shown {
       :no_such_drive => "that drive isn't there"
       :no_pool => "none of the drives belongs to a pool"
       :mixed_pools => "the drives belong to different pools"
-      :superseded => "the drives have been opened again since this pool was"
+      :superseded => "another Pool has written to the drives since this one was opened"
       :damaged => "the pool's journal doesn't make sense"
       :past_end => "the offset is past the end of the file"
     }
