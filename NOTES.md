@@ -32,7 +32,8 @@
 - The top folder starts with two copies, and can't be removed or renamed.
 - A folder's choice is for the files directly in it, and doesn't reach its subfolders.
 - `rename` never replaces anything. `write` and `append` make the file if there's none, but not its folder.
-- Replacing or converting files needs room for the new copies beside the old. Removing needs none.
+- Replacing or converting files needs room for the new copies beside the old, even from two copies to one.
+  Removing needs none.
 - `write_part` needs room for the bytes given, beside those that they replace. It reports `:past_end` before
   a missing drive or a lack of room. Given no bytes, it still fails wherever an empty `append` would.
 - `write_part` claims a new chunk rather than spread its bytes over more than four gaps, if that leaves a chunk
@@ -44,8 +45,8 @@
   name and size, and reading it fails with `:lost`, until it's removed or written again.
 - If `add_drive`, `retire`, `compact` or `repair` is cut short, its finished moves stay. A drive that
   joined stays joined, and `compact` finishes its rebalancing. The others can be called again.
-- `add_drive` takes a former member without `erase`, unless it's been through a repair, a refill or a
-  `carry_on` that this pool hasn't. Groups that parted over 256 of those ago are taken for one pool.
+- `add_drive` takes a former member without `erase`, unless it's been through a repair that this pool hasn't,
+  or anything that README.md counts as one.
 - A refill puts each copy back where it was, and moves nothing else. Its traffic counts the directories'
   chunks, but not their bytes. A member that doesn't answer isn't known to be blank, so it's `:drive_in_use`.
 - A half-refilled drive is blank until its labels, which are written last. If it drops out just then, the
@@ -58,7 +59,8 @@
 - A Pool watches every member that isn't away or given up on for another Pool's changes, even one that it
   wasn't opened with. If one was unplugged then, and turns up with a later change, that supersedes the Pool
   even if it was made before.
-- A member is wiped once neither of its labels is intact. With one left, it's trusted as before.
+- A member is wiped once neither of its labels is intact. With one left, it's trusted as before. But until a
+  new pool is first reopened, one with only its first label counts as blank without the others, even for `format`.
 - A drive's label is read before each use of it. If that isn't answered, the drive isn't read, or
   counts as having missed the write.
 - A drive's first 8 KiB hold its labels, and what's left after its last whole chunk isn't used.

@@ -70,7 +70,7 @@ joined a drive that the pool left behind, and then has to be erased before it's 
 
 A pool reaches its drives through the port `Drives`. `Rack` provides it, along with `Bays`, which
 adds and unplugs drives and cuts the power. A drive is taken to answer rightly or not at all: files
-have no checksums, so a drive that returns wrong bytes isn't noticed.
+have no checksums, so a drive that returns wrong bytes isn't noticed, even if the other copy is good.
 
 ## Lend a drive
 
@@ -117,7 +117,12 @@ out of risk without a repair.
 - **When parted groups meet, and they weren't both repaired, one wins.** That's the repaired one, if
   there is one. The other's removals and added drives are undone. A refill or a `carry_on` counts as a
   repair, so whoever borrows a drive mustn't carry on with it, or opening with it fails with `:mixed_pools`.
-  A save or a retirement that a drive drops out of, and that still returns, counts as one too.
+  A save or a retirement that a drive drops out of, and that still returns, counts as one too. Groups that
+  parted over 256 repairs ago are taken for one pool, which hides the other's saves.
+- **After two drives have dropped out, open all the drives before you change anything.** If the first was
+  changed by itself, and then together with one that dropped out of a repair, opening them all may fail with
+  `:too_many_missing`. Open those two, and erase and add the others.
+- **Opening a whole pool just to look supersedes the Pool that's using it.**
 - **A Pool learns that it's superseded from the drives that answer.** If all that saw the change are unplugged,
   it answers as the pool was before. Pools that share no drive may not notice each other, and are parted groups.
 - **A Pool that's opened with a drive missing has to see the directories' latest page,** until it has saved
@@ -126,9 +131,20 @@ out of risk without a repair.
 - **`files_at_risk` doesn't count the directories.** If a missing drive had a copy of them, every file rests on
   the other copy until `carry_on` or a repair has made a new one.
 - **`room` holds for one `write`.** Many appends or many files may run out well before it.
-- **`write_part` leaves a file in more pieces,** and the directories list each one. That levels off while the
-  pool has free chunks, but in a full pool it may use up their room. A call, and the next `open`, also take
-  longer the more pieces a file has. `compact` doesn't join them.
+- **`write_part` leaves a file in more pieces,** and the directories list each one. Many changes of 100 bytes or
+  less can use up all the room, even of a pool that's mostly empty. So can rewriting files with `write`, if they
+  nearly fill their chunks. `compact` doesn't join the pieces, so the room only comes back once the files are
+  removed. A call, and the next `open`, also take longer the more pieces a file has.
+- **Small chunks make a large pool slow.** With chunks of 4 KiB, each write is slower than the last, and 500,000
+  files took minutes. With 16 KiB, so did repairing 8 GB after losing two drives at once.
+- **One drive can take every large one-copy file,** since each may span all the drives.
+- **A drive that answers only its size isn't missing** until a write to it fails or the pool is opened again.
+  Till then `files_at_risk` and `repair` overlook it.
+- **A drive that reads but no longer writes is missing** once a write to it has been tried, as opening does.
+  Its one-copy files can't be read then, and it can't retire.
+- **A blank member can't stand in for a dead one.** With one of each, add another drive and repair.
+- **A retired or erased drive is blank only in its labels,** so whoever has it can still read the files' bytes.
+  If it's unplugged or loses power as it retires, `retire` may succeed, and `format` refuse it until it's erased.
 - **A refused retirement may succeed after `compact`.** A retirement or a repair counts the
   directories at the size that they need before any packing. `compact` needs every drive, so it can't
   help a repair.
@@ -228,3 +244,4 @@ about 3 µs to write, 9 µs to replace and 2 µs to read, and opening the pool t
 machine, where opening took 3 s, `carry_on` took 0.4 s, and opening with the drive back took 4 s.
 There, changing 4 KiB of a 100 MB file took 17 µs, and after a million such changes the next opening took
 16 s, since it replays them. In a 1 GB file, the 400,000th change took about 100 µs, and opening then took 24 s.
+A Pool that's opened with a drive missing takes up to about 1 µs more for each read, to watch for another's changes.
