@@ -65,8 +65,8 @@ If two Pools have the same drives open, then once either has saved a change, eve
 A member that's been wiped, or given to another pool, is missing from the next call on. Neither `open`
 nor `repair` writes to it. If it's blank, `add_drive` refills it, which needs every other member but no
 free room. Its one-copy files are lost, as after a repair. If that's cut short, open the pool again,
-and call `add_drive` once more if the drive is still missing. A wiped member stays missing even if it has since
-joined a drive that the pool left behind, and then has to be erased before it's refilled.
+and call `add_drive` once more if the drive is still missing. Opening counts a wiped member as missing even if it
+has since joined a drive that the pool left behind. It then has to be erased before it's refilled.
 
 A pool reaches its drives through the port `Drives`. `Rack` provides it, along with `Bays`, which
 adds and unplugs drives and cuts the power. A drive is taken to answer rightly or not at all: files
@@ -120,8 +120,8 @@ out of risk without a repair.
   A save or a retirement that a drive drops out of, and that still returns, counts as one too. Groups that
   parted over 256 repairs ago are taken for one pool, which hides the other's saves.
 - **After two drives have dropped out, open all the drives before you change anything.** If the first was
-  changed by itself, and then together with one that dropped out of a repair, opening them all may fail with
-  `:too_many_missing`. Open those two, and erase and add the others.
+  changed by itself, and then together with one that dropped out of a repair, or of what counts as one, opening
+  them all may fail with `:too_many_missing`. Those two still open together, but without the others' files.
 - **Opening a whole pool just to look supersedes the Pool that's using it.**
 - **A Pool learns that it's superseded from the drives that answer.** If all that saw the change are unplugged,
   it answers as the pool was before. Pools that share no drive may not notice each other, and are parted groups.

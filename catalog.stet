@@ -25,7 +25,7 @@ pub type Change =
   | removed(NodeId)
   | went_away(DriveId)                       // Until it joins again, or is written off.
   | overwritten(NodeId, Size, List<Extent>)  // From that offset on.
-  | joined_as(DriveId, Size, Badge)          // As `joined`, which leaves the badge as it was.
+  | joined_as(DriveId, Size, Badge)          // Unlike `joined`, this sets its badge.
 
 pub Change is Bytes
 
