@@ -1,5 +1,5 @@
-// Checks rules 3, 6 and 14 on whole pools, by comparing where the chunks lie before and after each
-// call.
+// Checks rules 3, 6 and 7 of NOTES.md on whole pools, by comparing where the chunks lie before and
+// after each call.
 
 import random
 
