@@ -4,7 +4,7 @@ import drivepool { DriveId, Pool, Traffic }
 import drivepool/drives { Drives }
 import drivepool/rack { Bays, Rack }
 
-import ./helpers { chunk, claimed, drive_of, noise, pool_of, smallest_chunk }
+import ./helpers { chunk, claimed, drive_of, empty_pool, noise, pool_of, smallest_chunk }
 
 with Drives, Bays = Rack.new()
 
@@ -179,4 +179,21 @@ test "however drives come and go, the directories are only written a few times" 
     // Each move also adds a short record to the journal.
     expect Bays.bytes_written() - written - traffic.bytes < 6 * snapshot + 200 * traffic.chunks
   }
+}
+
+test "a drive joins only if it holds a chunk, is plugged in and isn't a member" {
+  var pool = empty_pool([9, 9, 9])
+  (tiny, smallest, written) = (Bays.add(24_575), Bays.add(24_576), Bays.bytes_written())
+  expect pool.add_drive(tiny) fails :drive_too_small
+  Bays.unplug(smallest)
+  expect pool.add_drive(smallest) fails :no_such_drive
+  expect drivepool.erase(smallest) fails :no_such_drive
+  expect Bays.bytes_written() == written and pool.room(:two) == 196_608
+
+  Bays.plug_in(smallest)
+  expect pool.add_drive(smallest) == Traffic {} and pool.room(:two) == 212_992
+  Bays.unplug(DriveId(0))
+  after_joining = Bays.bytes_written()
+  expect pool.add_drive(DriveId(0)) fails :drive_in_use
+  expect Bays.bytes_written() == after_joining
 }

@@ -6,7 +6,7 @@ import drivepool { DriveId, Pool, Traffic }
 import drivepool/drives { Drives }
 import drivepool/rack { Bays, Rack }
 
-import ./helpers { chunk, drive_of, is_plugged_in, members_of, smallest_chunk }
+import ./helpers { chunk, drive_of, empty_pool, is_plugged_in, members_of, smallest_chunk }
 import ./plain { Model, expected, failure_of, observe, random_pool, random_step, survives }
 
 with Drives, Bays = Rack.new()
@@ -41,6 +41,28 @@ test "a removal on a drive that dropped out of a repair doesn't keep the pool fr
   var opened = some(Pool.open([DriveId(1)])) catch :too_many_missing { none }
   if edit opened is some(alone) { alone.remove("/junk") }
   expect world_on(Bays.all()) == "a castle"
+}
+
+test "a save counts as a repair only against a drive that missed one of its writes" {
+  var pool = empty_pool([9, 9])
+  (a, b, writes) = (DriveId(0), DriveId(1), each(2, 3))
+  pool.write("/world", "a castle")
+  Bays.unplug_after(writes, a)
+  pool.write("/world", "a palace")
+  Bays.plug_in(a)
+  var alone = Pool.open([a])
+  c = drive_of(9)
+  _ = alone.add_drive(c)
+  _ = alone.repair()
+
+  // The save's third write is the last that goes to A.
+  if writes == 3 {
+    together = Pool.open([a, b, c])
+    expect members_of(together) == [a, c] and together.read("/world") == copy "a palace".bytes
+  } else {
+    expect Pool.open([a, b, c]) fails :mixed_pools
+    expect world_on([b]) == "a palace"
+  }
 }
 
 const notes: List<Text> = ["/note 1", "/note 2", "/note 3"]

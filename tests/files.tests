@@ -2,7 +2,7 @@ import drivepool { Copies, DriveId, Entry, Pool }
 import drivepool/drives { Drives }
 import drivepool/rack { Bays, Rack }
 
-import ./helpers { chunk, claimed, names, noise, pool_of, smallest_chunk }
+import ./helpers { chunk, claimed, empty_pool, names, noise, pool_of, smallest_chunk }
 
 with Drives, Bays = Rack.new()
 
@@ -178,4 +178,27 @@ test "the top folder's choice is kept in a snapshot" {
   pool.write("/readme", "hello")
   for _ in 0..2 { pool = Pool.open(Bays.all()) }
   expect pool.entry("/readme").copies == :one
+}
+
+test "names are sorted and measured by their bytes" {
+  var pool = empty_pool([9, 9, 9])
+  for name in ["b", "é", "a9", "_", "B", "a10"] { pool.write("/{name}", "") }
+  expect names(pool, "/") == ["B", "_", "a10", "a9", "b", "é"]
+  pool.write("/{"é".repeat(127)}x", "")
+  expect pool.write("/{"é".repeat(128)}", "") fails :bad_path
+}
+
+test "going from two copies to one needs room for the new copy beside the old two" {
+  var pool = empty_pool([9, 9, 9])
+  save = noise(1, each(131_072, 131_073))
+  pool.make_folder("/saves", :two)
+  pool.write("/saves/a", save)
+  if save.size == 131_072 {
+    pool.set_copies("/saves", :one)
+    expect pool.read("/saves/a") == save and pool.room(:one) == 278_528
+  } else {
+    written = Bays.bytes_written()
+    expect pool.set_copies("/saves", :one) fails :no_room
+    expect Bays.bytes_written() == written
+  }
 }

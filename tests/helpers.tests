@@ -13,10 +13,14 @@ pub fn drive_of(slots: Size, chunk_size: ChunkSize = chunk) -> DriveId {
   Bays.add(8192 + slots * chunk_size)
 }
 
-// A pool with the folders /games, for one copy, and /saves, for two. Its directories take one slot
-// on each of the two largest drives.
+// A newly formatted pool. Its directories take one slot on each of the two largest drives.
+pub fn empty_pool(slots: [Size], chunk_size: ChunkSize = chunk) -> Pool {
+  Pool.format(slots.map(count => drive_of(count, chunk_size)), chunk_size)
+}
+
+// A new pool with the folders /games, for one copy, and /saves, for two.
 pub fn pool_of(slots: [Size], chunk_size: ChunkSize = chunk) -> Pool {
-  var pool = Pool.format(slots.map(count => drive_of(count, chunk_size)), chunk_size)
+  var pool = empty_pool(slots, chunk_size)
   pool.make_folder("/games", :one)
   pool.make_folder("/saves", :two)
   pool

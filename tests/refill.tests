@@ -6,7 +6,7 @@ import drivepool { DriveId, Pool, Traffic }
 import drivepool/drives { Drives }
 import drivepool/rack { Bays, Rack }
 
-import ./helpers { Wipe, chunk, drive_of, image, is_blank, members_of, noise, wipe }
+import ./helpers { Wipe, chunk, drive_of, empty_pool, image, is_blank, members_of, noise, wipe }
 import ./plain { Model, observe, survives, used_pool }
 
 with Drives, Bays = Rack.new()
@@ -78,6 +78,25 @@ test "a refill needs every other member" {
   pool = Pool.open([a, b, c])
   _ = pool.add_drive(a)
   expect pool.missing_drives() == []
+}
+
+test "with one member wiped and one unplugged, the pool needs a new drive and a repair" {
+  var pool = empty_pool([9, 9, 9])
+  pool.write("/world", "a castle")
+  drivepool.erase(b)
+  Bays.unplug(c)
+  written = Bays.bytes_written()
+  expect pool.add_drive(b) fails :drive_missing
+  expect pool.repair() fails :no_room
+  expect pool.carry_on() fails :no_room
+  expect Bays.bytes_written() == written
+
+  d = drive_of(9)
+  _ = pool.add_drive(d)
+  _ = pool.repair()
+  _ = pool.add_drive(b)
+  expect members_of(pool) == [a, d, b] and not pool.usage().any(usage => usage.is_missing)
+  expect Pool.open(each([a, d], [a, b], [d, b])).read("/world") == copy "a castle".bytes
 }
 
 test "a refill that a power cut stopped at any write can be finished" {

@@ -1,8 +1,8 @@
-import drivepool { DriveId, Pool, Traffic }
+import drivepool { DriveId, Entry, Pool, Traffic }
 import drivepool/drives { Drives }
 import drivepool/rack { Bays, Rack }
 
-import ./helpers { chunk, drive_of, is_plugged_in, names, noise, pool_of }
+import ./helpers { chunk, drive_of, empty_pool, is_plugged_in, names, noise, pool_of }
 
 with Drives, Bays = Rack.new()
 
@@ -119,4 +119,22 @@ test "a repair that has to pack, and is cut short, doesn't lose a save that wasn
   expect pool.read("/diary") == copy "my diary".bytes
   world = some(pool.read("/world").utf8_lossy()) catch :drive_missing { none }
   expect world == "a castle and a moat" or (world is none and has_struck)
+}
+
+test "what's left of a one-copy file can be read until a repair, and it can be renamed after one" {
+  var pool = empty_pool([9, 9, 9])
+  game = noise(1, 49_152)
+  pool.make_folder("/games", :one)
+  pool.write("/games/a", game)
+  Bays.unplug(DriveId(0))
+  expect pool.read_part("/games/a", 0, 16_384) == game[..16_384]
+  expect pool.read_part("/games/a", 32_768, 16_384) == game[32_768..]
+  expect pool.read_part("/games/a", 16_383, 2) fails :drive_missing
+  _ = pool.repair()
+  expect pool.read_part("/games/a", 0, 16_384) fails :lost
+  pool.rename("/games/a", "/a")
+  pool = Pool.open(Bays.all())
+  expect pool.entry("/a") == Entry { name: "a", kind: :file, copies: :two, size: 49_152 }
+  expect pool.read("/a") fails :lost
+  expect pool.lost_files() == ["/a"]
 }
