@@ -1,40 +1,62 @@
-// Remembers which drives have let the pool down, and how it left the others.
+// Decides which drives may be used. It remembers those that have let the pool down, and knows the
+// others by their labels, so every label is written here.
 
 import ./drives { DriveId, Drives }
+import ./label { Head, Label, Round }
+import ./layout { Layout }
+import ./mark { Mark }
 import ./member { Badge }
 
-// The bytes of one of a drive's labels, and where they lie.
-pub data Mark { at: Size, record: List<u8> }
+// A drive's intact labels, as they were found or last written. They're unread if opening found
+// none, because the drive didn't answer or was blank.
+type KnownLabels = unread | marked(List<Mark>)
 
-// It's none if the drive doesn't answer. Every call asks this many times, so it doesn't allocate.
-pub fn Mark.is_on(self, drive: DriveId) -> Bool? {
-  var found = [u8(0); 256]
-  for offset in 0..@record.size by found.size {
-    piece = @record[offset..].first_items(found.size)
-    if not Drives.read(drive, @at + offset, edit found[..piece.size]) { return none }
-    if found[..piece.size] != piece { return false }
-  }
-
-  true
-}
-
-// A drive that has missed one write is out of date, so it's left alone even if it answers again.
 pub type Health {
+  // A drive that has missed one write is out of date, so it's left alone even if it answers again.
   failed: Set<DriveId> = Set(),
-  // How many times a drive has been given up on.
+  // How many times a drive has failed.
   pub readonly failures: Size = 0,
-  // Each drive's intact labels, as they were found or last written.
-  pub marks: Map<DriveId, List<Mark>> = Map(),
+  // These were found to be free, and are written to without a check until they have a label.
+  newcomers: Set<DriveId> = Set(),
+  // Any other drive has to show one of these labels before each use.
+  known: Map<DriveId, KnownLabels> = Map(),
   // The badge that goes in each drive's labels.
   pub badges: Map<DriveId, Badge> = Map(),
 }
 
 pub fn Health.new() -> Health { Health {} }
 
+// Takes note of a member's labels, as the pool is opened.
+pub fn Health.get_to_know(edit self, drive: DriveId) {
+  found = label.read_marks(drive)
+  @known[drive] = if found is some(marks) and not marks.is_empty() {
+    :marked(marks)
+  } else {
+    :unread
+  }
+
+  if found is none { @note_failure(drive) }
+}
+
+// This is for a drive that's to be formatted, join or be refilled, and has just been found to be
+// free. Whatever was known of it is forgotten.
+pub fn Health.admit(edit self, drive: DriveId, badge: Badge) {
+  @badges[drive] = badge
+  _ = @failed.swap_remove(drive)
+  _ = @known.swap_remove(drive)
+  @newcomers.add(drive)
+}
+
+pub fn Health.note_failure(edit self, drive: DriveId) {
+  if @failed.add(drive) { @failures += 1 }
+}
+
+pub fn Health.has_failed(self, drive: DriveId) -> Bool { @failed.has(drive) }
+
 // Whether the drive still has a label as this pool left it. If not, it's been wiped, and may be
 // someone else's by now. It's none if the drive doesn't answer.
 pub fn Health.is_ours(self, drive: DriveId) -> Bool? {
-  marks = @marks.get(drive) else return false
+  some(:marked(marks)) = @known.get(drive) else return false
   var answer = some(false)
   for mark in marks {
     match mark.is_on(drive) {
@@ -47,36 +69,80 @@ pub fn Health.is_ours(self, drive: DriveId) -> Bool? {
   answer
 }
 
-pub fn Health.has_mark(self, drive: DriveId, at: Size) -> Bool {
-  @marks.get(drive) is some(marks) and marks.any(mark => mark.at == at)
-}
-
 // Missing a few reads isn't enough, or a repair would give up on a good drive.
 pub fn Health.is_missing(self, drive: DriveId) -> Bool {
   @has_failed(drive) or Drives.size(drive) is none or @is_ours(drive) == false
-}
-
-pub fn Health.has_failed(self, drive: DriveId) -> Bool { @failed.has(drive) }
-
-pub fn Health.give_up_on(edit self, drive: DriveId) {
-  if @failed.add(drive) { @failures += 1 }
-}
-
-// This is for a drive that's to join or be refilled, and has just been found to be free.
-pub fn Health.forgive(edit self, drive: DriveId, badge: Badge) {
-  @badges[drive] = badge
-  _ = @failed.swap_remove(drive)
-  _ = @marks.swap_remove(drive)
 }
 
 pub fn Health.read(self, drive: DriveId, at: Size, edit into: [u8]) -> Bool {
   not @has_failed(drive) and @is_ours(drive) == true and Drives.read(drive, at, edit into)
 }
 
-// A drive has to show that it's still ours, unless it has yet to be given its first label.
 pub fn Health.write(edit self, drive: DriveId, at: Size, bytes: [u8]) -> Bool {
-  is_usable = not @has_failed(drive) and (@is_ours(drive) == true or not @marks.has(drive))
+  is_usable = not @has_failed(drive) and (@is_ours(drive) == true or @newcomers.has(drive))
   if is_usable and Drives.write(drive, at, bytes) { return true }
-  @give_up_on(drive)
+  @note_failure(drive)
   false
+}
+
+pub fn Health.announce(edit self, head: Head, members: [DriveId]) {
+  for round in Round.all { @write_round(round, head, members) }
+}
+
+pub fn Health.write_round(edit self, round: Round, head: Head, members: [DriveId]) {
+  for drive in reverse members {
+    wanted = Label { drive, round, head: copy head, badge: @badges.get(drive) else 0 }
+    existing = label.read_places(drive) else {
+      @note_failure(drive)
+      continue
+    }
+
+    // A drive that joins may have this label already, but it's only ours once the label is marked.
+    if existing[Int(round)] == wanted and @has_mark(drive, round) { continue }
+
+    // This write could tear the drive's only good label, so that first takes the other's place.
+    if round == :proposed and existing is [some(only), none] { @write_label(only, :confirmed) }
+    @write_label(wanted, round)
+  }
+}
+
+fn Health.has_mark(self, drive: DriveId, place: Round) -> Bool {
+  @known.get(drive) is some(:marked(marks)) and marks.any(mark => mark.at == place.start())
+}
+
+// The mark is taken from what was written, since the drive may be gone before it could be read
+// back.
+fn Health.write_label(edit self, written: Label, place: Round) {
+  (drive, mark) = (written.drive, written.mark_in(place))
+  if not @write(drive, mark.at, mark.bytes) { return }
+  _ = @newcomers.swap_remove(drive)
+  if edit @known.get(drive) is some(:marked(marks)) {
+    marks.retain(other => other.at != mark.at)
+    marks.push(mark)
+  } else {
+    @known[drive] = :marked([mark])
+  }
+}
+
+// Whether another Store of this pool has written a label on a member. `head` is our own Store's,
+// and `stamps` are those of all the heads that it has found or written.
+pub fn Health.shows_takeover(self, layout: Layout, head: Head, stamps: Set<u64>) -> Bool {
+  @known.any((drive, labels) => {
+    // Our Store outranks whatever is done with a drive that's away or written off.
+    layout.members.get(drive)?.standing == :active and labels.news_on(drive, head).any(found => {
+      // On a drive that has failed, it may be a write of our own that was cut short.
+      found.head.pool == head.pool and not (@has_failed(drive) and stamps.has(found.head.stamp))
+    })
+  })
+}
+
+// The labels that the drive has been given since.
+fn KnownLabels.news_on(self, drive: DriveId, head: Head) -> List<Label> {
+  match self {
+    :marked(marks) => label.written_since(drive, marks)
+    // Labels that opening couldn't read may be from before it, or be left from a power cut.
+    :unread => (label.read_all(drive) else []).filter(found => {
+      found.round == :confirmed and not head.outranks(found.head)
+    })
+  }
 }

@@ -7,9 +7,10 @@
 import bytes { Bytes }
 
 import ./drives { DriveId, Drives }
-import ./health { Health, Mark }
+import ./health { Health }
 import ./label { Head }
 import ./layout { ChunkSize, Pair, Place }
+import ./mark { Mark }
 import ./seal
 
 // A batch is one frame, or several if it crosses pages. Then all but the last say where it goes on.
@@ -140,7 +141,7 @@ fn Tail.read_frame(self, chunk: Pair, present: Set<DriveId>) -> Reading {
       if seal.open(record, @key()) is some(payload) { return :found(payload) }
     }
 
-    leftovers.push((place.drive, Mark { at, record: copy header[..] }))
+    leftovers.push((place.drive, Mark { at, bytes: copy header[..] }))
   }
 
   if leftovers.is_empty() { :unreachable } else { :absent(leftovers) }

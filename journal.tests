@@ -17,11 +17,19 @@ fn head(start: Pair, generation: Size = 1) -> Head {
 
 fn all_drives() -> Set<DriveId> { Set.of(Bays.all()) }
 
+fn health_of_blank_drives() -> Health {
+  var health = Health.new()
+  for drive in Bays.all() { health.admit(drive, 0) }
+  health
+}
+
 type Sizes = List<u16> where it.size >= 1
 
 test "the batches that fit are read back, without any one drive" (sizes: Sizes, lost: u8) {
   chunks = three_chunks()
-  var tail = Tail.new(head(chunks[0])), health = Health.new(), written = List<List<u8>>()
+  var tail = Tail.new(head(chunks[0]))
+  var health = health_of_blank_drives()
+  var written = List<List<u8>>()
   for number, size in sizes {
     batch = List.filled(Int(size) % 2500, u8.wrap(number))
     if tail.append(batch, chunks, edit health) { written.push(batch) }
@@ -33,7 +41,7 @@ test "the batches that fit are read back, without any one drive" (sizes: Sizes, 
 
 test "a snapshot can fill every page, and leaves the one before it alone" {
   chunks = three_chunks()
-  var health = Health.new()
+  var health = health_of_blank_drives()
   for generation in 1..=2 {
     var tail = Tail.new(head(chunks[0], generation))
     expect not tail.append(List.filled(3 * capacity(4096) + 1, u8(9)), chunks, edit health)
@@ -48,7 +56,7 @@ test "a snapshot can fill every page, and leaves the one before it alone" {
 
 test "a power cut leaves all of a batch or none of it" {
   chunks = three_chunks()
-  var tail = Tail.new(head(chunks[0])), health = Health.new()
+  var tail = Tail.new(head(chunks[0])), health = health_of_blank_drives()
   expect tail.append("snapshot", chunks, edit health)
   writes = each(0..7)
   Bays.cut_power_after(writes)
@@ -60,7 +68,7 @@ test "a power cut leaves all of a batch or none of it" {
 
 test "a page with both copies missing isn't mistaken for the end" {
   chunks = three_chunks()
-  var tail = Tail.new(head(chunks[0])), health = Health.new()
+  var tail = Tail.new(head(chunks[0])), health = health_of_blank_drives()
   expect tail.append("snapshot", chunks, edit health)
   expect tail.append(List.filled(3000, u8(7)), chunks, edit health)
   expect read_all(head(chunks[0]), Set.of([DriveId(0)])) is none

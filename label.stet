@@ -7,8 +7,8 @@
 import bytes { Bytes }
 
 import ./drives { DriveId, Drives }
-import ./health { Health, Mark }
 import ./layout { ChunkSize, Pair, label_area }
+import ./mark { Mark }
 import ./member { Badge }
 import ./seal
 
@@ -91,9 +91,17 @@ pub fn Head.outranks(self, other: Head) -> Bool {
 
 pub type Round = proposed | confirmed
 
+// Each round has its own place on a drive, which begins here.
+pub fn Round.start(self) -> Size { Int(self) * label_size }
+
 pub data Label { drive: DriveId, round: Round, head: Head, badge: Badge = 0 }
 
 Label is Bytes
+
+// The label as it lies on its drive, in this round's place.
+pub fn Label.mark_in(self, place: Round) -> Mark {
+  Mark { at: place.start(), bytes: seal.wrap(bytes.encode(self), label_key) }
+}
 
 // A drive's intact labels, with the one that's written over first at the front. A blank drive has
 // an empty list, and one that doesn't answer has none.
@@ -156,38 +164,12 @@ pub fn witnesses(labels: [Label], head: Head) -> Set<DriveId> {
   Set.of(labels.filter(label => label.head.stamp == head.stamp).map(label => label.drive))
 }
 
-pub fn announce(head: Head, members: [DriveId], edit health: Health) {
-  for round in Round.all { write_round(round, head, members, edit health) }
-}
-
-pub fn write_round(round: Round, head: Head, members: [DriveId], edit health: Health) {
-  for drive in reverse members {
-    label = Label { drive, round, head: copy head, badge: health.badges.get(drive) else 0 }
-    existing = read_places(drive) else {
-      health.give_up_on(drive)
-      continue
-    }
-
-    // A drive that joins may have this label already, but it's only ours once the label is marked.
-    if existing[Int(round)] == label and health.has_mark(drive, Int(round) * label_size) {
-      continue
-    }
-
-    // This write could tear the drive's only good label, so that first takes the other's place.
-    if round == :proposed and existing is [some(only), none] {
-      write_one(only, :confirmed, edit health)
-    }
-
-    write_one(label, round, edit health)
-  }
-}
-
 // The marks of a drive's intact labels, if it answers.
 pub fn read_marks(drive: DriveId) -> List<Mark>? {
   raw = try read_area(drive)
   [0, label_size].filter_map(at => {
     payload = try seal.open(raw[at..at + label_size], label_key)
-    Mark { at, record: seal.wrap(payload, label_key) }
+    Mark { at, bytes: seal.wrap(payload, label_key) }
   })
 }
 
@@ -197,16 +179,16 @@ pub fn written_since(drive: DriveId, marks: [Mark]) -> List<Label> {
   if marks.any(mark => mark.at == 0 and mark.is_on(drive) != false) { return [] }
   (read_marks(drive) else [])
     .filter(mark => not marks.has(mark))
-    .filter_map(mark => decode(mark.record, drive))
+    .filter_map(mark => decode(mark.bytes, drive))
 }
 
 // Makes a drive blank, and returns whether it answered.
 pub fn erase(drive: DriveId) -> Bool {
-  Round.all.all(round => Drives.write(drive, Int(round) * label_size, [u8(0); label_size]))
+  Round.all.all(round => Drives.write(drive, round.start(), [u8(0); label_size]))
 }
 
-// Each round has its own place on the drive. This is what's in each, if the drive answers.
-fn read_places(drive: DriveId) -> List<Label?>? {
+// What's in each round's place, if the drive answers.
+pub fn read_places(drive: DriveId) -> List<Label?>? {
   (try read_area(drive)).chunks(label_size).map(record => decode(record, drive))
 }
 
@@ -218,14 +200,4 @@ fn read_area(drive: DriveId) -> List<u8>? {
 fn decode(record: [u8], drive: DriveId) -> Label? {
   label = try bytes.try_decode<Label>(try seal.open(record, label_key))
   if label.drive == drive { label } else { none }
-}
-
-// The mark is taken from what was written, since the drive may be gone before it could be read
-// back.
-fn write_one(label: Label, place: Round, edit health: Health) {
-  mark = Mark { at: Int(place) * label_size, record: seal.wrap(bytes.encode(label), label_key) }
-  if not health.write(label.drive, mark.at, mark.record) { return }
-  edit marks = health.marks.get_or_insert(label.drive, [])
-  marks.retain(other => other.at != mark.at)
-  marks.push(mark)
 }

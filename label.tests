@@ -1,6 +1,7 @@
 import codec
 import xxh
 
+import ./health { Health }
 import ./layout { Place }
 import ./rack { Bays, Rack }
 
@@ -17,9 +18,10 @@ fn label(round: Round, head: Head) -> Label { Label { drive: DriveId(0), round, 
 test "a power cut leaves every drive with the old head or the new one" {
   members = [Bays.add(label_area), Bays.add(label_area)]
   var health = Health.new()
-  announce(head(1), members, edit health)
+  for drive in members { health.admit(drive, 0) }
+  health.announce(head(1), members)
   Bays.cut_power_after(each(0..5))
-  announce(head(2), members, edit health)
+  health.announce(head(2), members)
   Bays.restore_power()
   for drive in members {
     expect candidates(read_all(drive) else []).first() is some(best) and best.generation is 1 | 2
@@ -40,7 +42,8 @@ test "a drive that was written off can't outrank the pool that went on without i
 test "an erased drive has no labels" {
   drive = Bays.add(label_area)
   var health = Health.new()
-  announce(head(1), [drive], edit health)
+  health.admit(drive, 0)
+  health.announce(head(1), [drive])
   expect read_all(drive)?.size == 2 and erase(drive) and read_all(drive) == []
 }
 

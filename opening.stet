@@ -40,7 +40,7 @@ pub fn Opening.finish(self, head: Head, edit health: Health) -> Head {
 
   // Confirming it first means that a renewal is never more than two ahead of what every drive
   // knows. A head that had a successor has been confirmed already.
-  if @is_newest { label.announce(head, @drives, edit health) }
-  label.announce(head.renewed(), @drives, edit health)
+  if @is_newest { health.announce(head, @drives) }
+  health.announce(head.renewed(), @drives)
   head.renewed()
 }

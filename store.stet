@@ -7,10 +7,10 @@ import bytes
 
 import ./catalog { Catalog, Change }
 import ./drives { DriveId, Drives }
-import ./health { Health, Mark }
+import ./health { Health }
 import ./holes { ChunkId, Extent }
 import ./journal { End, Tail }
-import ./label { Head, Label }
+import ./label { Head }
 import ./opening { Opening }
 import ./layout { ChunkSize, Layout, Pair, Place }
 import ./member { Badge }
@@ -63,7 +63,8 @@ pub fn Store.format(members: [DriveId], chunk_size: ChunkSize) -> Store fails Pr
   // As in a join, each drive is labeled before it's a member. Nothing may be left of an earlier
   // try, which would be of no use if the new label were torn.
   if not members.all(label.erase) { fail :no_such_drive }
-  label.write_round(:proposed, head, members, edit store.health)
+  for drive in members { store.health.admit(drive, 0) }
+  store.health.write_round(:proposed, head, members)
   if not store.missing().is_empty() { fail :no_such_drive }
   store.write_snapshot()
   store
@@ -97,13 +98,10 @@ pub fn Store.open(offered: [DriveId]) -> Store fails Problem {
     }
 
     for drive, member in store.catalog.layout.members {
-      marks = label.read_marks(drive)
-      store.health.marks[drive] = marks else []
+      store.health.get_to_know(drive)
       store.health.badges[drive] = member.badge
-      if marks is none
-          or not present.has((drive, member.badge))
-          or member.standing == :written_off {
-        store.health.give_up_on(drive)
+      if not present.has((drive, member.badge)) or member.standing == :written_off {
+        store.health.note_failure(drive)
       }
     }
 
@@ -229,8 +227,8 @@ pub fn Store.join(edit self, drive: DriveId) fails Problem {
   // drive. Only a head that the other drives agree on may be passed to it.
   @finish_opening()
   @check_journal()
-  @health.forgive(drive, badge)
-  label.announce(@head, [drive], edit @health)
+  @health.admit(drive, badge)
+  @health.announce(@head, [drive])
   if @health.is_missing(drive) { fail :no_such_drive }
   @commit(batch)
 }
@@ -241,7 +239,7 @@ pub fn Store.join(edit self, drive: DriveId) fails Problem {
 // The drive is labeled last. Until then it's blank, so opening takes nothing from it.
 pub fn Store.refill(edit self, drive: DriveId) -> (Size, Size) fails Problem {
   if not @is_refillable(drive) { fail :drive_in_use }
-  @health.give_up_on(drive)
+  @health.note_failure(drive)
   if @missing() != [drive] or not label.erase(drive) { fail :drive_missing }
 
   // This snapshot has a new stamp, so no frame that's left on the drive can pass for one of its
@@ -251,9 +249,9 @@ pub fn Store.refill(edit self, drive: DriveId) -> (Size, Size) fails Problem {
   @outrank_missing()
   if @missing() != [drive] { fail :drive_missing }
 
-  @health.forgive(drive, badge)
+  @health.admit(drive, badge)
   @copy_back(drive) catch problem {
-    @health.give_up_on(drive)
+    @health.note_failure(drive)
     @half_refilled = (drive, @head.stamp)
     fail problem
   }
@@ -281,7 +279,7 @@ fn Store.copy_back(edit self, drive: DriveId) -> (Size, Size) fails Problem {
   others = Set.of(@members().filter(other => other != drive))
   patches = journal.patches(@head, others, [drive]) else fail :drive_missing
   for patch in patches { _ = @health.write(drive, patch.at, patch.record) }
-  label.announce(@head, [drive], edit @health)
+  @health.announce(@head, [drive])
   @check_all_present()
   (chunks, copied)
 }
@@ -299,7 +297,7 @@ pub fn Store.release(edit self, drive: DriveId) fails Problem {
 
 // Gives up for good on the `missing` drives, and on the files that need them.
 pub fn Store.write_off(edit self, missing: [DriveId]) fails Problem {
-  for drive in missing { @health.give_up_on(drive) }
+  for drive in missing { @health.note_failure(drive) }
   @commit(@catalog.write_off(missing))
   @outrank_missing()
 }
@@ -310,7 +308,7 @@ pub fn Store.go_on_without(edit self, missing: [DriveId], plan: Rescue) fails Pr
   claim before Store.make_moves(_, _, _) { Store.outrank_missing returned _ }
   claim before Layout.mark_away(_, _) { Store.outrank_missing returned _ }
 
-  for drive in missing { @health.give_up_on(drive) }
+  for drive in missing { @health.note_failure(drive) }
 
   // Only a head that the other drives agree on may be raised. That comes before the moves, since a
   // slot that's free here may hold a file as far as the missing drives know.
@@ -334,7 +332,7 @@ fn Store.outrank_missing(edit self) fails Problem { @raise(@head.after_write_off
 fn Store.raise(edit self, take raised: Head) fails Problem {
   @head = raised
   for round in label.Round.all {
-    label.write_round(round, @head, @members(), edit @health)
+    @health.write_round(round, @head, @members())
     @check_journal()
   }
 
@@ -459,11 +457,11 @@ fn Store.write_snapshot(edit self) fails Problem {
 
     @check_journal()
     @stamps.add(head.stamp)
-    label.write_round(:proposed, head, @members(), edit @health)
+    @health.write_round(:proposed, head, @members())
 
     // A confirmed head rules out the older ones, so each of its pages needs a drive with its label.
     @check_journal()
-    label.write_round(:confirmed, head, @members(), edit @health)
+    @health.write_round(:confirmed, head, @members())
     (@head, @tail, @opened_at) = (head, tail, none)
     if @health.failures == @failures_at_snapshot { return }
   }
@@ -476,8 +474,8 @@ pub fn Store.check_journal(edit self) fails Problem {
   if @count_missing_not_away() < 2 { return }
   for pair in journal_chunks(@catalog) {
     if @health.is_missing(pair.first.drive) and @health.is_missing(pair.second.drive) {
-      @health.give_up_on(pair.first.drive)
-      @health.give_up_on(pair.second.drive)
+      @health.note_failure(pair.first.drive)
+      @health.note_failure(pair.second.drive)
       fail :too_many_missing
     }
   }
@@ -487,13 +485,7 @@ pub fn Store.check_journal(edit self) fails Problem {
 // This one would then read the wrong bytes, or write over the other's files.
 pub fn Store.check_not_superseded(self) fails Problem {
   if @is_out_of_date() == true { fail :superseded }
-  for drive, marks in @health.marks {
-    // This Store outranks whatever is done with a drive that's away or written off.
-    if @catalog.layout.members.get(drive)?.standing != :active { continue }
-    if label.written_since(drive, marks).any(found => @is_takeover(found, marks)) {
-      fail :superseded
-    }
-  }
+  if @health.shows_takeover(@catalog.layout, @head, @stamps) { fail :superseded }
 }
 
 // Whether an older Store has added to the journal. It's none if the drives that answer can't say.
@@ -505,16 +497,6 @@ fn Store.is_out_of_date(self) -> Bool? {
 // The first snapshot would undo whatever an older Store has added, so that has to be ruled out.
 fn Store.check_up_to_date(self) fails Problem {
   if @is_out_of_date() != false { fail :too_many_missing }
-}
-
-// Whether a label that isn't among its drive's marks is the work of another Store of this pool.
-fn Store.is_takeover(self, found: Label, marks: [Mark]) -> Bool {
-  // Labels that opening couldn't read may be from before it, or be left from a power cut.
-  if marks.is_empty() and (found.round == :proposed or @head.outranks(found.head)) { return false }
-
-  // On a drive that has failed, it may be a write of this Store's that was cut short.
-  found.head.pool == @head.pool
-    and not (@health.has_failed(found.drive) and @stamps.has(found.head.stamp))
 }
 
 fn journal_chunks(catalog: Catalog) -> List<Pair> {
