@@ -5,7 +5,7 @@ import ./drives { DriveId, Drives }
 import ./label { Head, Label, Round }
 import ./layout { Layout }
 import ./mark { Mark }
-import ./member { Badge }
+import ./member { Identity }
 
 // A drive's intact labels, as they were found or last written. They're unread if opening found
 // none, because the drive didn't answer or was blank.
@@ -20,8 +20,6 @@ pub type Health {
   newcomers: Set<DriveId> = Set(),
   // Any other drive has to show one of these labels before each use.
   known: Map<DriveId, KnownLabels> = Map(),
-  // The badge that goes in each drive's labels.
-  pub badges: Map<DriveId, Badge> = Map(),
 }
 
 pub fn Health.new() -> Health { Health {} }
@@ -40,8 +38,7 @@ pub fn Health.get_to_know(edit self, drive: DriveId) {
 
 // This is for a drive that's to be formatted, join or be refilled, and has just been found to be
 // free. Whatever was known of it is forgotten.
-pub fn Health.admit(edit self, drive: DriveId, badge: Badge) {
-  @badges[drive] = badge
+pub fn Health.admit(edit self, drive: DriveId) {
   _ = @failed.swap_remove(drive)
   _ = @known.swap_remove(drive)
   @newcomers.add(drive)
@@ -85,13 +82,14 @@ pub fn Health.write(edit self, drive: DriveId, at: Size, bytes: [u8]) -> Bool {
   false
 }
 
-pub fn Health.announce(edit self, head: Head, members: [DriveId]) {
+pub fn Health.announce(edit self, head: Head, members: [Identity]) {
   for round in Round.all { @write_round(round, head, members) }
 }
 
-pub fn Health.write_round(edit self, round: Round, head: Head, members: [DriveId]) {
-  for drive in reverse members {
-    wanted = Label { drive, round, head: copy head, badge: @badges.get(drive) else 0 }
+pub fn Health.write_round(edit self, round: Round, head: Head, members: [Identity]) {
+  for member in reverse members {
+    Identity { drive, badge } = member
+    wanted = Label { drive, round, head: copy head, badge }
     existing = label.read_places(drive) else {
       @note_failure(drive)
       continue

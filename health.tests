@@ -12,9 +12,9 @@ fn any_head() -> Head {
 test "a newcomer is written to without a check only until it has a label" {
   drive = Bays.add(2 * label_area)
   var health = Health.new()
-  health.admit(drive, 0)
+  health.admit(drive)
   expect health.write(drive, label_area, "x")
-  health.announce(any_head(), [drive])
+  health.announce(any_head(), [Identity { drive }])
   expect health.write(drive, label_area, "y") and label.erase(drive)
   expect not health.write(drive, label_area, "z") and health.has_failed(drive)
 }

@@ -19,7 +19,7 @@ fn all_drives() -> Set<DriveId> { Set.of(Bays.all()) }
 
 fn health_of_blank_drives() -> Health {
   var health = Health.new()
-  for drive in Bays.all() { health.admit(drive, 0) }
+  for drive in Bays.all() { health.admit(drive) }
   health
 }
 

@@ -9,7 +9,7 @@ import bytes { Bytes }
 import ./drives { DriveId, Drives }
 import ./layout { ChunkSize, Pair, label_area }
 import ./mark { Mark }
-import ./member { Badge }
+import ./member { Badge, Identity }
 import ./seal
 
 const label_size = label_area / 2
@@ -97,6 +97,8 @@ pub fn Round.start(self) -> Size { Int(self) * label_size }
 pub data Label { drive: DriveId, round: Round, head: Head, badge: Badge = 0 }
 
 Label is Bytes
+
+pub fn Label.identity(self) -> Identity { Identity { drive: @drive, badge: @badge } }
 
 // The label as it lies on its drive, in this round's place.
 pub fn Label.mark_in(self, place: Round) -> Mark {

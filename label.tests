@@ -17,11 +17,12 @@ fn label(round: Round, head: Head) -> Label { Label { drive: DriveId(0), round, 
 
 test "a power cut leaves every drive with the old head or the new one" {
   members = [Bays.add(label_area), Bays.add(label_area)]
+  identities = members.map(drive => Identity { drive })
   var health = Health.new()
-  for drive in members { health.admit(drive, 0) }
-  health.announce(head(1), members)
+  for drive in members { health.admit(drive) }
+  health.announce(head(1), identities)
   Bays.cut_power_after(each(0..5))
-  health.announce(head(2), members)
+  health.announce(head(2), identities)
   Bays.restore_power()
   for drive in members {
     expect candidates(read_all(drive) else []).first() is some(best) and best.generation is 1 | 2
@@ -42,8 +43,8 @@ test "a drive that was written off can't outrank the pool that went on without i
 test "an erased drive has no labels" {
   drive = Bays.add(label_area)
   var health = Health.new()
-  health.admit(drive, 0)
-  health.announce(head(1), [drive])
+  health.admit(drive)
+  health.announce(head(1), [Identity { drive }])
   expect read_all(drive)?.size == 2 and erase(drive) and read_all(drive) == []
 }
 

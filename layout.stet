@@ -2,7 +2,7 @@
 
 import ./drives { DriveId }
 import ./holes { ChunkId, Extent, Holes }
-import ./member { Badge, Member, Standing }
+import ./member { Badge, Identity, Member, Standing }
 import ./placement
 
 // Each drive begins with its labels, and its slots come after them.
@@ -123,6 +123,10 @@ pub fn Layout.chunk(self, id: ChunkId) -> read Chunk {
 }
 
 pub fn Layout.holes(self, copies: Copies) -> read Holes { @holes_by_copies[Int(copies)] }
+
+pub fn Layout.identities(self) -> List<Identity> {
+  @members.map((drive, member) => Identity { drive, badge: member.badge })
+}
 
 // How many empty slots each member has on offer.
 pub fn Layout.free(self) -> List<Size> {

@@ -2,6 +2,8 @@
 
 import bitset { BitSet }
 
+import ./drives { DriveId }
+
 // A drive that's away keeps its files' chunks, but gets nothing new until it's back. Unless it's
 // refilled, one that's written off is never used again, and stays a member only until its chunks
 // are rebuilt.
@@ -12,6 +14,9 @@ pub type Standing = active | away | written_off
 // differs. It's 0 for the drives that a pool was formatted with, and any that joined before there
 // were badges.
 pub type Badge = u64
+
+// Whose a label is. A drive is only taken for a member if both of these match.
+pub data Identity { drive: DriveId, badge: Badge = 0 }
 
 pub type Member {
   pub readonly slots: Size,

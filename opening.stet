@@ -1,33 +1,33 @@
 // Makes the drives agree on the head that a pool was opened with. That has to come before the next
 // snapshot, which is written over the pages that older labels lead to.
 
-import ./drives { DriveId }
 import ./health { Health }
 import ./journal { Patch }
 import ./label { Head, Label }
+import ./member { Identity }
 
 pub type Opening {
-  // The drives that are to have the head's label, and the frames that they need first.
-  drives: List<DriveId>,
+  // The members that are to have the head's label, and the frames that they need first.
+  members: List<Identity>,
   patches: List<Patch>,
   // This is false if a newer head was passed over because it couldn't be read.
   is_newest: Bool,
 }
 
-// `members` are those that can be written to. It's none if the frames can't be read after all.
-pub fn Opening.new(head: Head, labels: [Label], members: [DriveId]) -> Opening? {
+// `usable` are the members that can be written to. It's none if the frames can't be read after all.
+pub fn Opening.new(head: Head, labels: [Label], usable: [Identity]) -> Opening? {
   witnesses = label.witnesses(labels, head)
 
   // A drive whose old frames are on the head's side is left for the next snapshot to bring up to
   // date. Patches would spoil those frames, which are all there is if the other drives are lost.
-  drives = members.filter(drive => {
-    fallback = labels.last_where(found => found.drive == drive)
-    witnesses.has(drive) or fallback?.head.side() != head.side()
+  members = usable.filter(member => {
+    fallback = labels.last_where(found => found.drive == member.drive)
+    witnesses.has(member.drive) or fallback?.head.side() != head.side()
   })
 
-  behind = drives.filter(drive => not witnesses.has(drive))
+  behind = members.map(member => member.drive).filter(drive => not witnesses.has(drive))
   Opening {
-    drives,
+    members,
     patches: try journal.patches(head, witnesses, behind),
     is_newest: label.candidates(labels).first() == head,
   }
@@ -40,7 +40,7 @@ pub fn Opening.finish(self, head: Head, edit health: Health) -> Head {
 
   // Confirming it first means that a renewal is never more than two ahead of what every drive
   // knows. A head that had a successor has been confirmed already.
-  if @is_newest { health.announce(head, @drives) }
-  health.announce(head.renewed(), @drives)
+  if @is_newest { health.announce(head, @members) }
+  health.announce(head.renewed(), @members)
   head.renewed()
 }

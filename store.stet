@@ -13,7 +13,7 @@ import ./journal { End, Tail }
 import ./label { Head }
 import ./opening { Opening }
 import ./layout { ChunkSize, Layout, Pair, Place }
-import ./member { Badge }
+import ./member { Badge, Identity }
 import ./planner { Move }
 import ./problem { Problem }
 import ./rescue { Rescue }
@@ -63,8 +63,8 @@ pub fn Store.format(members: [DriveId], chunk_size: ChunkSize) -> Store fails Pr
   // As in a join, each drive is labeled before it's a member. Nothing may be left of an earlier
   // try, which would be of no use if the new label were torn.
   if not members.all(label.erase) { fail :no_such_drive }
-  for drive in members { store.health.admit(drive, 0) }
-  store.health.write_round(:proposed, head, members)
+  for drive in members { store.health.admit(drive) }
+  store.health.write_round(:proposed, head, store.catalog.layout.identities())
   if not store.missing().is_empty() { fail :no_such_drive }
   store.write_snapshot()
   store
@@ -87,7 +87,7 @@ pub fn Store.open(offered: [DriveId]) -> Store fails Problem {
   candidates = label.candidates(labels)
   best = candidates.first() else fail :no_pool
   if not best.accounts_for(labels) { fail :mixed_pools }
-  present = Set.of(labels.map(found => (found.drive, found.badge)))
+  present = Set.of(labels.map(found => found.identity()))
   for head in candidates {
     saved = journal.read_all(head, label.witnesses(labels, head)) else continue
     var store = Store {
@@ -97,15 +97,15 @@ pub fn Store.open(offered: [DriveId]) -> Store fails Problem {
       stamps: Set.of(labels.map(found => found.head.stamp)),
     }
 
-    for drive, member in store.catalog.layout.members {
-      store.health.get_to_know(drive)
-      store.health.badges[drive] = member.badge
-      if not present.has((drive, member.badge)) or member.standing == :written_off {
-        store.health.note_failure(drive)
+    members = store.catalog.layout.identities()
+    for member in members {
+      store.health.get_to_know(member.drive)
+      if not present.has(member) or store.catalog.layout.is_written_off(member.drive) {
+        store.health.note_failure(member.drive)
       }
     }
 
-    usable = store.members().filter(drive => not store.health.is_missing(drive))
+    usable = members.filter(member => not store.health.is_missing(member.drive))
     store.opening = Opening.new(head, labels, usable) else fail :too_many_missing
 
     // A power cut or a drive's absence may have left something with one copy, and this snapshot
@@ -227,8 +227,8 @@ pub fn Store.join(edit self, drive: DriveId) fails Problem {
   // drive. Only a head that the other drives agree on may be passed to it.
   @finish_opening()
   @check_journal()
-  @health.admit(drive, badge)
-  @health.announce(@head, [drive])
+  @health.admit(drive)
+  @health.announce(@head, [Identity { drive, badge }])
   if @health.is_missing(drive) { fail :no_such_drive }
   @commit(batch)
 }
@@ -249,8 +249,8 @@ pub fn Store.refill(edit self, drive: DriveId) -> (Size, Size) fails Problem {
   @outrank_missing()
   if @missing() != [drive] { fail :drive_missing }
 
-  @health.admit(drive, badge)
-  @copy_back(drive) catch problem {
+  @health.admit(drive)
+  @copy_back(drive, badge) catch problem {
     @health.note_failure(drive)
     @half_refilled = (drive, @head.stamp)
     fail problem
@@ -267,7 +267,7 @@ fn Store.is_refillable(self, drive: DriveId) -> Bool {
 }
 
 // Gives a drive its chunks of files, then its frames, and then its labels.
-fn Store.copy_back(edit self, drive: DriveId) -> (Size, Size) fails Problem {
+fn Store.copy_back(edit self, drive: DriveId, badge: Badge) -> (Size, Size) fails Problem {
   var chunks = 0, copied = 0
   for id in @catalog.layout.chunks.keys() {
     places = @catalog.layout.chunk(id).places.list()
@@ -279,7 +279,7 @@ fn Store.copy_back(edit self, drive: DriveId) -> (Size, Size) fails Problem {
   others = Set.of(@members().filter(other => other != drive))
   patches = journal.patches(@head, others, [drive]) else fail :drive_missing
   for patch in patches { _ = @health.write(drive, patch.at, patch.record) }
-  @health.announce(@head, [drive])
+  @health.announce(@head, [Identity { drive, badge }])
   @check_all_present()
   (chunks, copied)
 }
@@ -332,7 +332,7 @@ fn Store.outrank_missing(edit self) fails Problem { @raise(@head.after_write_off
 fn Store.raise(edit self, take raised: Head) fails Problem {
   @head = raised
   for round in label.Round.all {
-    @health.write_round(round, @head, @members())
+    @health.write_round(round, @head, @catalog.layout.identities())
     @check_journal()
   }
 
@@ -457,11 +457,11 @@ fn Store.write_snapshot(edit self) fails Problem {
 
     @check_journal()
     @stamps.add(head.stamp)
-    @health.write_round(:proposed, head, @members())
+    @health.write_round(:proposed, head, @catalog.layout.identities())
 
     // A confirmed head rules out the older ones, so each of its pages needs a drive with its label.
     @check_journal()
-    @health.write_round(:confirmed, head, @members())
+    @health.write_round(:confirmed, head, @catalog.layout.identities())
     (@head, @tail, @opened_at) = (head, tail, none)
     if @health.failures == @failures_at_snapshot { return }
   }
