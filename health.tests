@@ -6,7 +6,7 @@ with Drives, Bays = Rack.new()
 fn any_head() -> Head {
   first = Place { drive: DriveId(0), slot: 0 }
   start = Pair { first, second: Place { drive: DriveId(1), slot: 0 } }
-  Head { pool: 7, chunk_size: 4096, write_offs: 0, generation: 1, stamp: 0, start }
+  Head { pool: 7, chunk_size: 4096, epoch: 0, generation: 1, stamp: 0, start }
 }
 
 test "a newcomer is written to without a check only until it has a label" {

@@ -12,7 +12,7 @@ fn three_chunks() -> List<Pair> {
 }
 
 fn head(start: Pair, generation: Size = 1) -> Head {
-  Head { pool: 1, chunk_size: 4096, write_offs: 0, generation, stamp: u64(generation) << 40, start }
+  Head { pool: 1, chunk_size: 4096, epoch: 0, generation, stamp: u64(generation) << 40, start }
 }
 
 fn all_drives() -> Set<DriveId> { Set.of(Bays.all()) }

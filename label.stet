@@ -2,7 +2,7 @@
 //
 // A drive has two. A new head is first proposed on all the drives, and then confirmed on all of
 // them. So one label of each drive survives a torn write, and a head that callers have relied on
-// outranks any that a power cut left on a drive that was away.
+// outranks any that a power cut left on a drive that was then missing.
 
 import bytes { Bytes }
 
@@ -15,26 +15,31 @@ import ./seal
 const label_size = label_area / 2
 const label_key: u64 = 0x6472_6976_6570_6f6c
 
-// This many write-offs take up most of a label.
+// This many epochs take up most of a label.
 const max_lineage = 256
 
-// Numbers in a lineage that are closer than this are of one write-off, and weren't drawn apart.
+// Numbers in a lineage that are closer than this are of one epoch, and weren't drawn apart.
 const resumption_span = 1 << 32
 
 pub data Head {
   pool: u64,
   chunk_size: ChunkSize,
-  // How many times the pool went on without a missing drive, which may turn up with any generation.
-  write_offs: Size,
+  // This rises by one whenever the pool goes on without a drive, which may turn up with any
+  // generation. That's in a repair, a refill or a `carry_on`, and after a save or a retirement that
+  // a drive dropped out of.
+  epoch: Size,
   // This rises by one with each snapshot, and by two when a head is renewed.
   generation: Size,
   // A random number that tells this snapshot's frames from all earlier ones.
   stamp: u64,
   start: Pair,
-  // A random number for each of the latest write-offs, with the newest last. Each has risen by one
+  // A random number for each of the latest epochs, with the newest last. Each has risen by one
   // for every time that it was resumed.
   lineage: List<u64> = [],
 }
+
+// The field keeps the name that it was first saved under.
+Head is Bytes { epoch as "write_offs" }
 
 // Which page of each chunk the head's frames are in.
 pub fn Head.side(self) -> Size { @generation % 2 }
@@ -42,17 +47,13 @@ pub fn Head.side(self) -> Size { @generation % 2 }
 // A head for the same frames that outranks any snapshot that was begun after this one.
 pub fn Head.renewed(self) -> Head { Head { ..copy self, generation: @generation + 2 } }
 
-// A head for the same frames, with one more write-off, which `id` tells from any other.
-pub fn Head.after_write_off(self, id: u64) -> Head {
-  Head {
-    ..@renewed(),
-    write_offs: @write_offs + 1,
-    lineage: @lineage.last_items(max_lineage - 1) + [id],
-  }
+// A head for the same frames, in the next epoch, which `id` tells from any other.
+pub fn Head.in_next_epoch(self, id: u64) -> Head {
+  Head { ..@renewed(), epoch: @epoch + 1, lineage: @lineage.last_items(max_lineage - 1) + [id] }
 }
 
-// A head for the same frames, with its last write-off resumed. That outranks this one as another
-// write-off would, but pushes nothing out of the lineage, however often it's done.
+// A head for the same frames, with its epoch resumed. That outranks this one as a new epoch
+// would, but pushes nothing out of the lineage, however often it's done.
 pub fn Head.resumed(self) -> Head {
   require not @lineage.is_empty()
 
@@ -61,9 +62,9 @@ pub fn Head.resumed(self) -> Head {
   head
 }
 
-// Whether the labels are all of this head's pool, and have no write-off that it doesn't. Drives can
-// only store files without the rest of their pool after making or resuming a write-off, so these
-// have none that it doesn't know of.
+// Whether the labels are all of this head's pool, and of epochs that it has been through. Drives
+// can only store files without the rest of their pool after beginning or resuming an epoch, so
+// these have no files that it doesn't know of.
 pub fn Head.accounts_for(self, labels: [Label]) -> Bool {
   labels.all(label => {
     label.head.pool == @pool
@@ -71,22 +72,22 @@ pub fn Head.accounts_for(self, labels: [Label]) -> Bool {
   })
 }
 
-// A write-off that's too old to be in the lineage is taken to be the same one.
+// An epoch that's too old to be in the lineage is taken to be the same one.
 fn Head.descends_from(self, other: Head) -> Bool {
-  since = @write_offs - other.write_offs
+  since = @epoch - other.epoch
   if since < 0 { return false }
   ours = @lineage.get(@lineage.size - 1 - since) else return true
   theirs = other.lineage.last() else return true
   ours -% theirs < resumption_span
 }
 
-// A head of a later era outranks one of an earlier, whatever their generations.
-type Era = (Size, u64)
+// A head's epoch, and how far that has been resumed. It counts for more than any generation.
+type Seniority = (Size, u64)
 
-fn Head.era(self) -> Era { (@write_offs, @lineage.last() else 0) }
+fn Head.seniority(self) -> Seniority { (@epoch, @lineage.last() else 0) }
 
 pub fn Head.outranks(self, other: Head) -> Bool {
-  (@era(), @generation) > (other.era(), other.generation)
+  (@seniority(), @generation) > (other.seniority(), other.generation)
 }
 
 pub type Round = proposed | confirmed
@@ -139,12 +140,12 @@ pub fn candidates(labels: [Label]) -> List<Head> {
   heads
 }
 
-fn rank(label: Label, labels: [Label]) -> (Era, Size, Int) {
+fn rank(label: Label, labels: [Label]) -> (Seniority, Size, Int) {
   settled = overruled_by(label, labels) else label
-  (min(label.head.era(), settled.head.era()), label.head.generation, Int(label.round))
+  (min(label.head.seniority(), settled.head.seniority()), label.head.generation, Int(label.round))
 }
 
-// The confirmed label on a proposed one's drive. A write-off doesn't count while that's without it,
+// The confirmed label on a proposed one's drive. A new epoch doesn't count until that's in it too,
 // since the other drives may have gone on without hearing of it.
 fn overruled_by(label: Label, labels: [Label]) -> read Label? {
   if label.round == :confirmed { return none }
@@ -152,13 +153,13 @@ fn overruled_by(label: Label, labels: [Label]) -> read Label? {
 }
 
 spec fn Head.is_older_than(self, other: Head) -> Bool {
-  @write_offs < other.write_offs
-    or (@write_offs == other.write_offs
+  @epoch < other.epoch
+    or (@epoch == other.epoch
       and (@lineage.last() else 0, @generation) < (other.lineage.last() else 0, other.generation))
 }
 
 fn Head.may_give_way_to(self, older: Head) -> Bool {
-  older.write_offs == @write_offs and older.generation >= @generation - 1
+  older.epoch == @epoch and older.generation >= @generation - 1
 }
 
 // The drives that can say where a head's frames end. Any other may have missed some.

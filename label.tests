@@ -7,10 +7,10 @@ import ./rack { Bays, Rack }
 
 with Drives, Bays = Rack.new()
 
-fn head(generation: Size, stamp: u64 = 0, write_offs: Size = 0) -> Head {
+fn head(generation: Size, stamp: u64 = 0, epoch: Size = 0) -> Head {
   first = Place { drive: DriveId(0), slot: 0 }
   start = Pair { first, second: Place { drive: DriveId(1), slot: 0 } }
-  Head { pool: 7, chunk_size: 4096, write_offs, generation, stamp, start }
+  Head { pool: 7, chunk_size: 4096, epoch, generation, stamp, start }
 }
 
 fn label(round: Round, head: Head) -> Label { Label { drive: DriveId(0), round, head } }
@@ -36,7 +36,7 @@ test "a proposed head is tried, but nothing older than a confirmed one" {
 }
 
 test "a drive that was written off can't outrank the pool that went on without it" {
-  repaired = head(2, write_offs: 1)
+  repaired = head(2, epoch: 1)
   expect candidates([label(:confirmed, repaired), label(:confirmed, head(9))]) == [repaired]
 }
 
@@ -48,21 +48,18 @@ test "an erased drive has no labels" {
   expect read_all(drive)?.size == 2 and erase(drive) and read_all(drive) == []
 }
 
-fn after_write_offs(start: Head, ids: [u64]) -> Head {
+fn after_epochs(start: Head, ids: [u64]) -> Head {
   var last = copy start
-  for id in ids { last = last.after_write_off(id) }
+  for id in ids { last = last.in_next_epoch(id) }
   last
 }
 
 type Ids = List<Bool> where it.size <= 4
 
-test "a head accounts for just those whose write-offs came before its own" (
-  ours: Ids,
-  theirs: Ids,
-) {
+test "a head accounts for just those whose epochs came before its own" (ours: Ids, theirs: Ids) {
   // An id is never drawn twice, so each stands for all the choices up to it.
   heads = [ours, theirs].map(
-    choices => after_write_offs(
+    choices => after_epochs(
       head(1),
       List.filled_by(choices.size, n => xxh.xxh64("{choices[..n + 1]}", 0)),
     )
@@ -72,20 +69,20 @@ test "a head accounts for just those whose write-offs came before its own" (
     == (ours.first_items(theirs.size) == theirs)
 }
 
-test "a resumed write-off outranks what it was, and a later one of that doesn't account for it" (
+test "a resumed epoch outranks what it was, and a later one of that doesn't account for it" (
   id: u32,
 ) {
-  heard = head(1).after_write_off(id)
+  heard = head(1).in_next_epoch(id)
   (resumed, busy) = (heard.resumed(), Head { ..copy heard, generation: 99 })
   labels = [label(:confirmed, resumed), label(:confirmed, busy)]
   expect candidates(labels) == [resumed] and resumed.accounts_for(labels)
-  expect resumed.after_write_off(5).accounts_for(labels)
-  expect not busy.after_write_off(5).accounts_for(labels)
+  expect resumed.in_next_epoch(5).accounts_for(labels)
+  expect not busy.in_next_epoch(5).accounts_for(labels)
 }
 
-test "a label has room however many write-offs there have been" {
-  old_head = after_write_offs(head(1), [u64.max_value()])
-  newest = after_write_offs(old_head, List.filled(1000, u64.max_value() - 1))
+test "a label has room however many epochs there have been" {
+  old_head = after_epochs(head(1), [u64.max_value()])
+  newest = after_epochs(old_head, List.filled(1000, u64.max_value() - 1))
   expect seal.wrap(bytes.encode(label(:confirmed, newest)), label_key).size <= label_size
   expect newest.accounts_for([label(:confirmed, old_head)])
 }
@@ -93,7 +90,7 @@ test "a label has room however many write-offs there have been" {
 test "a label that was saved without a lineage is read, and accounted for" {
   hex = "83aa7930add9f9863604c60d64270532f4615ee80203011900"
     + "1082257fc09082e437d9f9000182e437d9f9000007c0ae5700"
-  saved = label(:confirmed, head(2, stamp: 3, write_offs: 1))
+  saved = label(:confirmed, head(2, stamp: 3, epoch: 1))
   expect bytes.try_decode<Label>(codec.from_hex(hex) else panic("it's hex")) == saved
-  expect saved.head.accounts_for([saved]) and saved.head.after_write_off(9).accounts_for([saved])
+  expect saved.head.accounts_for([saved]) and saved.head.in_next_epoch(9).accounts_for([saved])
 }

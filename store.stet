@@ -57,7 +57,7 @@ pub fn Store.format(members: [DriveId], chunk_size: ChunkSize) -> Store fails Pr
   grant = room.find(catalog, :two, 0) else fail :no_room
   catalog.apply(grant.claims) catch _ { panic("the slots were found to be free") }
   start = journal_chunks(catalog)[0]
-  head = Head { pool: random_id(), chunk_size, write_offs: 0, generation: 0, stamp: 0, start }
+  head = Head { pool: random_id(), chunk_size, epoch: 0, generation: 0, stamp: 0, start }
   var store = Store { catalog, head, stamps: Set.of([head.stamp]) }
 
   // As in a join, each drive is labeled before it's a member. Nothing may be left of an earlier
@@ -324,7 +324,7 @@ pub fn Store.go_on_without(edit self, missing: [DriveId], plan: Rescue) fails Pr
 // Makes the head outrank whatever the missing drives may come to say, if they're used by
 // themselves. This is apart from any snapshot, so that one which is abandoned halfway never has
 // that rank.
-fn Store.outrank_missing(edit self) fails Problem { @raise(@head.after_write_off(random_id())) }
+fn Store.outrank_missing(edit self) fails Problem { @raise(@head.in_next_epoch(random_id())) }
 
 // Announces a `raised` head for the same frames. A drive that drops out now may be used without the
 // others, and write over its frames. So the head is confirmed only if each of its pages has a drive
@@ -339,9 +339,9 @@ fn Store.raise(edit self, take raised: Head) fails Problem {
   @has_outranked_away = true
 }
 
-// This comes before any free space is used. Since an earlier Store's write-off, a drive that's away
-// may have heard of it from part of the pool. It could then pass for this Store's successor, and
-// undo what's stored from now on.
+// This comes before any free space is used. If an earlier Store began the epoch, a drive that's
+// away may have heard of it from part of the pool. It could then pass for this Store's successor,
+// and undo what's stored from now on.
 pub fn Store.resume(edit self) fails Problem {
   if @has_outranked_away or @away().is_empty() { return }
   @commit([])
