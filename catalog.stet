@@ -6,11 +6,13 @@ import bytes { Bytes }
 import ./drives { DriveId }
 import ./holes { ChunkId, Extent }
 import ./layout { ChunkSize, Copies, Inconsistent, Layout, Place, Places, Role }
-import ./member { Badge }
+import ./member { Badge, Identity }
 import ./tree { Contents, File, Folder, Node, NodeId, Tree }
 
 pub type Change =
-  | joined(DriveId, Size)  // With its number of slots.
+  // A drive with so many slots is back from being away, and keeps its badge. Snapshots from before
+  // there were badges also list each member this way.
+  | joined(DriveId, Size)
   | written_off(DriveId)
   | left(DriveId)
   | claimed(ChunkId, Role, Places)
@@ -25,9 +27,15 @@ pub type Change =
   | removed(NodeId)
   | went_away(DriveId)                       // Until it joins again, or is written off.
   | overwritten(NodeId, Size, List<Extent>)  // From that offset on.
-  | joined_as(DriveId, Size, Badge)          // Unlike `joined`, this sets its badge.
+  // A new drive joins, or a member that's written off is to be refilled. A snapshot lists each
+  // member as a new drive.
+  | joined_as(DriveId, Size, Badge)
 
 pub Change is Bytes
+
+pub fn Change.new_member(identity: Identity, slots: Size) -> Change {
+  :joined_as(identity.drive, slots, identity.badge)
+}
 
 // The most bytes that each thing takes in a snapshot. An entry's name is extra.
 const base_weight = 16
@@ -122,6 +130,18 @@ pub fn Catalog.write_off(self, missing: [DriveId]) -> List<Change> {
   }
 
   batch
+}
+
+// The change that takes back a drive that's away. Its chunks are as they were.
+pub fn Catalog.return_of(self, drive: DriveId) -> Change {
+  :joined(drive, @layout.members[drive].slots)
+}
+
+// The batch that gives up on the files which needed a wiped member, and takes the drive again with
+// a new badge. Its other chunks keep their places.
+pub fn Catalog.refill_of(self, identity: Identity) -> List<Change> {
+  Identity { drive, badge } = identity
+  @write_off([drive]) + [:joined_as(drive, @layout.members[drive].slots, badge)]
 }
 
 // One batch that turns a new catalog into this one.

@@ -19,7 +19,7 @@ pub fn Pool.make_folder(edit self, path: Str, copies: Copies) fails Problem
   if spot.occupant is not none { fail :exists }
   grant = @reserve(:two, 0)
   id = @store.catalog.tree.next_id
-  @store.commit_stored(grant.claims + [:made_folder(id, spot.parent, spot.name, copies)])
+  @store.commit_irreversibly(grant.claims + [:made_folder(id, spot.parent, spot.name, copies)])
 }
 
 // Makes or replaces a file. The old contents are kept until the new ones are safe, so there has to
@@ -28,7 +28,7 @@ pub fn Pool.write(edit self, path: Str, contents: [u8]) fails Problem uses Rando
   spot = @current_tree().spot(path)
   if spot.occupant is some(id) { _ = @store.catalog.tree.file(id) }
   grant = @put(spot, contents)
-  @store.commit_stored(
+  @store.commit_irreversibly(
     grant.claims + [
       match spot.occupant {
         some(id) => :replaced(id, grant.space.contents())
@@ -46,7 +46,7 @@ pub fn Pool.append(edit self, path: Str, contents: [u8]) fails Problem uses Rand
   id = spot.occupant else return @write(path, contents)
   if @store.catalog.tree.file(id).is_lost { fail :lost }
   grant = @put(spot, contents)
-  @store.commit_stored(grant.claims + [:extended(id, grant.space.extents)])
+  @store.commit_irreversibly(grant.claims + [:extended(id, grant.space.extents)])
 }
 
 // Puts bytes in place of those that a file has from `offset` on. Any that run past its end make it
@@ -68,7 +68,7 @@ pub fn Pool.write_part(edit self, path: Str, offset: Size, contents: [u8]) fails
   reserved = @reserve(copies, contents.size)
   grant = room.gather(@store.catalog, copies, reserved)
   @store.write(grant, 0, contents)
-  @store.commit_stored(grant.claims + [:overwritten(id, offset, grant.space.extents)])
+  @store.commit_irreversibly(grant.claims + [:overwritten(id, offset, grant.space.extents)])
 }
 
 pub fn Pool.read(self, path: Str) -> List<u8> fails Problem uses drives.Drives {
@@ -153,7 +153,7 @@ fn Pool.commit_and_convert(edit self, change: Change, ids: [NodeId], copies: Cop
     offset += size
   }
 
-  @store.commit_stored(batch)
+  @store.commit_irreversibly(batch)
 }
 
 // Each call looks up its first path in this, so that no answer comes from an out-of-date catalog.

@@ -33,7 +33,7 @@ pub fn Opening.new(head: Head, labels: [Label], usable: [Identity]) -> Opening? 
   }
 }
 
-// Returns the head to go on from. It's renewed, since a drive that's away may have a snapshot that
+// Returns the head to go on from. It's renewed, since a missing drive may have a snapshot that
 // a power cut interrupted, and that mustn't outrank what's saved from now on.
 pub fn Opening.finish(self, head: Head, edit health: Health) -> Head {
   for patch in @patches { _ = health.write(patch.drive, patch.at, patch.record) }

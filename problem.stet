@@ -7,15 +7,21 @@ pub type Problem =
   | not_a_file
   | not_empty
   | bad_path  // It has ".", ".." or too long a name, is the top folder, or leads into itself.
-  | lost      // A repair gave up on the file.
+  | lost      // A repair or a refill gave up on the file.
   | no_room
-  | drive_missing     // Open the pool again with the drive, refill it, carry on, or repair.
-  | too_many_missing  // As after a power cut. Nothing more is saved until the pool is opened again.
+  | drive_missing  // Open the pool again with the drive, refill it, carry on, or repair.
+  // Neither copy of some part of the directories can be used, as after a power cut. A Pool that
+  // finds both drives missing saves nothing more, so open the pool again. One that only can't tell
+  // whether it's superseded can save as soon as a copy answers.
+  | too_many_missing
   | drive_in_use
   | drive_too_small
   | no_such_drive
   | no_pool
-  | mixed_pools  // Or groups of one pool's drives that were each repaired without the other.
+  // The drives are of unrelated pools, or of two groups that each went on without the other. That's
+  // done by a repair, a refill, a `carry_on`, or a save or a retirement that a drive dropped out
+  // of.
+  | mixed_pools
   | damaged
   | superseded
   | past_end  // The offset is beyond the file's size.

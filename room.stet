@@ -2,11 +2,10 @@
 // that is counted too.
 
 import ./catalog { Catalog, Change, chunk_weight, entry_weight, extent_weight, member_weight }
-import ./drives { DriveId }
 import ./holes { ChunkId, Extent }
 import ./journal
 import ./layout { Copies, Places }
-import ./member { Badge }
+import ./member { Identity }
 import ./placement
 import ./tree { File }
 
@@ -79,12 +78,11 @@ fn find_with(catalog: Catalog, copies: Copies, size: Size, files: Size, count: S
 // space. Otherwise the half that's kept for batches will do, so even a full pool can take a drive.
 pub fn find_for_drive(
   catalog: Catalog,
-  drive: DriveId,
+  newcomer: Identity,
   slots: Size,
-  badge: Badge,
   may_grow: Bool,
 ) -> List<Change>? {
-  joined: List<Change> = [:joined_as(drive, slots, badge)]
+  joined: List<Change> = [Change.new_member(newcomer, slots)]
   if may_grow and find(catalog, :two, 0) is some(grant) { return grant.claims + joined }
   capacity = catalog.layout.journal.size * journal.capacity(catalog.layout.chunk_size)
   if catalog.weight() + member_weight <= capacity { joined } else { none }

@@ -1,3 +1,5 @@
+import ./drives { DriveId }
+
 type Slots = List<u8> where it.size <= 5
 
 fn catalog_of(slots: [u8], chunk_size: layout.ChunkSize = 4096) -> Catalog {

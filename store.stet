@@ -51,7 +51,9 @@ pub fn Store.format(members: [DriveId], chunk_size: ChunkSize) -> Store fails Pr
   var catalog = Catalog.new(chunk_size)
   for drive in members {
     (slots, _) = inspect_newcomer(drive, chunk_size)
-    catalog.apply([:joined(drive, slots)]) catch layout.Inconsistent(_) { fail :drive_in_use }
+    catalog.apply([Change.new_member(Identity { drive }, slots)]) catch layout.Inconsistent(_) {
+      fail :drive_in_use
+    }
   }
 
   grant = room.find(catalog, :two, 0) else fail :no_room
@@ -120,9 +122,7 @@ pub fn Store.open(offered: [DriveId]) -> Store fails Problem {
 
 // The changes that take back the away drives that opening found. Their chunks are as they were.
 fn Store.returns(self) -> List<Change> {
-  @away()
-    .filter(drive => not @health.has_failed(drive))
-    .map(drive => :joined(drive, @catalog.layout.members[drive].slots))
+  @away().filter(drive => not @health.has_failed(drive)).map(drive => @catalog.return_of(drive))
 }
 
 fn replay(batches: [List<u8>], chunk_size: ChunkSize) -> Catalog fails Problem {
@@ -141,7 +141,7 @@ pub fn Store.missing(self) -> List<DriveId> {
   @members().filter(drive => @health.is_missing(drive))
 }
 
-// Each of these has been given up on, so it's missing even if it's plugged in.
+// Each of these counts as failed, so it's missing even if it's plugged in.
 pub fn Store.away(self) -> List<DriveId> {
   @catalog.layout.members.filter_map((drive, member) => {
     if member.standing == :away { drive } else { none }
@@ -218,8 +218,8 @@ pub fn Store.copy_to(edit self, grant: Grant, extents: [Extent]) fails Problem {
 pub fn Store.join(edit self, drive: DriveId) fails Problem {
   // A former member keeps its badge, since its leaving may turn out not to have been saved.
   (slots, worn) = inspect_newcomer(drive, @head.chunk_size, @head)
-  badge = worn else random_id()
-  batch = room.find_for_drive(@catalog, drive, slots, badge, @can_store()) else fail :no_room
+  identity = Identity { drive, badge: worn else random_id() }
+  batch = room.find_for_drive(@catalog, identity, slots, @can_store()) else fail :no_room
   @check_up_to_date()
   if @can_store() { @resume() }
 
@@ -228,7 +228,7 @@ pub fn Store.join(edit self, drive: DriveId) fails Problem {
   @finish_opening()
   @check_journal()
   @health.admit(drive)
-  @health.announce(@head, [Identity { drive, badge }])
+  @health.announce(@head, [identity])
   if @health.is_missing(drive) { fail :no_such_drive }
   @commit(batch)
 }
@@ -244,13 +244,13 @@ pub fn Store.refill(edit self, drive: DriveId) -> (Size, Size) fails Problem {
 
   // This snapshot has a new stamp, so no frame that's left on the drive can pass for one of its
   // own.
-  (slots, badge) = (@catalog.layout.members[drive].slots, random_id())
-  @commit(@catalog.write_off([drive]) + [:joined_as(drive, slots, badge)])
+  identity = Identity { drive, badge: random_id() }
+  @commit(@catalog.refill_of(identity))
   @outrank_missing()
   if @missing() != [drive] { fail :drive_missing }
 
   @health.admit(drive)
-  @copy_back(drive, badge) catch problem {
+  @copy_back(identity) catch problem {
     @health.note_failure(drive)
     @half_refilled = (drive, @head.stamp)
     fail problem
@@ -267,7 +267,8 @@ fn Store.is_refillable(self, drive: DriveId) -> Bool {
 }
 
 // Gives a drive its chunks of files, then its frames, and then its labels.
-fn Store.copy_back(edit self, drive: DriveId, badge: Badge) -> (Size, Size) fails Problem {
+fn Store.copy_back(edit self, identity: Identity) -> (Size, Size) fails Problem {
+  drive = identity.drive
   var chunks = 0, copied = 0
   for id in @catalog.layout.chunks.keys() {
     places = @catalog.layout.chunk(id).places.list()
@@ -279,7 +280,7 @@ fn Store.copy_back(edit self, drive: DriveId, badge: Badge) -> (Size, Size) fail
   others = Set.of(@members().filter(other => other != drive))
   patches = journal.patches(@head, others, [drive]) else fail :drive_missing
   for patch in patches { _ = @health.write(drive, patch.at, patch.record) }
-  @health.announce(@head, [Identity { drive, badge }])
+  @health.announce(@head, [identity])
   @check_all_present()
   (chunks, copied)
 }
@@ -289,7 +290,7 @@ pub fn Store.release(edit self, drive: DriveId) fails Problem {
   // Any drive that dropped out on the way may have a whole journal, in which this one has chunks.
   is_ours = @health.is_ours(drive) == true
   if not is_ours or @members().any(other => @health.has_failed(other)) { @outrank_missing() }
-  @commit_stored([:left(drive)])
+  @commit_irreversibly([:left(drive)])
 
   // The drive has left, so it's no harm to the pool if it dies just now.
   if is_ours { _ = label.erase(drive) }
@@ -404,9 +405,9 @@ pub fn Store.commit(edit self, batch: [Change]) fails Problem {
   @save(if batch.any(change => @needs_snapshot(change)) { none } else { batch })
 }
 
-// Commits a batch that stores something, or lets a drive be erased. A drive that drops out just
-// then may miss it, and mustn't be able to undo it by being used without the others.
-pub fn Store.commit_stored(edit self, batch: [Change]) fails Problem {
+// Commits a batch so that a drive which drops out just then can't undo it by being used without the
+// others. That's needed if the batch stores something, or lets a drive be erased.
+pub fn Store.commit_irreversibly(edit self, batch: [Change]) fails Problem {
   failures = @health.failures
   @commit(batch)
   if @health.failures > failures { @outrank_missing() }
@@ -467,7 +468,7 @@ fn Store.write_snapshot(edit self) fails Problem {
   }
 }
 
-// Fails if any of the journal's chunks has lost both copies. Then those drives are given up on, so
+// Fails if any of the journal's chunks has lost both copies. Then those drives count as failed, so
 // that nothing is ever saved after a gap.
 pub fn Store.check_journal(edit self) fails Problem {
   // A drive that's away has none of them.

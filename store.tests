@@ -52,7 +52,7 @@ test "two power cuts and a lost drive lose no commit that returned" {
 test "a drive that comes back is brought up to date" {
   var store = new_store(2)
   Bays.unplug(DriveId(0))
-  store.commit([:made_folder(1, 0, "while away", :one)])
+  store.commit([:made_folder(1, 0, "while unplugged", :one)])
   Bays.plug_in(DriveId(0))
   expect Store.open(Bays.all()).missing() == []
   Bays.unplug(DriveId(1))
@@ -72,16 +72,16 @@ test "unsuitable drives are refused" {
   expect Store.open(Bays.all()) fails :mixed_pools
 }
 
-test "a drive that was away can't pass off its old frames as the end of the journal" {
+test "a drive that was unplugged can't pass off its old frames as the end of the journal" {
   var store = new_store(3)
   for _ in 0..each(2, 5, 9, 14) { add_folder(edit store) }
-  (away, lost) = each((0, 1), (0, 2), (1, 0), (1, 2), (2, 0), (2, 1))
-  Bays.unplug(DriveId(u32(away)))
+  (unplugged, lost) = each((0, 1), (0, 2), (1, 0), (1, 2), (2, 0), (2, 1))
+  Bays.unplug(DriveId(u32(unplugged)))
   for number in 0..each(3, 8, 12, 20) {
     store.commit([:renamed(1, 0, "new {number}".pad_end(200))])
   }
 
-  Bays.plug_in(DriveId(u32(away)))
+  Bays.plug_in(DriveId(u32(unplugged)))
   Bays.unplug(DriveId(u32(lost)))
   reopened = Store.open(Bays.all()) catch :too_many_missing { return }
   expect reopened.catalog.tree.node(1).name == store.catalog.tree.node(1).name
@@ -90,10 +90,10 @@ test "a drive that was away can't pass off its old frames as the end of the jour
 test "nor can it after a power cut that came while it was brought up to date" {
   var store = new_store(3)
   for _ in 0..each(5, 9) { add_folder(edit store) }
-  (away, lost) = each((0, 1), (0, 2), (1, 0), (1, 2), (2, 0), (2, 1))
-  Bays.unplug(DriveId(u32(away)))
+  (unplugged, lost) = each((0, 1), (0, 2), (1, 0), (1, 2), (2, 0), (2, 1))
+  Bays.unplug(DriveId(u32(unplugged)))
   for number in 0..each(3, 8) { store.commit([:renamed(1, 0, "new {number}".pad_end(200))]) }
-  Bays.plug_in(DriveId(u32(away)))
+  Bays.plug_in(DriveId(u32(unplugged)))
   Bays.cut_power_after(each(0..16))
   _ = some(Store.open(Bays.all())) catch :too_many_missing { none }
   Bays.restore_power()
@@ -103,8 +103,8 @@ test "nor can it after a power cut that came while it was brought up to date" {
 }
 
 // Returns whether the commit returned. The power is cut after so many writes.
-fn rename_without(away: DriveId, name: Str, writes: Size) -> Bool {
-  Bays.unplug(away)
+fn rename_without(unplugged: DriveId, name: Str, writes: Size) -> Bool {
+  Bays.unplug(unplugged)
   Bays.cut_power_after(writes)
   is_saved = {
     var store = Store.open(Bays.all())
@@ -118,7 +118,7 @@ fn rename_without(away: DriveId, name: Str, writes: Size) -> Bool {
   is_saved
 }
 
-test "two drives are away in turn, and the power keeps failing, but the store opens with both" {
+test "two drives are unplugged in turn, and the power keeps failing, but the store opens with both" {
   // Each of the journal's chunks has a copy on the first drive, and the others share the rest.
   var store = Store.format([4, 1, 1, 1].map(size => Bays.add(size << 20)), 4096)
   for _ in 0..20 { add_folder(edit store) }

@@ -1,5 +1,5 @@
-// Histories that mix every kind of fault. Drives go away and come back, die, are wiped, or turn up
-// after a repair gave up on them, and the power fails in any call, opening included. In some,
+// Histories that mix every kind of fault. Drives are unplugged for a while, die, are wiped, or turn
+// up after a repair gave up on them, and the power fails in any call, opening included. In some,
 // the pool carries on without the missing drives.
 
 import random

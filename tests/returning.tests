@@ -67,8 +67,8 @@ test "a power cut can't spoil the last drive of two while it's brought up to dat
 }
 
 // Returns whether the file is sure to be gone. The power is cut after so many writes.
-fn remove_without(away: [DriveId], path: Str, writes: Size) -> Bool {
-  for drive in away { Bays.unplug(drive) }
+fn remove_without(unplugged: [DriveId], path: Str, writes: Size) -> Bool {
+  for drive in unplugged { Bays.unplug(drive) }
   Bays.cut_power_after(writes)
   is_removed = {
     var pool = Pool.open(Bays.all())
@@ -82,7 +82,7 @@ fn remove_without(away: [DriveId], path: Str, writes: Size) -> Bool {
   is_removed
 }
 
-test "a change that a power cut left on a drive that's away doesn't outrank a later one" {
+test "a change that a power cut left on an unplugged drive doesn't outrank a later one" {
   _ = pool_with_saves([9, 3, 9])
   _ = remove_without([DriveId(0)], "/saves/a", each(0..14))
   is_removed = remove_without([DriveId(each(1, 2))], "/saves/b", each(0..20))
@@ -90,7 +90,7 @@ test "a change that a power cut left on a drive that's away doesn't outrank a la
   expect has_world(pool) and not (is_removed and names(pool, "/saves").has("b"))
 }
 
-test "a torn label doesn't let a drive that was away bring back its old files" {
+test "a torn label doesn't let a drive that was unplugged bring back its old files" {
   _ = pool_with_saves([9, 9, 3])
   expect remove_without([DriveId(0)], "/saves/a", 99)
   _ = remove_without([DriveId(0)], "/saves/b", each(0..14))
@@ -98,25 +98,25 @@ test "a torn label doesn't let a drive that was away bring back its old files" {
   expect not names(pool, "/saves").has("a")
 }
 
-test "a repair that a power cut left on a drive that's away doesn't outrank a later change" {
+test "a repair that a power cut left on an unplugged drive doesn't outrank a later change" {
   var pool = pool_with_saves(if each(true, false) { [9, 3, 9, 3] } else { [3, 9, 3, 9] })
   Bays.unplug(DriveId(0))
   Bays.cut_power_after(each(0..16))
   _ = pool.repair() catch :too_many_missing { Traffic {} }
   Bays.restore_power()
-  away = [DriveId(each(2, 3)), DriveId(0)][..each(1, 2)]
-  is_removed = remove_without(away, "/saves/b", 99)
+  unplugged = [DriveId(each(2, 3)), DriveId(0)][..each(1, 2)]
+  is_removed = remove_without(unplugged, "/saves/b", 99)
   pool = Pool.open(Bays.all())
   expect has_world(pool) and not (is_removed and names(pool, "/saves").has("b"))
 }
 
 test "a drive whose join was abandoned isn't erased while the join could still take effect" {
   var pool = pool_with_saves([9, 9, 3])
-  (newcomer, away) = (drive_of(9), DriveId(each(0, 1, 2)))
+  (newcomer, left_out) = (drive_of(9), DriveId(each(0, 1, 2)))
   Bays.cut_power_after(each(0..8))
   _ = pool.add_drive(newcomer) catch :too_many_missing | :no_such_drive { Traffic {} }
   Bays.restore_power()
-  pool = Pool.open(Bays.all().filter(drive => drive != away))
+  pool = Pool.open(Bays.all().filter(drive => drive != left_out))
   Bays.cut_power_after(each(0..12))
   _ = pool.add_drive(newcomer) catch :too_many_missing | :no_such_drive | :drive_in_use {
     Traffic {}

@@ -110,7 +110,7 @@ test "a drive that comes back with a torn label doesn't supersede its own pool" 
   expect pool.read("/saves/world") == copy "old".bytes
 }
 
-test "nor does one that went away just after it was given its labels" {
+test "nor does one that was unplugged just after it was given its labels" {
   var pool = pool_with_a_save([4, 4])
 
   // The tenth write is the last label, and goes to the other drive.
