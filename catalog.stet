@@ -103,7 +103,7 @@ fn Catalog.occupy(edit self, file: NodeId, extents: [Extent]) fails Inconsistent
 
 // Whether some of a file has no copy apart from those on the `missing` drives.
 pub fn Catalog.is_lost(self, file: File, missing: [DriveId]) -> Bool {
-  file.is_lost or not @can_read(file.extents, missing)
+  file is :lost(_) or not @can_read(file.extents(), missing)
 }
 
 pub fn Catalog.can_read(self, extents: [Extent], missing: [DriveId]) -> Bool {
@@ -114,7 +114,7 @@ pub fn Catalog.can_read(self, extents: [Extent], missing: [DriveId]) -> Bool {
 
 // Whether a file can be read without the `missing` drives, but some of it has lost a copy to them.
 pub fn Catalog.is_at_risk(self, file: File, missing: [DriveId]) -> Bool {
-  not @is_lost(file, missing) and file.extents.any(extent => {
+  not @is_lost(file, missing) and file.extents().any(extent => {
     missing.any(drive => @layout.chunk(extent.chunk).places.is_on(drive))
   })
 }
@@ -125,7 +125,7 @@ pub fn Catalog.write_off(self, missing: [DriveId]) -> List<Change> {
   var batch: List<Change> = missing.map(drive => :written_off(drive))
   for id, node in @tree.nodes {
     if node.body is :file(file) and @is_lost(file, missing) {
-      batch.push(:replaced(id, :lost(file.size)))
+      batch.push(:replaced(id, :lost(file.size())))
     }
   }
 

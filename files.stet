@@ -31,9 +31,13 @@ pub fn Pool.write(edit self, path: Str, contents: [u8]) fails Problem uses Rando
   @store.commit_irreversibly(
     grant.claims + [
       match spot.occupant {
-        some(id) => :replaced(id, grant.space.contents())
-        none =>
-          :made_file(@store.catalog.tree.next_id, spot.parent, spot.name, grant.space.contents())
+        some(id) => :replaced(id, :stored(grant.space.extents))
+        none => :made_file(
+          @store.catalog.tree.next_id,
+          spot.parent,
+          spot.name,
+          :stored(grant.space.extents),
+        )
       },
     ]
   )
@@ -44,7 +48,7 @@ pub fn Pool.write(edit self, path: Str, contents: [u8]) fails Problem uses Rando
 pub fn Pool.append(edit self, path: Str, contents: [u8]) fails Problem uses Random, drives.Drives {
   spot = @current_tree().spot(path)
   id = spot.occupant else return @write(path, contents)
-  if @store.catalog.tree.file(id).is_lost { fail :lost }
+  if @store.catalog.tree.file(id) is :lost(_) { fail :lost }
   grant = @put(spot, contents)
   @store.commit_irreversibly(grant.claims + [:extended(id, grant.space.extents)])
 }
@@ -61,9 +65,8 @@ pub fn Pool.write_part(edit self, path: Str, offset: Size, contents: [u8]) fails
   claim if fails :not_found | :past_end | :no_room { drives.Drives.write never called }
 
   id = @current_tree().spot(path).occupant else fail :not_found
-  file = @store.catalog.tree.file(id)
-  if file.is_lost { fail :lost }
-  if offset > file.size { fail :past_end }
+  space = @store.catalog.tree.file(id).space()
+  if offset > space.size { fail :past_end }
   copies = @store.catalog.tree.copies(id)
   reserved = @reserve(copies, contents.size)
   grant = room.gather(@store.catalog, copies, reserved)
@@ -78,11 +81,10 @@ pub fn Pool.read(self, path: Str) -> List<u8> fails Problem uses drives.Drives {
 // Reads `size` bytes from `offset` on, or fewer if the file ends first.
 pub fn Pool.read_part(self, path: Str, offset: Size, size: Size) -> List<u8> fails Problem
     uses drives.Drives {
-  file = @store.catalog.tree.file(@current_tree().find(path))
-  if file.is_lost { fail :lost }
-  start = min(offset, file.size)
-  var contents = List.filled(min(size, file.size - start), u8(0))
-  @store.read(file.slice(start, contents.size), edit contents)
+  space = @store.catalog.tree.file(@current_tree().find(path)).space()
+  start = min(offset, space.size)
+  var contents = List.filled(min(size, space.size - start), u8(0))
+  @store.read(space.slice(start, contents.size), edit contents)
   contents
 }
 
@@ -139,9 +141,9 @@ fn Pool.commit_and_convert(edit self, change: Change, ids: [NodeId], copies: Cop
   var sources = List<Extent>(), sizes = List<(NodeId, Size)>()
   for id in ids {
     :file(file) = @store.catalog.tree.node(id).body else continue
-    if @store.catalog.tree.copies(id) == copies or file.extents.is_empty() { continue }
-    sources.extend(file.extents)
-    sizes.push((id, file.size))
+    if @store.catalog.tree.copies(id) == copies or file.extents().is_empty() { continue }
+    sources.extend(file.extents())
+    sizes.push((id, file.size()))
   }
 
   if not @store.catalog.can_read(sources, @store.away()) { fail :drive_missing }
@@ -166,7 +168,7 @@ fn Pool.entry_of(self, id: NodeId) -> Entry {
   node = @store.catalog.tree.node(id)
   copies = @store.catalog.tree.copies(id)
   match node.body {
-    :file(file) => Entry { name: node.name, kind: :file, copies, size: file.size }
+    :file(file) => Entry { name: node.name, kind: :file, copies, size: file.size() }
     :folder(_) => Entry { name: node.name, kind: :folder, copies, size: 0 }
   }
 }

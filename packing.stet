@@ -7,7 +7,7 @@ import ./layout { Copies, Layout }
 import ./placement
 import ./planner
 import ./room { Grant }
-import ./tree { File }
+import ./space { Space }
 
 // How many chunks to give up, of the journal's and of the files' with one copy and with two.
 pub data Savings { journal: Size = 0, singles: Size = 0, pairs: Size = 0 }
@@ -80,15 +80,15 @@ pub fn plan(catalog: Catalog, copies: Copies, count: Size, leaving: [DriveId]) -
   for extent in for_sound { _ = holes.fill(extent) }
   for_degraded = holes.choose(used_in(layout, victims) - sound_size, victims)
     else panic("the other chunks' holes are as large as what's moved")
-  space = File.new(:stored(for_sound + for_degraded))
+  space = Space.new(for_sound + for_degraded)
 
   var from_sound = Share { next: 0 }, from_degraded = Share { next: sound_size }
   var batch = List<Change>()
   for id, node in catalog.tree.nodes {
     :file(file) = node.body else continue
-    if not file.extents.any(extent => victims.has(extent.chunk)) { continue }
+    if not file.extents().any(extent => victims.has(extent.chunk)) { continue }
     var packed = List<Extent>()
-    for extent in file.extents {
+    for extent in file.extents() {
       if victims.has(extent.chunk) {
         edit share = if degraded.has(extent.chunk) { from_degraded } else { from_sound }
         share.sources.push(extent)

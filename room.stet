@@ -7,7 +7,8 @@ import ./journal
 import ./layout { Copies, Places }
 import ./member { Identity }
 import ./placement
-import ./tree { File }
+import ./space { Space }
+import ./tree
 
 // How many holes a change to part of a file may be spread over, if a new chunk could be had.
 const max_scatter = 4
@@ -16,8 +17,7 @@ const max_scatter = 4
 pub data Grant {
   claims: List<Change> = [],
   new_chunks: Map<ChunkId, Places> = Map(),
-  // All the space that was asked for, as if it were one file.
-  space: File = File.new(:stored([])),
+  space: Space = Space.new([]),
 }
 
 // The largest file that `find` has space for. No file is larger than the largest Size.
@@ -70,7 +70,7 @@ fn find_with(catalog: Catalog, copies: Copies, size: Size, files: Size, count: S
   }
 
   extents.append(holes.choose(left) else panic("the new chunks make up what the holes lack"))
-  grant.space = File.new(:stored(extents))
+  grant.space = Space.new(extents)
   grant
 }
 

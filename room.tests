@@ -17,7 +17,8 @@ test "exactly the room that's reported can be found" (slots: Slots, files: List<
     expect room == 0 or find(catalog, copies, room)?.space.size == room
     grant = find(catalog, copies, size) else continue
     catalog.apply(
-      grant.claims + [:made_file(number + 3, copies.count, "{number}", grant.space.contents())]
+      grant.claims
+        + [:made_file(number + 3, copies.count, "{number}", :stored(grant.space.extents))]
     )
     expect catalog.weight() <= catalog.layout.journal.size * journal.capacity(4096) / 2
   }
@@ -33,7 +34,7 @@ test "two copies can't use the part of a big drive that the others don't match" 
 test "a small file goes in a hole, and claims nothing" {
   var catalog = catalog_of([9, 9])
   first = find(catalog, :two, 100) else panic("the drives are empty")
-  catalog.apply(first.claims + [:made_file(1, tree.root, "a", first.space.contents())])
+  catalog.apply(first.claims + [:made_file(1, tree.root, "a", :stored(first.space.extents))])
   expect first.new_chunks.size == 1 and find(catalog, :two, 3996)?.claims == []
 }
 

@@ -18,7 +18,7 @@ import ./planner { Move }
 import ./problem { Problem }
 import ./rescue { Rescue }
 import ./room { Grant }
-import ./tree { File }
+import ./space { Space }
 
 // How many bytes are held in memory as they go from one drive to another.
 const copy_step = 1 << 18
@@ -205,7 +205,7 @@ pub fn Store.write(edit self, grant: Grant, offset: Size, contents: [u8]) fails 
 
 // Fills a grant's space with the bytes of the extents.
 pub fn Store.copy_to(edit self, grant: Grant, extents: [Extent]) fails Problem {
-  source = File.new(:stored(extents))
+  source = Space.new(extents)
   var buffer = List.filled(min(source.size, copy_step), u8(0))
   for offset in 0..source.size by copy_step {
     size = min(copy_step, source.size - offset)

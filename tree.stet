@@ -3,6 +3,7 @@
 import ./holes { Extent }
 import ./layout { Copies, Inconsistent }
 import ./problem { Problem }
+import ./space { Space }
 
 pub type NodeId = Size
 
@@ -12,15 +13,10 @@ pub const root: NodeId = 0
 pub const max_name_size = 255
 
 // A file that was lost with its drive keeps its name and size, so that the loss can be seen.
-pub type Contents = stored(List<Extent>) | lost(Size)
+pub type File = stored(Space) | lost(Size)
 
-pub type File {
-  pub readonly extents: List<Extent> = [],
-  // Where each extent ends in the file.
-  ends: List<Size> = [],
-  pub readonly size: Size = 0,
-  pub readonly is_lost: Bool = false,
-}
+// A file as it's saved.
+pub type Contents = stored(List<Extent>) | lost(Size)
 
 pub data Folder { copies: Copies, children: Map<Text, NodeId> = Map() }
 
@@ -38,77 +34,36 @@ pub type Tree {
 
 pub fn File.new(contents: Contents) -> File {
   match contents {
-    :lost(size) => File { size, is_lost: true }
-    :stored(extents) => {
-      var file = File {}
-      file.extend(extents)
-      file
-    }
+    :stored(extents) => :stored(Space.new(extents))
+    :lost(size) => :lost(size)
   }
 }
 
 pub fn File.contents(self) -> Contents {
-  if @is_lost { :lost(@size) } else { :stored(@extents) }
-}
-
-// The extents that hold `size` bytes from `offset` on.
-pub fn File.slice(self, offset: Size, size: Size) -> List<Extent> {
-  require not @is_lost, offset + size <= @size
-
-  var parts = List<Extent>(), at = offset, index = @ends.partition_point(end => end <= offset)
-  while at < offset + size {
-    extent = @extents[index]
-    rest = @ends[index] - at
-    part_size = min(rest, offset + size - at)
-    parts.push(Extent { ..extent, offset: extent.end() - rest, size: part_size })
-    at += part_size
-    index += 1
-  }
-
-  parts
-}
-
-fn File.extend(edit self, extents: [Extent]) {
-  for extent in extents {
-    @size += extent.size
-    if edit @extents.last() is some(last)
-        and last.chunk == extent.chunk
-        and last.end() == extent.offset {
-      last.size += extent.size
-      @ends[@ends.size - 1] = @size
-    } else {
-      @extents.push(extent)
-      @ends.push(@size)
-    }
+  match self {
+    :stored(space) => :stored(space.extents)
+    :lost(size) => :lost(size)
   }
 }
 
-// Puts the extents in place of the bytes from `offset` on, and returns those that held them.
-fn File.overwrite(edit self, offset: Size, extents: [Extent]) -> List<Extent> {
-  require not @is_lost, offset <= @size
-
-  end = min(offset + extents.sum(extent => extent.size), @size)
-  freed = @slice(offset, end - offset)
-
-  // The extents that have the byte before and the byte after are made again, so that the new ones
-  // can merge with them.
-  first = @ends.partition_point(at => at < offset)
-  past = min(@ends.partition_point(at => at <= end) + 1, @ends.size)
-  (from, to) = (@start_of(first), @start_of(past))
-  var middle = File { size: from }
-  middle.extend(@slice(from, offset - from))
-  middle.extend(extents)
-  middle.extend(@slice(end, to - end))
-
-  @size = max(@size, middle.size)
-  @extents.replace_range(first, past, take middle.extents)
-  @ends.replace_range(first, past, take middle.ends)
-  freed
+pub fn File.size(self) -> Size {
+  match self {
+    :stored(space) => space.size
+    :lost(size) => size
+  }
 }
 
-// Where an extent begins in the file. One past the last begins at the file's end.
-fn File.start_of(self, index: Size) -> Size {
-  if index == 0 { 0 } else { @ends[index - 1] }
+// A lost file has no extents.
+pub fn File.extents(self) -> [Extent] {
+  match self {
+    :stored(space) => space.extents
+    :lost(_) => []
+  }
+}
+
+pub fn File.space(self) -> read Space fails Problem {
+  :stored(space) = self else fail :lost
+  space
 }
 
 pub fn Tree.new() -> Tree {
@@ -209,7 +164,7 @@ pub fn Tree.subtree(self, top: NodeId) -> List<NodeId> {
 pub fn Tree.add(edit self, id: NodeId, take node: Node) fails Inconsistent {
   if @nodes.has(id) { fail Inconsistent {} }
   @link(id, node.parent, node.name)
-  if node.body is :file(file) { @extent_count += file.extents.size }
+  if node.body is :file(file) { @extent_count += file.extents().size }
   @nodes[id] = node
   @next_id = max(@next_id, id + 1)
 }
@@ -222,7 +177,7 @@ pub fn Tree.remove(edit self, top: NodeId) -> List<Extent> fails Inconsistent {
   for id in reverse ids {
     node = @nodes.swap_remove(id) else panic("the subtree is in the tree")
     @unlink(node.parent, node.name)
-    if node.body is :file(file) { freed.extend(file.extents) }
+    if node.body is :file(file) { freed.extend(file.extents()) }
   }
 
   @extent_count -= freed.size
@@ -234,27 +189,27 @@ pub fn Tree.replace(edit self, id: NodeId, contents: Contents) -> List<Extent> f
   edit node = @nodes.get(id) else fail Inconsistent {}
   :file(file) = edit node.body else fail Inconsistent {}
   before = replace(edit file, File.new(contents))
-  @extent_count += file.extents.size - before.extents.size
-  before.extents
+  @extent_count += file.extents().size - before.extents().size
+  before.extents()
 }
 
 pub fn Tree.extend(edit self, id: NodeId, extents: [Extent]) fails Inconsistent {
   edit node = @nodes.get(id) else fail Inconsistent {}
-  :file(file) = edit node.body else fail Inconsistent {}
-  count_before = file.extents.size
-  file.extend(extents)
-  @extent_count += file.extents.size - count_before
+  :file(:stored(space)) = edit node.body else fail Inconsistent {}
+  count_before = space.extents.size
+  space.extend(extents)
+  @extent_count += space.extents.size - count_before
 }
 
 // Gives a file new bytes from `offset` on, and returns the extents of those that they replace.
 pub fn Tree.overwrite(edit self, id: NodeId, offset: Size, extents: [Extent]) -> List<Extent>
     fails Inconsistent {
   edit node = @nodes.get(id) else fail Inconsistent {}
-  :file(file) = edit node.body else fail Inconsistent {}
-  if file.is_lost or offset > file.size { fail Inconsistent {} }
-  count_before = file.extents.size
-  freed = file.overwrite(offset, extents)
-  @extent_count += file.extents.size - count_before
+  :file(:stored(space)) = edit node.body else fail Inconsistent {}
+  if offset > space.size { fail Inconsistent {} }
+  count_before = space.extents.size
+  freed = space.overwrite(offset, extents)
+  @extent_count += space.extents.size - count_before
   freed
 }
 

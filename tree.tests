@@ -22,9 +22,10 @@ test "paths are followed a name at a time" {
 
 test "a slice of a file crosses its extents, which are merged where they touch" {
   tree = sample()
-  expect tree.file(2).slice(0, 17) == [extent(0, 10, 10), extent(3, 0, 7)]
-  expect tree.file(2).slice(8, 3) == [extent(0, 18, 2), extent(3, 0, 1)]
-  expect tree.file(2).slice(10, 1) == [extent(3, 0, 1)] and tree.file(2).slice(17, 0) == []
+  space = tree.file(2).space()
+  expect space.slice(0, 17) == [extent(0, 10, 10), extent(3, 0, 7)]
+  expect space.slice(8, 3) == [extent(0, 18, 2), extent(3, 0, 1)]
+  expect space.slice(10, 1) == [extent(3, 0, 1)] and space.slice(17, 0) == []
 }
 
 test "removing a folder frees all that's below it" {
@@ -37,9 +38,9 @@ test "removing a folder frees all that's below it" {
 test "overwriting splits the extents at its ends, and gives back what lay between" {
   var tree = sample()
   expect tree.overwrite(2, 8, [extent(5, 0, 3)]) == [extent(0, 18, 2), extent(3, 0, 1)]
-  expect tree.file(2).extents == [extent(0, 10, 8), extent(5, 0, 3), extent(3, 1, 6)]
+  expect tree.file(2).extents() == [extent(0, 10, 8), extent(5, 0, 3), extent(3, 1, 6)]
   expect tree.overwrite(2, 16, [extent(6, 0, 4)]) == [extent(3, 6, 1)]
-  expect tree.file(2).size == 20 and tree.extent_count == 4
+  expect tree.file(2).size() == 20 and tree.extent_count == 4
   expect tree.overwrite(2, 21, []) fails Inconsistent {}
   expect tree.overwrite(1, 0, []) fails Inconsistent {}
   _ = tree.replace(2, :lost(20))
@@ -72,6 +73,6 @@ test "an overwritten file is the one that a plain list of its bytes would make" 
 
     expect one_by_one(tree.overwrite(2, offset, extents)) == replaced
     expect tree.file(2) == File.new(:stored(plain))
-    expect tree.extent_count == tree.file(2).extents.size
+    expect tree.extent_count == tree.file(2).extents().size
   }
 }
