@@ -193,24 +193,54 @@ pub fn Store.write(edit self, grant: Grant, offset: Size, contents: [u8]) fails 
     places = grant.new_chunks.get(extent.chunk) else @catalog.layout.chunk(extent.chunk).places
     for place in places.list() {
       if @catalog.layout.is_written_off(place.drive) { continue }
-      start = place.start(@head.chunk_size) + extent.offset
-      if not @health.write(place.drive, start, contents[at..at + extent.size]) {
-        fail :drive_missing
-      }
+      @write_at(place, extent.offset, contents[at..at + extent.size])
     }
 
     at += extent.size
   }
 }
 
+fn Store.write_at(edit self, place: Place, offset: Size, contents: [u8]) fails Problem {
+  start = place.start(@catalog.layout.chunk_size) + offset
+  if not @health.write(place.drive, start, contents) { fail :drive_missing }
+}
+
 // Fills a grant's space with the bytes of the extents.
 pub fn Store.copy_to(edit self, grant: Grant, extents: [Extent]) fails Problem {
   source = Space.new(extents)
-  var buffer = List.filled(min(source.size, copy_step), u8(0))
-  for offset in 0..source.size by copy_step {
-    size = min(copy_step, source.size - offset)
-    @read(source.slice(offset, size), edit buffer[..size])
-    @write(grant, offset, buffer[..size])
+  var buffer = copy_buffer(source.size)
+  in_pieces(0, source.size, edit buffer, (offset, edit piece) => {
+    @read(source.slice(offset, piece.size), edit piece)
+    @write(grant, offset, piece)
+  })
+}
+
+// Copies just the bytes of a chunk that are in use, and returns how many those are.
+fn Store.copy_chunk(edit self, id: ChunkId, to: Place) -> Size fails Problem {
+  (chunk, chunk_size) = (@catalog.layout.chunk(id), @catalog.layout.chunk_size)
+  var buffer = copy_buffer(chunk.used)
+  for part in @catalog.layout.holes(chunk.places.copies()).used_parts(id, chunk_size) {
+    in_pieces(part.offset, part.end(), edit buffer, (offset, edit piece) => {
+      @read([Extent { chunk: id, offset, size: piece.size }], edit piece)
+      @write_at(to, offset, piece)
+    })
+  }
+
+  chunk.used
+}
+
+fn copy_buffer(total: Size) -> List<u8> { List.filled(min(total, copy_step), u8(0)) }
+
+// Cuts the bytes from `start` to `end` into steps. `copy_piece` is given each one's offset, and as
+// much of the buffer as it needs.
+fn in_pieces(
+  start: Size,
+  end: Size,
+  edit buffer: [u8],
+  copy_piece: fn(Size, edit [u8]) fails Problem,
+) fails Problem {
+  for offset in start..end by copy_step {
+    copy_piece(offset, edit buffer[..min(copy_step, end - offset)])
   }
 }
 
@@ -376,22 +406,6 @@ pub fn Store.make_moves(edit self, moves: [Move], going_away: [DriveId] = []) ->
   }
 
   copied
-}
-
-// Copies just the bytes that are in use.
-fn Store.copy_chunk(edit self, id: ChunkId, to: Place) -> Size fails Problem {
-  chunk = @catalog.layout.chunk(id)
-  var buffer = List.filled(min(chunk.used, copy_step), u8(0))
-  for part in @catalog.layout.holes(chunk.places.copies()).used_parts(id, @head.chunk_size) {
-    for offset in part.offset..part.end() by copy_step {
-      size = min(copy_step, part.end() - offset)
-      @read([Extent { chunk: id, offset, size }], edit buffer[..size])
-      at = to.start(@head.chunk_size) + offset
-      if not @health.write(to.drive, at, buffer[..size]) { fail :drive_missing }
-    }
-  }
-
-  chunk.used
 }
 
 fn Store.is_journal(self, id: ChunkId) -> Bool { @catalog.layout.chunk(id).role == :journal }
