@@ -71,6 +71,14 @@ pub fn Health.is_missing(self, drive: DriveId) -> Bool {
   @has_failed(drive) or Drives.size(drive) is none or @is_ours(drive) == false
 }
 
+pub fn Health.missing(self, layout: Layout) -> List<DriveId> {
+  layout.members.keys().filter(drive => @is_missing(drive))
+}
+
+pub fn Health.count_missing_not_away(self, layout: Layout) -> Size {
+  layout.members.count((drive, member) => member.standing != :away and @is_missing(drive))
+}
+
 pub fn Health.read(self, drive: DriveId, at: Size, edit into: [u8]) -> Bool {
   not @has_failed(drive) and @is_ours(drive) == true and Drives.read(drive, at, edit into)
 }

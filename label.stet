@@ -204,3 +204,6 @@ fn decode(record: [u8], drive: DriveId) -> Label? {
   label = try bytes.try_decode<Label>(try seal.open(record, label_key))
   if label.drive == drive { label } else { none }
 }
+
+// A new id for a pool, a snapshot, an epoch or a badge.
+pub fn random_id() -> u64 { Random.bytes(8).load_le64(0) }

@@ -122,6 +122,8 @@ pub fn Layout.chunk(self, id: ChunkId) -> read Chunk {
   @chunks.get(id) else panic("only claimed chunks are referred to")
 }
 
+pub fn Layout.is_journal(self, id: ChunkId) -> Bool { @chunk(id).role == :journal }
+
 pub fn Layout.holes(self, copies: Copies) -> read Holes { @holes_by_copies[Int(copies)] }
 
 pub fn Layout.identities(self) -> List<Identity> {

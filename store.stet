@@ -9,15 +9,16 @@ import ./catalog { Catalog, Change }
 import ./drives { DriveId, Drives }
 import ./health { Health }
 import ./holes { ChunkId, Extent }
-import ./journal { End, Tail }
-import ./label { Head }
+import ./journal
+import ./label { Head, random_id }
 import ./opening { Opening }
-import ./layout { ChunkSize, Layout, Pair, Place }
+import ./layout { ChunkSize, Layout, Place }
 import ./member { Badge, Identity }
 import ./planner { Move }
 import ./problem { Problem }
 import ./rescue { Rescue }
 import ./room { Grant }
+import ./saver { Saver }
 import ./space { Space }
 
 // How many bytes are held in memory as they go from one drive to another.
@@ -25,26 +26,10 @@ const copy_step = 1 << 18
 
 pub type Store {
   pub readonly catalog: Catalog,
-  health: Health = Health.new(),
-  head: Head,
-  // What has to be done before this Store's first snapshot.
-  opening: Opening? = none,
-  // This is none until that's written. The copies of an earlier one may end differently, so nothing
-  // is appended to them.
-  tail: Tail? = none,
-  // Until then, an older Store may go on with the journal that this one was opened from.
-  opened_at: End? = none,
-  // Where the journal's chunks are. Between snapshots, this only ever grows.
-  chunks: List<Pair> = [],
-  // A drive that fails later misses frames, so a new snapshot has to mark its copies as out of
-  // date.
-  failures_at_snapshot: Size = 0,
-  // The heads that this Store has found or written.
-  stamps: Set<u64> = Set(),
+  health: Health,
+  saver: Saver,
   // A drive whose refill was cut short, and the stamp of the labels that it may have been given.
   half_refilled: (DriveId, u64)? = none,
-  // Whether this Store has raised the head, in a way that no drive that's away can have heard of.
-  has_outranked_away: Bool = false,
 }
 
 pub fn Store.format(members: [DriveId], chunk_size: ChunkSize) -> Store fails Problem {
@@ -58,18 +43,9 @@ pub fn Store.format(members: [DriveId], chunk_size: ChunkSize) -> Store fails Pr
 
   grant = room.find(catalog, :two, 0) else fail :no_room
   catalog.apply(grant.claims) catch _ { panic("the slots were found to be free") }
-  start = journal_chunks(catalog)[0]
-  head = Head { pool: random_id(), chunk_size, epoch: 0, generation: 0, stamp: 0, start }
-  var store = Store { catalog, head, stamps: Set.of([head.stamp]) }
-
-  // As in a join, each drive is labeled before it's a member. Nothing may be left of an earlier
-  // try, which would be of no use if the new label were torn.
-  if not members.all(label.erase) { fail :no_such_drive }
-  for drive in members { store.health.admit(drive) }
-  store.health.write_round(:proposed, head, store.catalog.layout.identities())
-  if not store.missing().is_empty() { fail :no_such_drive }
-  store.write_snapshot()
-  store
+  var health = Health.new()
+  saver = Saver.format(catalog, edit health)
+  Store { catalog, health, saver }
 }
 
 // How many slots a drive would bring, and its badge if it has one. It has to be blank, or a former
@@ -92,23 +68,20 @@ pub fn Store.open(offered: [DriveId]) -> Store fails Problem {
   present = Set.of(labels.map(found => found.identity()))
   for head in candidates {
     saved = journal.read_all(head, label.witnesses(labels, head)) else continue
-    var store = Store {
-      catalog: replay(saved.batches, head.chunk_size),
-      head,
-      opened_at: saved.end,
-      stamps: Set.of(labels.map(found => found.head.stamp)),
-    }
-
-    members = store.catalog.layout.identities()
+    catalog = replay(saved.batches, head.chunk_size)
+    members = catalog.layout.identities()
+    var health = Health.new()
     for member in members {
-      store.health.get_to_know(member.drive)
-      if not present.has(member) or store.catalog.layout.is_written_off(member.drive) {
-        store.health.note_failure(member.drive)
+      health.get_to_know(member.drive)
+      if not present.has(member) or catalog.layout.is_written_off(member.drive) {
+        health.note_failure(member.drive)
       }
     }
 
-    usable = members.filter(member => not store.health.is_missing(member.drive))
-    store.opening = Opening.new(head, labels, usable) else fail :too_many_missing
+    usable = members.filter(member => not health.is_missing(member.drive))
+    opening = Opening.new(head, labels, usable) else fail :too_many_missing
+    stamps = Set.of(labels.map(found => found.head.stamp))
+    var store = Store { catalog, health, saver: Saver.opened(head, stamps, saved.end, opening) }
 
     // A power cut or a drive's absence may have left something with one copy, and this snapshot
     // mends it. It also stops any older Store, before this one can write files.
@@ -137,9 +110,7 @@ fn replay(batches: [List<u8>], chunk_size: ChunkSize) -> Catalog fails Problem {
 
 pub fn Store.members(self) -> List<DriveId> { @catalog.layout.members.keys() }
 
-pub fn Store.missing(self) -> List<DriveId> {
-  @members().filter(drive => @health.is_missing(drive))
-}
+pub fn Store.missing(self) -> List<DriveId> { @health.missing(@catalog.layout) }
 
 // Each of these counts as failed, so it's missing even if it's plugged in.
 pub fn Store.away(self) -> List<DriveId> {
@@ -153,13 +124,7 @@ pub fn Store.check_all_present(self) fails Problem {
 }
 
 // Whether every missing drive is away.
-pub fn Store.can_store(self) -> Bool { @count_missing_not_away() == 0 }
-
-fn Store.count_missing_not_away(self) -> Size {
-  @catalog.layout.members.count((drive, member) => {
-    member.standing != :away and @health.is_missing(drive)
-  })
-}
+pub fn Store.can_store(self) -> Bool { @health.count_missing_not_away(@catalog.layout) == 0 }
 
 // Fails if a drive is missing that a repair hasn't given up on, and that isn't `expected` to be.
 pub fn Store.check_no_new_loss(self, expected: [DriveId] = []) fails Problem {
@@ -176,7 +141,7 @@ pub fn Store.read(self, extents: [Extent], edit into: [u8]) fails Problem {
   var at = 0
   for extent in extents {
     is_read = @catalog.layout.chunk(extent.chunk).places.list().any(place => {
-      start = place.start(@head.chunk_size) + extent.offset
+      start = place.start(@catalog.layout.chunk_size) + extent.offset
       @health.read(place.drive, start, edit into[at..at + extent.size])
     })
 
@@ -247,7 +212,7 @@ fn in_pieces(
 // Adds a drive that isn't a member.
 pub fn Store.join(edit self, drive: DriveId) fails Problem {
   // A former member keeps its badge, since its leaving may turn out not to have been saved.
-  (slots, worn) = inspect_newcomer(drive, @head.chunk_size, @head)
+  (slots, worn) = inspect_newcomer(drive, @catalog.layout.chunk_size, @saver.head)
   identity = Identity { drive, badge: worn else random_id() }
   batch = room.find_for_drive(@catalog, identity, slots, @can_store()) else fail :no_room
   @check_up_to_date()
@@ -255,10 +220,10 @@ pub fn Store.join(edit self, drive: DriveId) fails Problem {
 
   // The drive is labeled before it's a member, so that opening never takes a member for a blank
   // drive. Only a head that the other drives agree on may be passed to it.
-  @finish_opening()
+  @saver.finish_opening(edit @health)
   @check_journal()
   @health.admit(drive)
-  @health.announce(@head, [identity])
+  @health.announce(@saver.head, [identity])
   if @health.is_missing(drive) { fail :no_such_drive }
   @commit(batch)
 }
@@ -282,14 +247,14 @@ pub fn Store.refill(edit self, drive: DriveId) -> (Size, Size) fails Problem {
   @health.admit(drive)
   @copy_back(identity) catch problem {
     @health.note_failure(drive)
-    @half_refilled = (drive, @head.stamp)
+    @half_refilled = (drive, @saver.head.stamp)
     fail problem
   }
 }
 
 fn Store.is_refillable(self, drive: DriveId) -> Bool {
   labels = label.read_all(drive) else return false
-  if labels.any(found => found.head.pool == @head.pool) {
+  if labels.any(found => found.head.pool == @saver.head.pool) {
     return labels.all(found => @half_refilled == (drive, found.head.stamp))
   }
 
@@ -304,13 +269,13 @@ fn Store.copy_back(edit self, identity: Identity) -> (Size, Size) fails Problem 
     places = @catalog.layout.chunk(id).places.list()
     to = places.first_where(place => place.drive == drive) else continue
     chunks += 1
-    if not @is_journal(id) { copied += @copy_chunk(id, to) }
+    if not @catalog.layout.is_journal(id) { copied += @copy_chunk(id, to) }
   }
 
   others = Set.of(@members().filter(other => other != drive))
-  patches = journal.patches(@head, others, [drive]) else fail :drive_missing
+  patches = journal.patches(@saver.head, others, [drive]) else fail :drive_missing
   for patch in patches { _ = @health.write(drive, patch.at, patch.record) }
-  @health.announce(@head, [identity])
+  @health.announce(@saver.head, [identity])
   @check_all_present()
   (chunks, copied)
 }
@@ -341,9 +306,9 @@ pub fn Store.go_on_without(edit self, missing: [DriveId], plan: Rescue) fails Pr
 
   for drive in missing { @health.note_failure(drive) }
 
-  // Only a head that the other drives agree on may be raised. That comes before the moves, since a
-  // slot that's free here may hold a file as far as the missing drives know.
-  @commit([])
+  // This comes before the moves, since a slot that's free here may hold a file as far as the
+  // missing drives know.
+  @agree_on_head()
   @outrank_missing()
   if plan.trimmed > 0 { @commit([:trimmed_journal(plan.trimmed)]) }
   _ = @make_moves(plan.moves, missing)
@@ -355,28 +320,21 @@ pub fn Store.go_on_without(edit self, missing: [DriveId], plan: Rescue) fails Pr
 // Makes the head outrank whatever the missing drives may come to say, if they're used by
 // themselves. This is apart from any snapshot, so that one which is abandoned halfway never has
 // that rank.
-fn Store.outrank_missing(edit self) fails Problem { @raise(@head.in_next_epoch(random_id())) }
-
-// Announces a `raised` head for the same frames. A drive that drops out now may be used without the
-// others, and write over its frames. So the head is confirmed only if each of its pages has a drive
-// with its label.
-fn Store.raise(edit self, take raised: Head) fails Problem {
-  @head = raised
-  for round in label.Round.all {
-    @health.write_round(round, @head, @catalog.layout.identities())
-    @check_journal()
-  }
-
-  @has_outranked_away = true
+fn Store.outrank_missing(edit self) fails Problem {
+  @saver.raise(@saver.head.in_next_epoch(random_id()), @catalog.layout, edit @health)
 }
+
+// Has the drives that are present agree on a head of this Store's own, since only such a head may
+// be raised. It changes nothing, but writes a snapshot if there's none yet or a drive has failed.
+fn Store.agree_on_head(edit self) fails Problem { @commit([]) }
 
 // This comes before any free space is used. If an earlier Store began the epoch, a drive that's
 // away may have heard of it from part of the pool. It could then pass for this Store's successor,
 // and undo what's stored from now on.
 pub fn Store.resume(edit self) fails Problem {
-  if @has_outranked_away or @away().is_empty() { return }
-  @commit([])
-  @raise(@head.resumed())
+  if @saver.has_raised or @away().is_empty() { return }
+  @agree_on_head()
+  @saver.raise(@saver.head.resumed(), @catalog.layout, edit @health)
   if not @can_store() { fail :drive_missing }
 }
 
@@ -390,14 +348,14 @@ pub fn Store.make_moves(edit self, moves: [Move], going_away: [DriveId] = []) ->
     @check_no_new_loss(going_away)
     to = @catalog.layout.next_vacant(move.to, edit next_slots.get_or_insert(move.to, 0))
     batch.push(:moved(move.chunk, move.from, to))
-    if not @is_journal(move.chunk) { copied += @copy_chunk(move.chunk, to) }
+    if not @catalog.layout.is_journal(move.chunk) { copied += @copy_chunk(move.chunk, to) }
 
     // The journal moves by writing a snapshot, so a run of its moves shares one. The run ends if
     // the next move may need a slot that it frees.
     sources.add(move.from)
-    is_in_run = @is_journal(move.chunk)
+    is_in_run = @catalog.layout.is_journal(move.chunk)
       and moves.get(number + 1) is some(next)
-      and @is_journal(next.chunk)
+      and @catalog.layout.is_journal(next.chunk)
       and not sources.has(next.to)
     if is_in_run { continue }
     @commit(replace(edit batch, []))
@@ -408,15 +366,13 @@ pub fn Store.make_moves(edit self, moves: [Move], going_away: [DriveId] = []) ->
   copied
 }
 
-fn Store.is_journal(self, id: ChunkId) -> Bool { @catalog.layout.chunk(id).role == :journal }
-
 // Applies a batch and saves it. Losing one drive doesn't make it fail. After a failure, the batch
 // may or may not have been saved, and no other ever is.
 pub fn Store.commit(edit self, batch: [Change]) fails Problem {
   @check_journal()
   @check_up_to_date()
   @catalog.apply(batch) catch _ { panic("the pool made a change that doesn't fit its catalog") }
-  @save(if batch.any(change => @needs_snapshot(change)) { none } else { batch })
+  @saver.save(batch, @catalog, edit @health)
 }
 
 // Commits a batch so that a drive which drops out just then can't undo it by being used without the
@@ -427,85 +383,21 @@ pub fn Store.commit_irreversibly(edit self, batch: [Change]) fails Problem {
   if @health.failures > failures { @outrank_missing() }
 }
 
-// Whether a change concerns the labels, or where the journal itself lies.
-fn Store.needs_snapshot(self, change: Change) -> Bool {
-  match change {
-    :joined(_, _) | :joined_as(_, _, _) | :written_off(_) | :trimmed_journal(_) => true
-    :moved(id, _, _) => @is_journal(id)
-    else => false
-  }
-}
-
-// Appends the batch if there is one and that's enough, and otherwise writes a snapshot.
-fn Store.save(edit self, batch: [Change]?) fails Problem {
-  if edit @tail is some(tail) {
-    if @chunks.size < @catalog.layout.journal.size { @chunks = journal_chunks(@catalog) }
-    is_appended =
-      batch is some(changes) and tail.append(bytes.encode(changes), @chunks, edit @health)
-    if is_appended and @health.failures == @failures_at_snapshot { return }
-  }
-
-  @finish_opening()
-
-  @write_snapshot()
-}
-
-fn Store.finish_opening(edit self) {
-  opening = @opening.take() else return
-  @head = opening.finish(@head, edit @health)
-}
-
-fn Store.write_snapshot(edit self) fails Problem {
-  snapshot = bytes.encode(@catalog.snapshot())
-  @chunks = journal_chunks(@catalog)
-
-  // If a drive fails partway, its labels may be newer than its frames, so the work is done again.
-  loop {
-    @check_journal()
-    @failures_at_snapshot = @health.failures
-    head = Head { ..@head, generation: @head.generation + 1, stamp: random_id(), start: @chunks[0] }
-
-    var tail = Tail.new(head)
-    if not tail.append(snapshot, @chunks, edit @health) {
-      panic("the journal is kept large enough")
-    }
-
-    @check_journal()
-    @stamps.add(head.stamp)
-    @health.write_round(:proposed, head, @catalog.layout.identities())
-
-    // A confirmed head rules out the older ones, so each of its pages needs a drive with its label.
-    @check_journal()
-    @health.write_round(:confirmed, head, @catalog.layout.identities())
-    (@head, @tail, @opened_at) = (head, tail, none)
-    if @health.failures == @failures_at_snapshot { return }
-  }
-}
-
-// Fails if any of the journal's chunks has lost both copies. Then those drives count as failed, so
-// that nothing is ever saved after a gap.
+// Fails if any of the journal's chunks has lost both copies. Nothing is saved after that.
 pub fn Store.check_journal(edit self) fails Problem {
-  // A drive that's away has none of them.
-  if @count_missing_not_away() < 2 { return }
-  for pair in journal_chunks(@catalog) {
-    if @health.is_missing(pair.first.drive) and @health.is_missing(pair.second.drive) {
-      @health.note_failure(pair.first.drive)
-      @health.note_failure(pair.second.drive)
-      fail :too_many_missing
-    }
-  }
+  saver.check_journal(@catalog.layout, edit @health)
 }
 
 // A newer Store that changes anything writes labels first, and an older one adds to the journal.
 // This one would then read the wrong bytes, or write over the other's files.
 pub fn Store.check_not_superseded(self) fails Problem {
   if @is_out_of_date() == true { fail :superseded }
-  if @health.shows_takeover(@catalog.layout, @head, @stamps) { fail :superseded }
+  if @health.shows_takeover(@catalog.layout, @saver.head, @saver.stamps) { fail :superseded }
 }
 
 // Whether an older Store has added to the journal. It's none if the drives that answer can't say.
 fn Store.is_out_of_date(self) -> Bool? {
-  end = @opened_at else return false
+  end = @saver.opened_at() else return false
   end.has_moved(@health)
 }
 
@@ -513,12 +405,3 @@ fn Store.is_out_of_date(self) -> Bool? {
 fn Store.check_up_to_date(self) fails Problem {
   if @is_out_of_date() != false { fail :too_many_missing }
 }
-
-fn journal_chunks(catalog: Catalog) -> List<Pair> {
-  catalog.layout.journal.map(id => {
-    :two(pair) = catalog.layout.chunk(id).places else panic("the journal has two copies")
-    pair
-  })
-}
-
-fn random_id() -> u64 { Random.bytes(8).load_le64(0) }

@@ -41,7 +41,7 @@ test "two power cuts and a lost drive lose no commit that returned" {
   }
 
   Bays.restore_power()
-  expect store.commit([]) fails :too_many_missing
+  expect store.agree_on_head() fails :too_many_missing
   Bays.cut_power_after(each(0..16))
   _ = Store.open(Bays.all()) catch _ { store }
   Bays.restore_power()
