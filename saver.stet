@@ -8,7 +8,7 @@ import ./health { Health }
 import ./journal { End, Tail }
 import ./label { Head, random_id }
 import ./layout { Layout, Pair }
-import ./opening { Opening }
+import ./opening { Agreement, Opening }
 import ./problem { Problem }
 
 pub type Saver {
@@ -25,7 +25,7 @@ pub type Saver {
 // was opened, so the `End` of that is kept.
 type Stage =
   | formatting
-  | opened(End, Opening)  // The drives have yet to agree on the head.
+  | opened(End, Agreement)  // The drives have yet to agree on the head.
   | agreed(End)
   | appending(Appender)
 
@@ -54,13 +54,9 @@ pub fn Saver.format(catalog: Catalog, edit health: Health) -> Saver fails Proble
   saver
 }
 
-pub fn Saver.opened(
-  take head: Head,
-  take stamps: Set<u64>,
-  take end: End,
-  take opening: Opening,
-) -> Saver {
-  Saver { head, stage: :opened(end, opening), stamps }
+pub fn Saver.opened(take opening: Opening) -> Saver {
+  Opening { head, stamps, end, agreement } = take opening
+  Saver { head, stage: :opened(end, agreement), stamps }
 }
 
 // Where the journal ended at opening, for as long as an older Store could still add to it.
@@ -73,8 +69,8 @@ pub fn Saver.opened_at(self) -> read End? {
 
 // Has the drives agree on the head that the pool was opened with, unless they do already.
 pub fn Saver.finish_opening(edit self, edit health: Health) {
-  :opened(end, opening) = @stage else return
-  @head = opening.finish(@head, edit health)
+  :opened(end, agreement) = @stage else return
+  @head = agreement.write(@head, edit health)
   @stage = :agreed(end)
 }
 

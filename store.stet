@@ -3,15 +3,13 @@
 // Data is only ever written to space that the saved catalog doesn't use, and a commit then points
 // at it. So a power cut leaves all of a commit or none of it.
 
-import bytes
-
 import ./catalog { Catalog, Change }
 import ./drives { DriveId, Drives }
 import ./health { Health }
 import ./holes { ChunkId, Extent }
 import ./journal
 import ./label { Head, random_id }
-import ./opening { Opening }
+import ./opening { read_pool }
 import ./layout { ChunkSize, Layout, Place }
 import ./member { Badge, Identity }
 import ./planner { Move }
@@ -61,51 +59,19 @@ fn inspect_newcomer(drive: DriveId, chunk_size: ChunkSize, head: Head? = none) -
 }
 
 pub fn Store.open(offered: [DriveId]) -> Store fails Problem {
-  labels = label.in_force(offered.flat_map(drive => label.read_all(drive) else []))
-  candidates = label.candidates(labels)
-  best = candidates.first() else fail :no_pool
-  if not best.accounts_for(labels) { fail :mixed_pools }
-  present = Set.of(labels.map(found => found.identity()))
-  for head in candidates {
-    saved = journal.read_all(head, label.witnesses(labels, head)) else continue
-    catalog = replay(saved.batches, head.chunk_size)
-    members = catalog.layout.identities()
-    var health = Health.new()
-    for member in members {
-      health.get_to_know(member.drive)
-      if not present.has(member) or catalog.layout.is_written_off(member.drive) {
-        health.note_failure(member.drive)
-      }
-    }
+  (catalog, health, opening) = read_pool(offered)
+  var store = Store { catalog, health, saver: Saver.opened(opening) }
 
-    usable = members.filter(member => not health.is_missing(member.drive))
-    opening = Opening.new(head, labels, usable) else fail :too_many_missing
-    stamps = Set.of(labels.map(found => found.head.stamp))
-    var store = Store { catalog, health, saver: Saver.opened(head, stamps, saved.end, opening) }
-
-    // A power cut or a drive's absence may have left something with one copy, and this snapshot
-    // mends it. It also stops any older Store, before this one can write files.
-    returns = store.returns()
-    if store.can_store() or not returns.is_empty() { store.commit(returns) }
-    return store
-  }
-
-  fail :too_many_missing
+  // A power cut or a drive's absence may have left something with one copy, and this snapshot mends
+  // it. It also stops any older Store, before this one can write files.
+  returns = store.returns()
+  if store.can_store() or not returns.is_empty() { store.commit(returns) }
+  store
 }
 
-// The changes that take back the away drives that opening found. Their chunks are as they were.
+// The changes that take back the away drives that opening found.
 fn Store.returns(self) -> List<Change> {
   @away().filter(drive => not @health.has_failed(drive)).map(drive => @catalog.return_of(drive))
-}
-
-fn replay(batches: [List<u8>], chunk_size: ChunkSize) -> Catalog fails Problem {
-  var catalog = Catalog.new(chunk_size)
-  for encoded in batches {
-    batch = bytes.try_decode<List<Change>>(encoded) else fail :damaged
-    catalog.apply(batch) catch _ { fail :damaged }
-  }
-
-  catalog
 }
 
 pub fn Store.members(self) -> List<DriveId> { @catalog.layout.members.keys() }
