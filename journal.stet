@@ -59,20 +59,22 @@ pub type End { tail: Tail, chunk: Pair, leftovers: List<Leftover> }
 // What a drive had where a frame's header would be.
 type Leftover = (DriveId, Mark)
 
-// Whether a frame has been added since. It's none if no drive answers that would have been given
+// Whether a frame has been added since. It's unknown if no drive answers that would have been given
 // it.
-pub fn End.has_moved(self, health: Health) -> Bool? {
+pub type Growth = unchanged | grown | unknown
+
+pub fn End.growth(self, health: Health) -> Growth {
   // Leftover bytes may pass for the header of a huge frame, so they're only read on if they differ.
   unchanged = @leftovers.filter_map(((drive, mark)) => {
     if health.is_ours(drive) == true { mark.is_on(drive) } else { none }
   })
 
-  if unchanged.has(true) and not unchanged.has(false) { return false }
+  if unchanged.has(true) and not unchanged.has(false) { return :unchanged }
   labels = [@chunk.first, @chunk.second].flat_map(place => label.read_all(place.drive) else [])
   match @tail.read_frame(@chunk, label.witnesses(labels, @tail.head)) {
-    :found(_) => true
-    :absent(_) => false
-    :unreachable => none
+    :found(_) => :grown
+    :absent(_) => :unchanged
+    :unreachable => :unknown
   }
 }
 

@@ -3,11 +3,13 @@
 // Data is only ever written to space that the saved catalog doesn't use, and a commit then points
 // at it. So a power cut leaves all of a commit or none of it.
 
+part store/watching
+
 import ./catalog { Catalog, Change }
 import ./drives { DriveId, Drives }
 import ./health { Health }
 import ./holes { ChunkId, Extent }
-import ./journal
+import ./journal { Growth }
 import ./label { Head, random_id }
 import ./opening { read_pool }
 import ./layout { ChunkSize, Layout, Place }
@@ -102,8 +104,7 @@ pub fn Store.check_no_new_loss(self, expected: [DriveId] = []) fails Problem {
 
 // Fills `into` from the extents, using whichever copy answers.
 pub fn Store.read(self, extents: [Extent], edit into: [u8]) fails Problem {
-  // An older Store may have given the space to other files.
-  if @is_out_of_date() != false { fail :drive_missing }
+  @check_up_to_date(:reading)
   var at = 0
   for extent in extents {
     is_read = @catalog.layout.chunk(extent.chunk).places.list().any(place => {
@@ -181,7 +182,7 @@ pub fn Store.join(edit self, drive: DriveId) fails Problem {
   (slots, worn) = inspect_newcomer(drive, @catalog.layout.chunk_size, @saver.head)
   identity = Identity { drive, badge: worn else random_id() }
   batch = room.find_for_drive(@catalog, identity, slots, @can_store()) else fail :no_room
-  @check_up_to_date()
+  @check_up_to_date(:saving)
   if @can_store() { @resume() }
 
   // The drive is labeled before it's a member, so that opening never takes a member for a blank
@@ -336,7 +337,7 @@ pub fn Store.make_moves(edit self, moves: [Move], going_away: [DriveId] = []) ->
 // may or may not have been saved, and no other ever is.
 pub fn Store.commit(edit self, batch: [Change]) fails Problem {
   @check_journal()
-  @check_up_to_date()
+  @check_up_to_date(:saving)
   @catalog.apply(batch) catch _ { panic("the pool made a change that doesn't fit its catalog") }
   @saver.save(batch, @catalog, edit @health)
 }
@@ -352,22 +353,4 @@ pub fn Store.commit_irreversibly(edit self, batch: [Change]) fails Problem {
 // Fails if any of the journal's chunks has lost both copies. Nothing is saved after that.
 pub fn Store.check_journal(edit self) fails Problem {
   saver.check_journal(@catalog.layout, edit @health)
-}
-
-// A newer Store that changes anything writes labels first, and an older one adds to the journal.
-// This one would then read the wrong bytes, or write over the other's files.
-pub fn Store.check_not_superseded(self) fails Problem {
-  if @is_out_of_date() == true { fail :superseded }
-  if @health.shows_takeover(@catalog.layout, @saver.head, @saver.stamps) { fail :superseded }
-}
-
-// Whether an older Store has added to the journal. It's none if the drives that answer can't say.
-fn Store.is_out_of_date(self) -> Bool? {
-  end = @saver.opened_at() else return false
-  end.has_moved(@health)
-}
-
-// The first snapshot would undo whatever an older Store has added, so that has to be ruled out.
-fn Store.check_up_to_date(self) fails Problem {
-  if @is_out_of_date() != false { fail :too_many_missing }
 }
