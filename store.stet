@@ -11,9 +11,9 @@ import ./health { Health }
 import ./holes { ChunkId, Extent }
 import ./journal { Growth }
 import ./label { Head, random_id }
-import ./opening { read_pool }
 import ./layout { ChunkSize, Layout, Place }
 import ./member { Badge, Identity }
+import ./opening { read_pool }
 import ./planner { Move }
 import ./problem { Problem }
 import ./rescue { Rescue }
@@ -87,8 +87,8 @@ pub fn Store.check_no_new_loss(self, expected: [DriveId] = []) fails Problem {
   }
 }
 
-// Applies a batch and saves it. Losing one drive doesn't make it fail. After a failure, the batch
-// may or may not have been saved, and no other ever is.
+// Applies a batch and saves it. Losing one drive doesn't make it fail. If it fails once the batch
+// is applied, that may or may not have been saved, and no other ever is.
 pub fn Store.commit(edit self, batch: [Change]) fails Problem {
   @check_journal()
   @check_up_to_date(:saving)
