@@ -2,12 +2,13 @@
 
 import ./catalog { Catalog, Change }
 import ./drives { DriveId }
-import ./holes { ChunkId, Extent }
-import ./layout { Copies, Layout }
+import ./holes { ChunkId, Extent, Holes }
+import ./layout { ChunkSize, Copies, Layout }
 import ./placement
 import ./planner
 import ./room { Grant }
 import ./space { Space }
+import ./tree { Tree }
 
 // How many chunks to give up, of the journal's and of the files' with one copy and with two.
 pub data Savings { journal: Size = 0, singles: Size = 0, pairs: Size = 0 }
@@ -62,81 +63,114 @@ fn least_savings(slots: [Size], pairs: Size, singles: Size, most: Savings) -> Sa
   Savings { journal, pairs: packed, singles: max(short - 2 * (journal + packed), 0) }
 }
 
+// A chunk is degraded if it has a copy on a drive that's written off. Bytes never go to a chunk in
+// a worse condition than their own, or they'd have one copy until the repair was finished.
+type Condition = sound | degraded
+
+fn Condition.is_worse_than(self, other: Condition) -> Bool { Int(self) > Int(other) }
+
+// A chunk that may be emptied, at a cost of writing so many bytes, or else take others' bytes.
+data Candidate { id: ChunkId, condition: Condition, used: Size, cost: Int }
+
 // Plans to free `count` chunks of files with so many copies. `most_savings` has to allow that many.
-//
-// A chunk is degraded if it has a copy on a drive that's written off, and is otherwise sound. A
-// sound chunk's bytes only go to sound ones, or they'd have one copy until the repair was finished.
 pub fn plan(catalog: Catalog, copies: Copies, count: Size, leaving: [DriveId]) -> Packing {
   layout = catalog.layout
-  degraded = Set.of(layout.chunks.filter_map((id, chunk) => {
-    if chunk.places.list().any(place => layout.is_written_off(place.drive)) { id } else { none }
-  }))
+  candidates = cheapest_first(layout, copies, leaving)
+  victims = choose_victims(candidates, count, layout.chunk_size)
+  var transfers =
+    find_spaces(layout.holes(copies), candidates, victims).map(space => Transfer { space })
+  batch = repoint_files(catalog.tree, victims, edit transfers)
+  Packing {
+    sources: transfers.flat_map(transfer => transfer.sources),
+    grant: Grant { space: Space.new(transfers.flat_map(transfer => transfer.space.extents)) },
+    batch,
+  }
+}
 
-  victims = cheapest_chunks(layout, copies, count, leaving, degraded)
-  sound_size = used_in(layout, victims.difference(degraded))
-  var holes = copy layout.holes(copies)
-  for_sound = holes.choose(sound_size, victims.union(degraded))
-    else panic("the other sound chunks' holes are as large as what's moved to them")
-  for extent in for_sound { _ = holes.fill(extent) }
-  for_degraded = holes.choose(used_in(layout, victims) - sound_size, victims)
-    else panic("the other chunks' holes are as large as what's moved")
-  space = Space.new(for_sound + for_degraded)
+fn cheapest_first(layout: Layout, copies: Copies, leaving: [DriveId]) -> List<Candidate> {
+  var candidates = List<Candidate>()
+  for id, chunk in layout.chunks {
+    if chunk.role == :journal or chunk.places.copies() != copies { continue }
+    places = chunk.places.list()
+    is_degraded = places.any(place => layout.is_written_off(place.drive))
+    candidates.push(Candidate {
+      id,
+      condition: if is_degraded { :degraded } else { :sound },
+      used: chunk.used,
+      // A copy on a drive that's leaving would have been written again anyway.
+      cost: chunk.used * places.count(place => not leaving.has(place.drive)),
+    })
+  }
 
-  var from_sound = Share { next: 0 }, from_degraded = Share { next: sound_size }
+  candidates.sort_by(candidate => (candidate.cost, candidate.id))
+  candidates
+}
+
+// The first `count` candidates, but no more sound ones than the sound ones' holes add up to. There
+// are always enough degraded ones for the rest, since each of those has less than a chunk of holes.
+fn choose_victims(candidates: [Candidate], count: Size, chunk_size: ChunkSize) -> List<Candidate> {
+  var sound_holes =
+    candidates.sum(chunk => if chunk.condition == :sound { chunk_size - chunk.used } else { 0 })
+  var victims = List<Candidate>()
+  for candidate in candidates {
+    if candidate.condition == :sound {
+      if sound_holes < chunk_size { continue }
+      sound_holes -= chunk_size
+    }
+
+    victims.push(candidate)
+  }
+
+  copy victims[..count]
+}
+
+// Finds space in the other chunks' holes for the victims' bytes. There's one for each Condition.
+fn find_spaces(take holes: Holes, candidates: [Candidate], victims: [Candidate]) -> List<Space> {
+  var spaces = List<Space>()
+  for condition in Condition.all {
+    if spaces.last() is some(taken) {
+      for extent in taken.extents { _ = holes.fill(extent) }
+    }
+
+    worse = candidates.filter(chunk => chunk.condition.is_worse_than(condition))
+    size = victims.sum(chunk => if chunk.condition == condition { chunk.used } else { 0 })
+    extents = holes.choose(size, Set.of((victims + worse).map(chunk => chunk.id)))
+      else panic("the other chunks' holes are as large as what's moved to them")
+    spaces.push(Space.new(extents))
+  }
+
+  spaces
+}
+
+// The changes that point the files away from the victims. Each extent that has to move is added to
+// the transfer for its chunk's Condition.
+fn repoint_files(tree: Tree, victims: [Candidate], edit transfers: [Transfer]) -> List<Change> {
+  conditions = Map.of(victims, victim => (victim.id, victim.condition))
   var batch = List<Change>()
-  for id, node in catalog.tree.nodes {
+  for id, node in tree.nodes {
     :file(file) = node.body else continue
-    if not file.extents().any(extent => victims.has(extent.chunk)) { continue }
+    if not file.extents().any(extent => conditions.has(extent.chunk)) { continue }
     var packed = List<Extent>()
     for extent in file.extents() {
-      if victims.has(extent.chunk) {
-        edit share = if degraded.has(extent.chunk) { from_degraded } else { from_sound }
-        share.sources.push(extent)
-        packed.append(space.slice(share.next, extent.size))
-        share.next += extent.size
-      } else {
-        packed.push(extent)
+      match conditions.get(extent.chunk) {
+        some(condition) => packed.append(transfers[Int(condition)].add(extent))
+        none => packed.push(extent)
       }
     }
 
     batch.push(:replaced(id, :stored(packed)))
   }
 
-  Packing { sources: from_sound.sources + from_degraded.sources, grant: Grant { space }, batch }
+  batch
 }
 
-// The bytes that are bound for one stretch of a packing's space, and where in it the next go.
-data Share { sources: List<Extent> = [], next: Size }
+// Extents whose bytes are to fill a space, in order.
+type Transfer { space: Space, sources: List<Extent> = [], filled: Size = 0 }
 
-fn used_in(layout: Layout, chunks: Set<ChunkId>) -> Size {
-  chunks.keys().sum(id => layout.chunk(id).used)
-}
-
-// It takes no more sound chunks than the sound ones' holes add up to. There are always enough
-// degraded ones for the rest, since each of those has less than a chunk of holes.
-fn cheapest_chunks(
-  layout: Layout,
-  copies: Copies,
-  count: Size,
-  leaving: [DriveId],
-  degraded: Set<ChunkId>,
-) -> Set<ChunkId> {
-  var costs = List<(Int, ChunkId)>(), sound_costs = List<(Int, ChunkId)>(), sound_holes = 0
-  for id, chunk in layout.chunks {
-    if chunk.role == :journal or chunk.places.copies() != copies { continue }
-
-    // A copy on a drive that's leaving would have been written again anyway.
-    cost = chunk.used * chunk.places.list().count(place => not leaving.has(place.drive))
-    if degraded.has(id) {
-      costs.push((cost, id))
-    } else {
-      sound_costs.push((cost, id))
-      sound_holes += layout.chunk_size - chunk.used
-    }
-  }
-
-  sound_costs.sort()
-  costs.extend(sound_costs.first_items(sound_holes / layout.chunk_size))
-  costs.sort()
-  Set.of(costs[..count].map(((_, id)) => id))
+// Returns where the source's bytes will be.
+fn Transfer.add(edit self, source: Extent) -> List<Extent> {
+  target = @space.slice(@filled, source.size)
+  @sources.push(source)
+  @filled += source.size
+  target
 }
