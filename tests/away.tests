@@ -4,7 +4,7 @@ import drivepool { DriveId, Pool, Traffic }
 import drivepool/drives { Drives }
 import drivepool/rack { Bays, Rack }
 
-import ./helpers { chunk, claimed, drive_of, image, names, noise }
+import ./helpers { chunk, claimed, drive_of, image, names, noise, pool_with_file }
 
 with Drives, Bays = Rack.new()
 
@@ -16,12 +16,6 @@ const d = DriveId(3)
 fn old_save() -> List<u8> { noise(1, 900) }
 
 fn game() -> List<u8> { noise(2, chunk) }
-
-fn pool_with_a_save(count: Size) -> Pool {
-  var pool = Pool.format(List.filled_by(count, _ => drive_of(9)), chunk)
-  pool.write("/save", old_save())
-  pool
-}
 
 // /games/a is on A, which is away, and /save is on A and C.
 fn pool_without_a_game() -> Pool {
@@ -49,7 +43,7 @@ fn can_lose_any(path: Str, bytes: [u8]) -> Bool {
 }
 
 test "after carrying on, saves get two copies on the drives that are left" {
-  var pool = pool_with_a_save(3)
+  var pool = pool_with_file(3, "/save", old_save())
   Bays.unplug(a)
   expect pool.files_at_risk() == ["/save"] and pool.away_drives() == []
   expect pool.write("/new", "x") fails :drive_missing
@@ -71,7 +65,7 @@ test "after carrying on, saves get two copies on the drives that are left" {
 }
 
 test "with no drive missing, carrying on does nothing" {
-  var pool = pool_with_a_save(3)
+  var pool = pool_with_file(3, "/save", old_save())
   written = Bays.bytes_written()
   expect pool.carry_on() == Traffic {} and Bays.bytes_written() == written
 }
@@ -115,7 +109,7 @@ test "a file no longer needs an away drive once all of its bytes there are repla
 }
 
 test "a pool of two needs a new drive before it can carry on" {
-  var pool = pool_with_a_save(2)
+  var pool = pool_with_file(2, "/save", old_save())
   Bays.unplug(a)
   written = Bays.bytes_written()
   expect pool.carry_on() fails :no_room
@@ -171,7 +165,7 @@ test "a repair that was left unfinished has to be finished" {
 }
 
 test "with both copies of the directories gone, the pool can't carry on" {
-  var pool = pool_with_a_save(4)
+  var pool = pool_with_file(4, "/save", old_save())
   for drive in [a, b] { Bays.unplug(drive) }
   expect pool.carry_on() fails :too_many_missing
 }
@@ -224,7 +218,7 @@ test "a drive that comes back makes up for one that died meanwhile" {
 }
 
 test "drives go away, and come back, one at a time" {
-  var pool = pool_with_a_save(4)
+  var pool = pool_with_file(4, "/save", old_save())
   Bays.unplug(a)
   _ = pool.carry_on()
   Bays.unplug(d)
@@ -257,7 +251,7 @@ test "storing goes on once a second missing drive is back" {
 }
 
 test "groups that each carried on are two pools, and one that only removed a file gives way" {
-  _ = pool_with_a_save(4)
+  _ = pool_with_file(4, "/save", old_save())
   var ours = Pool.open([a, c])
   _ = ours.carry_on()
   ours.write("/ours", "ours")
@@ -276,7 +270,7 @@ test "groups that each carried on are two pools, and one that only removed a fil
 }
 
 test "a power cut in carrying on, in saving or in coming back leaves the old save or the new" {
-  var pool = pool_with_a_save(3), is_saved = false
+  var pool = pool_with_file(3, "/save", old_save()), is_saved = false
   (new_save, writes) = (noise(5, 900), each(0..=60))
   Bays.unplug(a)
   Bays.cut_power_after(writes)
@@ -333,7 +327,7 @@ test "what's stored as a second drive drops out isn't undone by the two that mis
 }
 
 test "if a second drive drops out of `carry_on` and is used with the first, all three still open" {
-  var pool = pool_with_a_save(3)
+  var pool = pool_with_file(3, "/save", old_save())
   pool.write("/note", "")
   Bays.unplug(a)
   Bays.unplug_after(each(0..30), b)
@@ -351,7 +345,7 @@ fn remove_a_note(offered: [DriveId]) {
 }
 
 test "a drive that heard of the `carry_on` that left it out can't undo what's stored later" {
-  var pool = pool_with_a_save(3)
+  var pool = pool_with_file(3, "/save", old_save())
   pool.make_folder("/notes", :two)
   for number in 0..9 { pool.write("/notes/{number}", "") }
 
@@ -379,7 +373,7 @@ test "a drive that heard of the `carry_on` that left it out can't undo what's st
 }
 
 test "groups that each carried on are still two pools after hundreds of restarts" {
-  _ = pool_with_a_save(4)
+  _ = pool_with_file(4, "/save", old_save())
   for (group, restarts) in [([a, c], 1), ([b, d], 300)] {
     for _ in 0..restarts {
       var pool = Pool.open(group)

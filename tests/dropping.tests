@@ -6,22 +6,16 @@ import drivepool { DriveId, Pool, Traffic }
 import drivepool/drives { Drives }
 import drivepool/rack { Bays, Rack }
 
-import ./helpers { chunk, drive_of, empty_pool, is_plugged_in, members_of, smallest_chunk }
+import ./helpers { drive_of, is_plugged_in, members_of, pool_with_file, smallest_chunk }
 import ./plain { Model, expected, failure_of, observe, random_pool, random_step, survives }
 
 with Drives, Bays = Rack.new()
 
-fn pool_with_junk(count: Size) -> Pool {
-  var pool = Pool.format(List.filled_by(count, _ => drive_of(9)), chunk)
-  pool.write("/world", "a castle")
-  pool.write("/junk", "x")
-  pool
-}
-
 fn world_on(drives: [DriveId]) -> Text { Pool.open(drives).read("/world").utf8_lossy() }
 
 test "a removal on a drive that dropped out of a save doesn't undo the save" {
-  var pool = pool_with_junk(2), is_saved = true
+  var pool = pool_with_file(2, "/world", "a castle"), is_saved = true
+  pool.write("/junk", "x")
   dropped = DriveId(each(0, 1))
   Bays.unplug_after(each(0..12), dropped)
   pool.write("/world", "a palace") catch :drive_missing { is_saved = false }
@@ -33,7 +27,8 @@ test "a removal on a drive that dropped out of a save doesn't undo the save" {
 }
 
 test "a removal on a drive that dropped out of a repair doesn't keep the pool from opening" {
-  var pool = pool_with_junk(3)
+  var pool = pool_with_file(3, "/world", "a castle")
+  pool.write("/junk", "x")
   Bays.unplug(DriveId(0))
   Bays.unplug_after(each(0..40), DriveId(1))
   _ = pool.repair() catch :drive_missing | :too_many_missing { Traffic {} }
@@ -44,9 +39,8 @@ test "a removal on a drive that dropped out of a repair doesn't keep the pool fr
 }
 
 test "a save counts as a repair only against a drive that missed one of its writes" {
-  var pool = empty_pool([9, 9])
+  var pool = pool_with_file(2, "/world", "a castle")
   (a, b, writes) = (DriveId(0), DriveId(1), each(2, 3))
-  pool.write("/world", "a castle")
   Bays.unplug_after(writes, a)
   pool.write("/world", "a palace")
   Bays.plug_in(a)

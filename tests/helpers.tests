@@ -26,6 +26,20 @@ pub fn pool_of(slots: [Size], chunk_size: ChunkSize = chunk) -> Pool {
   pool
 }
 
+// A new pool of so many drives of nine chunks, with one file and no folders.
+pub fn pool_with_file(drives: Size, path: Str, contents: [u8]) -> Pool {
+  var pool = empty_pool(List.filled(drives, Size(9)))
+  pool.write(path, contents)
+  pool
+}
+
+// The pool that `pool_of` makes, with a file in /saves for each name and text.
+pub fn pool_with_saves(slots: [Size], saves: [(Str, Str)]) -> Pool {
+  var pool = pool_of(slots)
+  for (name, text) in saves { pool.write("/saves/{name}", text) }
+  pool
+}
+
 pub fn noise(seed: Int, size: Size) -> List<u8> {
   var rng = random.new(seed)
   rng.bytes(size)

@@ -6,28 +6,22 @@ import drivepool { DriveId, Pool }
 import drivepool/drives { Drives }
 import drivepool/rack { Bays, Rack }
 
-import ./helpers { Scratch, chunk, drive_of, members_of, noise }
+import ./helpers { Scratch, chunk, drive_of, empty_pool, members_of, noise, pool_with_file }
 import ./plain { Step, expected, failure_of, observe, random_part, survives_any_loss, used_pool }
 
 with Drives, Bays = Rack.new()
 
-fn pool_with_a_world(contents: [u8]) -> Pool {
-  var pool = Pool.format(List.filled_by(3, _ => drive_of(9)), chunk)
-  pool.write("/world", contents)
-  pool
-}
-
 fn world(pool: Pool) -> Text { pool.read("/world").utf8_lossy() }
 
 test "bytes are put in the middle of a file" {
-  var pool = pool_with_a_world("a castle and a moat")
+  var pool = pool_with_file(3, "/world", "a castle and a moat")
   pool.write_part("/world", 2, "palace")
   expect world(pool) == "a palace and a moat" and pool.entry("/world").size == 19
   expect world(Pool.open(Bays.all())) == "a palace and a moat"
 }
 
 test "bytes may run past a file's end, but can't start beyond it" {
-  var pool = pool_with_a_world("a castle and a moat")
+  var pool = pool_with_file(3, "/world", "a castle and a moat")
   pool.write_part("/world", 15, "garden")
   expect world(pool) == "a castle and a garden" and pool.entry("/world").size == 21
   pool.write_part("/world", 21, "!")
@@ -40,7 +34,7 @@ test "bytes may run past a file's end, but can't start beyond it" {
 }
 
 test "a mistake in the path is reported before one in the offset, and no file is made" {
-  var pool = pool_with_a_world("")
+  var pool = pool_with_file(3, "/world", "")
   pool.make_folder("/games", :one)
   expect pool.write_part("/nothing", each(0, 5), "x") fails :not_found
   expect pool.entry("/nothing") fails :not_found
@@ -54,7 +48,7 @@ test "a mistake in the path is reported before one in the offset, and no file is
 
 test "the bytes that are replaced no longer take up room" {
   start = noise(-1, 40_000)
-  var pool = pool_with_a_world(start)
+  var pool = pool_with_file(3, "/world", start)
   expect pool.room(:two) == 156_608
   written = Bays.bytes_written()
   pool.write_part("/world", 16_000, noise(0, 1000))
@@ -67,7 +61,7 @@ test "the bytes that are replaced no longer take up room" {
 }
 
 test "overlapping changes to a one-copy file survive converting, packing and moving it" {
-  var pool = Pool.format(List.filled_by(3, _ => drive_of(9)), chunk)
+  var pool = empty_pool([9, 9, 9])
   (first, second, third) = (noise(1, 40_000), noise(2, 10_000), noise(3, 100))
   pool.make_folder("/games", :one)
   pool.write("/games/a", first)
@@ -119,7 +113,7 @@ test "changes all over a tightly packed file don't make the directories grow wit
 }
 
 test "the new bytes need room beside the old" {
-  var pool = pool_with_a_world(noise(1, 12 * chunk - 10))
+  var pool = pool_with_file(3, "/world", noise(1, 12 * chunk - 10))
   written = Bays.bytes_written()
   expect pool.write_part("/world", 0, "eleven long") fails :no_room
   expect pool.write_part("/world", 12 * chunk, "eleven long") fails :past_end
@@ -129,7 +123,7 @@ test "the new bytes need room beside the old" {
 }
 
 test "nothing is changed while a drive is missing, and a bad offset is reported first" {
-  var pool = pool_with_a_world("a castle")
+  var pool = pool_with_file(3, "/world", "a castle")
   Bays.unplug(DriveId(each(0, 1, 2)))
   written = Bays.bytes_written()
   expect pool.write_part("/world", 2, each("palace", "")) fails :drive_missing
@@ -139,7 +133,7 @@ test "nothing is changed while a drive is missing, and a bad offset is reported 
 
 test "a power cut at any write leaves all the new bytes or none" {
   start = noise(1, 40_000)
-  var pool = pool_with_a_world(start)
+  var pool = pool_with_file(3, "/world", start)
   Bays.cut_power_after(each(0..10))
   failure = failure_of(edit pool, :write_part("/world", 15_000, noise(2, 30_000)))
   Bays.restore_power()

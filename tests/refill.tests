@@ -6,7 +6,7 @@ import drivepool { DriveId, Pool, Traffic }
 import drivepool/drives { Drives }
 import drivepool/rack { Bays, Rack }
 
-import ./helpers { Wipe, chunk, drive_of, empty_pool, image, is_blank, members_of, noise, wipe }
+import ./helpers { Wipe, chunk, drive_of, image, members_of, noise, pool_with_file, wipe }
 import ./plain { Model, observe, survives, used_pool }
 
 with Drives, Bays = Rack.new()
@@ -15,12 +15,9 @@ const a = DriveId(0)
 const b = DriveId(1)
 const c = DriveId(2)
 
-// A pool of two with a small /save, or a pool of three that's filled by it, and that file's bytes.
-fn pool_with_a_save(count: Size) -> (Pool, List<u8>) {
-  var pool = Pool.format(List.filled_by(count, _ => drive_of(9)), chunk)
-  save = noise(1, if count == 2 { 900 } else { pool.room(:two) })
-  pool.write("/save", save)
-  (pool, save)
+// A save that's small for a pool of two drives, or that fills a pool of three.
+fn save_for(drives: Size) -> List<u8> {
+  noise(1, if drives == 2 { 900 } else { 12 * chunk })
 }
 
 fn has_two_copies(save: [u8]) -> Bool {
@@ -28,7 +25,8 @@ fn has_two_copies(save: [u8]) -> Bool {
 }
 
 test "a wiped member of a pool of two is refilled" {
-  var (pool, save) = pool_with_a_save(2)
+  save = save_for(2)
+  var pool = pool_with_file(2, "/save", save)
   wipe(a, each(Wipe.all))
   if each(false, true) { pool = Pool.open([a, b]) }
   expect pool.read("/save") == save and pool.list("/").size == 1 and pool.missing_drives() == [a]
@@ -43,7 +41,8 @@ test "a wiped member of a pool of two is refilled" {
 }
 
 test "a full pool that can't be repaired can be refilled, but only when it's asked" {
-  (_, save) = pool_with_a_save(3)
+  save = save_for(3)
+  expect pool_with_file(3, "/save", save).room(:two) == 0
   drivepool.erase(a)
   blank = image(a)
   var pool = Pool.open([a, b, c])
@@ -81,8 +80,7 @@ test "a refill needs every other member" {
 }
 
 test "with one member wiped and one unplugged, the pool needs a new drive and a repair" {
-  var pool = empty_pool([9, 9, 9])
-  pool.write("/world", "a castle")
+  var pool = pool_with_file(3, "/world", "a castle")
   drivepool.erase(b)
   Bays.unplug(c)
   written = Bays.bytes_written()
@@ -100,7 +98,9 @@ test "with one member wiped and one unplugged, the pool needs a new drive and a 
 }
 
 test "a refill that a power cut stopped at any write can be finished" {
-  var (pool, save) = pool_with_a_save(each(2, 3))
+  drives = each(2, 3)
+  save = save_for(drives)
+  var pool = pool_with_file(drives, "/save", save)
   wipe(a, each(Wipe.all))
   if each(false, true) { pool = Pool.open(Bays.all()) }
   writes = each(0..=40)
@@ -147,7 +147,9 @@ test "a refill outranks a group that wasn't repaired, however much that changed"
 }
 
 test "a drive that dropped out of its refill is taken again by the same Pool" {
-  var (pool, save) = pool_with_a_save(each(2, 3))
+  drives = each(2, 3)
+  save = save_for(drives)
+  var pool = pool_with_file(drives, "/save", save)
   wipe(a, :overwrite)
   Bays.unplug_after(each(0..40), a)
   traffic = some(pool.add_drive(a)) catch :drive_missing { none }
@@ -231,7 +233,8 @@ test "any member of any pool can be put back, however often that's cut short" (s
 }
 
 test "hundreds of refills make the labels long, and spoiling their ends is still noticed" {
-  var (pool, save) = pool_with_a_save(2)
+  save = save_for(2)
+  var pool = pool_with_file(2, "/save", save)
   for round in 0..300 {
     drivepool.erase([a, b][round % 2])
     _ = pool.add_drive([a, b][round % 2])

@@ -6,21 +6,16 @@ import drivepool { DriveId, Pool, Traffic }
 import drivepool/drives { Drives }
 import drivepool/rack { Bays, Rack }
 
-import ./helpers { chunk, drive_of, is_plugged_in, members_of, names, pool_of }
+import ./helpers { chunk, drive_of, is_plugged_in, members_of, names, pool_of, pool_with_saves }
 
 with Drives, Bays = Rack.new()
 
-// The directories are on the two largest drives.
-fn pool_with_saves(slots: [Size]) -> Pool {
-  var pool = pool_of(slots)
-  for name in ["world", "a", "b"] { pool.write("/saves/{name}", name) }
-  pool
-}
+const saves = [("world", "world"), ("a", "a"), ("b", "b")]
 
 fn has_world(pool: Pool) -> Bool { pool.read("/saves/world") == copy "world".bytes }
 
 test "if both drives with the directories drop out, the pool opens once they're back" {
-  _ = pool_with_saves([9, 9, 3])
+  _ = pool_with_saves([9, 9, 3], saves)
   Bays.unplug(DriveId(0))
   var pool = Pool.open(Bays.all())
   Bays.unplug_after(each(0..16), DriveId(1))
@@ -36,14 +31,14 @@ fn cut_power_while_opening(writes: Size) {
 }
 
 test "after two power cuts while opening, any drive can be lost" {
-  _ = pool_with_saves([9, 9, 3])
+  _ = pool_with_saves([9, 9, 3], saves)
   for _ in 0..2 { cut_power_while_opening(each(0..18)) }
   Bays.unplug(DriveId(each(0, 1, 2)))
   expect has_world(Pool.open(Bays.all()))
 }
 
 test "a power cut can't take the last label of a drive that dropped out while writing the other" {
-  var pool = pool_with_saves([9, 3])
+  var pool = pool_with_saves([9, 3], saves)
   pool.write("/games/doom", "doom")
   Bays.unplug_after(each(0..16), DriveId(0))
   _ = Pool.open(Bays.all())
@@ -54,7 +49,7 @@ test "a power cut can't take the last label of a drive that dropped out while wr
 }
 
 test "a power cut can't spoil the last drive of two while it's brought up to date" {
-  _ = pool_with_saves([9, 9])
+  _ = pool_with_saves([9, 9], saves)
   Bays.unplug(DriveId(0))
   for name in ["a", "b"][..each(1, 2)] {
     var pool = Pool.open(Bays.all())
@@ -83,7 +78,7 @@ fn remove_without(unplugged: [DriveId], path: Str, writes: Size) -> Bool {
 }
 
 test "a change that a power cut left on an unplugged drive doesn't outrank a later one" {
-  _ = pool_with_saves([9, 3, 9])
+  _ = pool_with_saves([9, 3, 9], saves)
   _ = remove_without([DriveId(0)], "/saves/a", each(0..14))
   is_removed = remove_without([DriveId(each(1, 2))], "/saves/b", each(0..20))
   pool = Pool.open(Bays.all())
@@ -91,7 +86,7 @@ test "a change that a power cut left on an unplugged drive doesn't outrank a lat
 }
 
 test "a torn label doesn't let a drive that was unplugged bring back its old files" {
-  _ = pool_with_saves([9, 9, 3])
+  _ = pool_with_saves([9, 9, 3], saves)
   expect remove_without([DriveId(0)], "/saves/a", 99)
   _ = remove_without([DriveId(0)], "/saves/b", each(0..14))
   pool = Pool.open([DriveId(0), DriveId(2)]) catch :too_many_missing { Pool.open(Bays.all()) }
@@ -99,7 +94,7 @@ test "a torn label doesn't let a drive that was unplugged bring back its old fil
 }
 
 test "a repair that a power cut left on an unplugged drive doesn't outrank a later change" {
-  var pool = pool_with_saves(if each(true, false) { [9, 3, 9, 3] } else { [3, 9, 3, 9] })
+  var pool = pool_with_saves(if each(true, false) { [9, 3, 9, 3] } else { [3, 9, 3, 9] }, saves)
   Bays.unplug(DriveId(0))
   Bays.cut_power_after(each(0..16))
   _ = pool.repair() catch :too_many_missing { Traffic {} }
@@ -111,7 +106,7 @@ test "a repair that a power cut left on an unplugged drive doesn't outrank a lat
 }
 
 test "a drive whose join was abandoned isn't erased while the join could still take effect" {
-  var pool = pool_with_saves([9, 9, 3])
+  var pool = pool_with_saves([9, 9, 3], saves)
   (newcomer, left_out) = (drive_of(9), DriveId(each(0, 1, 2)))
   Bays.cut_power_after(each(0..8))
   _ = pool.add_drive(newcomer) catch :too_many_missing | :no_such_drive { Traffic {} }
@@ -142,7 +137,7 @@ test "a drive that dropped out as it retired, and was then used by itself, doesn
 }
 
 test "a drive that dropped out as it joined can still be the one that a repair needs" {
-  var pool = pool_with_saves([9, 9])
+  var pool = pool_with_saves([9, 9], saves)
   Bays.unplug(DriveId(0))
   spare = drive_of(9)
   Bays.unplug_after(each(0..10), spare)
@@ -156,7 +151,7 @@ test "a drive that dropped out as it joined can still be the one that a repair n
 }
 
 test "a drive whose leaving reached one copy of the directories isn't left a blank member" {
-  var pool = pool_with_saves([9, 9, 3])
+  var pool = pool_with_saves([9, 9, 3], saves)
   Bays.cut_power_after(1)
   expect pool.retire(DriveId(2)) fails :too_many_missing
   Bays.restore_power()
@@ -182,7 +177,7 @@ test "a drive that was unplugged as its retirement ended can join the same Pool 
 
 test "however a drive was unplugged as it left or joined, the same Pool takes it" (seed: u32) {
   set_time_limit(120s)
-  var rng = random.new(seed), pool = pool_with_saves([9, 9, 9, 9])
+  var rng = random.new(seed), pool = pool_with_saves([9, 9, 9, 9], saves)
   for _ in 0..20 {
     drive = DriveId(u32(rng.below(4)))
     if rng.chance(0.7) { Bays.unplug_after(rng.below(12), drive) }

@@ -4,7 +4,7 @@ import drivepool { DriveId, Pool }
 import drivepool/drives { Drives }
 import drivepool/rack { Bays, Rack }
 
-import ./helpers { drive_of, is_plugged_in, members_of, names, pool_of }
+import ./helpers { drive_of, is_plugged_in, members_of, names, pool_with_saves }
 import ./plain { Model, expected, failure_of, observe, random_step, used_pool }
 
 with Drives, Bays = Rack.new()
@@ -62,14 +62,10 @@ fn make(edit pool: Pool, call: Call, path: Str = "/saves/world") {
   }
 }
 
-fn pool_with_a_save(slots: [Size]) -> Pool {
-  var pool = pool_of(slots)
-  pool.write("/saves/world", "old")
-  pool
-}
+const saves = [("world", "old")]
 
 test "every call of a pool that's been opened again fails, whatever it asks for" {
-  var older = pool_with_a_save([4, 4, 4])
+  var older = pool_with_saves([4, 4, 4], saves)
   var newer = Pool.open(Bays.all())
   if each(false, true) {
     newer.write("/saves/world", "new")
@@ -83,7 +79,7 @@ test "every call of a pool that's been opened again fails, whatever it asks for"
 }
 
 test "with a drive missing, opening again supersedes a pool only once something is changed" {
-  var older = pool_with_a_save([4, 4, 4])
+  var older = pool_with_saves([4, 4, 4], saves)
   Bays.unplug(DriveId(each(0, 1, 2)))
   var newer = Pool.open(Bays.all())
   expect older.read("/saves/world") == copy "old".bytes
@@ -94,7 +90,7 @@ test "with a drive missing, opening again supersedes a pool only once something 
 }
 
 test "a pool that a power cut stopped is superseded too" {
-  var older = pool_with_a_save([4, 4])
+  var older = pool_with_saves([4, 4], saves)
   Bays.cut_power_after(0)
   expect older.remove("/games") fails :too_many_missing
   Bays.restore_power()
@@ -103,7 +99,7 @@ test "a pool that a power cut stopped is superseded too" {
 }
 
 test "a drive that comes back with a torn label doesn't supersede its own pool" {
-  var pool = pool_with_a_save([4, 4])
+  var pool = pool_with_saves([4, 4], saves)
   Bays.unplug_after(each(0..8), DriveId(each(0, 1)))
   _ = pool.add_drive(drive_of(1)) catch :drive_missing { drivepool.Traffic {} }
   Bays.restore_power()
@@ -111,7 +107,7 @@ test "a drive that comes back with a torn label doesn't supersede its own pool" 
 }
 
 test "nor does one that was unplugged just after it was given its labels" {
-  var pool = pool_with_a_save([4, 4])
+  var pool = pool_with_saves([4, 4], saves)
 
   // The tenth write is the last label, and goes to the other drive.
   Bays.unplug_after(9, DriveId(1))
@@ -121,14 +117,14 @@ test "nor does one that was unplugged just after it was given its labels" {
 }
 
 test "a drive that has retired can be used elsewhere without superseding the pool" {
-  var pool = pool_with_a_save([4, 4, 4])
+  var pool = pool_with_saves([4, 4, 4], saves)
   _ = pool.retire(DriveId(0))
   _ = Pool.format([DriveId(0), drive_of(1)], 4096)
   expect pool.read("/saves/world") == copy "old".bytes
 }
 
 test "opening again while a drive is away supersedes a pool at once, since both could store" {
-  var older = pool_with_a_save([4, 4, 4])
+  var older = pool_with_saves([4, 4, 4], saves)
   Bays.unplug(DriveId(each(0, 1, 2)))
   _ = older.carry_on()
   _ = Pool.open(Bays.all())
@@ -136,7 +132,7 @@ test "opening again while a drive is away supersedes a pool at once, since both 
 }
 
 test "a drive that was used by itself while it was away doesn't supersede its pool" {
-  var pool = pool_with_a_save([4, 4, 4])
+  var pool = pool_with_saves([4, 4, 4], saves)
   Bays.unplug(DriveId(0))
   _ = pool.carry_on()
   Bays.plug_in(DriveId(0))
@@ -234,7 +230,7 @@ test "whichever of several Pools saves first, the others can't misread or undo i
 
 test "a viewer that can't tell whether it's superseded reads no file and changes nothing" {
   // The directories are on the first two drives, and the save is on the others.
-  var older = pool_with_a_save([4, 4, 4, 4])
+  var older = pool_with_saves([4, 4, 4, 4], saves)
   older.write("/saves/junk", "x")
   var viewer = viewer_without([DriveId(each(0, 2))], each(false, true))
   has_saved = each(false, true)
@@ -259,7 +255,7 @@ test "a viewer that can't tell whether it's superseded reads no file and changes
 }
 
 test "of two viewers that share no drive, the one that saves supersedes the other" {
-  _ = pool_with_a_save([4, 4])
+  _ = pool_with_saves([4, 4], saves)
   is_unplugged = each(false, true)
   var first = viewer_without([DriveId(0)], is_unplugged)
   var second = viewer_without([DriveId(1)], is_unplugged)
@@ -268,7 +264,7 @@ test "of two viewers that share no drive, the one that saves supersedes the othe
 }
 
 test "what a power cut left on the missing drive doesn't supersede a viewer" {
-  var older = pool_with_a_save([4, 4, 4])
+  var older = pool_with_saves([4, 4, 4], saves)
   Bays.cut_power_after(each(0..20))
   {
     older.write("/saves/other", "x")
