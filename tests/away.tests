@@ -4,7 +4,7 @@ import drivepool { DriveId, Pool, Traffic }
 import drivepool/drives { Drives }
 import drivepool/rack { Bays, Rack }
 
-import ./helpers { chunk, claimed, drive_of, image, names, noise, pool_with_file }
+import ./helpers { chunk, claimed, drive_of, has_two_copies, image, names, noise, pool_with_file }
 
 with Drives, Bays = Rack.new()
 
@@ -37,10 +37,6 @@ fn pool_that_went_on() -> Pool {
 }
 
 fn longer_save() -> List<u8> { old_save() + noise(4, 100) }
-
-fn can_lose_any(path: Str, bytes: [u8]) -> Bool {
-  Bays.all().all(lost => Pool.open(Bays.all().filter(drive => drive != lost)).read(path) == bytes)
-}
 
 test "after carrying on, saves get two copies on the drives that are left" {
   var pool = pool_with_file(3, "/save", old_save())
@@ -97,7 +93,7 @@ test "part of a file that needs an away drive can be changed, and the rest comes
   expect pool.lost_files() == ["/games/a"] and pool.files_at_risk() == ["/save"]
   Bays.plug_in(a)
   expect Pool.open(Bays.all()).read("/games/a") == concat([game()[..100], "mod", game()[103..]])
-  expect can_lose_any("/save", concat([old_save()[..100], "new", old_save()[103..]]))
+  expect has_two_copies("/save", concat([old_save()[..100], "new", old_save()[103..]]))
 }
 
 test "a file no longer needs an away drive once all of its bytes there are replaced" {
@@ -146,7 +142,7 @@ test "an away drive stops retiring and compacting, until it's repaired or refill
   if each(false, true) { pool = Pool.open(Bays.all()) }
   expect pool.away_drives() == [] and pool.missing_drives() == [] and pool.files_at_risk() == []
   expect pool.read("/games/a") fails :lost
-  expect can_lose_any("/save", longer_save())
+  expect has_two_copies("/save", longer_save())
 }
 
 test "a repair that was left unfinished has to be finished" {
@@ -187,7 +183,7 @@ test "a drive comes back with its files when the pool is opened with it, and not
   expect pool.away_drives() == [] and pool.missing_drives() == []
   expect pool.lost_files() == [] and pool.files_at_risk() == []
   expect pool.read("/games/b") == noise(3, 100) and pool.read("/games/c") == game()
-  expect can_lose_any("/save", longer_save())
+  expect has_two_copies("/save", longer_save())
 }
 
 test "a drive comes back to a pool that's full, and brings its room" {
@@ -234,8 +230,8 @@ test "drives go away, and come back, one at a time" {
   pool.write("/newer", "y")
   Bays.plug_in(d)
   expect Pool.open(Bays.all()).missing_drives() == []
-  expect can_lose_any("/save", old_save()) and can_lose_any("/new", "x")
-  expect can_lose_any("/newer", "y")
+  expect has_two_copies("/save", old_save()) and has_two_copies("/new", "x")
+  expect has_two_copies("/newer", "y")
 }
 
 test "storing goes on once a second missing drive is back" {
@@ -265,7 +261,7 @@ test "groups that each carried on are two pools, and one that only removed a fil
   } else {
     theirs.remove("/save")
     expect Pool.open(Bays.all()).missing_drives() == []
-    expect can_lose_any("/save", old_save()) and can_lose_any("/ours", "ours")
+    expect has_two_copies("/save", old_save()) and has_two_copies("/ours", "ours")
   }
 }
 
@@ -291,10 +287,10 @@ test "a power cut in carrying on, in saving or in coming back leaves the old sav
   if not is_back {
     _ = pool.carry_on()
     pool.write("/new", "x")
-    expect Pool.open(Bays.all()).missing_drives() == [] and can_lose_any("/new", "x")
+    expect Pool.open(Bays.all()).missing_drives() == [] and has_two_copies("/new", "x")
   }
 
-  expect can_lose_any("/save", save)
+  expect has_two_copies("/save", save)
 }
 
 test "what's stored as a second drive drops out isn't undone by the two that missed it" {
@@ -335,7 +331,7 @@ test "if a second drive drops out of `carry_on` and is used with the first, all 
   Bays.restore_power()
   pool = Pool.open([a, b])
   pool.remove("/note")
-  expect Pool.open(Bays.all()).missing_drives() == [] and can_lose_any("/save", old_save())
+  expect Pool.open(Bays.all()).missing_drives() == [] and has_two_copies("/save", old_save())
 }
 
 // Opens these drives and removes a file, which gives them later labels.
@@ -368,7 +364,7 @@ test "a drive that heard of the `carry_on` that left it out can't undo what's st
     expect Pool.open([b, c]).read("/ours") == copy "ours".bytes
   } else {
     for _ in 0..6 { remove_a_note([a]) }
-    expect Pool.open(Bays.all()).missing_drives() == [] and can_lose_any("/ours", "ours")
+    expect Pool.open(Bays.all()).missing_drives() == [] and has_two_copies("/ours", "ours")
   }
 }
 
@@ -400,5 +396,5 @@ test "a fault in the first save after a restart leaves the old save or the new" 
   Bays.restore_power()
   save = Pool.open(Bays.all()).read("/save")
   expect save == copy "new".bytes or (save == longer_save() and not is_saved)
-  expect can_lose_any("/save", save)
+  expect has_two_copies("/save", save)
 }

@@ -6,12 +6,10 @@ import drivepool { DriveId, Pool, Traffic }
 import drivepool/drives { Drives }
 import drivepool/rack { Bays, Rack }
 
-import ./helpers { drive_of, is_plugged_in, members_of, pool_with_file, smallest_chunk }
+import ./helpers { drive_of, is_plugged_in, members_of, pool_with_file, smallest_chunk, text_on }
 import ./plain { Model, expected, failure_of, observe, random_pool, random_step, survives }
 
 with Drives, Bays = Rack.new()
-
-fn world_on(drives: [DriveId]) -> Text { Pool.open(drives).read("/world").utf8_lossy() }
 
 test "a removal on a drive that dropped out of a save doesn't undo the save" {
   var pool = pool_with_file(2, "/world", "a castle"), is_saved = true
@@ -22,7 +20,7 @@ test "a removal on a drive that dropped out of a save doesn't undo the save" {
   Bays.restore_power()
   var alone = Pool.open([dropped])
   alone.remove("/junk")
-  world = world_on(Bays.all())
+  world = text_on(Bays.all(), "/world")
   expect world == "a palace" or (world == "a castle" and not is_saved)
 }
 
@@ -35,7 +33,7 @@ test "a removal on a drive that dropped out of a repair doesn't keep the pool fr
   Bays.restore_power()
   var opened = some(Pool.open([DriveId(1)])) catch :too_many_missing { none }
   if edit opened is some(alone) { alone.remove("/junk") }
-  expect world_on(Bays.all()) == "a castle"
+  expect text_on(Bays.all(), "/world") == "a castle"
 }
 
 test "a save counts as a repair only against a drive that missed one of its writes" {
@@ -55,7 +53,7 @@ test "a save counts as a repair only against a drive that missed one of its writ
     expect members_of(together) == [a, c] and together.read("/world") == copy "a palace".bytes
   } else {
     expect Pool.open([a, b, c]) fails :mixed_pools
-    expect world_on([b]) == "a palace"
+    expect text_on([b], "/world") == "a palace"
   }
 }
 

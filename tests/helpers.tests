@@ -1,6 +1,6 @@
 import random
 
-import drivepool { ChunkSize, DriveId, Pool }
+import drivepool { ChunkSize, DriveId, Pool, Problem }
 import drivepool/drives { Drives }
 import drivepool/rack { Bays }
 
@@ -91,6 +91,41 @@ pub fn give_away(drive: DriveId) {
 }
 
 pub fn members_of(pool: Pool) -> List<DriveId> { pool.usage().map(usage => usage.drive) }
+
+pub fn open_without(drives: [DriveId], lost: DriveId) -> Pool {
+  Pool.open(drives.filter(drive => drive != lost))
+}
+
+// Opens the pool on these drives, and reads a file.
+pub fn text_on(drives: [DriveId], path: Str) -> Text { Pool.open(drives).read(path).utf8_lossy() }
+
+// Opens all the rack's drives but one of these, for each in turn, and tests what's left.
+pub fn can_lose_any(drives: [DriveId], is_intact: fn(Pool) -> Bool fails Problem) -> Bool {
+  drives.all(lost => is_intact(open_without(Bays.all(), lost)))
+}
+
+pub fn has_two_copies(path: Str, bytes: [u8]) -> Bool {
+  can_lose_any(Bays.all(), left => left.read(path) == bytes)
+}
+
+// The witnesses are the drives that saw the save return, and haven't been blank since.
+pub data Save { bytes: List<u8>, witnesses: List<DriveId> = [] }
+
+// Checks a pool that was just opened on the `offered` drives. Only drives that all missed the save
+// may be without it, and none may read it wrongly. Returns why it couldn't be read, if so.
+pub fn Save.check(self, path: Str, pool: Pool, offered: [DriveId]) -> Problem? {
+  bytes = pool.read(path) catch problem {
+    match problem {
+      :not_found => expect not @witnesses.any(drive => offered.has(drive))
+      else => expect problem is :drive_missing | :lost and pool.lost_files().has(path)
+    }
+
+    return problem
+  }
+
+  expect bytes == @bytes
+  none
+}
 
 // Keeps writes to itself, so that a pool can be opened on trial and leave the drives as they were.
 pub type Scratch { pub readonly writes: List<(DriveId, Size, List<u8>)> = [] }

@@ -8,7 +8,8 @@ import drivepool/rack { Bays, Rack }
 
 import ./helpers { Scratch, image, members_of }
 import ./plain {
-  Model, Step, expected, failure_of, observe, parent_of, random_step, survives, used_pool,
+  Model, Step, expected, failure_of, observe, parent_of, random_step, seen_without, survives,
+  used_pool,
 }
 
 with Drives, Bays = Rack.new()
@@ -22,10 +23,6 @@ type Lending {
 }
 
 fn Lending.at_home(self) -> List<DriveId> { Bays.all().filter(drive => not @lent.has(drive)) }
-
-fn seen_without(drives: [DriveId], lost: DriveId) -> Model {
-  with Drives = Scratch.new() { observe(Pool.open(drives.filter(drive => drive != lost))) }
-}
 
 fn Lending.check(self, pool: Pool) {
   away = members_of(pool).filter(drive => @lent.has(drive))

@@ -6,7 +6,7 @@ import drivepool { Copies, Pool }
 import drivepool/drives { Drives }
 import drivepool/rack { Bays, Rack }
 
-import ./helpers { drive_of, smallest_chunk }
+import ./helpers { drive_of, open_without, smallest_chunk }
 import ./plain {
   expected, failure_of, may_lack_room, may_refuse, observe, parent_of, random_pool, random_step,
   survives, survives_any_loss,
@@ -55,7 +55,7 @@ test "a power cut leaves all of a step or none, and any drive could still be los
 
     // Here the drive is lost before the pool has had a chance to tidy up.
     for lost in members {
-      seen = observe(Pool.open(Bays.all().filter(drive => drive != lost)))
+      seen = observe(open_without(Bays.all(), lost))
       expect allowed.any(state => survives(state, seen))
     }
 

@@ -3,9 +3,11 @@
 import random
 
 import drivepool { Copies, DriveId, Pool }
-import drivepool/rack { Bays }
+import drivepool/drives { Drives }
 
-import ./helpers { drive_of, noise, pool_of, smallest_chunk }
+import ./helpers {
+  Scratch, can_lose_any, drive_of, members_of, noise, open_without, pool_of, smallest_chunk,
+}
 
 // A file that can't be read is none.
 pub type Item = folder(Copies) | file(List<u8>?)
@@ -116,9 +118,12 @@ pub fn survives(model: Model, seen: Model) -> Bool {
 }
 
 pub fn survives_any_loss(pool: Pool, model: Model) -> Bool {
-  pool.usage().all(lost => {
-    survives(model, observe(Pool.open(Bays.all().filter(drive => drive != lost.drive))))
-  })
+  can_lose_any(members_of(pool), left => survives(model, observe(left)))
+}
+
+// What these drives hold without one of them. They're left as they were.
+pub fn seen_without(drives: [DriveId], lost: DriveId) -> Model {
+  with Drives = Scratch.new() { observe(open_without(drives, lost)) }
 }
 
 // How many pairs fit in so many free slots, found by placing them one at a time.

@@ -6,8 +6,10 @@ import drivepool { DriveId, Pool, Traffic }
 import drivepool/drives { Drives }
 import drivepool/rack { Bays, Rack }
 
-import ./helpers { Wipe, chunk, drive_of, image, members_of, noise, pool_with_file, wipe }
-import ./plain { Model, observe, survives, used_pool }
+import ./helpers {
+  Wipe, chunk, drive_of, has_two_copies, image, members_of, noise, pool_with_file, wipe,
+}
+import ./plain { observe, survives, survives_any_loss, used_pool }
 
 with Drives, Bays = Rack.new()
 
@@ -18,10 +20,6 @@ const c = DriveId(2)
 // A save that's small for a pool of two drives, or that fills a pool of three.
 fn save_for(drives: Size) -> List<u8> {
   noise(1, if drives == 2 { 900 } else { 12 * chunk })
-}
-
-fn has_two_copies(save: [u8]) -> Bool {
-  Bays.all().all(lost => Pool.open(Bays.all().filter(drive => drive != lost)).read("/save") == save)
 }
 
 test "a wiped member of a pool of two is refilled" {
@@ -36,7 +34,7 @@ test "a wiped member of a pool of two is refilled" {
   expect pool.add_drive(a) == Traffic { chunks: 2, bytes: 900 }
   expect pool.missing_drives() == [] and members_of(pool) == [a, b]
   pool.write("/new", "x")
-  expect has_two_copies(save) and Pool.open([a]).read("/new") == copy "x".bytes
+  expect has_two_copies("/save", save) and Pool.open([a]).read("/new") == copy "x".bytes
   expect pool.add_drive(a) fails :drive_in_use
 }
 
@@ -49,7 +47,7 @@ test "a full pool that can't be repaired can be refilled, but only when it's ask
   expect pool.repair() fails :no_room
   expect image(a) == blank
   _ = pool.add_drive(a)
-  expect has_two_copies(save)
+  expect has_two_copies("/save", save)
 }
 
 test "the one-copy files of a wiped drive are lost, though their bytes may be left" {
@@ -111,7 +109,7 @@ test "a refill that a power cut stopped at any write can be finished" {
   pool = Pool.open(Bays.all())
   expect pool.read("/save") == save
   if traffic is none and pool.missing_drives() == [a] { _ = pool.add_drive(a) }
-  expect pool.missing_drives() == [] and has_two_copies(save)
+  expect pool.missing_drives() == [] and has_two_copies("/save", save)
 }
 
 test "a refill counts as a repair when parted drives meet" {
@@ -156,7 +154,7 @@ test "a drive that dropped out of its refill is taken again by the same Pool" {
   Bays.restore_power()
   expect pool.read("/save") == save and (pool.missing_drives() == [a]) == (traffic is none)
   if traffic is none { _ = pool.add_drive(a) }
-  expect pool.missing_drives() == [] and has_two_copies(save)
+  expect pool.missing_drives() == [] and has_two_copies("/save", save)
 }
 
 test "a half-refilled drive that left and joined again is in use like any other" {
@@ -183,7 +181,8 @@ test "a member that a repair began to give up on is in use until it's wiped" {
   wipe(a, :overwrite)
   _ = pool.add_drive(a)
   pool.write("/save", noise(2, 3 * chunk))
-  expect has_two_copies(noise(2, 3 * chunk)) and Pool.open([a, b, c]).missing_drives() == []
+  expect has_two_copies("/save", noise(2, 3 * chunk))
+    and Pool.open([a, b, c]).missing_drives() == []
 }
 
 // Takes all the room for files, and then all that the directories have left.
@@ -196,10 +195,6 @@ fn fill_up(edit pool: Pool, prefix: Str) {
   for number in 0..1000 {
     pool.write("{prefix}{number}", "") catch :no_room { return }
   }
-}
-
-fn can_lose_any(members: [DriveId], model: Model) -> Bool {
-  members.all(lost => survives(model, observe(Pool.open(members.filter(drive => drive != lost)))))
 }
 
 test "any member of any pool can be put back, however often that's cut short" (seed: u32) {
@@ -227,7 +222,7 @@ test "any member of any pool can be put back, however often that's cut short" (s
     }
 
     expect pool.missing_drives() == [] and members_of(pool) == members
-    expect observe(pool) == model and pool.lost_files() == lost and can_lose_any(members, model)
+    expect observe(pool) == model and pool.lost_files() == lost and survives_any_loss(pool, model)
     for path in lost { expect pool.read(path) fails :lost }
   }
 }
@@ -243,5 +238,5 @@ test "hundreds of refills make the labels long, and spoiling their ends is still
   for at in [2000, 4096 + 2000] { expect Drives.write(a, at, [~image(a)[at]]) }
   expect pool.missing_drives() == [a]
   _ = pool.add_drive(a)
-  expect has_two_copies(save)
+  expect has_two_copies("/save", save)
 }

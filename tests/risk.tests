@@ -5,7 +5,7 @@ import drivepool/drives { Drives }
 import drivepool/rack { Bays, Rack }
 
 import ./helpers { Scratch, chunk, members_of, pool_of }
-import ./plain { Model, observe, parent_of, used_pool }
+import ./plain { observe, parent_of, seen_without, used_pool }
 
 with Drives, Bays = Rack.new()
 
@@ -68,7 +68,11 @@ test "wherever a repair is cut short, a save that wasn't at risk still isn't" (s
   })
 
   // Without `carry_on`, one of the drives may have the only copy of the directories from the start.
-  expendable = present.filter(dead => seen_without(present, dead) is not none)
+  expendable = present.filter(dead => {
+    _ = seen_without(present, dead) catch :too_many_missing { return false }
+    true
+  })
+
   expect expendable == present or pool.away_drives().is_empty()
 
   // The repair's writes are held back, and then reach the drives one at a time.
@@ -85,14 +89,7 @@ test "wherever a repair is cut short, a save that wasn't at risk still isn't" (s
     }
 
     dead = rng.choice(expendable) else continue
-    seen = seen_without(present, dead) else panic("the directories were lost")
+    seen = seen_without(present, dead)
     expect safe.all(path => seen[path] == before[path])
-  }
-}
-
-fn seen_without(drives: [DriveId], dead: DriveId) -> Model? {
-  with Drives = Scratch.new() {
-    pool = Pool.open(drives.filter(drive => drive != dead)) catch :too_many_missing { return none }
-    observe(pool)
   }
 }

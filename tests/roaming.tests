@@ -7,31 +7,24 @@ import drivepool { DriveId, Pool }
 import drivepool/drives { Drives }
 import drivepool/rack { Bays, Rack }
 
-import ./helpers { drive_of, is_plugged_in, members_of, noise, pool_of, smallest_chunk, wipe }
+import ./helpers { Save, drive_of, is_plugged_in, members_of, noise, pool_of, smallest_chunk, wipe }
 
 with Drives, Bays = Rack.new()
-
-// The witnesses are the drives that saw the save return, and haven't been blank since.
-data Save { bytes: List<u8>, witnesses: List<DriveId> = [] }
 
 // No path is written twice.
 type Roaming { rng: random.Rng, saves: Map<Text, Save> = Map() }
 
 // `offered` is given if the Pool was just opened. An older one may be out of date, but never wrong.
 fn Roaming.check(self, pool: Pool, offered: [DriveId]?) {
-  lost = pool.lost_files()
+  // A Pool that's superseded fails here, which ends the meeting.
+  _ = pool.lost_files()
   for path, save in @saves {
-    bytes = pool.read(path) catch problem {
-      drives = offered else continue
-      match problem {
-        :not_found => expect not save.witnesses.any(drive => drives.has(drive))
-        else => expect problem is :drive_missing | :lost and lost.has(path)
-      }
-
-      continue
+    if offered is some(drives) {
+      _ = save.check(path, pool, drives)
+    } else {
+      bytes = pool.read(path) catch _ { continue }
+      expect bytes == save.bytes
     }
-
-    expect bytes == save.bytes
   }
 }
 

@@ -6,7 +6,7 @@ import drivepool { DriveId, Pool }
 import drivepool/drives { Drives }
 import drivepool/rack { Bays, Rack }
 
-import ./helpers { drive_of, is_plugged_in, noise, pool_of }
+import ./helpers { Save, drive_of, is_plugged_in, noise, pool_of, text_on }
 
 with Drives, Bays = Rack.new()
 
@@ -22,12 +22,10 @@ fn left_behind() -> Pool {
   Pool.open([DriveId(0)])
 }
 
-fn world_on(drives: [DriveId]) -> List<u8> { Pool.open(drives).read("/saves/world") }
-
 test "a drive that was left behind can't take a drive of the pool that went on" {
   var alone = left_behind()
   expect alone.add_drive(DriveId(2)) fails :drive_in_use
-  expect world_on([DriveId(2)]) == copy "new".bytes
+  expect text_on([DriveId(2)], "/saves/world") == "new"
 }
 
 test "groups that have each been repaired are two pools, and neither hides the other" {
@@ -36,8 +34,8 @@ test "groups that have each been repaired are two pools, and neither hides the o
   _ = alone.repair()
   for _ in 0..each(0, 3) { _ = Pool.open([DriveId(0), DriveId(3)]) }
   expect Pool.open(Bays.all()) fails :mixed_pools
-  expect world_on([DriveId(1), DriveId(2)]) == copy "new".bytes
-  expect world_on([DriveId(0), DriveId(3)]) == copy "old".bytes
+  expect text_on([DriveId(1), DriveId(2)], "/saves/world") == "new"
+  expect text_on([DriveId(0), DriveId(3)], "/saves/world") == "old"
 }
 
 test "a drive that the other group has erased and filled isn't read as if it were unchanged" {
@@ -48,8 +46,8 @@ test "a drive that the other group has erased and filled isn't read as if it wer
   _ = alone.add_drive(DriveId(2))
   _ = alone.repair()
   alone.write("/saves/other", "xyz")
-  expect world_on(Bays.all()) fails :mixed_pools
-  expect world_on([DriveId(1)]) == copy "new".bytes
+  expect text_on(Bays.all(), "/saves/world") fails :mixed_pools
+  expect text_on([DriveId(1)], "/saves/world") == "new"
 }
 
 // `saves` are those that the group has written since the drives were parted.
@@ -122,39 +120,23 @@ test "whatever two groups do apart, no save of either is hidden or spoiled" (see
   expect ours.is_shown_by(together) and theirs.is_shown_by(together)
 }
 
-// A file that was stored, and the drives that were there from start to end.
-data Stored { path: Text, bytes: List<u8>, witnesses: List<DriveId> }
-
-// Only drives that all missed the file may be without it, and none may read it wrongly.
-fn Stored.check(self, pool: Pool, offered: [DriveId]) {
-  bytes = pool.read(@path) catch problem {
-    match problem {
-      :not_found => expect not @witnesses.any(drive => offered.has(drive))
-      else => expect problem == :drive_missing and pool.lost_files().has(@path)
-    }
-
-    return
-  }
-
-  expect bytes == @bytes
-}
-
 // Opens the offered drives, perhaps carries on, and tries to store a file.
-fn meet(offered: [DriveId], edit stored: List<Stored>, edit rng: random.Rng) {
+fn meet(offered: [DriveId], edit stored: List<(Text, Save)>, edit rng: random.Rng) {
   var pool = Pool.open(offered)
   if offered.all(is_plugged_in) {
-    for file in stored { file.check(pool, offered) }
+    // Nothing here repairs the pool, so no file is ever given up on.
+    for (path, save) in stored { expect save.check(path, pool, offered) != :lost }
   }
 
   if rng.chance(0.3) { _ = pool.carry_on() }
   path = "{["/games", "/saves"][rng.below(2)]}/{rng.below(1 << 30)}"
   bytes = noise(rng.below(1000), 3000)
   pool.write(path, bytes)
-  stored.push(Stored { path, bytes, witnesses: offered.filter(is_plugged_in) })
+  stored.push((path, Save { bytes, witnesses: offered.filter(is_plugged_in) }))
 }
 
 fn regroup(seed: u32) {
-  var rng = random.new(seed), stored = List<Stored>()
+  var rng = random.new(seed), stored = List<(Text, Save)>()
   _ = pool_of(List.filled_by(rng.between(3, 5), _ => Size(rng.between(7, 9))))
   for _ in 0..40 {
     Bays.restore_power()
