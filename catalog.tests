@@ -55,7 +55,7 @@ test "no change takes more bytes than it weighs" {
   }
 }
 
-test "nor does the largest drive that there can be" {
+test "the largest drive that there can be takes no more bytes than a member weighs" {
   drive = DriveId(0xffff_ffff)
   joined = Change.joined_as(drive, layout.slots_in(Size.largest(), 4096), u64.max_value())
   expect bytes.encode(joined).size + bytes.encode(Change.written_off(drive)).size <= member_weight

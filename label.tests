@@ -56,7 +56,7 @@ fn after_epochs(start: Head, ids: [u64]) -> Head {
 
 type Ids = List<Bool> where it.size <= 4
 
-test "a head accounts for just those whose epochs came before its own" (ours: Ids, theirs: Ids) {
+test "a head accounts for just those whose epochs it has been through" (ours: Ids, theirs: Ids) {
   // An id is never drawn twice, so each stands for all the choices up to it.
   heads = [ours, theirs].map(
     choices => after_epochs(

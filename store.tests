@@ -87,7 +87,7 @@ test "a drive that was unplugged can't pass off its old frames as the end of the
   expect reopened.catalog.tree.node(1).name == store.catalog.tree.node(1).name
 }
 
-test "nor can it after a power cut that came while it was brought up to date" {
+test "a power cut while a drive is brought up to date doesn't let its old frames end the journal" {
   var store = new_store(3)
   for _ in 0..each(5, 9) { add_folder(edit store) }
   (unplugged, lost) = each((0, 1), (0, 2), (1, 0), (1, 2), (2, 0), (2, 1))

@@ -102,7 +102,7 @@ test "a drive can retire if the contents fit once packed, and no more is packed 
   expect is_intact(Pool.open(Bays.all()), "/saves", 8)
 }
 
-test "the journal shrinks again" {
+test "compacting shrinks the journal once its files are removed" {
   var pool = pool_of([30, 30], smallest_chunk)
   room = pool.room(:two)
   for number in 0..100 { pool.write("/games/{number}", "") }
@@ -130,7 +130,7 @@ fn snapshot_size(edit pool: Pool) -> Int {
   Bays.bytes_written() - written
 }
 
-test "and with few if other chunks have to make way for it" {
+test "a journal moves with few snapshots even if other chunks have to make way for it" {
   var pool = pool_of([600, 100, 100], smallest_chunk)
   for number in 0..1000 { pool.write("/games/{number}", "") }
   pool.write("/games/big", List.filled(400 * smallest_chunk, u8(0)))

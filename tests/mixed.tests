@@ -367,12 +367,12 @@ Ragged is Drives {
   }
 }
 
-test "nor does it, whatever part of a failed write is kept" (seed: u32) {
+test "no mix of faults loses a save, whatever part of a failed write is kept" (seed: u32) {
   set_time_limit(120s)
   with Drives = Ragged { rng: random.new(Int(seed) + 1) } { run_history(seed) }
 }
 
-test "nor does it when the pool carries on without the drives that are missing" (seed: u32) {
+test "no mix of faults loses a save when the pool carries on without missing drives" (seed: u32) {
   set_time_limit(120s)
   with Drives = Ragged { rng: random.new(Int(seed) + 1) } { run_history(seed, may_carry_on: true) }
 }

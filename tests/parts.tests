@@ -151,7 +151,9 @@ fn failure_on_trial(step: Step) -> drivepool.Problem? {
   }
 }
 
-test "it succeeds or fails as an append would, with a drive missing, away or neither" (seed: u32) {
+test "`write_part` fails just as an append would, with a drive missing, away or neither" (
+  seed: u32,
+) {
   set_time_limit(120s)
   var rng = random.new(seed), pool = used_pool(edit rng)
   if rng.chance(0.5) {

@@ -158,6 +158,6 @@ test "however the drives are regrouped, what one of them saw stored is never und
 }
 
 // One drive drops out of a `carry_on` with each of the other two, and then stores with the first.
-test "nor is it by a drive that carried on from a half-finished `carry_on`" {
+test "a drive that carried on from a half-finished `carry_on` doesn't undo what was stored" {
   regroup(2_609_191_622)
 }

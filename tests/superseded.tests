@@ -89,7 +89,7 @@ test "with a drive missing, opening again supersedes a pool only once something 
   expect Bays.bytes_written() == written
 }
 
-test "a pool that a power cut stopped is superseded too" {
+test "a pool that a power cut stopped is superseded when its drives are opened again" {
   var older = pool_with_saves([4, 4], saves)
   Bays.cut_power_after(0)
   expect older.remove("/games") fails :too_many_missing
@@ -106,7 +106,7 @@ test "a drive that comes back with a torn label doesn't supersede its own pool" 
   expect pool.read("/saves/world") == copy "old".bytes
 }
 
-test "nor does one that was unplugged just after it was given its labels" {
+test "a drive that was unplugged just after it was given its labels doesn't supersede its own pool" {
   var pool = pool_with_saves([4, 4], saves)
 
   // The tenth write is the last label, and goes to the other drive.
@@ -174,7 +174,7 @@ test "a pool that's opened with a drive missing is superseded once the older one
     == ["a palace", "my diary", "x"]
 }
 
-test "if it saves first, it's the older one that's superseded" {
+test "a pool that's opened with a drive missing supersedes the older one by saving first" {
   var older = server(), viewer = viewer_without([DriveId(each(0, 1, 2))], each(false, true))
   viewer.remove("/junk")
   expect older.write("/world", "a palace") fails :superseded

@@ -65,7 +65,7 @@ test "however a member is wiped, it's as good as unplugged, and isn't written to
   expect observe(pool) == model and image(victim) == before
 }
 
-test "a Pool that hasn't written anything yet notices too, even if the drive had just one label" {
+test "a Pool that hasn't written anything yet notices a wiped member, even one that had one label" {
   var first = pool_of([9, 9, 3])
   first.write("/saves/world", "world")
   victim = DriveId(each(0, 1))
