@@ -133,13 +133,17 @@ fn Health.write_label(edit self, written: Label, place: Round) {
 // Whether another Store of this pool has written a label on a member. `head` is our own Store's,
 // and `stamps` are those of all the heads that it has found or written.
 pub fn Health.shows_takeover(self, layout: Layout, head: Head, stamps: Set<u64>) -> Bool {
-  @known.any((drive, labels) => {
+  for drive, labels in @known {
     // Our Store outranks whatever is done with a drive that's away or written off.
-    layout.members.get(drive)?.standing == :active and labels.news_on(drive, head).any(found => {
+    if layout.members.get(drive)?.standing != :active { continue }
+    for found in labels.news_on(drive, head) {
       // On a drive that has failed, it may be a write of our own that was cut short.
-      found.head.pool == head.pool and not (@has_failed(drive) and stamps.has(found.head.stamp))
-    })
-  })
+      is_own = @has_failed(drive) and stamps.has(found.head.stamp)
+      if found.head.pool == head.pool and not is_own { return true }
+    }
+  }
+
+  false
 }
 
 // The labels that the drive has been given since.

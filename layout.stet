@@ -31,6 +31,14 @@ pub fn Places.list(self) -> List<Place> {
   }
 }
 
+// Tries each place in turn, and doesn't allocate as `list` does.
+pub fn Places.any(self, passes: fn(Place) -> Bool) -> Bool {
+  match self {
+    :one(place) => passes(place)
+    :two(pair) => passes(pair.first) or passes(pair.second)
+  }
+}
+
 pub spec fn Places.first(self) -> Place {
   match self {
     :one(place) => place

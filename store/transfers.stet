@@ -10,7 +10,7 @@ pub fn Store.read(self, extents: [Extent], edit into: [u8]) fails Problem {
   @check_up_to_date(:reading)
   var at = 0
   for extent in extents {
-    is_read = @catalog.layout.chunk(extent.chunk).places.list().any(place => {
+    is_read = @catalog.layout.chunk(extent.chunk).places.any(place => {
       start = place.start(@catalog.layout.chunk_size) + extent.offset
       @health.read(place.drive, start, edit into[at..at + extent.size])
     })
