@@ -1,12 +1,25 @@
 # drivepool
 
-A file system, as a Stet package, that pools simulated drives of any sizes into one tree. Each folder
-keeps one copy of its files or two. Space is claimed in large chunks from the emptiest drives, and
-chunks move when a drive joins or retires. The directories are on the drives too, in two copies.
+drivepool is a Stet package that turns a heap of simulated drives, of any sizes, into one file system. Each
+folder keeps either one copy of its files, which suits games that you can reinstall, or two, which suits saves.
+If any one drive dies, you can still list every folder and read every two-copy file. Drives can be added, lent
+and retired while the pool is in use.
+
+The pool's bookkeeping and its plans for moving data are proved. That the right bytes reach the drives, and
+survive faults, is only tested. The details are under [What's proved](#whats-proved).
 
 ## Use it
-Add it with `stet add PATH friends/drivepool`, and put the line `may use Random` below its entry in
-your package.stet. It uses random numbers to tell pools and their snapshots apart.
+Make a program and add the package to it, where PATH is this folder:
+
+```sh
+stet new heap tool empty
+cd heap
+stet add PATH friends/drivepool
+echo '  may use Random' >> package.stet
+```
+
+The last line lets the package draw random numbers, which it uses to tell pools and their versions apart. Put
+this in src/main.stet, and then run `stet run`. It prints what the comments say.
 
 ```stet
 import friends/drivepool { Pool }
@@ -35,75 +48,63 @@ fn main() {
 }
 ```
 
-demo/main.stet draws the drives as they come and go: `stet build demo/main.stet -o tmp/demo && tmp/demo`.
+A pool reaches its drives through the port `Drives`. `Rack` provides that port, along with `Bays`, which lets you
+add and unplug drives and cut the power. To see drives drawn as they come and go, run `stet run demo/main.stet`
+in this folder.
+
+This page uses four words for a pool's parts:
+- A **member** is a drive that belongs to the pool.
+- A **chunk** is the unit in which the pool claims space, always from the emptiest drives. Chunks move when a
+  drive joins or retires.
+- The **directories** are the pool's record of its folders, files and members. They have chunks of their own,
+  with two copies.
+- A **label** says which pool a drive belongs to, and where the latest directories begin. Each member has two
+  labels, in its first 8 KiB. A drive with none is blank.
 
 | Call | What it does |
 |-|-|
-| `Pool.format(drives, chunk_size)` | Makes a pool of two or more blank drives. Chunks are 64 MiB by default, and can be from 4 KiB to 4 GiB. |
-| `Pool.open(drives)` | Finds the pool on these drives, even with one missing, and takes back any that were away. Drives that were parted, with a repair, a refill or a `carry_on` on both sides, are two pools. |
-| `write`, `append`, `read`, `read_part` | Store and fetch a file's bytes. |
-| `write_part(path, offset, bytes)` | Puts the bytes in place of a file's own from `offset` on, and writes only those. They may run past its end, but can't start beyond it (`:past_end`). It needs the room that an `append` would, and then frees the old bytes. |
-| `make_folder`, `list`, `entry`, `rename`, `remove`, `remove_all` | Work on the tree. |
-| `set_copies(folder, copies)` | Changes a folder's choice, and converts the files directly in it. |
-| `room(copies)`, `usage()` | The largest file that one `write` can store now with that choice, up to 64 PiB, and how full each drive is. |
-| `add_drive(drive)` | Moves chunks to it for as long as each move makes more room for two copies. A member that was wiped is refilled instead. |
-| `retire(drive)` | Empties a drive, or fails with `:no_room` and changes nothing. |
-| `compact()` | Packs partly empty chunks, to win back room after files are removed. |
-| `missing_drives()`, `lost_files()` | Say which drives are gone, and which files went with them. |
-| `carry_on()` | Marks the missing drives as away, so that the pool stores again without giving up on them. |
-| `away_drives()`, `files_at_risk()` | Say which drives are away, and which two-copy files have bytes on only one drive that's present. |
-| `repair()` | Gives up on the missing drives, and makes new second copies. |
-| `drivepool.erase(drive)` | Makes another pool's drive blank. |
+| `Pool.format(drives, chunk_size)` | It makes a pool of two or more blank drives. Chunks are 64 MiB by default, and can be from 4 KiB to 4 GiB. |
+| `Pool.open(drives)` | It finds the pool on these drives, even if one of its members is gone. |
+| `write`, `append`, `read`, `read_part` | These store and fetch a file's bytes. |
+| `write_part(path, offset, bytes)` | It puts the bytes in place of a file's own from `offset` on, and writes only those. They may run past its end, but can't start beyond it (`:past_end`). It needs the room that an `append` would, and then frees the old bytes. |
+| `make_folder`, `list`, `entry`, `rename`, `remove`, `remove_all` | These work on the tree of folders. |
+| `set_copies(folder, copies)` | It changes a folder's choice, and converts the files directly in it. Subfolders keep their own choices. |
+| `room(copies)` | It gives the size of the largest file that one `write` can store now with that choice, up to 64 PiB. |
+| `usage()` | It says how full each drive is. |
+| `add_drive(drive)` | It adds a member, and moves chunks to it for as long as each move makes more room for two copies. |
+| `retire(drive)` | It empties a member and lets it go, or fails with `:no_room` and changes nothing. |
+| `compact()` | It packs partly empty chunks, which can raise the room after files are removed. |
+| `drivepool.erase(drive)` | It makes another pool's drive blank. |
 
-A call that fails does so with a `Problem` (problem.stet). A change is saved when its call returns.
-While a drive is missing you can read, remove, add a drive and repair, but not store anything until
-you carry on. If the drive is only unplugged, plug it in and open the pool again, and its files are back.
+A change is saved when its call returns. A call that fails does so with a `Problem`, and problem.stet lists those.
 
-If two Pools have the same drives open, then once either has saved a change, every call of the other fails with
-`:superseded`. Opening counts as a change, unless a drive is missing that isn't away, and none comes back.
+## When a drive is gone
+| The drive is | What that means | What to call |
+|-|-|-|
+| **missing** | The pool can't use this member. It's unplugged, dead or wiped, or wasn't passed to `open`, or has missed a write. | If it can come back, plug it in and call `Pool.open` with it. Otherwise call `carry_on()` to wait for it, or `repair()` to give it up. |
+| **away** | It's missing, and `carry_on` has marked it as one to wait for. It keeps its files, and nothing is written to it. | Call `Pool.open` with it once it's back, or `repair()` to give it up. |
+| **wiped** | It's a member whose labels have been erased, spoiled or replaced by another pool's. It's missing from the next call on. | Call `add_drive`, which refills it. If it isn't blank, call `drivepool.erase` first. |
+| **given up** | A repair has dropped it for good, and makes new second copies on the other drives. The files that needed it keep their names and sizes, but reading them fails with `:lost`. | Write those files again, or remove them. If the drive turns up, `add_drive` takes it as an empty one. |
 
-A member that's been wiped, or given to another pool, is missing from the next call on. Neither `open`
-nor `repair` writes to it. If it's blank, `add_drive` refills it, which needs every other member but no
-free room. Its one-copy files are lost, as after a repair. If that's cut short, open the pool again,
-and call `add_drive` once more if the drive is still missing. Opening counts a wiped member as missing even if it
-has since joined a drive that the pool left behind. It then has to be erased before it's refilled.
+While a drive is missing and isn't away, you can read, remove files and add a drive, but you can't store
+anything. `missing_drives()` and `away_drives()` list the drives. `lost_files()` lists the files that can't be
+read, and `files_at_risk()` lists the two-copy files that have some bytes on only one drive that's present.
 
-A pool reaches its drives through the port `Drives`. `Rack` provides it, along with `Bays`, which
-adds and unplugs drives and cuts the power. A drive is taken to answer rightly or not at all: files
-have no checksums, so a drive that returns wrong bytes isn't noticed, even if the other copy is good.
+**A refill** needs every other member, but no free room. The drive's one-copy files are lost, as after a repair.
+If a refill is cut short, open the pool again, and call `add_drive` once more if the drive is still missing.
+Neither `open` nor `repair` writes to a wiped drive.
 
-## Lend a drive
+**Carrying on** gives the directories two copies on the drives that are present, and copies no file. If they
+don't fit, it fails with `:no_room`, so add a drive or remove some files. If it's cut short, open the pool and
+call it again. If another drive goes missing, storing stops until you carry on again or repair, or that drive
+is back.
 
-```stet
-members = [2000, 500, 500].map(size => Bays.add(size * gigabyte))
-var pool = Pool.format(members)
-pool.make_folder("/games", :one)
-pool.write("/games/doom", "a maze")
-pool.write("/world.dat", "a castle")
+While a drive is away, new bytes go only to the drives that are present, and `room` counts only those. A file
+that needs the drive can't be read or converted, but can be appended to, changed in part, replaced, removed, or
+renamed without converting. `retire` and `compact` are refused, and a new drive joins without moving anything.
+The drive stays away, even across restarts, until the pool is opened with it. That copies no file and needs no room.
 
-Bays.unplug(members[0])
-_ = pool.carry_on()
-Console.print(pool.lost_files().join(" "))     // /games/doom
-Console.print(pool.files_at_risk().join(" "))  // /world.dat
-pool.write("/world.dat", "a castle and a moat")  // It has two copies again.
-
-Bays.plug_in(members[0])
-pool = Pool.open(members)
-Console.print(pool.read("/games/doom").utf8_lossy())  // a maze
-Console.print(pool.read("/world.dat").utf8_lossy())   // a castle and a moat
-```
-
-`carry_on` gives the directories two copies on the drives that are present, and copies no file. If they
-don't fit, it fails with `:no_room`, so add a drive or remove some files. If it's cut short, open the
-pool and call it again. If another drive goes missing, storing stops until you carry on again or repair,
-or that drive is back.
-
-New bytes go only to the drives that are present, and `room` counts only those. A file that needs an
-away drive can't be read or converted, but can be appended to, changed in part, replaced, renamed or removed.
-`retire` and `compact` are refused, and a new drive joins without moving anything. A drive stays away, even
-across restarts, until the pool is opened with it. That copies no file and needs no room.
-
-**Choose `repair` instead** if the drive isn't coming back, or if you can't risk the files in
+**A repair** is the better choice if the drive isn't coming back, or if you can't risk the files in
 `files_at_risk` until it does. They rest on one drive, so if that dies, they can't be read until the away
 drive returns. A repair gives them second copies now, but gives up for good on all that's in `lost_files`.
 If that list is empty, a repair loses no file, unless another drive dies before it ends. **It gives up on an
@@ -111,45 +112,100 @@ away drive from its start,** so then the files at risk may be lost, even if that
 puts a file at risk that wasn't. You can carry on first and repair later, and writing a file anew takes it
 out of risk without a repair.
 
+## Lend a drive
+This program lends out its largest drive, goes on saving, and takes the drive back. Run it as you did the first.
+
+```stet
+import friends/drivepool { Pool }
+import friends/drivepool/drives { Drives }
+import friends/drivepool/rack { Bays, Rack }
+
+const gigabyte = 1_000_000_000
+
+fn main() {
+  with Drives, Bays = Rack.new() {
+    members = [2000, 500, 500].map(size => Bays.add(size * gigabyte))
+    var pool = Pool.format(members)
+    pool.make_folder("/games", :one)
+    pool.write("/games/doom", "a maze")
+    pool.write("/world.dat", "a castle")
+
+    Bays.unplug(members[0])
+    _ = pool.carry_on()
+    Console.print(pool.lost_files().join(" "))     // /games/doom
+    Console.print(pool.files_at_risk().join(" "))  // /world.dat
+    pool.write("/world.dat", "a castle and a moat")
+
+    Bays.plug_in(members[0])
+    pool = Pool.open(members)
+    Console.print(pool.read("/games/doom").utf8_lossy())  // a maze
+    Console.print(pool.read("/world.dat").utf8_lossy())   // a castle and a moat
+  }
+}
+```
+
+## Using the drives from two places
+**Two Pools may have the same drives open.** Once either has saved a change, the other is superseded, and its
+every call fails with `:superseded`. Opening counts as a change, unless a drive is missing that isn't away, and
+none comes back.
+
+**A pool's drives may also be opened in separate groups,** as when a friend opens the drive that they borrowed.
+These are called parted groups. A group can remove files and add drives, but it has to repair, refill or carry
+on before it can store anything. When the groups are opened together again, each of those three counts as a
+repair. So does a save or a retirement that still returns after a drive has dropped out of it, which means that
+the drive missed one of its writes. If both groups were repaired, they are two pools, and opening them together
+fails with `:mixed_pools`.
+
 ## Limits
-- **Drives that all missed a change open as they last were.** If a second drive goes before one that
-  was missing has caught up, opening may fail with `:too_many_missing`, or silently give the older state.
-- **When parted groups meet, and they weren't both repaired, one wins.** That's the repaired one, if
-  there is one. The other's removals and added drives are undone. A refill or a `carry_on` counts as a
-  repair, so whoever borrows a drive mustn't carry on with it, or opening with it fails with `:mixed_pools`.
-  A save or a retirement that a drive drops out of, and that still returns, counts as one too. Groups that
-  parted over 256 repairs ago are taken for one pool, which hides the other's saves.
-- **After two drives have dropped out, open all the drives before you change anything.** If the first was
-  changed by itself, and then together with one that dropped out of a repair, or of what counts as one, opening
-  them all may fail with `:too_many_missing`. Those two still open together, but without the others' files.
+You can meet these in ordinary use:
+- **One drive can take every large one-copy file with it.** Each file may span all the drives, and a repair
+  gives up on the whole of it.
+- **`room` holds for one `write`.** Many appends or many files may run out well before it. In one small pool,
+  appends of 20 bytes got a sixth of the room.
 - **Opening a whole pool just to look supersedes the Pool that's using it.**
-- **A Pool learns that it's superseded from the drives that answer.** If all that saw the change are unplugged,
-  it answers as the pool was before. Pools that share no drive may not notice each other, and are parted groups.
-- **A Pool that's opened with a drive missing has to see the directories' latest page,** until it has saved
-  something itself. While neither copy answers, it can't tell whether it's superseded. It still lists what it knew,
-  but reading a file fails with `:drive_missing`, and a change with `:too_many_missing`.
-- **`files_at_risk` doesn't count the directories.** If a missing drive had a copy of them, every file rests on
-  the other copy until `carry_on` or a repair has made a new one.
-- **`room` holds for one `write`.** Many appends or many files may run out well before it.
 - **`write_part` leaves a file in more pieces,** and the directories list each one. Many changes of 100 bytes or
   less can use up all the room, even of a pool that's mostly empty. So can rewriting files with `write`, if they
   nearly fill their chunks. `compact` doesn't join the pieces, so the room only comes back once the files are
   removed. A call, and the next `open`, also take longer the more pieces a file has.
-- **Small chunks make a large pool slow.** With chunks of 4 KiB, each write is slower than the last, and 500,000
-  files took minutes. With 16 KiB, so did repairing 8 GB after losing two drives at once.
-- **One drive can take every large one-copy file,** since each may span all the drives.
-- **A drive that answers only its size isn't missing** until a write to it fails or the pool is opened again.
-  Till then `files_at_risk` and `repair` overlook it.
-- **A drive that reads but no longer writes is missing** once a write to it has been tried, as opening does.
-  Its one-copy files can't be read then, and it can't retire.
-- **A blank member can't stand in for a dead one.** With one of each, add another drive and repair.
-- **A retired or erased drive is blank only in its labels,** so whoever has it can still read the files' bytes.
-  If it's unplugged or loses power as it retires, `retire` may succeed, and `format` refuse it until it's erased.
 - **A refused retirement may succeed after `compact`.** A retirement or a repair counts the
   directories at the size that they need before any packing. `compact` needs every drive, so it can't
   help a repair.
-- **Earlier versions of this package can't open a pool that this one has written to.** A wiped member that one
-  of them added to a drive which was left behind can't be told from the member, so erase it.
+- **A retired or erased drive is blank only in its labels,** so whoever has it can still read the files' bytes.
+  If it's unplugged or loses power as it retires, `retire` may succeed, and `format` refuse it until it's erased.
+- **Small chunks make a large pool slow.** With chunks of 4 KiB, each write is slower than the last, and 500,000
+  files took minutes. With 16 KiB, so did repairing 8 GB after losing two drives at once.
+- **`files_at_risk` doesn't count the directories.** If a missing drive had a copy of them, every file rests on
+  the other copy until `carry_on` or a repair has made a new one.
+- **When parted groups meet, and they weren't both repaired, one wins.** That's the repaired one, if there is
+  one, and the other's removals and added drives are undone. Whoever borrows a drive mustn't carry on with it,
+  or both groups will count as repaired. Groups that parted over 256 repairs ago are taken for one pool, which
+  hides the other's saves.
+- **Earlier versions of this package can't open a pool that this one has written to.** They also lack one
+  safeguard. If a wiped member is added to a parted group, its own pool still counts it as missing. But if an
+  earlier version added it, it can't be told from the member that it was, so erase it.
+
+These take a faulty drive, or several faults together:
+- **Files have no checksums.** A drive is taken to answer rightly or not at all, so one that returns wrong bytes
+  isn't noticed, even if the other copy is good.
+- **A drive that reads but no longer writes is missing** once a write to it has been tried, as opening does.
+  Its one-copy files can't be read then, and it can't retire.
+- **A drive that answers only its size isn't missing** until a write to it fails or the pool is opened again.
+  Till then `files_at_risk` and `repair` overlook it.
+- **A blank member can't stand in for a dead one.** With one of each, add another drive and repair.
+- **Drives that all missed a change open as they last were,** so a file that was removed is there again. If a
+  second drive goes before one that was missing has caught up, opening may fail with `:too_many_missing`, or
+  silently give the older state.
+- **A Pool learns that it's superseded from the drives that answer.** If all that saw the change are unplugged,
+  it answers as the pool was before. Pools that share no drive may not notice each other, and are parted groups.
+- **A Pool that's opened with a drive missing has to see the end of the directories,** where another Pool would
+  add its changes, until it has saved something itself. While neither copy of that answers, it can't tell whether
+  it's superseded. It still lists what it knew, but reading a file fails with `:drive_missing`, and a change with
+  `:too_many_missing`.
+- **After two drives have dropped out, open all the drives before you change anything.** If the first was
+  changed by itself, and then together with one that dropped out of a repair, or of what counts as one, opening
+  them all may fail with `:too_many_missing`. Those two still open together, but without the others' files.
+- **`carry_on` can panic if two drives come back during the call,** and they have both copies of some of the
+  directories. It has written nothing by then.
 
 ## What's proved
 The proofs cover the pool's record of where its chunks are, the sums and plans that it decides by, and the
@@ -187,8 +243,8 @@ the drives, and that they survive faults.
   it's superseded. That the check notices, and comes first, is only tested.
 
 ## What's checked on every change
-Two copies of a chunk are never on one drive. No byte is given out twice. Bytes given to a file have
-as many copies as its folder chose.
+The pool checks three rules as it runs. Two copies of a chunk are never on one drive. No byte is given out
+twice. Bytes given to a file have as many copies as its folder chose.
 
 ## What's only tested
 - Files and folders agree with a plain map, and after each step, the pool opens without any one drive
@@ -235,13 +291,17 @@ as many copies as its folder chose.
 ## How it works, and how fast
 Files point at chunks (tree.stet), and chunks at slots on drives (layout.stet), so moving a chunk
 changes one record, and copies only the bytes in use. New data never overwrites what's in force. It
-takes effect when a batch of changes (catalog.stet) reaches the journal (journal.stet), which each
-drive's labels lead to (label.stet). Opening first makes the labels agree (opening.stet). The whole
-catalog is also kept in memory.
+takes effect when a batch of changes to the directories is committed (store.stet).
+
+The code keeps the directories whole in memory, as the catalog (catalog.stet). On the drives they are the journal
+(journal.stet), which is a snapshot of the catalog followed by the batches since. saver.stet writes both, and has
+the labels (label.stet) lead to the latest snapshot. Opening first makes the labels agree (opening.stet), and
+health.stet decides which drives may be used.
 
 bench/main.stet uses a million small files and 300 GB of large ones. On one core, a small file took
 about 3 µs to write, 9 µs to replace and 2 µs to read, and opening the pool took 7 s. On a faster
 machine, where opening took 3 s, `carry_on` took 0.4 s, and opening with the drive back took 4 s.
 There, changing 4 KiB of a 100 MB file took 17 µs, and after a million such changes the next opening took
 16 s, since it replays them. In a 1 GB file, the 400,000th change took about 100 µs, and opening then took 24 s.
+In another run, opening took 72 s after 800,000 changes.
 A Pool that's opened with a drive missing takes up to about 1 µs more for each read, to watch for another's changes.
