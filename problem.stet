@@ -18,9 +18,8 @@ pub type Problem =
   | drive_too_small
   | no_such_drive
   | no_pool
-  // The drives are of unrelated pools, or of two groups that each went on without the other. That's
-  // done by a repair, a refill, a `carry_on`, or a save or a retirement that a drive dropped out
-  // of.
+  // The drives are of unrelated pools, or of two groups that each went on without the other. That
+  // takes a repair, a refill, a `carry_on`, or a save or retirement that a drive drops out of.
   | mixed_pools
   | damaged
   | superseded

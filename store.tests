@@ -118,7 +118,7 @@ fn rename_without(unplugged: DriveId, name: Str, writes: Size) -> Bool {
   is_saved
 }
 
-test "two drives are unplugged in turn, and the power keeps failing, but the store opens with both" {
+test "two drives are unplugged in turn as the power keeps failing, but the store opens with both" {
   // Each of the journal's chunks has a copy on the first drive, and the others share the rest.
   var store = Store.format([4, 1, 1, 1].map(size => Bays.add(size << 20)), 4096)
   for _ in 0..20 { add_folder(edit store) }

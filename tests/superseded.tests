@@ -106,7 +106,7 @@ test "a drive that comes back with a torn label doesn't supersede its own pool" 
   expect pool.read("/saves/world") == copy "old".bytes
 }
 
-test "a drive that was unplugged just after it was given its labels doesn't supersede its own pool" {
+test "a drive that was unplugged just after it was given its labels doesn't supersede its pool" {
   var pool = pool_with_saves([4, 4], saves)
 
   // The tenth write is the last label, and goes to the other drive.
